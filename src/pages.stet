@@ -1,0 +1,44 @@
+// Page numbers, and runs of them.
+
+pub type PageCount = Int where it >= 1
+
+// A run of pages that includes both ends, such as 4-7. It may reach outside the issue.
+pub data Span { first: Int, last: Int } where 0 <= first <= last
+
+pub fn Span.single(page: Int) -> Span {
+  require page >= 0
+
+  Span { first: page, last: page }
+}
+
+pub fn Span.has(self, page: Int) -> Bool { @first <= page <= @last }
+
+pub spec fn is_ascending(pages: [Int]) -> Bool {
+  every i in 0..pages.size {
+    every j in i + 1..pages.size { pages[i] < pages[j] }
+  }
+}
+
+// Returns the pages of the issue that the spans cover.
+pub fn in_issue(spans: [Span], page_count: PageCount) -> List<Int> {
+  claim is_ascending(result)
+  claim every page in result { 1 <= page <= page_count }
+  claim every page in result {
+    any span in spans { span.first <= page <= span.last }
+  }
+
+  claim every span in spans {
+    every page in 1..=page_count {
+      if span.first <= page <= span.last { result.has(page) }
+    }
+  }
+
+  var pages = List<Int>()
+  for span in spans {
+    for before in max(span.first, 1) - 1..min(span.last, page_count) { pages.push(before + 1) }
+  }
+
+  pages.sort()
+  pages.dedup()
+  pages
+}
