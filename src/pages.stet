@@ -42,3 +42,21 @@ pub fn in_issue(spans: [Span], page_count: PageCount) -> List<Int> {
   pages.dedup()
   pages
 }
+
+// Returns the runs of the issue's pages that aren't in `present`.
+pub fn gaps(present: [Int], page_count: PageCount) -> List<Span> {
+  proved require is_ascending(present), every page in present { 1 <= page <= page_count }
+  claim every span in result { 1 <= span.first and span.last <= page_count }
+  claim every page in 1..=page_count {
+    result.any(span => span.first <= page <= span.last) != present.has(page)
+  }
+
+  var spans = List<Span>(), previous = 0
+  for page in present {
+    if page - 1 > previous { spans.push(Span { first: previous + 1, last: page - 1 }) }
+    previous = page
+  }
+
+  if previous < page_count { spans.push(Span { first: previous + 1, last: page_count }) }
+  spans
+}
