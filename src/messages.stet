@@ -5,12 +5,22 @@ pub table Placement | label: Str {
   pasted            | "inline"
 }
 
+// How a file was matched to its pages. `caveat` tells the letterer that it was a guess.
+pub table Basis | caveat: Str {
+  unmatched     | ""
+  file_name     | ""
+  only_page     | ""
+  order         | "matched by order"
+  only_file     | "one file for several pages"
+}
+
 // A file that may be the art for a page.
 pub data File {
   name: Text = "",  // empty if the sender gave it none
   placement: Placement,
   is_damaged: Bool = false,
-  pages: List<Int> = [],  // the pages that it was matched to
+  pages: List<Int> = [],  // the pages that it was matched to, which the subject may not name
+  basis: Basis = :unmatched,
 }
 
 pub data Message {

@@ -1,0 +1,48 @@
+// Reads what a file's name says about it.
+import ./pages { Span }
+import ./tokens
+
+// Returns the name without its extension, and the extension in lower case. The 4 of "p.4" isn't
+// one.
+pub fn split(name: Str) -> (Str, Text?) {
+  (stem, some(extension)) = name.cut_last('.') else return (name, none)
+  is_extension = extension.bytes.all(byte => byte.is_letter() or byte.is_digit())
+    and (extension.get(0) is some(first) and first.is_letter())
+  if is_extension { (stem, extension.lower_ascii()) } else { (name, none) }
+}
+
+// The number after one of these counts versions, issues or the images that a program has made.
+const counters: List<Text> = [
+  "v", "ver", "version", "r", "rev", "revision", "issue", "copy", "image", "img", "dsc", "photo",
+  "scan", "screenshot", "pastedgraphic", "untitled", "unnamed", "attachment",
+]
+
+// Returns the last number that could be a page, as in "Nightjar_012_04_v2", or the last two if
+// they're a spread, as in "Nightjar_04-05".
+pub fn last_number(stem: Str) -> Span? {
+  var found: Span? = none, is_counter = false, is_after_dash = false
+  for token in tokens.split(stem) {
+    match token.kind {
+      :word(word) => {
+        is_counter = counters.has(word)
+        is_after_dash = false
+      }
+      :mark(mark) => {
+        if mark == '(' { is_counter = true }  // A second download is saved as "name (1)".
+        is_after_dash = false
+      }
+      :dash => is_after_dash = token.is_joined
+      :number(number) => {
+        if not is_counter {
+          is_spread = is_after_dash and found?.last == number - 1
+          found = Span { first: if is_spread { number - 1 } else { number }, last: number }
+        }
+
+        is_counter = false
+        is_after_dash = false
+      }
+    }
+  }
+
+  found
+}

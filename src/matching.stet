@@ -1,0 +1,117 @@
+// Works out which of a message's files is which page.
+import ./file_names
+import ./messages { Basis, File, Placement }
+import ./pages { PageCount, Span }
+import ./subjects
+
+// Sets each file's `pages` and `basis`. Attached files and inline images are matched separately,
+// since a message may have a page in both forms.
+pub fn match_files(edit files: List<File>, subject: Str, page_count: PageCount) {
+  spans = subjects.spans(subject)
+  for placement in Placement.all {
+    match_by_name(edit files, placement, spans, page_count)
+    keep_narrowest(edit files, placement)
+    match_rest(edit files, placement, spans, page_count)
+  }
+}
+
+// A name like "p04" is always believed. One like "Nightjar_04" is if the subject agrees.
+fn match_by_name(
+  edit files: List<File>,
+  placement: Placement,
+  spans: [Span],
+  page_count: PageCount,
+) {
+  numbers_are_pages = not numbers_count_files(files, placement, spans)
+  for edit file in files {
+    if file.placement != placement { continue }
+    (stem, _) = file_names.split(file.name)
+    var named = subjects.spans(stem)
+    if named.is_empty() and numbers_are_pages and file_names.last_number(stem) is some(number) {
+      if covers(spans, number.first) and covers(spans, number.last) { named.push(number) }
+    }
+
+    if named.is_empty() { continue }
+    file.pages = pages.in_issue(named, page_count)
+    file.basis = :file_name
+  }
+}
+
+// In "pages 2-3" with art1.tif and art2.tif, the 2 isn't page 2.
+fn numbers_count_files(files: [File], placement: Placement, spans: [Span]) -> Bool {
+  group = files.filter(file => file.placement == placement)
+  not covers(spans, 1)
+    and as_written(spans, Set(), group.size + 1).size == group.size
+    and group.any(file => file_names.last_number(file_names.split(file.name).0) == Span.single(1))
+}
+
+// Beside pages4-7.pdf, p5.tif is the one for page 5.
+fn keep_narrowest(edit files: List<File>, placement: Placement) {
+  var narrowest = Map<Int, Int>()
+  for file in files {
+    if file.placement != placement { continue }
+    for page in file.pages {
+      edit width = narrowest.get_or_insert(page, file.pages.size)
+      width = min(width, file.pages.size)
+    }
+  }
+
+  for edit file in files {
+    width = file.pages.size
+    if file.placement == placement { file.pages.retain(page => narrowest.get(page) == width) }
+  }
+}
+
+// Matches the files whose names don't help. If their number fits nothing, they stay unmatched.
+fn match_rest(edit files: List<File>, placement: Placement, spans: [Span], page_count: PageCount) {
+  var rest = List<Size>()
+  for index, file in files {
+    if file.placement == placement and file.basis is :unmatched { rest.push(index) }
+  }
+
+  taken = Set.of(files.filter(file => file.placement == placement).flat_map(file => file.pages))
+  if as_written(spans, Set(), 2) is [page] {
+    if taken.has(page) { return }
+    for index in rest {
+      assign(edit files[index], [Span.single(page)], :only_page, page_count)
+    }
+
+    return
+  }
+
+  // Inline images may show all the pages, or only those that aren't attached.
+  for skipped in [taken, Set.of(files.flat_map(file => file.pages))] {
+    open = as_written(spans, skipped, rest.size + 1)
+    if open.size != rest.size { continue }
+    for position, index in rest {
+      assign(edit files[index], [Span.single(open[position])], :order, page_count)
+    }
+
+    return
+  }
+
+  if rest is [index] and files.count(file => file.placement == placement) == 1 {
+    assign(edit files[index], spans, :only_file, page_count)
+  }
+}
+
+fn assign(edit file: File, spans: [Span], basis: Basis, page_count: PageCount) {
+  file.pages = pages.in_issue(spans, page_count)
+  file.basis = basis
+}
+
+// Returns up to `limit` different pages in the subject's order. Pages outside the issue are kept,
+// so that the files for the others still line up.
+fn as_written(spans: [Span], skipped: Set<Int>, limit: Int) -> List<Int> {
+  var found = Set<Int>()
+  for span in spans {
+    for page in span.first..=span.last {
+      if found.size == limit { return found.keys() }
+      if not skipped.has(page) { _ = found.add(page) }
+    }
+  }
+
+  found.keys()
+}
+
+fn covers(spans: [Span], page: Int) -> Bool { spans.any(span => span.has(page)) }

@@ -1,0 +1,50 @@
+// Returns the pages of each file, attached ones first. The names are separated by spaces.
+fn matched(subject: Str, attached: Str, pasted: Str = "") -> List<List<Int>> {
+  var files = attached.words().map(name => File { name, placement: :attached })
+    + pasted.words().map(name => File { name, placement: :pasted })
+  match_files(edit files, subject, 22)
+  files.map(file => file.pages)
+}
+
+test "names decide before order does" {
+  expect matched("pages 4-6", "p6.tif page_04.tif NJ_012_05_v2.tif") == [[6], [4], [5]]
+  expect matched("pages 4-7", "NJ_06-07.tif pp4-5.pdf") == [[6, 7], [4, 5]]
+  expect matched("pages 4-7", "p5.tif") == [[5]]
+  expect matched("p2 rev", "NJ_01.tif NJ_02.tif") == [[], [2]]
+  expect matched("pages 4-6", "pages4-6.pdf p5.tif") == [[4, 6], [5]]
+}
+
+test "a file that's named for another page isn't passed off as the subject's" {
+  expect matched("p12 rev", "p11.tif") == [[11]]
+  expect matched("p12 rev", "p99.tif") == [[]]
+}
+
+test "other files follow the subject's order" {
+  expect matched("pp. 9, 3", "a.tif b.tif") == [[9], [3]]
+  expect matched("pages 4-6", "a.tif p4.tif b.tif") == [[5], [4], [6]]
+  expect matched("pages 2-3", "art1.tif art2.tif") == [[2], [3]]
+  expect matched("pages 3-4", "", "image002.png image003.png") == [[3], [4]]
+  expect matched("pp. 99, 22-23", "a.tif b.tif c.tif") == [[], [22], []]
+}
+
+test "inline images may repeat the attached pages, or add to them" {
+  expect matched("pages 4-5", "a.tif b.tif", "c.png d.png") == [[4], [5], [4], [5]]
+  expect matched("pages 4-6", "p5.tif", "a.png b.png") == [[5], [4], [6]]
+  expect matched("p12 rev", "final.tif", "p12.png") == [[12], [12]]
+}
+
+test "a lone file stands for all the pages" {
+  expect matched("pages 4-7", "revised.pdf") == [[4, 5, 6, 7]]
+  expect matched("pages 21-9223372036854775807", "revised.pdf") == [[21, 22]]
+}
+
+test "a lone page may be any of the files, unless one is named for it" {
+  expect matched("p12 rev", "a.tif b.tif") == [[12], [12]]
+  expect matched("p12 rev", "reference.jpg p12.tif") == [[], [12]]
+}
+
+test "nothing is guessed if the numbers don't fit" {
+  expect matched("pages 4-7", "a.tif b.tif c.tif") == [[], [], []]
+  expect matched("pages 4-7", "p4.tif reference.jpg") == [[4], []]
+  expect matched("Lunch?", "menu.pdf") == [[]]
+}
