@@ -17,6 +17,8 @@ pub table Basis | caveat: Str {
 // A file that may be the art for a page.
 pub data File {
   name: Text = "",  // empty if the sender gave it none
+  extension: Text = "",
+  size: Size = 0,
   placement: Placement,
   is_damaged: Bool = false,
   pages: List<Int> = [],  // the pages that it was matched to, which the subject may not name
@@ -24,6 +26,8 @@ pub data File {
 }
 
 pub data Message {
+  subject: Text = "",
+  sender: Text = "",
   date: Moment?,
   pages: List<Int>,  // the pages that the subject names
   files: List<File>,

@@ -1,0 +1,133 @@
+// Reads one message: its subject, its date and the files that may be pages.
+import zone
+import extra/mbox
+import extra/mime
+import ./file_names
+import ./matching
+import ./messages { File, Message, Placement }
+import ./pages { PageCount }
+import ./subjects
+import ./tokens
+
+// `contents` has the decoded bytes of each of the message's files.
+pub data Mail { message: Message, contents: List<List<u8>> }
+
+pub fn read(raw: mbox.Message, page_count: PageCount) -> Mail {
+  claim result.message.pages == subjects.parse(result.message.subject, page_count)
+
+  (root, problems) = mime.parse(raw.bytes, mime.Limits {})
+  subject = root.headers.get_text("subject") else ""
+  named = subjects.parse(subject, page_count)
+  sender = root.headers.get_text("from") else raw.sender
+  date = sent_at(root.headers) else raw.received_at
+
+  // With no closing boundary, a part that runs to the end of the message may be half a file.
+  cut_at = if problems.has(:missing_final_boundary) { raw.bytes.trim_end().size } else { none }
+  var files = List<File>(), contents = List<List<u8>>()
+  for (file, bytes) in take page_files(root, cut_at, named, page_count) {
+    files.push(file)
+    contents.push(bytes)
+  }
+
+  matching.match_files(edit files, subject, page_count)
+  Mail { message: Message { subject, sender, date, pages: named, files }, contents }
+}
+
+// RFC 5322 says to take an unknown time zone as UTC.
+fn sent_at(headers: mime.Headers) -> Moment? {
+  date = try zone.parse_email_date(try headers.get_text("date"))
+  if date.moment() is some(moment) { return moment }
+  if date.moment_in(zone.Zone.new_utc()) is :unique(moment) { moment } else { none }
+}
+
+// Looks inside a forwarded message too, unless its own subject names other pages.
+fn page_files(
+  message: mime.Part,
+  cut_at: Size?,
+  named: [Int],
+  page_count: PageCount,
+) -> List<(File, List<u8>)> {
+  var found = List<(File, List<u8>)>()
+  for part in message.attachments() {
+    if part.parts is [forwarded] {
+      its_pages = subjects.parse(forwarded.headers.get_text("subject") else "", page_count)
+      if its_pages.is_empty() or its_pages == named {
+        found.append(page_files(forwarded, cut_at, named, page_count))
+      }
+    } else if may_be_page(part.headers) {
+      found.push(decode(part, cut_at is some(end) and part.end >= end))
+    }
+  }
+
+  found
+}
+
+fn decode(part: mime.Part, is_cut_off: Bool) -> (File, List<u8>) {
+  var file = File {
+    name: part.headers.file_name() else "",
+    extension: extension(part.headers),
+    placement: placement(part.headers),
+    is_damaged: true,
+  }
+
+  bytes = part.decoded_body_strict() catch _ { return (file, []) }
+  file.size = bytes.size
+  file.is_damaged = is_cut_off or bytes.is_empty()
+  (file, bytes)
+}
+
+// Art comes in too many formats to list, so these are the things that aren't art.
+const other_types: List<Text> = [
+  "application/pgp-signature", "application/pgp-keys", "application/pkcs7-signature",
+  "application/x-pkcs7-signature", "application/applefile", "application/ms-tnef",
+  "text/x-moz-deleted",
+]
+
+const other_extensions: List<Text> = [
+  "txt", "rtf", "doc", "docx", "odt", "xls", "xlsx", "csv", "htm", "html", "vcf", "ics", "asc",
+  "p7s", "eml",
+]
+
+fn may_be_page(headers: mime.Headers) -> Bool {
+  kind = headers.content_type()
+  if other_types.has(kind) or kind.starts_with("message/") or kind.starts_with("multipart/") {
+    return false
+  }
+
+  name = headers.file_name() else return not kind.starts_with("text/")
+  is_decoration = placement(headers) is :pasted
+    and subjects.spans(name).is_empty()
+    and tokens.split(name).any(token => token.kind is :word("logo" | "signature" | "icon"))
+  not is_decoration and not other_extensions.has(extension(headers))
+}
+
+// Only an image can be pasted. Apple Mail marks an attached PDF as inline, for example.
+fn placement(headers: mime.Headers) -> Placement {
+  if not headers.content_type().starts_with("image/") { return :attached }
+  disposition = headers.get("content-disposition") else {
+    is_plain_file = headers.get("content-id") is none and headers.file_name() is not none
+    return if is_plain_file { :attached } else { :pasted }
+  }
+
+  if disposition.cut(';').0.trim().equals_no_case_ascii("inline") { :pasted } else { :attached }
+}
+
+fn extension(headers: mime.Headers) -> Text {
+  name = headers.file_name() else ""
+  file_names.split(name).1 else usual_extension(headers.content_type())
+}
+
+table usual_extension(content_type: Str) -> Str {
+  "image/png"                 => "png"
+  "image/jpeg"                => "jpg"
+  "image/tiff"                => "tif"
+  "image/gif"                 => "gif"
+  "image/webp"                => "webp"
+  "image/bmp"                 => "bmp"
+  "image/heic"                => "heic"
+  "image/svg+xml"             => "svg"
+  "image/vnd.adobe.photoshop" => "psd"
+  "application/pdf"           => "pdf"
+  "application/zip"           => "zip"
+  else                        => "bin"
+}

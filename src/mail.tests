@@ -1,0 +1,75 @@
+import time
+import ./samples { attached, multipart, part, pasted }
+
+fn read_text(text: Str, received_at: Moment? = none) -> Mail {
+  read(mbox.Message { bytes: copy text.bytes, received_at }, 22)
+}
+
+fn files_of(parts: [Text]) -> List<File> {
+  read_text(multipart("Subject: p4", parts)).message.files
+}
+
+test "an encoded or folded subject is read" {
+  subject = each("=?utf-8?Q?pages_4=E2=80=935?=", "pages\n 4-5")
+  expect read_text("Subject: {subject}\n\nHello\n").message.pages == [4, 5]
+}
+
+test "the date comes from the header, or else from the mailbox" {
+  noon = time.parse("2027-01-05T12:00:00Z")
+  date = each("Tue, 5 Jan 2027 07:00:00 -0500", "5 Jan 2027 12:00", "5 Jan 2027 12:00 XYZ")
+  expect read_text("Date: {date}\n\n", Moment.epoch()).message.date == noon
+  expect read_text("Date: soon\n\n", noon).message.date == noon
+  expect read_text("Subject: p4\n\n").message.date is none
+}
+
+table Sample   | headers: Str                                        | placement: Placement              | extension: Str {
+  gmail        | "Content-Type: image/png\nContent-Disposition: ATTACHMENT\nContent-ID: <a>" | :attached | "png"
+  only_named   | "Content-Type: image/tiff; name=a.TIFF"             | :attached                         | "tiff"
+  inline_pdf   | "Content-Type: application/pdf\nContent-Disposition: inline" | :attached                | "pdf"
+  untyped      | "Content-Disposition: attachment; filename=\"../../a.psd\"" | :attached                 | "psd"
+  unknown      | "Content-Type: application/octet-stream"            | :attached                         | "bin"
+  inline_image | "Content-Type: image/png\nContent-Disposition: Inline; filename=a.png" | :pasted        | "png"
+  by_id        | "Content-Type: image/jpeg; name=a\nContent-ID: <a>" | :pasted                           | "jpg"
+  bare_image   | "Content-Type: image/gif"                           | :pasted                           | "gif"
+}
+
+test "attached files are told from inline images" {
+  sample = each(Sample.all)
+  expect files_of([part(sample.headers, "art")]).map(file => (file.placement, file.extension))
+    == [(sample.placement, sample.extension)]
+}
+
+test "notes, signatures and logos aren't pages" {
+  headers = each(
+    "Content-Type: application/octet-stream; name=\"p4 script.docx\"",
+    "Content-Type: application/pgp-signature",
+    "Content-Type: text/calendar",
+    "Content-Type: image/png\nContent-Disposition: inline; filename=Company-Logo.png",
+  )
+
+  expect files_of([part(headers, "other")]) == []
+}
+
+test "a message may be nothing but its file" {
+  expect read_text("Subject: p4\n{attached("a.tif", "art")}").contents == [copy "art".bytes]
+}
+
+test "a forwarded message's files count, unless it's about other pages" {
+  (subject, count) = each(("p4 final", 1), ("art", 1), ("p5", 0))
+  forwarded = multipart("Subject: {subject}", [attached("a.tif", "art")], "inner")
+  expect files_of(["Content-Type: message/rfc822\n\n{forwarded}"]).size == count
+}
+
+test "a file that's empty, garbled or cut off is damaged" {
+  garbled = attached("a.tif", "art").replace("YXJ0", "YX!*0")
+  expect files_of([attached("a.tif", ""), garbled, pasted("art")]).map(file => file.is_damaged)
+    == [true, true, false]
+
+  whole = multipart("Subject: p4", [pasted("art"), pasted("artart")])
+  cut = whole.trim_suffix(each("YXJ0\n--outer--\n", "--outer--\n"))
+  expect read_text(cut).message.files.map(file => file.is_damaged) == [false, true]
+}
+
+test "a file's bytes are unchanged" (bytes: List<u8>) {
+  expect read_text(multipart("Subject: p4", [attached("a.tif", bytes)])).contents == [bytes]
+}

@@ -1,0 +1,25 @@
+// Builds mail for the tests.
+import codec
+
+pub fn part(headers: Str, contents: [u8]) -> Text {
+  "{headers}\nContent-Transfer-Encoding: base64\n\n{codec.base64(contents)}\n"
+}
+
+pub fn attached(name: Str, contents: [u8]) -> Text {
+  part("Content-Type: image/tiff\nContent-Disposition: attachment; filename=\"{name}\"", contents)
+}
+
+pub fn pasted(contents: [u8]) -> Text {
+  part(
+    "Content-Type: image/png\nContent-Disposition: inline\nContent-ID: <art@example.com>",
+    contents,
+  )
+}
+
+// Returns a message that has some text and then these parts.
+pub fn multipart(headers: Str, parts: [Text], boundary: Str = "outer") -> Text {
+  var text = "{headers}\nContent-Type: multipart/mixed; boundary={boundary}\n\n"
+  text += "--{boundary}\n\nHere you go.\n"
+  for each_part in parts { text += "--{boundary}\n{each_part}" }
+  text + "--{boundary}--\n"
+}
