@@ -1,6 +1,6 @@
 // Page numbers, and runs of them.
 
-pub type PageCount = Int where it >= 1
+pub type PageCount = Int where it >= 1, "must be at least 1"
 
 // A run of pages that includes both ends, such as 4-7. It may reach outside the issue.
 pub data Span { first: Int, last: Int } where 0 <= first <= last

@@ -23,3 +23,9 @@ pub fn multipart(headers: Str, parts: [Text], boundary: Str = "outer") -> Text {
   for each_part in parts { text += "--{boundary}\n{each_part}" }
   text + "--{boundary}--\n"
 }
+
+// Returns a mailbox's entry for a message that was sent at noon on that day of January.
+pub fn entry(day: Int, subject: Str, parts: [Text]) -> Text {
+  headers = "From: Ann\nDate: {day} Jan 2027 12:00 +0000\nSubject: {subject}"
+  "From ann@example.com Sun Jan 31 00:00:00 2027\n{multipart(headers, parts)}\n"
+}

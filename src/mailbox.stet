@@ -1,0 +1,39 @@
+// Reads an exported mailbox. Weeks of art may not fit in memory, so the first pass only keeps a
+// description of each message, and a message is read again if its files are needed.
+import io
+import system
+import extra/mbox
+import ./mail
+import ./messages { Message }
+import ./pages { PageCount }
+
+pub type Mailbox {
+  pub readonly messages: List<Message>,
+  offsets: List<Size>,  // where each message starts in the file, and then where the last one ends
+  file: io.File,
+  page_count: PageCount,
+}
+
+pub fn open(path: Path, page_count: PageCount) -> Mailbox {
+  file = io.open(path)
+  var reader = mbox.Reader.new(), at: Size = 0
+  reader.max_message_bytes = system.no_limit
+  var found = List<Message>(), offsets: List<Size> = [0]
+  while reader.next(() => file.next_at(edit at)) is some(raw) {
+    found.push(mail.read(raw, page_count).message)
+    offsets.push(reader.offset())
+  }
+
+  Mailbox { messages: found, offsets, file, page_count }
+}
+
+// Returns the bytes of each of a message's files. Fails if it's no longer the same message.
+pub fn Mailbox.contents(self, index: Size) -> List<List<u8>> {
+  start = @offsets[index]
+  bytes = @file.read_exact(start, @offsets[index + 1] - start) else fail @file.error(:changed)
+  parsed = mbox.parse(bytes) catch _ { fail @file.error(:changed) }
+  [raw] = parsed else fail @file.error(:changed)
+  again = mail.read(raw, @page_count)
+  if again.message != @messages[index] { fail @file.error(:changed) }
+  again.contents
+}

@@ -1,0 +1,88 @@
+// These tests run the real main on a simulated machine.
+import server/scenarios { CommandResult, check_concurrent, read_file, run_command, write_file }
+import ./samples { attached, entry, pasted }
+
+fn with_mailbox(entries: [Text], scene: fn()) {
+  text = entries.join("")
+  scenarios.run(main, autostart: false, files: [("mail", text.bytes)], scene)
+}
+
+fn weeks_of_mail() -> List<Text> {
+  [
+    entry(9, "p5 rev", [pasted("5 preview"), attached("final.tif", "5 new")]),
+    entry(2, "pages 4-5", [pasted("4 old"), pasted("5 old")]),
+    entry(3, "Lunch?", [attached("menu.tif", "menu")]),
+    entry(4, "pp. 1, 9", [attached("NJ_09.tif", "9"), attached("NJ_01.tif", "1")]),
+  ]
+}
+
+test "the current pages are written, and the missing ones are listed" with scenarios {
+  with_mailbox(weeks_of_mail(), () => {
+    stdout = """
+      page-01.tif  attached NJ_01.tif in "pp. 1, 9" (Ann, 2027-01-04 12:00 UTC)
+      page-04.png  inline file in "pages 4-5" (Ann, 2027-01-02 12:00 UTC) [matched by order]
+      page-05.tif  attached final.tif in "p5 rev" (Ann, 2027-01-09 12:00 UTC)
+      page-09.tif  attached NJ_09.tif in "pp. 1, 9" (Ann, 2027-01-04 12:00 UTC)
+      Wrote 4 of 10 pages.
+      Never received: 2-3, 6-8, 10
+
+      """
+
+    expect run_command("mail --pages 10 --out art") == CommandResult { exit_code: 1, stdout }
+    expect read_file("art/page-01.tif") == "1"
+    expect read_file("art/page-04.png") == "4 old"
+    expect read_file("art/page-05.tif") == "5 new"
+    expect read_file("art/page-05.png") is none
+    expect read_file("art/page-09.tif") == "9"
+  })
+}
+
+test "a complete issue exits with 0, and a subject can't control the terminal" with scenarios {
+  with_mailbox([entry(1, "p1 =?utf-8?Q?=1B[2J=0A!?=", [pasted("1")])], () => {
+    source = "\"p1 \u{fffd}[2J\u{fffd}!\" (Ann, 2027-01-01 12:00 UTC)"
+    expect run_command("mail -p 1 -o art")
+      == CommandResult { stdout: "page-01.png  inline file in {source}\nWrote 1 of 1 page.\n" }
+  })
+}
+
+test "an empty mailbox has no pages" with scenarios {
+  with_mailbox([], () => {
+    expect run_command("mail -p 22 -o art")
+      == CommandResult { exit_code: 1, stdout: "Wrote 0 of 22 pages.\nNever received: 1-22\n" }
+  })
+}
+
+test "a folder that's in use is left alone" with scenarios {
+  with_mailbox(weeks_of_mail(), () => {
+    write_file("art/page-05.tif", "lettered")
+    stderr = "latest-pages: --out must be a new or empty folder\n"
+    expect run_command("mail -p 10 -o art") == CommandResult { exit_code: 2, stderr }
+    expect read_file("art/page-05.tif") == "lettered"
+    expect read_file("art/page-01.tif") is none
+
+    write_file("fresh/.DS_Store", "")
+    expect run_command("mail -p 10 -o fresh").exit_code == 1
+  })
+}
+
+test "bad arguments and bad mailboxes exit with 2" with scenarios {
+  (arguments, complaint) = each(
+    ("mail -p 0 -o art", "must be at least 1"),
+    ("mail -o art", "--pages"),
+    ("absent -p 22 -o art", "no such file"),
+    ("notes -p 22 -o art", "mbox"),
+  )
+
+  with_mailbox([], () => {
+    write_file("notes", "Dear Ann,\n")
+    outcome = run_command(arguments)
+    expect outcome.exit_code == 2 and outcome.stdout == "" and outcome.stderr.contains(complaint)
+  })
+}
+
+test "two runs never mix their pages in one folder" with scenarios {
+  with_mailbox(weeks_of_mail(), () => {
+    write_file("other", entry(1, "p2", [pasted("2")]))
+    check_concurrent("mail -p 10 -o art", "other -p 10 -o art")
+  })
+}

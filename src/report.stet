@@ -1,0 +1,40 @@
+// Tells the letterer where each page came from, and which pages are missing.
+import printf
+import zone
+import ./choices { Choice, Plan }
+import ./folder
+import ./messages { File, Message }
+import ./pages { PageCount, Span }
+
+pub fn text(mailbox: [Message], plan: Plan, page_count: PageCount) -> Text {
+  var lines = plan.chosen.map(choice => source_line(mailbox, choice, page_count))
+  lines.push("Wrote {plan.chosen.size} of {page_count.with_noun("page", "pages")}.")
+  if not plan.missing.is_empty() { lines.push("Never received: {span_list(plan.missing)}") }
+
+  // Subjects and names are whatever their senders chose, which may include terminal escapes.
+  lines.map(line => printf.replace_control_chars(line) + "\n").join("")
+}
+
+fn source_line(mailbox: [Message], choice: Choice, page_count: PageCount) -> Text {
+  message = mailbox[choice.message]
+  file = message.files[choice.file]
+  name = folder.page_name(choice.page, file, page_count)
+  caveat = if file.basis.caveat.is_empty() { "" } else { " [{file.basis.caveat}]" }
+  "{name}  {describe_file(file)} in {describe_message(message)}{caveat}"
+}
+
+fn describe_file(file: File) -> Text {
+  name = if file.name.is_empty() { "file" } else { file.name }
+  "{file.placement.label} {name}"
+}
+
+fn describe_message(message: Message) -> Text {
+  date = message.date.map(moment => zone.format("%Y-%m-%d %H:%M UTC", moment)) else "no date"
+  "\"{message.subject}\" ({message.sender}, {date})"
+}
+
+fn span_list(spans: [Span]) -> Text {
+  spans
+    .map(span => if span.first == span.last { "{span.first}" } else { "{span.first}-{span.last}" })
+    .join(", ")
+}
