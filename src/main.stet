@@ -2,6 +2,7 @@ import cli
 import io
 import extra/mbox
 import ./choices
+import ./doubts
 import ./folder
 import ./mailbox
 import ./pages { PageCount }
@@ -26,8 +27,9 @@ fn run(options: Options) -> Bool {
   source = mailbox.open(options.mailbox.path(), options.pages)
   plan = choices.plan(source.messages, options.pages)
   folder.write_pages(options.out.path(), source, plan.chosen, options.pages)
-  io.write_stdout(report.text(source.messages, plan, options.pages))
-  plan.missing.is_empty()
+  to_check = doubts.find(source.messages, plan.chosen, options.pages)
+  io.write_stdout(report.text(source.messages, plan, to_check, options.pages))
+  plan.missing.is_empty() and to_check.is_empty()
 }
 
 fn main() -> u8 {

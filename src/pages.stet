@@ -60,3 +60,17 @@ pub fn gaps(present: [Int], page_count: PageCount) -> List<Span> {
   if previous < page_count { spans.push(Span { first: previous + 1, last: page_count }) }
   spans
 }
+
+// Joins neighboring pages, so that 4, 5, 6, 9 becomes 4-6, 9.
+pub fn runs(pages: [Int]) -> List<Span> {
+  var spans = List<Span>()
+  for page in pages {
+    if spans.last() is some(run) and run.last == page - 1 {
+      spans[spans.size - 1] = Span { first: run.first, last: page }
+    } else {
+      spans.push(Span.single(page))
+    }
+  }
+
+  spans
+}

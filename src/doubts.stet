@@ -1,0 +1,79 @@
+// Finds the messages that the letterer should look at before trusting the chosen pages.
+import ./choices { Choice }
+import ./messages { Message }
+import ./pages { PageCount }
+import ./subjects
+
+pub table Reason    | text: Str {
+  no_file           | "has no page files"
+  unmatched         | "has files, but none could be matched to the page"
+  damaged           | "has a damaged file, which wasn't used"
+  not_in_subject    | "has a file named for the page, but its subject doesn't name it"
+  several_files     | "has several files for the page, and the first was used"
+  unused_attachment | "has an attachment that couldn't be matched, so an inline image was used"
+  no_date           | "has no date, so it counts as the oldest"
+  outside_issue     | "names a page that's outside the issue"
+}
+
+// `pages` is empty if the doubt is about the whole message.
+pub data Doubt { message: Size, reason: Reason, pages: List<Int> = [] }
+
+pub fn find(mailbox: [Message], chosen: [Choice], page_count: PageCount) -> List<Doubt> {
+  by_page = Map.of(chosen, choice => (choice.page, choice))
+  var doubts = List<Doubt>()
+  for index, message in mailbox {
+    var pages_by_reason = Map<Reason, List<Int>>()
+    for page in mentioned_pages(message) {
+      reason = page_doubt(mailbox, index, page, by_page.get(page)) else continue
+      pages_by_reason.get_or_insert(reason, []).push(page)
+    }
+
+    for reason, affected in pages_by_reason {
+      doubts.push(Doubt { message: index, reason, pages: affected })
+    }
+
+    if message.date is none and not message.pages.is_empty() {
+      doubts.push(Doubt { message: index, reason: :no_date })
+    }
+
+    if subjects.spans(message.subject).any(span => span.first < 1 or span.last > page_count) {
+      doubts.push(Doubt { message: index, reason: :outside_issue })
+    }
+  }
+
+  doubts
+}
+
+fn mentioned_pages(message: Message) -> List<Int> {
+  var mentioned = message.pages + message.files.flat_map(file => file.pages)
+  mentioned.sort()
+  mentioned.dedup()
+  mentioned
+}
+
+// A message that a later one has replaced leaves no doubt about the page.
+fn page_doubt(mailbox: [Message], index: Size, page: Int, current: Choice?) -> Reason? {
+  if current is some(choice) {
+    if choice.message == index { return doubt_about(choice, mailbox[index]) }
+    if choices.is_later(mailbox, choice.message, index) { return none }
+  }
+
+  why_passed_over(mailbox[index], page)
+}
+
+fn why_passed_over(message: Message, page: Int) -> Reason {
+  if not message.pages.has(page) { return :not_in_subject }
+  if message.files.is_empty() { return :no_file }
+  if message.files.any(file => file.is_damaged and file.pages.has(page)) { return :damaged }
+  :unmatched
+}
+
+fn doubt_about(choice: Choice, message: Message) -> Reason? {
+  used = message.files[choice.file]
+  candidates = message.files.filter(file => file.pages.has(choice.page))
+  if candidates.any(file => file.is_damaged) { return :damaged }
+  if candidates.count(file => file.placement == used.placement) > 1 { return :several_files }
+
+  has_spare = message.files.any(file => file.placement is :attached and file.basis is :unmatched)
+  if used.placement is :pasted and has_spare { :unused_attachment } else { none }
+}
