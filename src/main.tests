@@ -100,3 +100,57 @@ test "a complete issue that has something to check exits with 1" with scenarios 
     ]
   })
 }
+
+type Day = Int where 1 <= it <= 4
+type Page = Int where 1 <= it <= 7
+
+// A message for the model. The issue has 6 pages, and a file may be for a page that isn't named.
+data Sent { day: Day, named: List<Page>, attached: List<Page>, pasted: List<Page> }
+
+fn Sent.entry(self, index: Int) -> Text {
+  inline_parts = @pasted.map(
+    page => samples.part(
+      "Content-Type: image/png\nContent-Disposition: inline; filename=p{page}.png",
+      "{index}:{page}",
+    )
+  )
+
+  attached_parts = @attached.map(page => attached("p{page}.tif", "{index}:{page}"))
+  subject = "pp. {@named.map(page => "{page}").join(", ")}"
+  entry(@day, subject, inline_parts + attached_parts)
+}
+
+// Goes through the mail in the order it was sent. Returns the page's .tif and its .png.
+fn expected_files(sent: [Sent], page: Page) -> (Text?, Text?) {
+  var files: (Text?, Text?) = (none, none)
+  for day in 1..=4 {
+    for index, message in sent {
+      if message.day != day or not message.named.has(page) or page > 6 { continue }
+      if message.pasted.has(page) { files = (none, "{index}:{page}") }
+      if message.attached.has(page) { files = ("{index}:{page}", none) }
+    }
+  }
+
+  files
+}
+
+test "the folder matches a simple model" (sent: List<Sent>) with scenarios {
+  var entries = List<Text>()
+  for index, message in sent { entries.push(message.entry(index)) }
+  with_mailbox(entries, () => {
+    expect run_command("mail -p 6 -o art").stderr == ""
+    for page in 1..=7 {
+      expect (read_file("art/page-0{page}.tif"), read_file("art/page-0{page}.png"))
+        == expected_files(sent, page)
+    }
+  })
+}
+
+test "a full disk is reported, and leaves no part of a page" with scenarios {
+  with_mailbox(weeks_of_mail(), () => {
+    scenarios.set_disk_fault(:full)
+    outcome = run_command("mail -p 10 -o art")
+    expect outcome.exit_code == 2 and outcome.stdout == ""
+    expect read_file("art/page-01.tif") is none
+  })
+}

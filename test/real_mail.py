@@ -1,0 +1,62 @@
+#!/usr/bin/env python3
+# Runs the built program on mailboxes that Python's own mail library wrote.
+import mailbox
+import os
+import random
+import subprocess
+from datetime import datetime, timedelta, timezone
+from email.message import EmailMessage
+from email.utils import format_datetime
+from pathlib import Path
+
+rng = random.Random(1)
+
+
+def message(subject, hours, attached=(), pasted=()):
+    zone = timezone(timedelta(hours=rng.randint(-11, 12)))
+    sent = datetime(2027, 1, 1, tzinfo=timezone.utc) + timedelta(hours=hours)
+    mail = EmailMessage()
+    mail["From"] = "Zoë <zoe@example.com>"
+    mail["Subject"] = subject
+    mail["Date"] = format_datetime(sent.astimezone(zone))
+    mail.set_content("Hello.\nFrom now on, use these.\n")
+    mail.add_alternative("<p>Hello.</p>", subtype="html")
+    for number, art in enumerate(pasted):
+        mail.get_payload()[1].add_related(art, "image", "png", cid=f"<{number}@example.com>")
+    for name, art in attached:
+        mail.add_attachment(art, "image", "tiff", filename=name)
+    return mail
+
+
+def run(name, messages, page_count):
+    box = mailbox.mbox(f"{name}.mbox")
+    for mail in messages:
+        box.add(mail)
+    box.close()
+    command = [os.environ["PROGRAM"], f"{name}.mbox", "--pages", str(page_count), "--out", name]
+    done = subprocess.run(command, capture_output=True, text=True)
+    assert done.stderr == "", done.stderr
+    return done, {path.name: path.read_bytes() for path in Path(name).iterdir()}
+
+
+done, files = run("small", [
+    message("p5 rev", 3, attached=[("finál.tif", b"5 new")], pasted=[b"5 preview"]),
+    message("pages 4–6 revised", 2, pasted=[b"4", b"5", b"6"]),
+    message("pp. 4, 9", 1, attached=[("p9.tif", b"9"), ("p4.tif", b"4 old")]),
+], 10)
+assert files == {
+    "page-04.png": b"4", "page-05.tif": b"5 new", "page-06.png": b"6", "page-09.tif": b"9",
+}, files
+assert done.returncode == 1
+assert done.stdout.endswith("Wrote 4 of 10 pages.\nNever received: 1-3, 7-8, 10\n"), done.stdout
+
+# A graphic novel with 2,000 revisions in no order, and one page of 20 MB.
+revisions = [(hour, hour % 200 + 1, rng.randbytes(10_000)) for hour in range(2000)]
+revisions.append((2000, 7, rng.randbytes(20_000_000)))
+expected = {f"page-{page:03}.tif": art for _, page, art in revisions}
+rng.shuffle(revisions)
+done, files = run("large", (
+    message(f"p{page} rev", hour, attached=[("art.tif", art)]) for hour, page, art in revisions
+), 200)
+assert files == expected
+assert done.returncode == 0 and done.stdout.endswith("Wrote 200 of 200 pages.\n"), done.stdout
