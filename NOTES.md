@@ -2,7 +2,10 @@
 
 ## Open questions about the spec
 - **What if the latest message that names a page has no file for it?** A reply such as "Re: p12 rev" that only says thanks is one. The spec takes the page from the latest message that names it, and that one has nothing to give. So the page comes from the latest message that does have a file for it, and the later message is pointed out.
-- **Which file is which page, when a subject names several?** The spec doesn't say. File names decide where they can, and otherwise the order of the files does.
+- **Which file is which page, when a subject names several?** The spec doesn't say. File names decide where they can, and otherwise the order of the files does. If the number of files doesn't fit, nothing is guessed: the page keeps its earlier version, and the message is pointed out.
+- **What if a subject and a file's name disagree,** as with p11.tif under "p12 rev"? The file is used for neither page, and the message is pointed out.
+- **Does a later inline image beat an earlier attachment?** The spec's summary only gives the opposite case. Its rules put the date first, so it does. A signature image in a reply can therefore replace a page, and an inline image from a "Re:" message is always pointed out.
+- **What if the mailbox covers several issues?** Issue numbers aren't read, so every message counts.
 
 ## Rules that must always hold
 1. A subject gives me its pages in ascending order, each once, and all between 1 and the page count. One that names no pages gives none.
@@ -12,3 +15,30 @@
 5. Every page of the issue is either written out or listed as never received, and never both.
 6. The file I get is the one that the editor sent, byte for byte.
 7. None of my own files is overwritten or removed.
+
+## Other rules
+Subjects
+- A range that reaches outside the issue gives the pages that are inside it.
+- A backward range, such as "pages 7-4" or "p12 - 2 fixes", names only its first number.
+- Commas, semicolons, `&`, `+` and "and" continue a list. A space alone doesn't. "pp. 4/5" is two pages, and "page 4/22" is one.
+- Dates, times, ordinals and sizes, such as "2nd" and "600dpi", aren't pages.
+
+Dates
+- A message's date is its Date header, in UTC if the zone is missing or unknown. A date in the future is believed.
+- With no readable Date header, the mailbox's own date for the message is used. With neither, the message is the oldest.
+- Of two messages with the same date, the one further on in the mailbox wins.
+- Messages that are flagged as deleted or as drafts count like any other.
+
+Files
+- Only an image can be inline. It is if it's marked inline, or if it's unmarked and has a Content-ID or no name.
+- Text, Word and spreadsheet files, contact cards, invitations and digital signatures aren't pages. Nor is an inline image with the word logo, signature or icon in its name, unless the name gives a page.
+- Files in a forwarded message count as the forwarding message's own, unless the forwarded subject names different pages.
+- A bare number in a file's name only counts if the subject names that page, and never in a name like image004.png or art_v4.tif.
+- If two files are named for a page, the one that covers fewer pages wins, and then the first.
+- A file that's empty, can't be decoded or ends a message that was cut off is damaged, and is never used.
+- Archives and PDFs aren't opened, and links aren't followed.
+
+The folder
+- A page is saved as page-NN, with the sender's extension, or else the usual one for its type, or else .bin.
+- Hidden files, such as .DS_Store, don't stop a folder from counting as empty.
+- The mailbox has to be a file and not a pipe, because it's read twice.

@@ -10,7 +10,8 @@ pub table Reason    | text: Str {
   damaged           | "has a damaged file, which wasn't used"
   not_in_subject    | "has a file named for the page, but its subject doesn't name it"
   several_files     | "has several files for the page, and the first was used"
-  unused_attachment | "has an attachment that couldn't be matched, so an inline image was used"
+  unused_attachment | "has an attachment that couldn't be matched to any page"
+  reply_image       | "is a reply, so its inline image may be a signature or an old version"
   no_date           | "has no date, so it counts as the oldest"
   outside_issue     | "names a page that's outside the issue"
 }
@@ -75,5 +76,8 @@ fn doubt_about(choice: Choice, message: Message) -> Reason? {
   if candidates.count(file => file.placement == used.placement) > 1 { return :several_files }
 
   has_spare = message.files.any(file => file.placement is :attached and file.basis is :unmatched)
-  if used.placement is :pasted and has_spare { :unused_attachment } else { none }
+  if has_spare { return :unused_attachment }
+
+  is_reply = message.subject.lower_ascii().starts_with("re:")
+  if is_reply and used.placement is :pasted { :reply_image } else { none }
 }

@@ -31,16 +31,22 @@ test "a missing page points to the messages that name it" {
 }
 
 test "a doubtful choice within a message is pointed out" {
-  (parts, reason): (List<Text>, Reason) = each(
-    ([attached("p4.tif", ""), attached("p5.tif", "5"), pasted("4"), pasted("5")], :damaged),
-    ([attached("p4.tif", "4"), attached("p4 b.tif", "4"), attached("p5.tif", "5")], :several_files),
+  (parts, reason, affected): (List<Text>, Reason, List<Int>) = each(
+    ([attached("p4.tif", ""), attached("p5.tif", "5"), pasted("4"), pasted("5")], :damaged, [4]),
+    (
+      [attached("p4.tif", "4"), attached("p4 b.tif", "4"), attached("p5.tif", "5")],
+      :several_files,
+      [4],
+    ),
     (
       [attached("p5.tif", "5"), attached("a.tif", "a"), attached("b.tif", "b"), pasted("4")],
       :unused_attachment,
+      [4, 5],
     ),
   )
 
-  expect doubts_in([entry(1, "pages 4-5", parts)]) == [Doubt { message: 0, reason, pages: [4] }]
+  expect doubts_in([entry(1, "pages 4-5", parts)])
+    == [Doubt { message: 0, reason, pages: affected }]
 }
 
 expect doubts_in([entry(1, each("p0", "pages 22-23"), [pasted("art")])])
@@ -48,3 +54,9 @@ expect doubts_in([entry(1, each("p0", "pages 22-23"), [pasted("art")])])
 
 expect doubts_in(["From ann@example.com\nSubject: p4\n{pasted("4")}"])
   == [Doubt { message: 0, reason: :no_date }]
+
+expect doubts_in([entry(1, "pages 4 5", [attached("NJ_04.tif", "4"), attached("NJ_05.tif", "5")])])
+  == [Doubt { message: 0, reason: :unused_attachment, pages: [4] }]
+
+expect doubts_in([first_delivery(), entry(3, "RE: p4", [pasted("a logo")])])
+  == [Doubt { message: 1, reason: :reply_image, pages: [4] }]

@@ -37,7 +37,7 @@ fn main() -> u8 {
   is_ready = run(options) catch e {
     return match e {
       io.Error(problem) => io.report(2, "latest-pages: {problem}")
-      mbox.FormatError(problem) => io.report(2, "latest-pages: {problem}")
+      mbox.FormatError(_) => io.report(2, "latest-pages: the mailbox isn't in mbox format")
       mbox.TooLargeError(problem) => io.report(2, "latest-pages: {problem}")
       folder.NotEmpty(_) => io.report(2, "latest-pages: --out must be a new or empty folder")
     }
