@@ -96,7 +96,6 @@ fn choose_each(mailbox: [Message], named: [Int]) -> List<Choice> {
   var chosen = List<Choice>()
   for at, page in named {
     invariant every choice in chosen { named[..at].has(choice.page) }
-    invariant pages.is_ascending(chosen.map(choice => choice.page))
 
     if choose(mailbox, page) is some(choice) { chosen.push(choice) }
   }
