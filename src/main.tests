@@ -101,6 +101,61 @@ test "a complete issue that has something to check exits with 1" with scenarios 
   })
 }
 
+// Runs the tool on this mail, and compares its exit code and its whole report.
+fn expect_report(entries: [Text], page_count: Int, exit_code: u8, lines: [Str]) {
+  with_mailbox(entries, () => {
+    expect run_command("mail -p {page_count} -o art")
+      == CommandResult { exit_code, stdout: lines.join("\n") + "\n" }
+  })
+}
+
+// Returns a message that attaches these TIFF files.
+fn art(day: Int, subject: Str, names: [Str]) -> Text {
+  entry(day, subject, names.map(name => attached(name, name)))
+}
+
+test "one picture doesn't replace a batch" with scenarios {
+  fix = each(attached("fixed.tif", "fix"), attached("NJ_05.tif", "fix"), pasted("fix"))
+  batch = art(1, "pages 1-3", ["NJ_01.tif", "NJ_02.tif", "NJ_03.tif"])
+  expect_report([batch, entry(2, "Re: pages 1-3", [fix])], 3, 1, [
+    `page-01.tif  attached NJ_01.tif in "pages 1-3" (Ann, 2027-01-01 12:00 UTC)`,
+    `page-02.tif  attached NJ_02.tif in "pages 1-3" (Ann, 2027-01-01 12:00 UTC)`,
+    `page-03.tif  attached NJ_03.tif in "pages 1-3" (Ann, 2027-01-01 12:00 UTC)`,
+    "Wrote 3 of 3 pages.",
+    `Check pages 1-3: "Re: pages 1-3" (Ann, 2027-01-02 12:00 UTC) has files, but none could be matched to the page.`,
+  ])
+}
+
+test "one picture isn't two pages that are apart" with scenarios {
+  picture = attached("Art.TIFF", "art", "application/octet-stream")
+  expect_report([entry(1, "pp. 1, 3", [picture])], 3, 1, [
+    "Wrote 0 of 3 pages.",
+    "Never received: 1-3",
+    `Check pages 1, 3: "pp. 1, 3" (Ann, 2027-01-01 12:00 UTC) has files, but none could be matched to the page.`,
+  ])
+}
+
+test "one picture for two neighboring pages is pointed out as a spread" with scenarios {
+  expect_report([art(1, "pp. 1-2 spread", ["spread.tif"])], 2, 1, [
+    `page-01.tif  attached spread.tif in "pp. 1-2 spread" (Ann, 2027-01-01 12:00 UTC) [one file for several pages]`,
+    `page-02.tif  attached spread.tif in "pp. 1-2 spread" (Ann, 2027-01-01 12:00 UTC) [one file for several pages]`,
+    "Wrote 2 of 2 pages.",
+    `Check pages 1-2: "pp. 1-2 spread" (Ann, 2027-01-01 12:00 UTC) has one picture for two pages, so it was taken as a spread.`,
+  ])
+}
+
+test "a lone PDF, or a picture that's named for its pages, leaves no doubt" with scenarios {
+  batch = entry(1, "pages 1-3", [attached("batch.pdf", "art", "application/pdf")])
+  expect_report([batch, art(2, "pp. 4-5", ["NJ_04-05.tif"])], 5, 0, [
+    `page-01.pdf  attached batch.pdf in "pages 1-3" (Ann, 2027-01-01 12:00 UTC) [one file for several pages]`,
+    `page-02.pdf  attached batch.pdf in "pages 1-3" (Ann, 2027-01-01 12:00 UTC) [one file for several pages]`,
+    `page-03.pdf  attached batch.pdf in "pages 1-3" (Ann, 2027-01-01 12:00 UTC) [one file for several pages]`,
+    `page-04.tif  attached NJ_04-05.tif in "pp. 4-5" (Ann, 2027-01-02 12:00 UTC)`,
+    `page-05.tif  attached NJ_04-05.tif in "pp. 4-5" (Ann, 2027-01-02 12:00 UTC)`,
+    "Wrote 5 of 5 pages.",
+  ])
+}
+
 type Day = Int where 1 <= it <= 4
 type Page = Int where 1 <= it <= 7
 

@@ -5,8 +5,8 @@ pub fn part(headers: Str, contents: [u8]) -> Text {
   "{headers}\nContent-Transfer-Encoding: base64\n\n{codec.base64(contents)}\n"
 }
 
-pub fn attached(name: Str, contents: [u8]) -> Text {
-  part("Content-Type: image/tiff\nContent-Disposition: attachment; filename=\"{name}\"", contents)
+pub fn attached(name: Str, contents: [u8], kind: Str = "image/tiff") -> Text {
+  part("Content-Type: {kind}\nContent-Disposition: attachment; filename=\"{name}\"", contents)
 }
 
 pub fn pasted(contents: [u8]) -> Text {
