@@ -14,6 +14,7 @@ pub data Mail { message: Message, contents: List<List<u8>> }
 
 pub fn read(raw: mbox.Message, page_count: PageCount) -> Mail {
   claim result.message.pages == subjects.parse(result.message.subject, page_count)
+  claim matching.are_possible(result.message.files)
 
   (root, problems) = mime.parse(raw.bytes, mime.Limits {})
   subject = root.headers.get_text("subject") else ""
@@ -47,6 +48,8 @@ fn page_files(
   named: [Int],
   page_count: PageCount,
 ) -> List<(File, List<u8>)> {
+  claim every found in result { found.0.pages.is_empty() }
+
   var found = List<(File, List<u8>)>()
   for part in message.attachments() {
     if part.parts is [forwarded] {
@@ -67,6 +70,7 @@ fn decode(part: mime.Part, is_cut_off: Bool) -> (File, List<u8>) {
     name: part.headers.file_name() else "",
     extension: extension(part.headers),
     placement: placement(part.headers),
+    is_picture: is_picture(part.headers),
     is_damaged: true,
   }
 
@@ -110,6 +114,11 @@ fn placement(headers: mime.Headers) -> Placement {
   }
 
   if disposition.cut(';').0.trim().equals_no_case_ascii("inline") { :pasted } else { :attached }
+}
+
+fn is_picture(headers: mime.Headers) -> Bool {
+  headers.content_type().starts_with("image/")
+    or extension(headers) is "tif" | "tiff" | "png" | "jpg" | "jpeg" | "psd"
 }
 
 fn extension(headers: mime.Headers) -> Text {

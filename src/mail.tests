@@ -39,6 +39,19 @@ test "attached files are told from inline images" {
     == [(sample.placement, sample.extension)]
 }
 
+test "a picture is known by its type or by its name" {
+  (name, kind, expected) = each(
+    ("art", "IMAGE/webp", true),
+    ("art.pdf", "image/tiff", true),
+    ("art.{each("tif", "TIFF", "png", "Jpg", "jpeg", "PSD")}", "application/octet-stream", true),
+    ("art.tif.zip", "application/zip", false),
+    ("art.pdf", "application/pdf", false),
+    ("tif", "application/octet-stream", false),
+  )
+
+  expect files_of([attached(name, "art", kind)]).map(file => file.is_picture) == [expected]
+}
+
 test "notes, signatures and logos aren't pages" {
   headers = each(
     "Content-Type: application/octet-stream; name=\"p4 script.docx\"",

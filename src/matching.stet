@@ -4,9 +4,32 @@ import ./messages { Basis, File, Placement }
 import ./pages { PageCount, Span }
 import ./subjects
 
+// Each picture is at most one page or two neighbors, unless its own name gives the pages.
+pub spec fn are_possible(files: [File]) -> Bool {
+  every file in files {
+    not file.is_picture
+      or are_neighbors(file.pages)
+      or every page in file.pages { name_gives(file.name, page) }
+  }
+}
+
+spec fn are_neighbors(matched: [Int]) -> Bool {
+  every page in matched {
+    every other in matched { other - page <= 1 }
+  }
+}
+
+spec fn name_gives(name: Str, page: Int) -> Bool {
+  stem = file_names.split(name).0
+  subjects.spans(stem).any(span => span.has(page))
+    or (file_names.last_number(stem) is some(number) and number.has(page))
+}
+
 // Sets each file's `pages` and `basis`. Attached files and inline images are matched separately,
 // since a message may have a page in both forms.
 pub fn match_files(edit files: List<File>, subject: Str, page_count: PageCount) {
+  claim if are_possible(old files) { are_possible(files) }
+
   spans = subjects.spans(subject)
   for placement in Placement.all {
     match_by_name(edit files, placement, spans, page_count)
@@ -22,6 +45,8 @@ fn match_by_name(
   spans: [Span],
   page_count: PageCount,
 ) {
+  claim if are_possible(old files) { are_possible(files) }
+
   numbers_are_pages = not numbers_count_files(files, placement, spans)
   for edit file in files {
     if file.placement != placement { continue }
@@ -47,6 +72,8 @@ fn numbers_count_files(files: [File], placement: Placement, spans: [Span]) -> Bo
 
 // Beside pages4-7.pdf, p5.tif is the one for page 5.
 fn keep_narrowest(edit files: List<File>, placement: Placement) {
+  claim if are_possible(old files) { are_possible(files) }
+
   var narrowest = Map<Int, Int>()
   for file in files {
     if file.placement != placement { continue }
@@ -64,6 +91,8 @@ fn keep_narrowest(edit files: List<File>, placement: Placement) {
 
 // Matches the files whose names don't help. If their number fits nothing, they stay unmatched.
 fn match_rest(edit files: List<File>, placement: Placement, spans: [Span], page_count: PageCount) {
+  claim if are_possible(old files) { are_possible(files) }
+
   var rest = List<Size>()
   for index, file in files {
     if file.placement == placement and file.basis is :unmatched { rest.push(index) }

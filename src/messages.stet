@@ -20,6 +20,7 @@ pub data File {
   extension: Text = "",
   size: Size = 0,
   placement: Placement,
+  is_picture: Bool = false,  // a PDF or an archive isn't one, and may hold many pages
   is_damaged: Bool = false,
   pages: List<Int> = [],  // the pages that it was matched to, which the subject may not name
   basis: Basis = :unmatched,
