@@ -15,6 +15,7 @@
 5. Every page of the issue is either written out or listed as never received, and never both.
 6. The file I get is the one that the editor sent, byte for byte.
 7. None of my own files is overwritten or removed.
+8. One picture is never written as more than two pages, or as two that aren't neighbors, unless its own name gives those pages.
 
 ## Other rules
 Subjects
@@ -34,6 +35,7 @@ Files
 - Text, Word and spreadsheet files, contact cards, invitations and digital signatures aren't pages. Nor is an inline image with the word logo, signature or icon in its name, unless the name gives a page.
 - Files in a forwarded message count as the forwarding message's own, unless the forwarded subject names different pages.
 - A bare number in a file's name only counts if the subject names that page, and never in a name like image004.png or art_v4.tif.
+- To tell whether a lone picture is a spread, its subject's pages are counted as written, including any outside the issue.
 - If two files are named for a page, the one that covers fewer pages wins, and then the first.
 - A file that's empty, can't be decoded or ends a message that was cut off is damaged, and is never used.
 - Archives and PDFs aren't opened, and links aren't followed.

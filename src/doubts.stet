@@ -12,6 +12,7 @@ pub table Reason    | text: Str {
   several_files     | "has several files for the page, and the first was used"
   unused_attachment | "has an attachment that couldn't be matched to any page"
   reply_image       | "is a reply, so its inline image may be a signature or an old version"
+  spread            | "has one picture for two pages, so it was taken as a spread"
   no_date           | "has no date, so it counts as the oldest"
   outside_issue     | "names a page that's outside the issue"
 }
@@ -79,5 +80,6 @@ fn doubt_about(choice: Choice, message: Message) -> Reason? {
   if has_spare { return :unused_attachment }
 
   is_reply = message.subject.lower_ascii().starts_with("re:")
-  if is_reply and used.placement is :pasted { :reply_image } else { none }
+  if is_reply and used.placement is :pasted { return :reply_image }
+  if used.is_picture and used.basis is :only_file { :spread } else { none }
 }

@@ -49,8 +49,13 @@ test "a doubtful choice within a message is pointed out" {
     == [Doubt { message: 0, reason, pages: affected }]
 }
 
-expect doubts_in([entry(1, each("p0", "pages 22-23"), [pasted("art")])])
+expect doubts_in([entry(1, "p0", [pasted("art")])])
   == [Doubt { message: 0, reason: :outside_issue }]
+
+expect doubts_in([entry(1, "pages 22-23", [pasted("art")])]) == [
+  Doubt { message: 0, reason: :spread, pages: [22] },
+  Doubt { message: 0, reason: :outside_issue },
+]
 
 expect doubts_in(["From ann@example.com\nSubject: p4\n{pasted("4")}"])
   == [Doubt { message: 0, reason: :no_date }]

@@ -88,12 +88,13 @@ test "two runs never mix their pages in one folder" with scenarios {
 }
 
 test "a complete issue that has something to check exits with 1" with scenarios {
-  entries = [entry(1, "pages 1-5", [attached("all.tif", "art")]), entry(2, "Re: pp. 1-2, 4", [])]
+  batch = attached("all.pdf", "art", "application/pdf")
+  entries = [entry(1, "pages 1-5", [batch]), entry(2, "Re: pp. 1-2, 4", [])]
   with_mailbox(entries, () => {
     outcome = run_command("mail -p 4 -o art")
     expect outcome.exit_code == 1
     expect outcome.stdout.lines().last_items(4) == [
-      `page-04.tif  attached all.tif in "pages 1-5" (Ann, 2027-01-01 12:00 UTC) [one file for several pages]`,
+      `page-04.pdf  attached all.pdf in "pages 1-5" (Ann, 2027-01-01 12:00 UTC) [one file for several pages]`,
       "Wrote 4 of 4 pages.",
       `Check: "pages 1-5" (Ann, 2027-01-01 12:00 UTC) names a page that's outside the issue.`,
       `Check pages 1-2, 4: "Re: pp. 1-2, 4" (Ann, 2027-01-02 12:00 UTC) has no page files.`,

@@ -120,8 +120,15 @@ fn match_rest(edit files: List<File>, placement: Placement, spans: [Span], page_
   }
 
   if rest is [index] and files.count(file => file.placement == placement) == 1 {
+    if files[index].is_picture and not is_spread(spans) { return }
     assign(edit files[index], spans, :only_file, page_count)
   }
+}
+
+// Whether a subject names exactly two pages, which are neighbors.
+fn is_spread(spans: [Span]) -> Bool {
+  first = spans.map(span => span.first).min() else return false
+  spans.map(span => span.last - first).max() == 1
 }
 
 fn assign(edit file: File, spans: [Span], basis: Basis, page_count: PageCount) {

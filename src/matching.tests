@@ -1,7 +1,11 @@
+fn named_file(name: Str, placement: Placement) -> File {
+  File { name, placement, is_picture: not name.ends_with(".pdf") }
+}
+
 // Returns the pages of each file, attached ones first. The names are separated by spaces.
 fn matched(subject: Str, attached: Str, pasted: Str = "") -> List<List<Int>> {
-  var files = attached.words().map(name => File { name, placement: :attached })
-    + pasted.words().map(name => File { name, placement: :pasted })
+  var files = attached.words().map(name => named_file(name, :attached))
+    + pasted.words().map(name => named_file(name, :pasted))
   match_files(edit files, subject, 22)
   files.map(file => file.pages)
 }
@@ -33,9 +37,25 @@ test "inline images may repeat the attached pages, or add to them" {
   expect matched("p12 rev", "final.tif", "p12.png") == [[12], [12]]
 }
 
-test "a lone file stands for all the pages" {
+test "a lone PDF stands for all the pages" {
   expect matched("pages 4-7", "revised.pdf") == [[4, 5, 6, 7]]
   expect matched("pages 21-9223372036854775807", "revised.pdf") == [[21, 22]]
+}
+
+test "a lone picture only stands for two neighbors, counted as they're written" {
+  (subject, expected): (Str, List<Int>) = each(
+    ("pages 4-5", [4, 5]),
+    ("pp. 5, 4", [4, 5]),
+    ("p4, pages 4-5", [4, 5]),
+    ("pages 0-1", [1]),
+    ("pages 4-6", []),
+    ("pp. 4, 6", []),
+    ("pp. 4-5, 99", []),
+    ("pages 21-9223372036854775807", []),
+  )
+
+  expect matched(subject, "art.tif") == [expected]
+  expect matched(subject, "", "art.png") == [expected]
 }
 
 test "a lone page may be any of the files, unless one is named for it" {
