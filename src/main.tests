@@ -1,6 +1,6 @@
 // These tests run the real main on a simulated machine.
 import server/scenarios { CommandResult, check_concurrent, read_file, run_command, write_file }
-import ./samples { attached, entry, pasted }
+import ./samples { attached, entry, pasted, pasted_as }
 
 fn with_mailbox(entries: [Text], scene: fn()) {
   text = entries.join("")
@@ -157,6 +157,33 @@ test "a lone PDF, or a picture that's named for its pages, leaves no doubt" with
   ])
 }
 
+test "a signature that replaces the art is pointed out, whatever its subject" with scenarios {
+  subject = each("[EXT] RE: p1", "p1 rev")
+  thanks = entry(2, subject, [pasted_as("image001.png", "signature")])
+  expect_report([art(1, "p1", ["NJ_01.tif"]), thanks], 1, 1, [
+    "page-01.png  inline image001.png in \"{subject}\" (Ann, 2027-01-02 12:00 UTC)",
+    "Wrote 1 of 1 page.",
+    "Check page 1: \"{subject}\" (Ann, 2027-01-02 12:00 UTC) has an inline image that replaced an attached file.",
+  ])
+}
+
+test "a replaced attachment gets one line, even after another inline image" with scenarios {
+  entries = [
+    art(1, "pages 1-2", ["NJ_01.tif", "NJ_02.tif"]),
+    entry(2, "Re: p1", [pasted_as("image001.png", "1")]),
+    entry(3, "p2", [pasted_as("image001.png", "2")]),
+    entry(4, "p2 rev", [pasted_as("image002.png", "2 new")]),
+  ]
+
+  expect_report(entries, 2, 1, [
+    `page-01.png  inline image001.png in "Re: p1" (Ann, 2027-01-02 12:00 UTC)`,
+    `page-02.png  inline image002.png in "p2 rev" (Ann, 2027-01-04 12:00 UTC)`,
+    "Wrote 2 of 2 pages.",
+    `Check page 1: "Re: p1" (Ann, 2027-01-02 12:00 UTC) is a reply, so its inline image may be a signature or an old version.`,
+    `Check page 2: "p2 rev" (Ann, 2027-01-04 12:00 UTC) has an inline image that replaced an attached file.`,
+  ])
+}
+
 type Day = Int where 1 <= it <= 4
 type Page = Int where 1 <= it <= 7
 
@@ -164,13 +191,7 @@ type Page = Int where 1 <= it <= 7
 data Sent { day: Day, named: List<Page>, attached: List<Page>, pasted: List<Page> }
 
 fn Sent.entry(self, index: Int) -> Text {
-  inline_parts = @pasted.map(
-    page => samples.part(
-      "Content-Type: image/png\nContent-Disposition: inline; filename=p{page}.png",
-      "{index}:{page}",
-    )
-  )
-
+  inline_parts = @pasted.map(page => pasted_as("p{page}.png", "{index}:{page}"))
   attached_parts = @attached.map(page => attached("p{page}.tif", "{index}:{page}"))
   subject = "pp. {@named.map(page => "{page}").join(", ")}"
   entry(@day, subject, inline_parts + attached_parts)

@@ -16,6 +16,10 @@ pub fn pasted(contents: [u8]) -> Text {
   )
 }
 
+pub fn pasted_as(name: Str, contents: [u8]) -> Text {
+  part("Content-Type: image/png\nContent-Disposition: inline; filename=\"{name}\"", contents)
+}
+
 // Returns a message that has some text and then these parts.
 pub fn multipart(headers: Str, parts: [Text], boundary: Str = "outer") -> Text {
   var text = "{headers}\nContent-Type: multipart/mixed; boundary={boundary}\n\n"
