@@ -20,20 +20,40 @@ pub table Reason    | text: Str {
 // `pages` is empty if the doubt is about the whole message.
 pub data Doubt { message: Size, reason: Reason, pages: List<Int> = [] }
 
+spec fn points_out(doubts: [Doubt], message: Int, page: Int) -> Bool {
+  any doubt in doubts { doubt.message == message and doubt.pages.has(page) }
+}
+
+// An inline image was chosen, although the page was also delivered as an attachment.
+spec fn hides_attachment(mailbox: [Message], choice: Choice) -> Bool {
+  mailbox[choice.message].files[choice.file].placement is :pasted and any message in mailbox {
+    message.pages.has(choice.page) and any file in message.files {
+      file.placement is :attached and choices.shows(file, choice.page)
+    }
+  }
+}
+
+spec fn needs_check(mailbox: [Message], index: Int, current: Choice?) -> Bool {
+  current is some(choice) and choice.message == index and hides_attachment(mailbox, choice)
+}
+
 pub fn find(mailbox: [Message], chosen: [Choice], page_count: PageCount) -> List<Doubt> {
+  proved require pages.is_ascending(chosen.map(choice => choice.page))
+  proved require every choice in chosen { choices.is_current(mailbox, choice) }
+  claim every choice in chosen {
+    if hides_attachment(mailbox, choice) { points_out(result, choice.message, choice.page) }
+  }
+
   by_page = Map.of(chosen, choice => (choice.page, choice))
   var doubts = List<Doubt>()
   for index, message in mailbox {
-    var pages_by_reason = Map<Reason, List<Int>>()
-    for page in mentioned_pages(message) {
-      reason = page_doubt(mailbox, index, page, by_page.get(page)) else continue
-      pages_by_reason.get_or_insert(reason, []).push(page)
+    invariant every choice in chosen {
+      if choice.message < index and hides_attachment(mailbox, choice) {
+        points_out(doubts, choice.message, choice.page)
+      }
     }
 
-    for reason, affected in pages_by_reason {
-      doubts.push(Doubt { message: index, reason, pages: affected })
-    }
-
+    doubts.append(page_doubts(mailbox, index, by_page))
     if message.date is none and not message.pages.is_empty() {
       doubts.push(Doubt { message: index, reason: :no_date })
     }
@@ -46,7 +66,36 @@ pub fn find(mailbox: [Message], chosen: [Choice], page_count: PageCount) -> List
   doubts
 }
 
+// Returns the doubts about a message's pages, with one for each reason.
+fn page_doubts(mailbox: [Message], index: Size, by_page: Map<Int, Choice>) -> List<Doubt> {
+  claim every page in mailbox[index].pages {
+    if needs_check(mailbox, index, by_page.get(page)) { points_out(result, index, page) }
+  }
+
+  var pages_by_reason = Map<Reason, List<Int>>()
+  mentioned = mentioned_pages(mailbox[index])
+  for at, page in mentioned {
+    invariant every done in mentioned[..at] {
+      if needs_check(mailbox, index, by_page.get(done)) {
+        any _, affected in pages_by_reason { affected.has(done) }
+      }
+    }
+
+    reason = page_doubt(mailbox, index, page, by_page.get(page)) else continue
+    pages_by_reason.get_or_insert(reason, []).push(page)
+  }
+
+  var doubts = List<Doubt>()
+  for reason, affected in pages_by_reason {
+    doubts.push(Doubt { message: index, reason, pages: affected })
+  }
+
+  doubts
+}
+
 fn mentioned_pages(message: Message) -> List<Int> {
+  claim every page in message.pages { result.has(page) }
+
   var mentioned = message.pages + message.files.flat_map(file => file.pages)
   mentioned.sort()
   mentioned.dedup()
@@ -55,6 +104,8 @@ fn mentioned_pages(message: Message) -> List<Int> {
 
 // A message that a later one has replaced leaves no doubt about the page.
 fn page_doubt(mailbox: [Message], index: Size, page: Int, current: Choice?) -> Reason? {
+  claim if needs_check(mailbox, index, current) { result is not none }
+
   if current is some(choice) {
     if choice.message == index { return doubt_about(choice, mailbox[index]) }
     if choices.is_later(mailbox, choice.message, index) { return none }
