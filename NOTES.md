@@ -16,6 +16,7 @@
 6. The file I get is the one that the editor sent, byte for byte.
 7. None of my own files is overwritten or removed.
 8. One picture is never written as more than two pages, or as two that aren't neighbors, unless its own name gives those pages.
+9. An inline image never replaces an older attachment without a Check line for that page.
 
 ## Other rules
 Subjects

@@ -137,4 +137,9 @@ fn best_file(message: Message, page: Int) -> Size? {
     else message.files.find_where(file => is_usable(file, page))
 }
 
+// Whether the message names the page, and has an undamaged attachment for it.
+pub fn attaches(message: Message, page: Int) -> Bool {
+  best_file(message, page) is some(index) and message.files[index].placement is :attached
+}
+
 fn is_usable(file: File, page: Int) -> Bool { file.pages.has(page) and not file.is_damaged }

@@ -13,6 +13,7 @@ pub table Reason    | text: Str {
   unused_attachment | "has an attachment that couldn't be matched to any page"
   reply_image       | "is a reply, so its inline image may be a signature or an old version"
   spread            | "has one picture for two pages, so it was taken as a spread"
+  replaced_file     | "has an inline image that replaced an attached file"
   no_date           | "has no date, so it counts as the oldest"
   outside_issue     | "names a page that's outside the issue"
 }
@@ -107,7 +108,7 @@ fn page_doubt(mailbox: [Message], index: Size, page: Int, current: Choice?) -> R
   claim if needs_check(mailbox, index, current) { result is not none }
 
   if current is some(choice) {
-    if choice.message == index { return doubt_about(choice, mailbox[index]) }
+    if choice.message == index { return doubt_about(choice, mailbox) }
     if choices.is_later(mailbox, choice.message, index) { return none }
   }
 
@@ -121,7 +122,8 @@ fn why_passed_over(message: Message, page: Int) -> Reason {
   :unmatched
 }
 
-fn doubt_about(choice: Choice, message: Message) -> Reason? {
+fn doubt_about(choice: Choice, mailbox: [Message]) -> Reason? {
+  message = mailbox[choice.message]
   used = message.files[choice.file]
   candidates = message.files.filter(file => file.pages.has(choice.page))
   if candidates.any(file => file.is_damaged) { return :damaged }
@@ -132,5 +134,12 @@ fn doubt_about(choice: Choice, message: Message) -> Reason? {
 
   is_reply = message.subject.lower_ascii().starts_with("re:")
   if is_reply and used.placement is :pasted { return :reply_image }
-  if used.is_picture and used.basis is :only_file { :spread } else { none }
+  if used.is_picture and used.basis is :only_file { return :spread }
+
+  // The chosen message is the latest to deliver the page, so any that attaches it is older.
+  if used.placement is :pasted and mailbox.any(other => choices.attaches(other, choice.page)) {
+    return :replaced_file
+  }
+
+  none
 }

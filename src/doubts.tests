@@ -22,7 +22,10 @@ test "a message that's passed over is pointed out, unless a later one replaced i
   expect doubts_in([first_delivery(), entry(3, subject, parts)])
     == [Doubt { message: 1, reason, pages: affected }]
 
-  expect doubts_in([first_delivery(), entry(1, subject, parts)]) == []
+  // Only the second case delivers a page, whose attachment the inline image then replaces.
+  replaced = Doubt { message: 0, reason: :replaced_file, pages: [4] }
+  expect doubts_in([first_delivery(), entry(1, subject, parts)])
+    == if reason is :unmatched { [replaced] } else { [] }
 }
 
 test "a missing page points to the messages that name it" {
@@ -65,3 +68,17 @@ expect doubts_in([entry(1, "pages 4 5", [attached("NJ_04.tif", "4"), attached("N
 
 expect doubts_in([first_delivery(), entry(3, "RE: p4", [pasted("a logo")])])
   == [Doubt { message: 1, reason: :reply_image, pages: [4] }]
+
+test "an inline image only replaces an older attachment that could have been the page" {
+  (older, is_replaced) = each(
+    (entry(each(1, 2), "p4", [attached("a.tif", "art")]), true),
+    (entry(1, "pages 4-5", [attached("a.pdf", "art", "application/pdf")]), true),
+    (entry(1, "p4", [attached("a.tif", "")]), false),
+    (entry(1, "New art", [attached("p4.tif", "art")]), false),
+    (entry(1, "pages 4-5", [attached("p5.tif", "art")]), false),
+    (entry(1, "p4", [pasted("art")]), false),
+  )
+
+  expect doubts_in([older, entry(2, "p4 rev", [pasted("new")])])
+    == if is_replaced { [Doubt { message: 1, reason: :replaced_file, pages: [4] }] } else { [] }
+}
