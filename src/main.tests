@@ -184,6 +184,32 @@ test "a replaced attachment gets one line, even after another inline image" with
   ])
 }
 
+test "a picture with another page's number is used, and pointed out" with scenarios {
+  entries = [art(1, "pages 1-2", ["NJ_01.tif", "NJ_02.tif"]), art(2, "p2 rev", ["NJ_01.tif"])]
+  expect_report(entries, 2, 1, [
+    `page-01.tif  attached NJ_01.tif in "pages 1-2" (Ann, 2027-01-01 12:00 UTC)`,
+    `page-02.tif  attached NJ_01.tif in "p2 rev" (Ann, 2027-01-02 12:00 UTC)`,
+    "Wrote 2 of 2 pages.",
+    `Check page 2: "p2 rev" (Ann, 2027-01-02 12:00 UTC) has a picture whose name may be for another page.`,
+  ])
+}
+
+test "counters and numbers outside the issue leave no doubt" with scenarios {
+  entries = [
+    entry(1, "p1", [pasted_as("image001.png", "1")]),
+    entry(2, "p1 rev", [pasted_as("image002.png", "1 new")]),
+    art(3, "p2", ["art_v1.tif"]),
+    art(4, "p3", ["NJ_2027.tif"]),
+  ]
+
+  expect_report(entries, 3, 0, [
+    `page-01.png  inline image002.png in "p1 rev" (Ann, 2027-01-02 12:00 UTC)`,
+    `page-02.tif  attached art_v1.tif in "p2" (Ann, 2027-01-03 12:00 UTC)`,
+    `page-03.tif  attached NJ_2027.tif in "p3" (Ann, 2027-01-04 12:00 UTC)`,
+    "Wrote 3 of 3 pages.",
+  ])
+}
+
 type Day = Int where 1 <= it <= 4
 type Page = Int where 1 <= it <= 7
 
