@@ -1,6 +1,6 @@
 import extra/mbox
 import ./mail
-import ./samples { attached, entry, pasted }
+import ./samples { attached, entry, pasted, pasted_as }
 
 fn doubts_in(entries: [Text]) -> List<Doubt> {
   mailbox = mbox.parse(entries.join("")).map(raw => mail.read(raw, 22).message)
@@ -81,4 +81,84 @@ test "an inline image only replaces an older attachment that could have been the
 
   expect doubts_in([older, entry(2, "p4 rev", [pasted("new")])])
     == if is_replaced { [Doubt { message: 1, reason: :replaced_file, pages: [4] }] } else { [] }
+}
+
+// Drawn mail, for an issue that has 4 pages.
+type Number = Int where 0 <= it <= 5
+type Name = plain | counter(Number) | labeled(Number) | bare(Number) | pair(Number)
+type Form = tiff | pdf | inline_png
+data SentFile { name: Name, form: Form }
+data Sent { named: List<Number>, files: List<SentFile> } where named.size <= 3 and files.size <= 3
+
+fn SentFile.part(self) -> Text {
+  stem: Text = match @name {
+    :plain => "art"
+    :counter(number) => "art_v{number}"
+    :labeled(number) => "p{number}"
+    :bare(number) => "NJ_0{number}"
+    :pair(number) => "NJ_0{number}-0{number + 1}"
+  }
+
+  match @form {
+    :tiff => attached("{stem}.tif", "art")
+    :pdf => attached("{stem}.pdf", "art", "application/pdf")
+    :inline_png => pasted_as("{stem}.png", "art")
+  }
+}
+
+fn Name.bare_numbers(self) -> List<Int> {
+  match self {
+    :bare(number) => [number]
+    :pair(number) => [number, number + 1]
+    :plain | :counter(_) | :labeled(_) => []
+  }
+}
+
+// Returns what has to be said about the file that was chosen, going by how it was sent.
+fn expected_lines(sent: SentFile, mailbox: [Message], choice: Choice) -> List<Text> {
+  if sent.form is :pdf { return [] }
+  basis = mailbox[choice.message].files[choice.file].basis
+  if basis is :only_file {
+    return ["has one picture for two pages, so it was taken as a spread"]
+  }
+
+  was_attached = mailbox[..choice.message].any(older => {
+    older.pages.has(choice.page)
+      and older.files.any(file => file.placement is :attached and file.pages.has(choice.page))
+  })
+
+  if sent.form is :inline_png and was_attached {
+    return ["has an inline image that replaced an attached file"]
+  }
+
+  numbers = sent.name.bare_numbers()
+  is_by_name = basis is :file_name and numbers.has(choice.page)
+  if not is_by_name and numbers.any(number => 1 <= number <= 4 and number != choice.page) {
+    return ["has a picture whose name may be for another page"]
+  }
+
+  []
+}
+
+test "a chosen picture gets one line if it may be the wrong art, and none if not" (
+  sent: List<Sent>,
+) {
+  text = sent.map(message => {
+    subject = "pp. {message.named.map(page => "{page}").join(", ")}"
+    entry(1, subject, message.files.map(file => file.part()))
+  })
+
+  mailbox = mbox.parse(text.join("")).map(raw => mail.read(raw, 4).message)
+  chosen = choices.plan(mailbox, 4).chosen
+  doubts = find(mailbox, chosen, 4)
+  for choice in chosen {
+    reasons = doubts
+      .filter(doubt => doubt.message == choice.message and doubt.pages.has(choice.page))
+      .map(doubt => doubt.reason)
+
+    // These are about the message's other files, and come first.
+    if reasons is [:several_files | :unused_attachment] { continue }
+    expect reasons.map(reason => "{reason.text}")
+      == expected_lines(sent[choice.message].files[choice.file], mailbox, choice)
+  }
 }
