@@ -35,7 +35,7 @@ Files
 - Only an image can be inline. It is if it's marked inline, or if it's unmarked and has a Content-ID or no name.
 - Text, Word and spreadsheet files, contact cards, invitations and digital signatures aren't pages. Nor is an inline image with the word logo, signature or icon in its name, unless the name gives a page.
 - Files in a forwarded message count as the forwarding message's own, unless the forwarded subject names different pages.
-- A bare number in a file's name only counts if the subject names that page, and never in a name like image004.png or art_v4.tif.
+- A bare number in a file's name only matches it to a page if the subject names that page. Only the last number is read, or the last two of a spread like NJ_04-05.tif, and a name like image004.png or art_v4.tif has none.
 - To tell whether a lone picture is a spread, its subject's pages are counted as written, including any outside the issue.
 - If two files are named for a page, the one that covers fewer pages wins, and then the first.
 - A file that's empty, can't be decoded or ends a message that was cut off is damaged, and is never used.

@@ -21,6 +21,7 @@ It exits with 0 if every page was written and there's nothing to check, with 1 i
 - Each page comes from the latest message that names it and has a file for it. Within that message, an attached file beats an inline image. A later inline image beats an older attachment, and then gets a `Check` line.
 - A file's name says which page it is, as in `p04.tif` or `Nightjar_04.tif`. Other files follow the subject's order, if there are as many files as pages. A lone PDF or archive is copied whole for each page. The report marks those two guesses in brackets.
 - A lone picture whose name doesn't give its pages isn't used for several. The exception is a subject that names exactly two neighboring pages: the picture is then copied for both as a spread, with a `Check` line. A picture is a file that's sent as an image, or whose name ends in .tif, .tiff, .png, .jpg, .jpeg or .psd.
+- If a picture was matched by something other than its name, and the name has the bare number of a different page, as with NJ_01.tif under "p2 rev", it's still used. The number might be the issue's, so it gets a `Check` line.
 - A `Check` line points to a message that you should read. For example, it's later than the one that was used, but its file is damaged or only linked to.
 
 NOTES.md has the finer rules.

@@ -1,6 +1,7 @@
 // Finds the messages that the letterer should look at before trusting the chosen pages.
 import ./choices { Choice }
-import ./messages { Message }
+import ./file_names
+import ./messages { File, Message }
 import ./pages { PageCount }
 import ./subjects
 
@@ -14,6 +15,7 @@ pub table Reason    | text: Str {
   reply_image       | "is a reply, so its inline image may be a signature or an old version"
   spread            | "has one picture for two pages, so it was taken as a spread"
   replaced_file     | "has an inline image that replaced an attached file"
+  other_number      | "has a picture whose name may be for another page"
   no_date           | "has no date, so it counts as the oldest"
   outside_issue     | "names a page that's outside the issue"
 }
@@ -54,7 +56,7 @@ pub fn find(mailbox: [Message], chosen: [Choice], page_count: PageCount) -> List
       }
     }
 
-    doubts.append(page_doubts(mailbox, index, by_page))
+    doubts.append(page_doubts(mailbox, index, by_page, page_count))
     if message.date is none and not message.pages.is_empty() {
       doubts.push(Doubt { message: index, reason: :no_date })
     }
@@ -68,7 +70,12 @@ pub fn find(mailbox: [Message], chosen: [Choice], page_count: PageCount) -> List
 }
 
 // Returns the doubts about a message's pages, with one for each reason.
-fn page_doubts(mailbox: [Message], index: Size, by_page: Map<Int, Choice>) -> List<Doubt> {
+fn page_doubts(
+  mailbox: [Message],
+  index: Size,
+  by_page: Map<Int, Choice>,
+  page_count: PageCount,
+) -> List<Doubt> {
   claim every page in mailbox[index].pages {
     if needs_check(mailbox, index, by_page.get(page)) { points_out(result, index, page) }
   }
@@ -82,7 +89,7 @@ fn page_doubts(mailbox: [Message], index: Size, by_page: Map<Int, Choice>) -> Li
       }
     }
 
-    reason = page_doubt(mailbox, index, page, by_page.get(page)) else continue
+    reason = page_doubt(mailbox, index, page, by_page.get(page), page_count) else continue
     pages_by_reason.get_or_insert(reason, []).push(page)
   }
 
@@ -104,11 +111,17 @@ fn mentioned_pages(message: Message) -> List<Int> {
 }
 
 // A message that a later one has replaced leaves no doubt about the page.
-fn page_doubt(mailbox: [Message], index: Size, page: Int, current: Choice?) -> Reason? {
+fn page_doubt(
+  mailbox: [Message],
+  index: Size,
+  page: Int,
+  current: Choice?,
+  page_count: PageCount,
+) -> Reason? {
   claim if needs_check(mailbox, index, current) { result is not none }
 
   if current is some(choice) {
-    if choice.message == index { return doubt_about(choice, mailbox) }
+    if choice.message == index { return doubt_about(choice, mailbox, page_count) }
     if choices.is_later(mailbox, choice.message, index) { return none }
   }
 
@@ -122,7 +135,7 @@ fn why_passed_over(message: Message, page: Int) -> Reason {
   :unmatched
 }
 
-fn doubt_about(choice: Choice, mailbox: [Message]) -> Reason? {
+fn doubt_about(choice: Choice, mailbox: [Message], page_count: PageCount) -> Reason? {
   message = mailbox[choice.message]
   used = message.files[choice.file]
   candidates = message.files.filter(file => file.pages.has(choice.page))
@@ -141,5 +154,12 @@ fn doubt_about(choice: Choice, mailbox: [Message]) -> Reason? {
     return :replaced_file
   }
 
-  none
+  if may_be_another_page(used, choice.page, page_count) { :other_number } else { none }
+}
+
+// The number in a name like NJ_01.tif might be the issue's, so it doesn't stop a file being used.
+fn may_be_another_page(file: File, page: Int, page_count: PageCount) -> Bool {
+  if not file.is_picture or file.basis is :file_name { return false }
+  number = file_names.last_number(file_names.split(file.name).0) else return false
+  pages.in_issue([number], page_count).any(other => other != page)
 }

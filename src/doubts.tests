@@ -162,3 +162,9 @@ test "a chosen picture gets one line if it may be the wrong art, and none if not
       == expected_lines(sent[choice.message].files[choice.file], mailbox, choice)
   }
 }
+
+expect doubts_in([entry(1, each("p4", "p5"), [attached("NJ_04-05.tif", "art")])])
+  is [Doubt { reason: :other_number, .. }]
+
+expect doubts_in([entry(1, "pages 2-3", [attached("art1.tif", "2"), attached("art2.tif", "3")])])
+  == [Doubt { message: 0, reason: :other_number, pages: [2, 3] }]
