@@ -1,11 +1,8 @@
 # Notes
 
 ## Open questions about the spec
-- **What if the latest message that names a page has no file for it?** A reply such as "Re: p12 rev" that only says thanks is one. The spec takes the page from the latest message that names it, and that one has nothing to give. So the page comes from the latest message that does have a file for it, and the later message is pointed out.
-- **Which file is which page, when a subject names several?** The spec doesn't say. File names decide where they can, and otherwise the order of the files does. If the number of files doesn't fit, nothing is guessed: the page keeps its earlier version, and the message is pointed out.
-- **What if a subject and a file's name disagree,** as with p11.tif under "p12 rev"? The file is used for neither page, and the message is pointed out.
-- **Does a later inline image beat an earlier attachment?** The spec's summary only gives the opposite case. Its rules put the date first, so it does. A signature image in a reply can therefore replace a page, and an inline image from a "Re:" message is always pointed out.
-- **What if the mailbox covers several issues?** Issue numbers aren't read, so every message counts.
+- **Is NJ_04-05.tif under "p4" named for another page?** One of its two numbers is the page, and one isn't. It's probably a spread that's being written as a single page, so it gets the Check line.
+- **What if a PDF is sent as an image,** as with batch.pdf labeled image/tiff? Anything that's sent as an image is a picture, so alone it doesn't stand for a batch, and the message is pointed out.
 
 ## Rules that must always hold
 1. A subject gives me its pages in ascending order, each once, and all between 1 and the page count. One that names no pages gives none.
@@ -25,6 +22,11 @@ Subjects
 - Commas, semicolons, `&`, `+` and "and" continue a list. A space alone doesn't. "pp. 4/5" is two pages, and "page 4/22" is one.
 - Dates, times, ordinals and sizes, such as "2nd" and "600dpi", aren't pages.
 
+Messages
+- If the latest message that names a page has no usable file for it, the page comes from the latest that has one, and the later message is pointed out.
+- An inline image that's chosen from a message whose subject starts with "Re:" is always pointed out.
+- The message that supplies a page gets at most one Check line about that page. It's the first of these that applies: a damaged file, several files for the page, an unmatched attachment, an inline image in a reply, a spread, a replaced attachment, and a name that may be for another page.
+
 Dates
 - A message's date is its Date header, in UTC if the zone is missing or unknown. A date in the future is believed.
 - With no readable Date header, the mailbox's own date for the message is used. With neither, the message is the oldest.
@@ -36,6 +38,8 @@ Files
 - Text, Word and spreadsheet files, contact cards, invitations and digital signatures aren't pages. Nor is an inline image with the word logo, signature or icon in its name, unless the name gives a page.
 - Files in a forwarded message count as the forwarding message's own, unless the forwarded subject names different pages.
 - A bare number in a file's name only matches it to a page if the subject names that page. Only the last number is read, or the last two of a spread like NJ_04-05.tif, and a name like image004.png or art_v4.tif has none.
+- A name like p11.tif is always believed. Under "p12 rev" that file is used for neither page, and the message is pointed out.
+- If the number of files doesn't fit the subject's pages, nothing is guessed: the pages keep their earlier versions, and the message is pointed out.
 - To tell whether a lone picture is a spread, its subject's pages are counted as written, including any outside the issue.
 - If two files are named for a page, the one that covers fewer pages wins, and then the first.
 - A file that's empty, can't be decoded or ends a message that was cut off is damaged, and is never used.

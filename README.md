@@ -12,6 +12,8 @@ Build it with `stet release -o out/latest-pages`. Then give it the mailbox as an
     Never received: 4-6
     Check page 3: "Re: p3 rev" (Ann <ann@example.com>, 2027-01-06 12:00 UTC) has no page files.
 
+The tool doesn't look inside pictures, so it can't tell a signature or a spread from a single page. It goes by subjects, file names and how the files were sent. So a signature can still be written as a page, and may get no `Check` line if it didn't replace an attached file.
+
 Export one issue's mail at a time, since the tool can't tell one issue's page 4 from another's. Apple Mail exports a folder, so name the file `mbox` that's inside it.
 
 It exits with 0 if every page was written and there's nothing to check, with 1 if a page is missing or there's a `Check` line, and with 2 if it couldn't finish. After a 2, the folder may hold only some of the pages.
