@@ -48,7 +48,11 @@ assert files == {
     "page-04.png": b"4", "page-05.tif": b"5 new", "page-06.png": b"6", "page-09.tif": b"9",
 }, files
 assert done.returncode == 1
-assert done.stdout.endswith("Wrote 4 of 10 pages.\nNever received: 1-3, 7-8, 10\n"), done.stdout
+assert done.stdout.endswith(
+    "Wrote 4 of 10 pages.\nNever received: 1-3, 7-8, 10\n"
+    'Check page 4: "pages 4–6 revised" (Zoë <zoe@example.com>, 2027-01-01 02:00 UTC)'
+    " has an inline image that replaced an attached file.\n"
+), done.stdout
 
 # A graphic novel with 2,000 revisions in no order, and one page of 20 MB.
 revisions = [(hour, hour % 200 + 1, rng.randbytes(10_000)) for hour in range(2000)]
