@@ -1,5 +1,6 @@
 // These tests run the real main on a simulated machine.
 import server/scenarios { CommandResult, check_concurrent, read_file, run_command, write_file }
+import ./model
 import ./samples { attached, entry, pasted, pasted_as }
 
 fn with_mailbox(entries: [Text], scene: fn()) {
@@ -246,6 +247,46 @@ test "the folder matches a simple model" (sent: List<Sent>) with scenarios {
       expect (read_file("art/page-0{page}.tif"), read_file("art/page-0{page}.png"))
         == expected_files(sent, page)
     }
+  })
+}
+
+// Returns the pages on the report's "Never received" line.
+fn listed_as_missing(stdout: Str) -> List<Int> {
+  list = stdout.lines().filter_map(line => line.strip_prefix("Never received: ")).join(", ")
+  list.split(',').list().flat_map(item => {
+    numbers = item.trim().split('-').filter_map(number => number.to_int())
+    first = numbers.first() else return List<Int>()
+    List.filled_by(numbers[numbers.size - 1] - first + 1, step => first + step)
+  })
+}
+
+// Returns the name and contents of each file in the folder that could be this page.
+fn saved_as(page: Int) -> List<(Text, Text)> {
+  model.Form.all.filter_map(form => {
+    name = "page-0{page}.{form.extension}"
+    (name, try read_file("art/{name}"))
+  })
+}
+
+test "the folder and the missing pages match a model of all the rules" (
+  sent: List<model.Sent>,
+  uses_crlf: Bool,
+) with scenarios {
+  var text = ""
+  for position, message in sent { text += message.entry(position) }
+  with_mailbox([if uses_crlf { text.replace("\n", "\r\n") } else { text }], () => {
+    outcome = run_command("mail -p {model.page_count} -o art")
+    var missing = List<Int>()
+    for page in 1..=model.page_count {
+      expected = model.current_file(sent, page)
+      expect saved_as(page) == if expected is some(file) { [file] } else { [] }
+      if expected is none { missing.push(page) }
+    }
+
+    expect saved_as(0) == [] and saved_as(model.page_count + 1) == []
+    expect listed_as_missing(outcome.stdout) == missing and outcome.stderr == ""
+    has_check_line = outcome.stdout.lines().any(line => line.starts_with("Check"))
+    expect outcome.exit_code == if missing.is_empty() and not has_check_line { 0 } else { 1 }
   })
 }
 

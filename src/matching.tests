@@ -1,3 +1,8 @@
+import extra/mbox
+import ./choices
+import ./mail
+import ./model { Item, Name, Sent, SentFile }
+
 fn named_file(name: Str, placement: Placement) -> File {
   File { name, placement, is_picture: not name.ends_with(".pdf") }
 }
@@ -67,4 +72,47 @@ test "nothing is guessed if the numbers don't fit" {
   expect matched("pages 4-7", "a.tif b.tif c.tif") == [[], [], []]
   expect matched("pages 4-7", "p4.tif reference.jpg") == [[4], []]
   expect matched("Lunch?", "menu.pdf") == [[]]
+}
+
+// Drawn mail seldom has just as many files as pages, so this tries every small case.
+fn small_batches() -> List<List<SentFile>> {
+  names: List<Name> = [
+    :plain,
+    :bare(1),
+    :bare(2),
+    :pair(2),
+    :labeled(Item { first: 3 }),
+    :labeled(Item { first: 2, length: 3 }),
+  ]
+
+  kinds = names.map(name => SentFile { name, form: :tiff })
+    + names.map(name => SentFile { name, form: :inline_png })
+    + [
+      SentFile { name: :plain, form: :pdf },
+      SentFile { name: :plain, form: :tiff, damage: :empty },
+    ]
+
+  var batches = List<List<SentFile>>()
+  for first in kinds {
+    batches.push([first])
+    for second in kinds {
+      batches.push([first, second])
+      for third in kinds { batches.push([first, second, third]) }
+    }
+  }
+
+  batches
+}
+
+test "every message with up to three files is matched as the model says" {
+  set_time_limit(120s)
+  written: List<Int> = each([2], [1, 2], [2, 3], [4, 2], [3, 2, 3], [2, 3, 4], [7, 6, 3], [6, 7])
+  for files in small_batches() {
+    sent = Sent { items: written.map(first => Item { first }), files }
+    message = mail.read(mbox.parse(sent.entry(0))[0], model.page_count).message
+    chosen = choices.plan([message], model.page_count).chosen
+    for page in 1..=model.page_count {
+      expect chosen.first_where(choice => choice.page == page)?.file == sent.file_for(page)
+    }
+  }
 }

@@ -28,6 +28,11 @@ pub fn multipart(headers: Str, parts: [Text], boundary: Str = "outer") -> Text {
   text + "--{boundary}--\n"
 }
 
+// Returns a part that holds a whole message.
+pub fn forwarded(headers: Str, parts: [Text]) -> Text {
+  "Content-Type: message/rfc822\n\n{multipart(headers, parts, "inner")}"
+}
+
 // Returns a mailbox's entry for a message that was sent at noon on that day of January.
 pub fn entry(day: Int, subject: Str, parts: [Text]) -> Text {
   headers = "From: Ann\nDate: {day} Jan 2027 12:00 +0000\nSubject: {subject}"

@@ -1,0 +1,207 @@
+// Drawn mail, and a plain model of the pages that it should give. The model follows README.md and
+// NOTES.md, and goes by how the mail was made, so it shares no code with the program.
+import ./samples
+
+pub const page_count = 6
+
+pub type Number = Int where 0 <= it <= 7  // 0 and 7 are outside the issue.
+pub type Length = Int where 1 <= it <= 3
+
+// One item in a subject's list, such as "4" or "4-6".
+pub data Item { first: Number, length: Length = 1 }
+
+fn Item.pages(self) -> List<Int> { List.filled_by(@length, step => @first + step) }
+
+fn Item.text(self, link: Str) -> Text {
+  if @length == 1 { "{@first}" } else { "{@first}{link}{@first + @length - 1}" }
+}
+
+pub table Wording | before: Str        | link: Str | separator: Str | after: Str {
+  listed          | "pp. "             | "-"       | ", "           | ""
+  revised         | "Issue 3 - pages " | " to "    | " and "        | " revised"
+  repeated        | "Re: p"            | "-p"      | ", p"          | " rev 2"
+  dated           | "[NJ] PGS #"       | " – "     | " & "          | ", 2027-01-05"
+}
+
+pub type Name = plain | counter(Number) | bare(Number) | pair(Number) | labeled(Item)
+
+pub table Form | extension: Str {
+  tiff         | "tif"
+  inline_png   | "png"
+  pdf          | "pdf"
+  script       | "docx"
+}
+
+pub type Damage = empty | garbled
+pub data SentFile { name: Name, form: Form, damage: Damage? = none }
+
+fn SentFile.part(self, contents: Str) -> Text {
+  stem: Text = match @name {
+    :plain => "art"
+    :counter(number) => "art_v{number}"
+    :bare(number) => "NJ_0{number}"
+    :pair(number) => "NJ_0{number}-0{number + 1}"
+    :labeled(item) => "NJ_12_p{item.text("-")}"
+  }
+
+  name = "{stem}.{@form.extension}"
+  body = if @damage == :empty { "" } else { contents }
+  part = match @form {
+    :tiff => samples.attached(name, body)
+    :inline_png => samples.pasted_as(name, body)
+    :pdf | :script => samples.attached(name, body, "application/octet-stream")
+  }
+
+  if @damage == :garbled { part.replace("\n\n", "\n\n!*") } else { part }
+}
+
+fn SentFile.bare_numbers(self) -> List<Int> {
+  match @name {
+    :bare(number) => [number]
+    :pair(number) => [number, number + 1]
+    :plain | :counter(_) | :labeled(_) => []
+  }
+}
+
+// Where a message's date is given. Each gives 22:00 UTC on 9 January, plus the message's hours.
+pub type Dating = utc | new_york | tokyo | no_zone | unknown_zone | separator_only | undated
+pub type Hours = Int where 0 <= it <= 3
+
+pub data Sent {
+  items: List<Item>,
+  files: List<SentFile>,
+  wording: Wording = :listed,
+  hours: Hours = 0,
+  dating: Dating = :utc,
+  is_forward: Bool = false,
+} where items.size <= 3 and files.size <= 4
+
+// The contents of a file say which it is.
+fn art(message: Int, file: Int) -> Text { "message {message}, file {file}" }
+
+// Returns the mailbox's entry for the message that's at this position.
+pub fn Sent.entry(self, position: Int) -> Text {
+  list = @items.map(item => item.text(@wording.link)).join(@wording.separator)
+  subject = "Subject: {@wording.before}{list}{@wording.after}"
+  var parts = List<Text>()
+  for index, file in @files { parts.push(file.part(art(position, index))) }
+  if @is_forward { parts = [samples.forwarded(subject, parts)] }
+
+  (day, time) = @local_time(0)
+  received = match @dating {
+    :separator_only => " Sun Jan {day} {time}:00 2027"
+    :undated => ""
+    else => " Sun Jan 31 00:00:00 2027"
+  }
+
+  "From ann@example.com{received}\n{samples.multipart("{@date_header()}\n{subject}", parts)}\n"
+}
+
+fn Sent.local_time(self, offset: Int) -> (Int, Text) {
+  hour = 22 + @hours + offset
+  (9 + hour / 24, "{(hour % 24).zero_pad(2)}:00")
+}
+
+fn Sent.date_header(self) -> Text {
+  (offset, zone) = match @dating {
+    :utc => (0, " +0000")
+    :new_york => (-5, " EST")
+    :tokyo => (9, " +0900")
+    :no_zone => (0, "")
+    :unknown_zone => (0, " XYZ")
+    :separator_only | :undated => return "Date: soon"
+  }
+
+  (day, time) = @local_time(offset)
+  "Date: {day} Jan 2027 {time}{zone}"
+}
+
+// The subject's pages in the order that they're written, including any outside the issue.
+fn Sent.written(self) -> List<Int> {
+  var pages = List<Int>()
+  for page in @items.flat_map(item => item.pages()) { _ = pages.push_unique(page) }
+  pages
+}
+
+fn in_issue(pages: [Int]) -> List<Int> { pages.filter(page => 1 <= page <= page_count) }
+
+// Returns the pages that each file's name gives, or none if its name doesn't help.
+fn pages_by_name(group: [SentFile], written: [Int]) -> List<List<Int>?> {
+  numbers_count_files =
+    not written.has(1) and written.size == group.size and group.any(file => file.name == :bare(1))
+
+  group.map(file => {
+    if file.name is :labeled(item) { return in_issue(item.pages()) }
+    numbers = file.bare_numbers()
+    is_believed = not numbers.is_empty() and numbers.all(number => written.has(number))
+    if is_believed and not numbers_count_files { in_issue(numbers) } else { none }
+  })
+}
+
+// Returns the pages of each of a message's attachments, or each of its inline images.
+fn pages_of_each(group: [SentFile], written: [Int], attached: [Int]) -> List<List<Int>> {
+  named = pages_by_name(group, written)
+  widths = named.filter_map(pages => pages)
+  var matched = List<List<Int>>(), rest = List<Int>()
+  for index, by_name in named {
+    pages: List<Int> = by_name else []
+    if by_name is none { rest.push(index) }
+    matched.push(
+      pages.filter(page => not widths.any(other => other.has(page) and other.size < pages.size))
+    )
+  }
+
+  open = written.filter(page => not matched.any(pages => pages.has(page)))
+  unattached = open.filter(page => not attached.has(page))
+  is_spread = written is [left, right] and (left - right).abs() == 1
+  for position, index in rest {
+    if written.size == 1 {
+      matched[index] = in_issue(open)
+    } else if open.size == rest.size {
+      matched[index] = in_issue([open[position]])
+    } else if unattached.size == rest.size {
+      matched[index] = in_issue([unattached[position]])
+    } else if group.size == 1 and (is_spread or group[0].form is :pdf) {
+      matched[index] = in_issue(written)
+    }
+  }
+
+  matched
+}
+
+// Returns the position of the file that the message gives for a page.
+pub fn Sent.file_for(self, page: Int) -> Int? {
+  written = @written()
+  if not written.has(page) { return none }
+
+  var attached = List<Int>()
+  for is_inline in [false, true] {
+    var group = List<Int>()
+    for index, file in @files {
+      if file.form is not :script and (file.form is :inline_png) == is_inline { group.push(index) }
+    }
+
+    matched = pages_of_each(group.map(index => @files[index]), written, attached)
+    for position, index in group {
+      if matched[position].has(page) and @files[index].damage is none { return index }
+    }
+
+    attached = matched.flat_map(pages => pages)
+  }
+
+  none
+}
+
+// Goes through the mail in the order that it was sent. Returns the page's file name and contents.
+pub fn current_file(mailbox: [Sent], page: Int) -> (Text, Text)? {
+  var current: (Text, Text)? = none
+  for hours in -1..=3 {
+    for position, message in mailbox {
+      if hours != if message.dating is :undated { -1 } else { message.hours } { continue }
+      index = message.file_for(page) else continue
+      current = ("page-0{page}.{message.files[index].form.extension}", art(position, index))
+    }
+  }
+
+  current
+}
