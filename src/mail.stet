@@ -53,8 +53,8 @@ fn page_files(
   var found = List<(File, List<u8>)>()
   for part in message.attachments() {
     if part.parts is [forwarded] {
-      its_pages = subjects.parse(forwarded.headers.get_text("subject") else "", page_count)
-      if its_pages.is_empty() or its_pages == named {
+      its_spans = subjects.spans(forwarded.headers.get_text("subject") else "")
+      if its_spans.is_empty() or pages.in_issue(its_spans, page_count) == named {
         found.append(page_files(forwarded, cut_at, named, page_count))
       }
     } else if may_be_page(part.headers) {

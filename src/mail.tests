@@ -1,5 +1,5 @@
 import time
-import ./samples { attached, multipart, part, pasted }
+import ./samples { attached, forwarded, multipart, part, pasted }
 
 fn read_text(text: Str, received_at: Moment? = none) -> Mail {
   read(mbox.Message { bytes: copy text.bytes, received_at }, 22)
@@ -68,9 +68,15 @@ test "a message may be nothing but its file" {
 }
 
 test "a forwarded message's files count, unless it's about other pages" {
-  (subject, count) = each(("p4 final", 1), ("art", 1), ("p5", 0))
-  forwarded = multipart("Subject: {subject}", [attached("a.tif", "art")], "inner")
-  expect files_of(["Content-Type: message/rfc822\n\n{forwarded}"]).size == count
+  (headers, count) = each(
+    ("Subject: p4 final", 1),
+    ("Subject: art", 1),
+    ("From: Bo", 1),
+    ("Subject: p5", 0),
+    ("Subject: p30", 0),  // The issue has 22 pages.
+  )
+
+  expect files_of([forwarded(headers, [attached("a.tif", "art")])]).size == count
 }
 
 test "a file that's empty, garbled or cut off is damaged" {
