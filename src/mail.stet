@@ -55,7 +55,10 @@ fn page_files(
     if part.parts is [forwarded] {
       its_spans = subjects.spans(forwarded.headers.get_text("subject") else "")
       if its_spans.is_empty() or pages.in_issue(its_spans, page_count) == named {
-        found.append(page_files(forwarded, cut_at, named, page_count))
+        // It may have been cut off before it was forwarded, as a bounced message often is.
+        its_end = forwarded.body_start + forwarded.body.trim_end().size
+        its_cut = if forwarded.is_multipart { some(its_end) } else { cut_at }
+        found.append(page_files(forwarded, its_cut, named, page_count))
       }
     } else if may_be_page(part.headers) {
       found.push(decode(part, cut_at is some(end) and part.end >= end))

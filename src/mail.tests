@@ -89,6 +89,23 @@ test "a file that's empty, garbled or cut off is damaged" {
   expect read_text(cut).message.files.map(file => file.is_damaged) == [false, true]
 }
 
+test "a file is damaged if it ends a forwarded message that was cut off" {
+  whole = forwarded("Subject: p4", [pasted("art"), pasted("artart")])
+  expect files_of([whole]).map(file => file.is_damaged) == [false, false]
+
+  cut = whole.trim_suffix(each("YXJ0\n--inner--\n", "--inner--\n")) + "\n"
+  expect files_of([cut, pasted("art")]).map(file => file.is_damaged) == [false, true, false]
+
+  both_cut = multipart("Subject: p4", [cut]).trim_suffix("--outer--\n")
+  expect read_text(both_cut).message.files.map(file => file.is_damaged) == [false, true]
+}
+
+test "a forward that's nothing but its file is only damaged if the cut is in it" {
+  bare = "Content-Type: message/rfc822\n\n{attached("a.tif", "artart")}"
+  cut = multipart("Subject: p4", [bare, bare]).trim_suffix("YXJ0\n--outer--\n")
+  expect read_text(cut).message.files.map(file => file.is_damaged) == [false, true]
+}
+
 test "a file's bytes are unchanged" (bytes: List<u8>) {
   expect read_text(multipart("Subject: p4", [attached("a.tif", bytes)])).contents == [bytes]
 }
