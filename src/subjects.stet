@@ -73,7 +73,12 @@ fn read_list(all: [Token], start: Int, marker: Marker, edit found: List<Span>) -
 fn read_span(all: [Token], at: Int) -> (Span, Int)? {
   first = try number_at(all, at)
   after_link = skip_while(all, at + 1, is_range_link)
-  end = read_marker(all, after_link)?.1 else after_link
+  var end = after_link
+  if read_marker(all, after_link) is some((marker, start)) {
+    // In "p1 - pages 3-4", the 3 begins a range of its own.
+    if marker.is_plural and begins_range(all, start) { return (Span.single(first), at + 1) }
+    end = start
+  }
 
   // A number that goes backward, as in "p12 - 2 fixes", isn't the end of a range.
   if after_link > at + 1 and number_at(all, end) is some(last) and last >= first {
@@ -81,6 +86,11 @@ fn read_span(all: [Token], at: Int) -> (Span, Int)? {
   }
 
   (Span.single(first), at + 1)
+}
+
+fn begins_range(all: [Token], at: Int) -> Bool {
+  after_link = skip_while(all, at + 1, is_range_link)
+  after_link > at + 1 and number_at(all, after_link) is not none
 }
 
 // Whether this may come between a marker and its number, as in "pp. 3" or "page no. 4".

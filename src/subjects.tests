@@ -29,6 +29,7 @@ test "other ways to write several" {
     "pgs 4 to 6",
     "pages 4 thru 6",
     "p4-p6",
+    "pp4-pp6",
     "page 4 through page 6",
     "pages 4, 5, and 6",
     "pages 4 & 5 + 6",
@@ -87,6 +88,7 @@ test "a subject that names no pages gives none" {
 expect parse("pp. 9, 3, 9, 2-4", 22) == [2, 3, 4, 9]
 expect parse("pages 0-2, 21-30, 99", 22) == [1, 2, 21, 22]
 expect parse("pages 7-4", 22) == [7]
+expect parse("p1 - pages 3-4, 9", 22) == [1, 3, 4, 9]
 expect parse("pages 21-9223372036854775807", 22) == [21, 22]
 expect parse("p99999999999999999999", 22) == []
 expect parse("p9223372036854775807", Int.max_value()) == [Int.max_value()]
