@@ -13,6 +13,10 @@ pub fn Span.single(page: Int) -> Span {
 
 pub fn Span.has(self, page: Int) -> Bool { @first <= page <= @last }
 
+pub spec fn covers(spans: [Span], page: Int) -> Bool {
+  any span in spans { span.first <= page <= span.last }
+}
+
 pub spec fn is_ascending(pages: [Int]) -> Bool {
   every i in 0..pages.size {
     every j in i + 1..pages.size { pages[i] < pages[j] }
