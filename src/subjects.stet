@@ -1,4 +1,6 @@
 // Finds the pages that a subject names, as in "pages 4-7 revised", "p12 rev" or "pp. 3, 9".
+part usual_subjects
+
 import ./page_lists
 import ./pages { PageCount, Span }
 import ./tokens { Kind, Token }

@@ -9,12 +9,61 @@ pub data Token { kind: Kind, is_joined: Bool }
 // A number with one of these straight after it measures something other than pages.
 const units: List<Text> = ["st", "nd", "rd", "th", "am", "pm", "dpi", "ppi", "px", "kb", "mb"]
 
+// Cuts lower-case text into words, numbers and punctuation, as far as it's plainly written.
+pub spec fn plain_pieces(text: [u8]) -> [[u8]] {
+  decreases text.size
+
+  if text.first() == ' ' { return plain_pieces(text[1..]) }
+  size = plain_size(text)
+  if size == 0 { [] } else { [text[..size]] + plain_pieces(text[size..]) }
+}
+
+// A plain piece is an ASCII word, one of a list's marks, or up to three digits that don't begin a
+// date, a time or a size. This is 0 if the text starts with anything else.
+pub spec fn plain_size(text: [u8]) -> Int {
+  claim 0 <= result <= text.size
+
+  letters = text.find_where(byte => byte is not 'a'..='z') else text.size
+  digits = text.find_where(byte => byte is not '0'..='9') else text.size
+  if letters > 0 and is_lower_ascii(text.get(letters) else ' ') { return letters }
+  if 1 <= digits <= 3 and text.get(digits) is none | some(' ' | ',' | '-') { return digits }
+  if text.first() is some(',' | '.' | '-' | '&') { 1 } else { 0 }
+}
+
+pub spec fn spells(piece: [u8], kind: Kind) -> Bool {
+  match piece.first() {
+    some('a'..='z') => kind is :word(word) and word.bytes == piece
+    some('0'..='9') => kind is :number(number) and parsed_int(piece) == number
+    some('-') => kind is :dash
+    some(byte) => kind == :mark(Char(byte))
+    none => false
+  }
+}
+
+pub spec fn starts_with_pieces(all: [Token], text: [u8]) -> Bool {
+  every at, piece in plain_pieces(text) { at < all.size and spells(piece, all[at].kind) }
+}
+
+pub spec fn is_lower_ascii(byte: u8) -> Bool { byte < 128 and byte is not 'A'..='Z' }
+
 // Words are in lower case, and an underscore counts as a space. Digits that can't be a page, as in
 // "2nd", "10:30" or "2027-01-05", make a word.
 pub fn split(text: Str) -> List<Token> {
+  claim starts_with_pieces(result, unicode.lowered(text))
+  claim if every byte in text.bytes { is_lower_ascii(byte) } {
+    starts_with_pieces(result, text.bytes)
+  }
+
   lower = unicode.lower(text)
+  prove if every byte in text.bytes { is_lower_ascii(byte) } { lower.bytes == text.bytes }
+  spec pieces = plain_pieces(lower.bytes)
   var tokens = List<Token>(), rest: Str = lower, is_joined = false
   loop {
+    invariant tokens.size >= pieces.size or pieces[tokens.size..] == plain_pieces(rest.bytes)
+    invariant every at, piece in pieces {
+      if at < tokens.size { spells(piece, tokens[at].kind) }
+    }
+
     var after = rest
     first = after.next_char() else return tokens
     if first.is_space() or first == '_' {
@@ -32,6 +81,10 @@ pub fn split(text: Str) -> List<Token> {
 
 // Returns the token at the start of `text`, whose first character is `first`, and its size.
 fn read_token(first: Char, text: Str) -> (Kind, Int) {
+  claim if plain_size(text.bytes) > 0 and Int(first) == text[0] {
+    result.1 == plain_size(text.bytes) and spells(text.bytes[..result.1], result.0)
+  }
+
   if first is '0'..='9' { return read_number(text) }
   if unicode.is_letter(first) {
     word = leading_letters(text)
@@ -75,8 +128,17 @@ fn date_or_time_size(text: Str) -> Int? {
   if third == 0 or (separator == '-' and first != 4) { none } else { end + 1 + third }
 }
 
-fn leading_digits(text: Str) -> Str { unicode.split_prefix_where(text, c => c is '0'..='9').0 }
+fn leading_digits(text: Str) -> Str {
+  claim result.size <= text.size and result.bytes == text.bytes[..result.size]
+  claim every byte in result.bytes { byte is '0'..='9' }
+  claim text.get(result.size) is not some('0'..='9')
+
+  unicode.split_prefix_where(text, c => c is '0'..='9').0
+}
 
 fn leading_letters(text: Str) -> Str {
+  spec size = text.bytes.find_where(byte => byte is not 'a'..='z') else text.size
+  claim if is_lower_ascii(text.get(size) else ' ') { result.bytes == text.bytes[..size] }
+
   unicode.split_prefix_where(text, c => unicode.is_letter(c)).0
 }
