@@ -4,6 +4,7 @@ import extra/mbox
 import extra/mime
 import ./file_names
 import ./matching
+import ./matching_rules
 import ./messages { File, Message, Placement }
 import ./pages { PageCount }
 import ./subjects
@@ -48,7 +49,7 @@ fn page_files(
   named: [Int],
   page_count: PageCount,
 ) -> List<(File, List<u8>)> {
-  claim every found in result { found.0.pages.is_empty() }
+  claim every found in result { matching_rules.is_unmatched(found.0) }
 
   var found = List<(File, List<u8>)>()
   for part in message.attachments() {

@@ -1,5 +1,6 @@
 // Works out which of a message's files is which page.
 import ./file_names
+import ./matching_rules as rules
 import ./messages { Basis, File, Placement }
 import ./pages { PageCount, Span }
 import ./subjects
@@ -28,14 +29,37 @@ spec fn name_gives(name: Str, page: Int) -> Bool {
 // Sets each file's `pages` and `basis`. Attached files and inline images are matched separately,
 // since a message may have a page in both forms.
 pub fn match_files(edit files: List<File>, subject: Str, page_count: PageCount) {
+  proved require every file in files { rules.is_unmatched(file) }
   claim if are_possible(old files) { are_possible(files) }
+  claim rules.are_same_files(old files, files)
+  claim every placement: Placement {
+    rules.right_names_are_believed(files, placement, subjects.spans(subject))
+      and rules.names_decide(files, placement, page_count)
+  }
 
   spans = subjects.spans(subject)
-  for placement in Placement.all {
-    match_by_name(edit files, placement, spans, page_count)
-    keep_narrowest(edit files, placement)
-    match_rest(edit files, placement, spans, page_count)
+  match_placement(edit files, :attached, spans, page_count)
+  match_placement(edit files, :pasted, spans, page_count)
+}
+
+fn match_placement(
+  edit files: List<File>,
+  placement: Placement,
+  spans: [Span],
+  page_count: PageCount,
+) {
+  proved require every file in files {
+    if file.placement == placement { rules.is_unmatched(file) }
   }
+
+  claim if are_possible(old files) { are_possible(files) }
+  claim rules.only_matches(old files, files, placement)
+  claim rules.right_names_are_believed(files, placement, spans)
+  claim rules.names_decide(files, placement, page_count)
+
+  match_by_name(edit files, placement, spans, page_count)
+  keep_narrowest(edit files, placement)
+  match_rest(edit files, placement, spans, page_count)
 }
 
 // A name like "p04" is always believed. One like "Nightjar_04" is if the subject agrees.
@@ -45,7 +69,17 @@ fn match_by_name(
   spans: [Span],
   page_count: PageCount,
 ) {
+  proved require every file in files {
+    if file.placement == placement { rules.is_unmatched(file) }
+  }
+
   claim if are_possible(old files) { are_possible(files) }
+  claim rules.only_matches(old files, files, placement)
+  claim rules.right_names_are_believed(files, placement, spans)
+  claim rules.names_decide(files, placement, page_count)
+  claim every file in files {
+    if file.placement == placement { file.basis is :file_name or rules.is_unmatched(file) }
+  }
 
   numbers_are_pages = not numbers_count_files(files, placement, spans)
   for edit file in files {
@@ -73,11 +107,40 @@ fn numbers_count_files(files: [File], placement: Placement, spans: [Span]) -> Bo
 // Beside pages4-7.pdf, p5.tif is the one for page 5.
 fn keep_narrowest(edit files: List<File>, placement: Placement) {
   claim if are_possible(old files) { are_possible(files) }
+  claim rules.only_matches(old files, files, placement)
+  claim every index, file in files {
+    file.basis == (old files)[index].basis
+      and every page in file.pages { (old files)[index].pages.has(page) }
+  }
+
+  claim every before in old files {
+    every page in before.pages {
+      if before.placement == placement {
+        any file in files { file.placement == placement and file.pages.has(page) }
+      }
+    }
+  }
 
   var narrowest = Map<Int, Int>()
-  for file in files {
+  for index, file in files {
+    invariant are_widths(narrowest, files, placement)
+    invariant every done in files[..index] {
+      every page in done.pages {
+        if done.placement == placement { narrowest.has(page) }
+      }
+    }
+
     if file.placement != placement { continue }
-    for page in file.pages {
+    for at, page in file.pages {
+      invariant are_widths(narrowest, files, placement)
+      invariant every done in files[..index] {
+        every known in done.pages {
+          if done.placement == placement { narrowest.has(known) }
+        }
+      }
+
+      invariant every known in file.pages[..at] { narrowest.has(known) }
+
       edit width = narrowest.get_or_insert(page, file.pages.size)
       width = min(width, file.pages.size)
     }
@@ -87,11 +150,31 @@ fn keep_narrowest(edit files: List<File>, placement: Placement) {
     width = file.pages.size
     if file.placement == placement { file.pages.retain(page => narrowest.get(page) == width) }
   }
+
+  prove every index, before in old files {
+    every page in before.pages {
+      if narrowest.get(page) == before.pages.size { files[index].pages.has(page) }
+    }
+  }
+}
+
+spec fn are_widths(widths: Map<Int, Int>, files: [File], placement: Placement) -> Bool {
+  every page, width in widths {
+    any file in files {
+      file.placement == placement and file.pages.has(page) and file.pages.size == width
+    }
+  }
 }
 
 // Matches the files whose names don't help. If their number fits nothing, they stay unmatched.
 fn match_rest(edit files: List<File>, placement: Placement, spans: [Span], page_count: PageCount) {
   claim if are_possible(old files) { are_possible(files) }
+  claim rules.only_matches(old files, files, placement)
+  claim every index, file in files {
+    if file.basis is :file_name or (old files)[index].basis is :file_name {
+      file == (old files)[index]
+    }
+  }
 
   var rest = List<Size>()
   for index, file in files {

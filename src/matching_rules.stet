@@ -1,0 +1,83 @@
+// What has to be true of a message's files once they're matched to pages. Only claims use this.
+// `subject` is the pages and ranges that the message's subject names, and each rule is about the
+// files that have one placement.
+import ./file_names
+import ./messages { File, Placement }
+import ./pages { PageCount, Span }
+import ./subjects
+
+// The pages in a name like p04.tif or pages4-7.pdf.
+pub spec fn label(name: Str) -> List<Span> { subjects.spans(file_names.split(name).0) }
+
+// The number in a name like NJ_04.tif.
+pub spec fn bare_number(name: Str) -> Span? { file_names.last_number(file_names.split(name).0) }
+
+pub spec fn number_fits(name: Str, subject: [Span]) -> Bool {
+  bare_number(name) is some(number)
+    and pages.covers(subject, number.first)
+    and pages.covers(subject, number.last)
+}
+
+pub spec fn is_named_for(name: Str, page: Int) -> Bool {
+  if label(name).is_empty() {
+    bare_number(name) is some(number) and number.first <= page <= number.last
+  } else {
+    pages.covers(label(name), page)
+  }
+}
+
+// Under "pages 2-3", art1.tif suggests that the numbers in the names aren't pages.
+pub spec fn may_count_files(files: [File], placement: Placement, subject: [Span]) -> Bool {
+  not pages.covers(subject, 1) and any file in files {
+    file.placement == placement and bare_number(file.name) is some(Span { first: 1, last: 1 })
+  }
+}
+
+// A name like p04.tif is believed, and so is NJ_04.tif if the subject agrees. No other name is.
+pub spec fn right_names_are_believed(files: [File], placement: Placement, subject: [Span]) -> Bool {
+  every file in files {
+    if file.placement != placement {
+      true
+    } else if file.basis is :file_name {
+      not label(file.name).is_empty() or number_fits(file.name, subject)
+    } else {
+      label(file.name).is_empty()
+        and (not number_fits(file.name, subject) or may_count_files(files, placement, subject))
+    }
+  }
+}
+
+pub spec fn goes_by_name(file: File, placement: Placement) -> Bool {
+  file.placement == placement and file.basis is :file_name
+}
+
+pub spec fn is_taken(files: [File], placement: Placement, page: Int) -> Bool {
+  any file in files { goes_by_name(file, placement) and file.pages.has(page) }
+}
+
+// A file whose name is believed gets no other page, and each page that it's named for gets a file.
+pub spec fn names_decide(files: [File], placement: Placement, page_count: PageCount) -> Bool {
+  every file in files {
+    if goes_by_name(file, placement) {
+      (every page in file.pages { is_named_for(file.name, page) })
+        and every page in 1..=page_count {
+          if is_named_for(file.name, page) { is_taken(files, placement, page) }
+        }
+    }
+  }
+}
+
+pub spec fn is_unmatched(file: File) -> Bool { file.pages.is_empty() and file.basis is :unmatched }
+
+// The files are the same ones in the same order, whatever they've been matched to.
+pub spec fn are_same_files(before: [File], after: [File]) -> Bool {
+  before.size == after.size and every index in 0..after.size {
+    after[index] == File { ..before[index], pages: after[index].pages, basis: after[index].basis }
+  }
+}
+
+pub spec fn only_matches(before: [File], after: [File], placement: Placement) -> Bool {
+  are_same_files(before, after) and every index in 0..after.size {
+    if before[index].placement != placement { after[index] == before[index] }
+  }
+}
