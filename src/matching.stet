@@ -1,4 +1,6 @@
 // Works out which of a message's files is which page.
+part matching_lemmas
+
 import ./file_names
 import ./matching_rules as rules
 import ./messages { Basis, File, Placement }
@@ -32,14 +34,14 @@ pub fn match_files(edit files: List<File>, subject: Str, page_count: PageCount) 
   proved require every file in files { rules.is_unmatched(file) }
   claim if are_possible(old files) { are_possible(files) }
   claim rules.are_same_files(old files, files)
-  claim every placement: Placement {
-    rules.right_names_are_believed(files, placement, subjects.spans(subject))
-      and rules.names_decide(files, placement, page_count)
-  }
+  claim rules.are_matched(files, :attached, subjects.spans(subject), page_count)
+  claim rules.are_matched(files, :pasted, subjects.spans(subject), page_count)
 
   spans = subjects.spans(subject)
   match_placement(edit files, :attached, spans, page_count)
+  spec attached = files
   match_placement(edit files, :pasted, spans, page_count)
+  proof names_are_unchanged(attached, files, :attached, spans, page_count)
 }
 
 fn match_placement(
@@ -49,17 +51,20 @@ fn match_placement(
   page_count: PageCount,
 ) {
   proved require every file in files {
-    if file.placement == placement { rules.is_unmatched(file) }
+    if file.placement is :pasted or placement is :attached { rules.is_unmatched(file) }
   }
 
   claim if are_possible(old files) { are_possible(files) }
   claim rules.only_matches(old files, files, placement)
-  claim rules.right_names_are_believed(files, placement, spans)
-  claim rules.names_decide(files, placement, page_count)
+  claim rules.are_matched(files, placement, spans, page_count)
 
   match_by_name(edit files, placement, spans, page_count)
   keep_narrowest(edit files, placement)
+  spec named = files
+  prove rules.right_names_are_believed(files, placement, spans)
+  prove rules.names_decide(files, placement, page_count)
   match_rest(edit files, placement, spans, page_count)
+  proof names_are_unchanged(named, files, placement, spans, page_count)
 }
 
 // A name like "p04" is always believed. One like "Nightjar_04" is if the subject agrees.
@@ -168,6 +173,13 @@ spec fn are_widths(widths: Map<Int, Int>, files: [File], placement: Placement) -
 
 // Matches the files whose names don't help. If their number fits nothing, they stay unmatched.
 fn match_rest(edit files: List<File>, placement: Placement, spans: [Span], page_count: PageCount) {
+  proved require every file in files {
+    if rules.is_left_over(file, placement) { rules.is_unmatched(file) }
+  }
+
+  proved require placement is :pasted
+    or every file in files { file.placement is :attached or rules.is_unmatched(file) }
+
   claim if are_possible(old files) { are_possible(files) }
   claim rules.only_matches(old files, files, placement)
   claim every index, file in files {
@@ -176,45 +188,134 @@ fn match_rest(edit files: List<File>, placement: Placement, spans: [Span], page_
     }
   }
 
-  var rest = List<Size>()
+  spec left = rules.left_over(old files, placement)
+  spec untaken = rules.open_pages(old files, placement, spans)
+  claim rules.order_decides(files, left, untaken, page_count)
+  claim rules.misfits_are_handled(files, left, untaken, spans, page_count)
+
+  rest = unmatched(files, placement)
+  taken = Set.of(files.filter(file => file.placement == placement).flat_map(file => file.pages))
+  prove every page: Int { taken.has(page) == rules.is_taken(files, placement, page) }
+  prove kept(spans, taken) == untaken
+  prove kept(spans, Set()) == rules.written(spans)
+  prove every page: Int {
+    untaken.has(page) == (pages.covers(spans, page) and not taken.has(page))
+  }
+
+  if as_written(spans, Set(), 2) is [page] {
+    prove rules.written(spans) == [page]
+    prove untaken == if taken.has(page) { [] } else { [page] }
+    if taken.has(page) { return }
+    assign_each(edit files, rest, List.filled(rest.size, page), :only_page, page_count)
+    return
+  }
+
+  prove rules.written(spans).size != 1
+
+  // Inline images may show all the pages, or only those that aren't attached.
+  var open = as_written(spans, taken, rest.size + 1)
+  if open.size != rest.size {
+    matched = Set.of(files.flat_map(file => file.pages))
+    prove every page: Int { matched.has(page) == files.any(file => file.pages.has(page)) }
+    prove every page: Int {
+      if taken.has(page) { matched.has(page) }
+    }
+
+    prove if placement is :attached {
+      every page: Int { matched.has(page) == taken.has(page) }
+    }
+
+    prove if placement is :attached { kept(spans, matched) == untaken }
+    open = as_written(spans, matched, rest.size + 1)
+  }
+
+  prove every page in open { untaken.has(page) }
+  prove if rest.size == untaken.size { open == untaken }
+  prove if placement is :attached { (open.size == rest.size) == (untaken.size == rest.size) }
+  prove if rest.size > 1 { files.count(file => file.placement == placement) != 1 } by {
+    count_of_two(files, placement, rest[0], rest[1])
+  }
+
+  if open.size == rest.size {
+    assign_each(edit files, rest, open, :order, page_count)
+    prove every index in rest { are_neighbors(files[index].pages) }
+  } else if rest is [index] and files.count(file => file.placement == placement) == 1 {
+    prove every other, file in files { other == index or file.placement != placement }
+    prove rules.is_left_over(files[index], placement)
+    prove every page: Int { not taken.has(page) }
+    if files[index].is_picture and not is_spread(spans) { return }
+    assign(edit files[index], spans, :only_file, page_count)
+    prove not files[index].is_picture or are_neighbors(files[index].pages)
+    prove every page in files[index].pages { untaken.has(page) }
+  }
+}
+
+// Returns the positions of the files that still have to be matched.
+fn unmatched(files: [File], placement: Placement) -> List<Int> {
+  proved require every file in files {
+    if rules.is_left_over(file, placement) { rules.is_unmatched(file) }
+  }
+
+  claim result == rules.left_over(files, placement) and pages.is_ascending(result)
+  claim every index in result {
+    0 <= index < files.size and rules.is_left_over(files[index], placement)
+  }
+
+  var rest = List<Int>()
   for index, file in files {
+    invariant rest
+      == range_list(0, index).filter(each => rules.is_left_over(files[each], placement))
+
     if file.placement == placement and file.basis is :unmatched { rest.push(index) }
   }
 
-  taken = Set.of(files.filter(file => file.placement == placement).flat_map(file => file.pages))
-  if as_written(spans, Set(), 2) is [page] {
-    if taken.has(page) { return }
-    for index in rest {
-      assign(edit files[index], [Span.single(page)], :only_page, page_count)
-    }
+  rest
+}
 
-    return
+// Gives the file at each position in `rest` the page that's in the same place in `open`.
+fn assign_each(
+  edit files: List<File>,
+  rest: [Int],
+  open: [Int],
+  basis: Basis,
+  page_count: PageCount,
+) {
+  proved require open.size == rest.size and pages.is_ascending(rest)
+  proved require every index in rest { 0 <= index < files.size }
+  claim rules.are_same_files(old files, files)
+  claim every index, file in files { rest.has(index) or file == (old files)[index] }
+  claim every position, index in rest {
+    files[index].basis == basis and rules.is_only(files[index], open[position], page_count)
   }
 
-  // Inline images may show all the pages, or only those that aren't attached.
-  for skipped in [taken, Set.of(files.flat_map(file => file.pages))] {
-    open = as_written(spans, skipped, rest.size + 1)
-    if open.size != rest.size { continue }
-    for position, index in rest {
-      assign(edit files[index], [Span.single(open[position])], :order, page_count)
+  for position, index in rest {
+    invariant rules.are_same_files(old files, files)
+    invariant every other, file in files { rest.has(other) or file == (old files)[other] }
+    invariant every done in 0..position {
+      files[rest[done]].basis == basis and rules.is_only(files[rest[done]], open[done], page_count)
     }
 
-    return
-  }
-
-  if rest is [index] and files.count(file => file.placement == placement) == 1 {
-    if files[index].is_picture and not is_spread(spans) { return }
-    assign(edit files[index], spans, :only_file, page_count)
+    assign(edit files[index], [Span.single(open[position])], basis, page_count)
   }
 }
 
 // Whether a subject names exactly two pages, which are neighbors.
 fn is_spread(spans: [Span]) -> Bool {
+  claim if result {
+    every span in spans {
+      every other in spans { span.last - other.first <= 1 }
+    }
+  }
+
   first = spans.map(span => span.first).min() else return false
   spans.map(span => span.last - first).max() == 1
 }
 
 fn assign(edit file: File, spans: [Span], basis: Basis, page_count: PageCount) {
+  claim if spans is [span] and span.first == span.last {
+    rules.is_only(file, span.first, page_count)
+  }
+
   file.pages = pages.in_issue(spans, page_count)
   file.basis = basis
 }
@@ -222,11 +323,30 @@ fn assign(edit file: File, spans: [Span], basis: Basis, page_count: PageCount) {
 // Returns up to `limit` different pages in the subject's order. Pages outside the issue are kept,
 // so that the files for the others still line up.
 fn as_written(spans: [Span], skipped: Set<Int>, limit: Int) -> List<Int> {
+  proved require limit >= 0
+  spec all = kept(spans, skipped)
+  claim result == all[..min(limit, all.size)]
+
   var found = Set<Int>()
-  for span in spans {
+  for at, span in spans {
+    invariant found.size <= limit and found.keys() == kept(spans[..at], skipped)
+
+    proof kept_grows(spans, at, skipped)
     for page in span.first..=span.last {
+      invariant found.size <= limit
+      invariant found.keys()
+        == kept(spans[..at], skipped) + added(spans[..at], span.first, page, skipped)
+
+      proof added_grows(spans[..at], span.first, page, span.last + 1, skipped)
+      prove found.keys().is_prefix_of(kept(spans[..at + 1], skipped))
       if found.size == limit { return found.keys() }
+      prove kept(spans[..at], skipped).has(page)
+        == (pages.covers(spans[..at], page) and not skipped.has(page))
+      prove found.has(page) == found.keys().has(page)
+      prove skipped.has(page) or found.has(page) == pages.covers(spans[..at], page)
       if not skipped.has(page) { _ = found.add(page) }
+      prove found.keys()
+        == kept(spans[..at], skipped) + added(spans[..at], span.first, page + 1, skipped)
     }
   }
 

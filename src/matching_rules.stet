@@ -81,3 +81,83 @@ pub spec fn only_matches(before: [File], after: [File], placement: Placement) ->
     if before[index].placement != placement { after[index] == before[index] }
   }
 }
+
+// The subject's pages in the order that they're written, each once.
+pub spec fn written(subject: [Span]) -> [Int] {
+  claim every page: Int { result.has(page) == pages.covers(subject, page) }
+
+  span = subject.last() else return []
+  before = subject[..subject.size - 1]
+  written(before)
+    + range_list(span.first, span.last + 1).filter(page => not pages.covers(before, page))
+}
+
+pub spec fn is_left_over(file: File, placement: Placement) -> Bool {
+  file.placement == placement and file.basis is not :file_name
+}
+
+// The positions of the files whose names don't help.
+pub spec fn left_over(files: [File], placement: Placement) -> [Int] {
+  range_list(0, files.size).filter(index => is_left_over(files[index], placement))
+}
+
+pub spec fn open_pages(files: [File], placement: Placement, subject: [Span]) -> [Int] {
+  written(subject).filter(page => not is_taken(files, placement, page))
+}
+
+pub spec fn is_only(file: File, page: Int, page_count: PageCount) -> Bool {
+  if 1 <= page <= page_count { file.pages == [page] } else { file.pages.is_empty() }
+}
+
+// The files at the positions in `rest` only get pages that are `open`. If there's one for each of
+// those, they follow the subject's order.
+pub spec fn order_decides(files: [File], rest: [Int], open: [Int], page_count: PageCount) -> Bool {
+  every position, index in rest {
+    files.get(index) is some(file)
+      and (every page in file.pages { open.has(page) })
+      and (rest.size != open.size or is_only(file, open[position], page_count))
+  }
+}
+
+// If their number doesn't fit, any of them may be a subject's only page, and a lone attachment
+// that isn't a picture stands for all the pages. Several attachments aren't guessed at.
+pub spec fn misfits_are_handled(
+  files: [File],
+  rest: [Int],
+  open: [Int],
+  subject: [Span],
+  page_count: PageCount,
+) -> Bool {
+  rest.size == open.size or every index in rest {
+    files.get(index) is some(file)
+      and if written(subject).size == 1 {
+        open.is_empty() or is_only(file, open[0], page_count)
+      } else if file.placement is :pasted {
+        true
+      } else if has_one_attachment(files) {
+        file.is_picture
+          or every page in 1..=page_count { file.pages.has(page) == pages.covers(subject, page) }
+      } else {
+        is_unmatched(file)
+      }
+  }
+}
+
+pub spec fn has_one_attachment(files: [File]) -> Bool {
+  files.count(file => file.placement == :attached) == 1
+}
+
+// All the rules for the files that have one placement.
+pub spec fn are_matched(
+  files: [File],
+  placement: Placement,
+  subject: [Span],
+  page_count: PageCount,
+) -> Bool {
+  rest = left_over(files, placement)
+  open = open_pages(files, placement, subject)
+  right_names_are_believed(files, placement, subject)
+    and names_decide(files, placement, page_count)
+    and order_decides(files, rest, open, page_count)
+    and misfits_are_handled(files, rest, open, subject, page_count)
+}
