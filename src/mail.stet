@@ -13,9 +13,30 @@ import ./tokens
 // `contents` has the decoded bytes of each of the message's files.
 pub data Mail { message: Message, contents: List<List<u8>> }
 
+// A message's pages are its subject's, and its files are matched to them by the rules.
+pub spec fn is_sound(message: Message, page_count: PageCount) -> Bool {
+  spans = subjects.spans(message.subject)
+  (every page: Int {
+    message.pages.has(page) == (1 <= page <= page_count and pages.covers(spans, page))
+  })
+    and matching.are_possible(message.files)
+    and matching_rules.are_matched(message.files, :attached, spans, page_count)
+    and matching_rules.are_matched(message.files, :pasted, spans, page_count)
+}
+
+// Each file has contents of its own size, and one that isn't damaged isn't empty.
+pub spec fn are_contents(files: [File], contents: [List<u8>]) -> Bool {
+  contents.size == files.size and every index, file in files { holds(file, contents[index]) }
+}
+
+spec fn holds(file: File, bytes: [u8]) -> Bool {
+  bytes.size == file.size and (file.is_damaged or not bytes.is_empty())
+}
+
 pub fn read(raw: mbox.Message, page_count: PageCount) -> Mail {
   claim result.message.pages == subjects.parse(result.message.subject, page_count)
-  claim matching.are_possible(result.message.files)
+  claim is_sound(result.message, page_count)
+  claim are_contents(result.message.files, result.contents)
 
   (root, problems) = mime.parse(raw.bytes, mime.Limits {})
   subject = root.headers.get_text("subject") else ""
@@ -49,7 +70,9 @@ fn page_files(
   named: [Int],
   page_count: PageCount,
 ) -> List<(File, List<u8>)> {
-  claim every found in result { matching_rules.is_unmatched(found.0) }
+  claim every found in result {
+    matching_rules.is_unmatched(found.0) and holds(found.0, found.1)
+  }
 
   var found = List<(File, List<u8>)>()
   for part in message.attachments() {

@@ -11,10 +11,17 @@ pub type Mailbox {
   pub readonly messages: List<Message>,
   offsets: List<Size>,  // where each message starts in the file, and then where the last one ends
   file: io.File,
-  page_count: PageCount,
+  pub readonly page_count: PageCount,
 }
+  claim every message in @messages { mail.is_sound(message, @page_count) }
 
 pub fn open(path: Path, page_count: PageCount) -> Mailbox {
+  claim if succeeds { result.page_count == page_count }
+
+  // It reads to the end of the mailbox, and leaves no message out.
+  claim if succeeds { last mbox.Reader.next returned none }
+  claim if succeeds { result.messages.size == mbox.Reader.next.calls.size - 1 }
+
   file = io.open(path)
   var reader = mbox.Reader.new(), at: Size = 0
   reader.max_message_bytes = system.no_limit
@@ -29,6 +36,13 @@ pub fn open(path: Path, page_count: PageCount) -> Mailbox {
 
 // Returns the bytes of each of a message's files. Fails if it's no longer the same message.
 pub fn Mailbox.contents(self, index: Size) -> List<List<u8>> {
+  claim if succeeds { mail.are_contents(@messages[index].files, result) }
+  claim if succeeds {
+    any mail.read(_, _) returned again {
+      again.message == @messages[index] and again.contents == result
+    }
+  }
+
   start = @offsets[index]
   bytes = @file.read_exact(start, @offsets[index + 1] - start) else fail @file.error(:changed)
   parsed = mbox.parse(bytes) catch _ { fail @file.error(:changed) }
