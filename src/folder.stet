@@ -2,6 +2,7 @@
 import io
 import ./choices { Choice }
 import ./mailbox { Mailbox }
+import ./matching
 import ./messages { File }
 import ./pages { PageCount }
 
@@ -13,18 +14,100 @@ pub fn page_name(page: Int, file: File, page_count: PageCount) -> Text {
 }
 
 // Refuses a folder that's in use, where an old page-04.png could pass for the new page-04.tif.
-pub fn write_pages(folder: Path, source: Mailbox, chosen: [Choice], page_count: PageCount) {
+pub fn write_pages(folder: Path, source: Mailbox, chosen: [Choice]) {
+  proved require every choice in chosen { choices.is_current(source.messages, choice) }
+
+  // Each page gets the bytes of its own file, from a fresh reading of its own message.
+  claim before save_page(into, from, choice, bytes) {
+    into == folder
+      and from.messages == source.messages
+      and chosen.has(choice)
+      and last Mailbox.contents(_, index) returned contents
+      and index == choice.message
+      and contents.get(choice.file) == bytes
+  }
+
+  claim before save_page(_, from, choice, bytes) { is_whole(from, choice, bytes) }
+  claim before save_page(_, from, choice, _) { fits_earlier_pages(from, choice) }
+  claim every save_page(_, _, choice, _) returned _ { chosen.has(choice) }
+  claim if succeeds {
+    every choice in chosen { is_saved(choice.page) }
+  }
+
   io.make_folders(folder)
   _lock = io.lock("{folder}/")
 
   // A file manager leaves hidden files in a folder that looks empty.
   if io.list_names(folder).any(name => not name.starts_with(".")) { fail NotEmpty {} }
 
-  for index, group in chosen.group_by(choice => choice.message) {
+  groups = chosen.group_by(choice => choice.message)
+  prove every choice in chosen {
+    groups.get(choice.message) is some(group) and group.has(choice)
+  }
+
+  for index, group in groups {
+    invariant every choice in chosen { _rest.has(choice.message) or is_saved(choice.page) }
+
+    spec later = _rest
     contents = source.contents(index)
-    for choice in group {
-      name = page_name(choice.page, source.messages[index].files[choice.file], page_count)
-      io.save_new("{folder}/{name}", contents[choice.file])
+    for at, choice in group {
+      invariant every other in chosen {
+        other.message == index or later.has(other.message) or is_saved(other.page)
+      }
+
+      invariant every done in group[..at] { is_saved(done.page) }
+
+      prove chosen.has(choice) and choices.is_current(source.messages, choice)
+      prove matching.are_possible(source.messages[choice.message].files)
+      prove every other in chosen {
+        if other.message == choice.message and other.file == choice.file {
+          matching.may_be_both(
+            source.messages[choice.message].files[choice.file],
+            other.page,
+            choice.page,
+          )
+        }
+      }
+
+      save_page(folder, source, choice, contents[choice.file])
     }
   }
+}
+
+// The file isn't damaged, and there are as many bytes as it had when the mailbox was opened.
+pub spec fn is_whole(source: Mailbox, choice: Choice, bytes: [u8]) -> Bool {
+  source.messages.get(choice.message)?.files.get(choice.file) is some(file)
+    and not file.is_damaged
+    and bytes.size == file.size > 0
+}
+
+pub spec fn fits_earlier_pages(source: Mailbox, choice: Choice) -> Bool {
+  source.messages.get(choice.message)?.files.get(choice.file) is some(file)
+    and every save_page(_, _, earlier, _) returned _ {
+      if earlier.message == choice.message and earlier.file == choice.file {
+        matching.may_be_both(file, earlier.page, choice.page)
+      }
+    }
+}
+
+pub spec fn is_saved(page: Int) -> Bool {
+  any save_page(_, _, choice, _) returned _ { choice.page == page }
+}
+
+// This is the only place that saves a file, so the claims in src/main.stet are about its calls.
+pub fn save_page(folder: Path, source: Mailbox, choice: Choice, bytes: [u8]) {
+  spec file = source.messages[choice.message].files[choice.file]
+  proved require choices.is_current(source.messages, choice)
+  claim before io.save_new(path, saved, _) {
+    path == page_path(folder, choice.page, file, source.page_count) and saved == bytes
+  }
+
+  claim if succeeds { io.save_new returned _ }
+
+  used = source.messages[choice.message].files[choice.file]
+  io.save_new(page_path(folder, choice.page, used, source.page_count), bytes)
+}
+
+fn page_path(folder: Path, page: Int, file: File, page_count: PageCount) -> Path {
+  "{folder}/{page_name(page, file, page_count)}"
 }

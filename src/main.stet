@@ -5,11 +5,52 @@ import ./choices
 import ./doubts
 import ./folder
 import ./mailbox
+import ./matching_rules
 import ./pages { PageCount }
 import ./report
+import ./subjects
 
 // Nothing is ever replaced or removed: files are only created under names that are free.
 claim never uses files except [files.read, io.make_folders, io.lock, io.save_new]
+claim never uses io.save_new except [folder.save_page]
+
+// Each page that's saved is from the mailbox that was opened, for the page count that was given.
+claim before folder.save_page(_, source, _, _) {
+  any cli.read<Options>(_, _, _, _, _) returned options {
+    any mailbox.open(path, _) returned opened {
+      path == options.mailbox.path()
+        and opened.messages == source.messages
+        and source.page_count == options.pages
+    }
+  }
+}
+
+// It's in the issue, its message's subject names it, and no later message has a file for it.
+claim before folder.save_page(_, source, choice, _) {
+  1 <= choice.page <= source.page_count
+    and choices.is_current(source.messages, choice)
+    and pages.covers(subjects.spans(source.messages[choice.message].subject), choice.page)
+}
+
+// It's all of an undamaged file.
+claim before folder.save_page(_, source, choice, bytes) { folder.is_whole(source, choice, bytes) }
+
+// A file with a name like p11.tif is never saved as another page.
+claim before folder.save_page(_, source, choice, _) {
+  source.messages.get(choice.message)?.files.get(choice.file) is some(file)
+    and (matching_rules.label(file.name).is_empty()
+      or matching_rules.is_named_for(file.name, choice.page))
+}
+
+// One picture is only saved as two pages if they're neighbors, or its own name gives them.
+claim before folder.save_page(_, source, choice, _) inside run {
+  folder.fits_earlier_pages(source, choice)
+}
+
+// The report lists a page as never received exactly if it wasn't saved.
+claim before report.text(_, plan, _, page_count) {
+  every page in 1..=page_count { pages.covers(plan.missing, page) != folder.is_saved(page) }
+}
 
 // Writes out the latest version of each comic page in a mailbox, and lists the missing pages.
 data Options {
@@ -26,7 +67,7 @@ Options is cli.Cli {
 fn run(options: Options) -> Bool {
   source = mailbox.open(options.mailbox.path(), options.pages)
   plan = choices.plan(source.messages, options.pages)
-  folder.write_pages(options.out.path(), source, plan.chosen, options.pages)
+  folder.write_pages(options.out.path(), source, plan.chosen)
   to_check = doubts.find(source.messages, plan.chosen, options.pages)
   io.write_stdout(report.text(source.messages, plan, to_check, options.pages))
   plan.missing.is_empty() and to_check.is_empty()

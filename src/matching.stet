@@ -16,6 +16,12 @@ pub spec fn are_possible(files: [File]) -> Bool {
   }
 }
 
+pub spec fn may_be_both(file: File, page: Int, other: Int) -> Bool {
+  not file.is_picture
+    or -1 <= page - other <= 1
+    or (name_gives(file.name, page) and name_gives(file.name, other))
+}
+
 spec fn are_neighbors(matched: [Int]) -> Bool {
   every page in matched {
     every other in matched { other - page <= 1 }

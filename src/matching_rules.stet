@@ -88,6 +88,14 @@ pub spec fn written(subject: [Span]) -> [Int] {
 
   span = subject.last() else return []
   before = subject[..subject.size - 1]
+  prove every page: Int {
+    pages.covers(subject, page) == (pages.covers(before, page) or span.first <= page <= span.last)
+  }
+
+  prove every page in span.first..span.last + 1 {
+    range_list(span.first, span.last + 1)[page - span.first] == page
+  }
+
   written(before)
     + range_list(span.first, span.last + 1).filter(page => not pages.covers(before, page))
 }
