@@ -20,7 +20,7 @@ spec fn is_preferred(files: [File], index: Int, page: Int) -> Bool {
 }
 
 // A message with no date is older than any that has one. Mailbox order settles a tie.
-spec fn is_no_older(mailbox: [Message], index: Int, other: Int) -> Bool {
+pub spec fn is_no_older(mailbox: [Message], index: Int, other: Int) -> Bool {
   match (mailbox[index].date, mailbox[other].date) {
     (some(date), some(other_date)) => date > other_date or (date == other_date and index >= other)
     (some(_), none) => true

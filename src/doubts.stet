@@ -1,6 +1,7 @@
 // Finds the messages that the letterer should look at before trusting the chosen pages.
 import ./choices { Choice }
 import ./file_names
+import ./mail
 import ./messages { File, Message }
 import ./pages { PageCount }
 import ./subjects
@@ -36,16 +37,72 @@ spec fn hides_attachment(mailbox: [Message], choice: Choice) -> Bool {
   }
 }
 
+// Whether a message that names a page has to be pointed out, given the page's chosen file.
 spec fn needs_check(mailbox: [Message], index: Int, current: Choice?) -> Bool {
-  current is some(choice) and choice.message == index and hides_attachment(mailbox, choice)
+  choice = current else return true
+  if choice.message == index { return hides_attachment(mailbox, choice) }
+  not choices.is_no_older(mailbox, choice.message, index)
+}
+
+// No newer version goes unnoticed, however its files were matched: a message that names a page is
+// pointed out, unless the page comes from that message or a later one. So is an inline image that
+// hides an attachment.
+pub spec fn are_complete(doubts: [Doubt], mailbox: [Message], chosen: [Choice]) -> Bool {
+  (every index, message in mailbox {
+    every page in message.pages {
+      points_out(doubts, index, page) or is_settled(mailbox, chosen, index, page)
+    }
+  })
+    and every choice in chosen {
+      if hides_attachment(mailbox, choice) { points_out(doubts, choice.message, choice.page) }
+    }
+}
+
+spec fn is_settled(mailbox: [Message], chosen: [Choice], index: Int, page: Int) -> Bool {
+  any choice in chosen {
+    choice.page == page and choices.is_no_older(mailbox, choice.message, index)
+  }
+}
+
+// No later message's subject names the page, whether or not it has a file for it.
+pub spec fn is_latest(mailbox: [Message], choice: Choice) -> Bool {
+  choice.message < mailbox.size and every index, message in mailbox {
+    if pages.covers(subjects.spans(message.subject), choice.page) {
+      choices.is_no_older(mailbox, choice.message, index)
+    }
+  }
+}
+
+pub proof fn latest_if_no_doubt(
+  mailbox: [Message],
+  chosen: [Choice],
+  doubts: [Doubt],
+  page_count: PageCount,
+) {
+  require every message in mailbox { mail.is_sound(message, page_count) }
+  require pages.is_ascending(chosen.map(choice => choice.page))
+  require every choice in chosen {
+    1 <= choice.page <= page_count and choices.is_current(mailbox, choice)
+  }
+
+  require doubts.is_empty() and are_complete(doubts, mailbox, chosen)
+  claim every choice in chosen { is_latest(mailbox, choice) }
+
+  prove every choice in chosen {
+    every other in chosen { other.page != choice.page or other == choice }
+  }
+
+  prove every message in mailbox {
+    every page in 1..=page_count {
+      message.pages.has(page) == pages.covers(subjects.spans(message.subject), page)
+    }
+  }
 }
 
 pub fn find(mailbox: [Message], chosen: [Choice], page_count: PageCount) -> List<Doubt> {
   proved require pages.is_ascending(chosen.map(choice => choice.page))
   proved require every choice in chosen { choices.is_current(mailbox, choice) }
-  claim every choice in chosen {
-    if hides_attachment(mailbox, choice) { points_out(result, choice.message, choice.page) }
-  }
+  claim are_complete(result, mailbox, chosen)
 
   by_page = Map.of(chosen, choice => (choice.page, choice))
   var doubts = List<Doubt>()
@@ -53,6 +110,12 @@ pub fn find(mailbox: [Message], chosen: [Choice], page_count: PageCount) -> List
     invariant every choice in chosen {
       if choice.message < index and hides_attachment(mailbox, choice) {
         points_out(doubts, choice.message, choice.page)
+      }
+    }
+
+    invariant every done in 0..index {
+      every page in mailbox[done].pages {
+        points_out(doubts, done, page) or is_settled(mailbox, chosen, done, page)
       }
     }
 
@@ -95,6 +158,10 @@ fn page_doubts(
 
   var doubts = List<Doubt>()
   for reason, affected in pages_by_reason {
+    invariant every done, its_pages in pages_by_reason {
+      every page in its_pages { _rest.has(done) or points_out(doubts, index, page) }
+    }
+
     doubts.push(Doubt { message: index, reason, pages: affected })
   }
 

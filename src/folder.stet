@@ -31,7 +31,7 @@ pub fn write_pages(folder: Path, source: Mailbox, chosen: [Choice]) {
   claim before save_page(_, from, choice, _) { fits_earlier_pages(from, choice) }
   claim every save_page(_, _, choice, _) returned _ { chosen.has(choice) }
   claim if succeeds {
-    every choice in chosen { is_saved(choice.page) }
+    every choice in chosen { is_saved_from(source, choice) }
   }
 
   io.make_folders(folder)
@@ -46,16 +46,16 @@ pub fn write_pages(folder: Path, source: Mailbox, chosen: [Choice]) {
   }
 
   for index, group in groups {
-    invariant every choice in chosen { _rest.has(choice.message) or is_saved(choice.page) }
+    invariant every choice in chosen { _rest.has(choice.message) or is_saved_from(source, choice) }
 
     spec later = _rest
     contents = source.contents(index)
     for at, choice in group {
       invariant every other in chosen {
-        other.message == index or later.has(other.message) or is_saved(other.page)
+        other.message == index or later.has(other.message) or is_saved_from(source, other)
       }
 
-      invariant every done in group[..at] { is_saved(done.page) }
+      invariant every done in group[..at] { is_saved_from(source, done) }
 
       prove chosen.has(choice) and choices.is_current(source.messages, choice)
       prove matching.are_possible(source.messages[choice.message].files)
@@ -88,6 +88,12 @@ pub spec fn fits_earlier_pages(source: Mailbox, choice: Choice) -> Bool {
         matching.may_be_both(file, earlier.page, choice.page)
       }
     }
+}
+
+pub spec fn is_saved_from(source: Mailbox, choice: Choice) -> Bool {
+  any save_page(_, from, saved, _) returned _ {
+    saved == choice and from.messages == source.messages
+  }
 }
 
 pub spec fn is_saved(page: Int) -> Bool {

@@ -52,6 +52,12 @@ claim before report.text(_, plan, _, page_count) {
   every page in 1..=page_count { pages.covers(plan.missing, page) != folder.is_saved(page) }
 }
 
+// It has every message that may hold a newer version, and every inline image that hid an
+// attachment.
+claim before report.text(messages, plan, to_check, _) {
+  doubts.are_complete(to_check, messages, plan.chosen)
+}
+
 // Writes out the latest version of each comic page in a mailbox, and lists the missing pages.
 data Options {
   mailbox: cli.File,  // the exported mailbox, in mbox format
@@ -65,15 +71,32 @@ Options is cli.Cli {
 
 // Returns whether the issue is ready to letter.
 fn run(options: Options) -> Bool {
+  // If it is, every page was saved from the very latest message that names it.
+  claim if succeeds and result {
+    every page in 1..=options.pages {
+      any folder.save_page(_, source, choice, _) returned _ {
+        choice.page == page and doubts.is_latest(source.messages, choice)
+      }
+    }
+  }
+
   source = mailbox.open(options.mailbox.path(), options.pages)
   plan = choices.plan(source.messages, options.pages)
   folder.write_pages(options.out.path(), source, plan.chosen)
   to_check = doubts.find(source.messages, plan.chosen, options.pages)
+  prove if to_check.is_empty() {
+    every choice in plan.chosen { doubts.is_latest(source.messages, choice) }
+  } by {
+    doubts.latest_if_no_doubt(source.messages, plan.chosen, to_check, options.pages)
+  }
+
   io.write_stdout(report.text(source.messages, plan, to_check, options.pages))
   plan.missing.is_empty() and to_check.is_empty()
 }
 
 fn main() -> u8 {
+  claim if result == 0 and run called { run returned true }
+
   options = cli.read<Options>("latest-pages") catch e { return cli.report(e) }
   is_ready = run(options) catch e {
     return match e {
