@@ -106,6 +106,34 @@ test "a forward that's nothing but its file is only damaged if the cut is in it"
   expect read_text(cut).message.files.map(file => file.is_damaged) == [false, true]
 }
 
+test "no part of a file passes for the whole, wherever the message is cut off" {
+  art: List<Text> = ["first page", "second page", "third page"]
+  inner = forwarded("Subject: p4", [attached("b.tif", art[1])])
+  text = multipart("Subject: p4", [pasted(art[0]), inner, attached("c.tif", art[2])])
+  whole = text.replace("\n", each("\n", "\r\n"))
+  expect read_text(whole).message.files.map(file => file.is_damaged) == [false, false, false]
+  for size in 0..whole.size {
+    cut = read_text(whole[..size])
+    for index, file in cut.message.files {
+      expect file.is_damaged or cut.contents[index] == art[index].bytes
+    }
+  }
+}
+
+test "a file with no name gets the usual extension for its type" {
+  (kind, expected) = each(
+    ("image/tiff", "tif"),
+    ("image/webp", "webp"),
+    ("image/bmp", "bmp"),
+    ("image/heic", "heic"),
+    ("image/svg+xml", "svg"),
+    ("image/vnd.adobe.photoshop", "psd"),
+    ("application/zip", "zip"),
+  )
+
+  expect files_of([part("Content-Type: {kind}", "art")]).map(file => file.extension) == [expected]
+}
+
 test "a file's bytes are unchanged" (bytes: List<u8>) {
   expect read_text(multipart("Subject: p4", [attached("a.tif", bytes)])).contents == [bytes]
 }

@@ -1,4 +1,5 @@
 // These tests run the real main on a simulated machine.
+import sim
 import server/scenarios { CommandResult, check_concurrent, read_file, run_command, write_file }
 import ./model
 import ./samples { attached, entry, pasted, pasted_as }
@@ -297,4 +298,32 @@ test "a full disk is reported, and leaves no part of a page" with scenarios {
     expect outcome.exit_code == 2 and outcome.stdout == ""
     expect read_file("art/page-01.tif") is none
   })
+}
+
+test "a page is whole or absent whatever fails, and a report means they're all there"
+    with scenarios {
+  with_mailbox(weeks_of_mail(), () => {
+    var outcome = CommandResult {}
+    simulate(() => { outcome = run_command("mail -p 10 -o art") })
+    for (name, art) in [
+      ("01.tif", "1"),
+      ("04.png", "4 old"),
+      ("05.tif", "5 new"),
+      ("09.tif", "9"),
+    ] {
+      saved = read_file("art/page-{name}")
+      expect saved == art or (saved is none and outcome.stdout == "")
+    }
+
+    expect (outcome.exit_code == 1) == outcome.stdout.ends_with("Never received: 2-3, 6-8, 10\n")
+    expect outcome.exit_code != 0
+  })
+}
+
+test "a message with no date is used, and pointed out" with scenarios {
+  expect_report(["From ann@example.com\nSubject: p1\n{pasted("1")}"], 1, 1, [
+    `page-01.png  inline file in "p1" (ann@example.com, no date)`,
+    "Wrote 1 of 1 page.",
+    `Check: "p1" (ann@example.com, no date) has no date, so it counts as the oldest.`,
+  ])
 }
