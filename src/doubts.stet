@@ -88,10 +88,6 @@ pub proof fn latest_if_no_doubt(
   require doubts.is_empty() and are_complete(doubts, mailbox, chosen)
   claim every choice in chosen { is_latest(mailbox, choice) }
 
-  prove every choice in chosen {
-    every other in chosen { other.page != choice.page or other == choice }
-  }
-
   prove every message in mailbox {
     every page in 1..=page_count {
       message.pages.has(page) == pages.covers(subjects.spans(message.subject), page)

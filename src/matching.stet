@@ -67,7 +67,6 @@ fn match_placement(
   match_by_name(edit files, placement, spans, page_count)
   keep_narrowest(edit files, placement)
   spec named = files
-  prove rules.right_names_are_believed(files, placement, spans)
   prove rules.names_decide(files, placement, page_count)
   match_rest(edit files, placement, spans, page_count)
   proof names_are_unchanged(named, files, placement, spans, page_count)
@@ -295,12 +294,6 @@ fn assign_each(
   }
 
   for position, index in rest {
-    invariant rules.are_same_files(old files, files)
-    invariant every other, file in files { rest.has(other) or file == (old files)[other] }
-    invariant every done in 0..position {
-      files[rest[done]].basis == basis and rules.is_only(files[rest[done]], open[done], page_count)
-    }
-
     assign(edit files[index], [Span.single(open[position])], basis, page_count)
   }
 }

@@ -20,13 +20,7 @@ proof fn kept_grows(spans: [Span], at: Int, skipped: Set<Int>) {
     == kept(spans[..at], skipped) + added(spans[..at], spans[at].first, spans[at].last + 1, skipped)
   claim kept(spans[..at + 1], skipped).is_prefix_of(kept(spans, skipped))
 
-  prove spans[..at + 1][..at] == spans[..at]
-
-  if at + 1 < spans.size {
-    kept_grows(spans, at + 1, skipped)
-  } else {
-    prove spans[..at + 1] == spans
-  }
+  if at + 1 < spans.size { kept_grows(spans, at + 1, skipped) }
 }
 
 proof fn added_grows(earlier: [Span], first: Int, page: Int, end: Int, skipped: Set<Int>) {

@@ -38,8 +38,7 @@ pub fn spans(text: Str) -> List<Span> {
   all = tokens.split(text)
   var found = List<Span>(), at = 0
   while at < all.size {
-    invariant at >= 0
-    invariant every span in found { page_lists.is_written(all, span) }
+    // Every list that starts before `at` has been read in full.
     invariant every word in 0..at {
       every page: Int {
         if page_lists.introduces(all, word, page) { pages.covers(found, page) }

@@ -9,11 +9,8 @@ pub proof fn page_is_found(subject: Str, page: Int, page_count: PageCount) {
     found.has(page)
   }
 
-  digits = signed_decimal(page)
-  number_is_plain(page, " rev")
-  word_is_plain("p", digits + " rev")
-  prove every byte in subject.bytes { tokens.is_lower_ascii(byte) }
-  prove tokens.plain_pieces(subject.bytes)[..2] == ["p".bytes, digits]
+  // Each of these proofs finds the subject's pieces, and then the list that they make.
+  prove tokens.plain_pieces(subject.bytes)[..2] == ["p".bytes, signed_decimal(page)]
   prove if tokens.split(subject) returns all { page_lists.introduces(all, 0, page) }
 }
 
@@ -78,6 +75,4 @@ proof fn number_is_plain(number: Int, rest: [u8]) {
   claim parsed_int(digits) == number
   claim tokens.plain_pieces(digits + rest) == [digits] + tokens.plain_pieces(rest)
   claim tokens.plain_pieces(" " + digits + rest) == [digits] + tokens.plain_pieces(rest)
-
-  int_reads_back(number, 0)
 }
