@@ -3,6 +3,8 @@
 ## Open questions about the spec
 - **Is NJ_04-05.tif under "p4" named for another page?** One of its two numbers is the page, and one isn't. It's probably a spread that's being written as a single page, so it gets the Check line.
 - **What if a PDF is sent as an image,** as with batch.pdf labeled image/tiff? Anything that's sent as an image is a picture, so alone it doesn't stand for a batch, and the message is pointed out.
+- **What does "p1 - pages 3-4" name?** Pages 1, 3 and 4. After a dash or "to", a plural word for "page" starts a new list if it has a range of its own. Otherwise it ends the range, so "pp4-pp6" is 4-6, and "p1 - pages 3, 5" is 1-3 and 5.
+- **Whose order counts in a forward?** The forwarding message's. If "pp. 2, 1" is forwarded as "pp. 1, 2", files whose names don't help are swapped, and are only marked as matched by order.
 
 ## Rules that must always hold
 1. A subject gives me its pages in ascending order, each once, and all between 1 and the page count. One that names no pages gives none.
@@ -14,6 +16,7 @@
 7. None of my own files is overwritten or removed.
 8. One picture is never written as more than two pages, or as two that aren't neighbors, unless its own name gives those pages.
 9. An inline image never replaces an older attachment without a Check line for that page.
+10. If a message names a page, and the page is missing or comes from an older message, I get a Check line for it.
 
 ## Other rules
 Subjects
@@ -36,13 +39,13 @@ Dates
 Files
 - Only an image can be inline. It is if it's marked inline, or if it's unmarked and has a Content-ID or no name.
 - Text, Word and spreadsheet files, contact cards, invitations and digital signatures aren't pages. Nor is an inline image with the word logo, signature or icon in its name, unless the name gives a page.
-- Files in a forwarded message count as the forwarding message's own, unless the forwarded subject names different pages.
+- Files in a forwarded message count as the forwarding message's own, unless the forwarded subject names different pages of the issue, or only pages outside it.
 - A bare number in a file's name only matches it to a page if the subject names that page. Only the last number is read, or the last two of a spread like NJ_04-05.tif, and a name like image004.png or art_v4.tif has none.
 - A name like p11.tif is always believed. Under "p12 rev" that file is used for neither page, and the message is pointed out.
 - If the number of files doesn't fit the subject's pages, nothing is guessed: the pages keep their earlier versions, and the message is pointed out.
 - To tell whether a lone picture is a spread, its subject's pages are counted as written, including any outside the issue.
-- If two files are named for a page, the one that covers fewer pages wins, and then the first.
-- A file that's empty, can't be decoded or ends a message that was cut off is damaged, and is never used.
+- If two files are named for a page, the one that covers fewer of the issue's pages wins, and then the first. It wins even if it's damaged, and the page then isn't taken from the wider file.
+- A file that's empty, can't be decoded or ends a message that was cut off is damaged, and is never used. That includes a forwarded message. A cut is known by the missing closing boundary, so one in a message that's nothing but its file can go unnoticed.
 - Archives and PDFs aren't opened, and links aren't followed.
 
 The folder

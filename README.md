@@ -29,15 +29,45 @@ It exits with 0 if every page was written and there's nothing to check, with 1 i
 NOTES.md has the finer rules.
 
 ## What's proved, and what's tested
+### Subjects
 Proved:
-- A subject's pages are in ascending order, without duplicates, and between 1 and the page count. If no page number is found in it, there are none.
-- A page is only chosen from a message that names it. No later message names the page and has an undamaged file matched to it.
-- Within that message, an inline image is only chosen if no undamaged attachment is matched to the page.
-- Every page is either chosen or missing, and never both. It's only missing if no message names it and has an undamaged file matched to it.
-- A picture is never matched to more than two pages, or to two that aren't neighbors, unless its own name gives them.
-- If an inline image is chosen, and an older message names the page and has an undamaged attachment matched to it, the chosen message and that page are on the list to check.
-- The only changes that the program makes to the disk are to make and lock a folder, and to save files under names that are free.
+- A subject's pages are in ascending order, without duplicates, and between 1 and the page count.
+- Every page of the issue in a plain list after a word for "page" is found, as in "pp. 3, 5-7 & 9". A plain list has one mark or word between its numbers. This leaves out the p of "1080p", and a later word for "page" that follows a dash or "to".
+- A number is only a page, or the start of a range, if a word for "page" comes before it with no unrelated word between. So the 3 and the 2 in "Issue 3, p12 rev 2" aren't pages, and a subject with no such word has none.
 
-Only tested: finding the page numbers in a subject's words or a file's name, reading dates, telling attachments from inline images and pictures from other files, noticing damage, the rest of matching files to pages, writing the chosen file's exact bytes, the other things to check, and the printed report. The tests compare the whole program with a simple model, and run it on mail that Python's library wrote.
+Those last two start from the subject's words and numbers. Splitting the text into them is proved as far as it has only ASCII words, numbers of up to three digits, spaces and `, . - &`. So the pages in "p12 rev", "pages 4-7 revised" and "pp. 3, 9" are proved to be found from the text itself, for any numbers up to 999. Other wordings, and telling dates and sizes from pages, are only tested.
+
+### Matching files to pages
+Proved of every message in the opened mailbox, for its attachments and for its inline images:
+- The message's pages are its subject's.
+- A name like p04.tif is believed. So is NJ_04.tif if the subject names page 4, unless a file is numbered 1 and the subject doesn't name page 1. A file whose name is believed gets no other page, and each page of the issue that it's named for gets a file that's named for it.
+- The other files only get pages that the subject names and no name has taken. If there's one file for each, they follow the subject's order. If the subject names only one page, and no name has taken it, they're all matched to it.
+- A lone attachment that isn't a picture, and whose name isn't believed, gets all the subject's pages. If several attachments don't fit several pages, none is guessed at.
+- A picture is never matched to more than two pages, or to two that aren't neighbors, unless its own name gives them.
+
+Only tested: finding the bare number in a name, whether numbers like art1.tif count files, which of two named files wins, that a spread is accepted, and inline images that only show the pages that aren't attached.
+
+### The files that are saved
+Proved of each page that's saved:
+- It's a page of the issue, and comes from a message in your mailbox whose subject names it. No later message names the page and has an undamaged file matched to it.
+- It's only an inline image if that message has no undamaged attachment matched to the page.
+- Its bytes are the ones that were decoded for the chosen file, which isn't empty or marked as damaged.
+- A file with a name like p11.tif is never saved as another page. One picture is only saved as two pages if they're neighbors, or its own name gives them.
+- It's saved under a name that's free. The only other changes to the disk are to make and lock the folder.
+
+Only tested: splitting the mailbox into messages, reading dates, telling attachments from inline images and pictures from other files, decoding a file, noticing damage, and the name that a page is saved under.
 
 Checked on every run: the folder is empty, and a message still has the same subject, date, file names and sizes when it's read again for its files.
+
+### The report
+Proved of what the report is given to print:
+- Every page is either saved or on the list of those never received, and never both. It's only on that list if no message names it and has an undamaged file matched to it.
+- A message that names a page is on the list to check, unless the page comes from that message or a later one.
+- If an inline image is chosen, and an older message names the page and has an undamaged attachment matched to it, the chosen message and that page are on the list to check.
+
+It's also proved that a run only exits with 0 if every page was saved, each from the very latest message that names it.
+
+Only tested: the other things to check, which reason is given, and the printing. So is the fact that a run finishes at all on good mail.
+
+### The tests
+They compare the whole program with a model, on drawn mail that has ranges, five kinds of file name, damaged files, forwards, time zones and missing dates. They also try every small batch of up to three files, a message that's cut off at each byte, failing disks, two runs at once, and mail that Python's library wrote.
