@@ -35,7 +35,7 @@ Proved:
 - Every page of the issue in a plain list after a word for "page" is found, as in "pp. 3, 5-7 & 9". A plain list has one mark or word between its numbers. This leaves out the p of "1080p", and a later word for "page" that follows a dash or "to".
 - A number is only a page, or the start of a range, if a word for "page" comes before it with no unrelated word between. So the 3 and the 2 in "Issue 3, p12 rev 2" aren't pages, and a subject with no such word has none.
 
-Those last two start from the subject's words and numbers. Splitting the text into them is proved as far as it has only ASCII words, numbers of up to three digits, spaces and `, . - &`. So the pages in "p12 rev", "pages 4-7 revised" and "pp. 3, 9" are proved to be found from the text itself, for any numbers up to 999. Other wordings, and telling dates and sizes from pages, are only tested.
+Those last two start from the subject's words and numbers. Splitting the text into them is proved as far as it has only ASCII words, spaces, the marks `, . - &`, and numbers of up to three digits that come last or before a space, a comma or a dash. So the pages in "p12 rev", "pages 4-7 revised" and "pp. 3, 9" are proved to be found from the text itself, for any numbers up to 999. Other wordings, and telling dates and sizes from pages, are only tested.
 
 ### Matching files to pages
 Proved of every message in the opened mailbox, for its attachments and for its inline images:
@@ -51,11 +51,11 @@ Only tested: finding the bare number in a name, whether numbers like art1.tif co
 Proved of each page that's saved:
 - It's a page of the issue, and comes from a message in your mailbox whose subject names it. No later message names the page and has an undamaged file matched to it.
 - It's only an inline image if that message has no undamaged attachment matched to the page.
-- Its bytes are the ones that were decoded for the chosen file, which isn't empty or marked as damaged.
+- Its bytes are the ones that reading the message gave for the chosen file. They have that file's size, and it isn't empty or marked as damaged.
 - A file with a name like p11.tif is never saved as another page. One picture is only saved as two pages if they're neighbors, or its own name gives them.
 - It's saved under a name that's free. The only other changes to the disk are to make and lock the folder.
 
-Only tested: splitting the mailbox into messages, reading dates, telling attachments from inline images and pictures from other files, decoding a file, noticing damage, and the name that a page is saved under.
+Only tested: splitting the mailbox into messages, reading dates, telling attachments from inline images and pictures from other files, decoding each file's own bytes, noticing damage, and the name that a page is saved under.
 
 Checked on every run: the folder is empty, and a message still has the same subject, date, file names and sizes when it's read again for its files.
 

@@ -9,7 +9,7 @@ pub data Plan { chosen: List<Choice>, missing: List<Span> }
 
 pub spec fn shows(file: File, page: Int) -> Bool { not file.is_damaged and file.pages.has(page) }
 
-spec fn delivers(message: Message, page: Int) -> Bool {
+pub spec fn delivers(message: Message, page: Int) -> Bool {
   message.pages.has(page) and any file in message.files { shows(file, page) }
 }
 

@@ -47,7 +47,19 @@ claim before folder.save_page(_, source, choice, _) inside run {
   folder.fits_earlier_pages(source, choice)
 }
 
-// The report lists a page as never received exactly if it wasn't saved.
+// The report is about the whole mailbox, and doesn't call a page missing if any message has it.
+claim before report.text(messages, plan, _, page_count) {
+  (any mailbox.open(_, _) returned opened {
+    opened.messages == messages and opened.page_count == page_count
+  })
+    and every page in 1..=page_count {
+      every message in messages {
+        not (choices.delivers(message, page) and pages.covers(plan.missing, page))
+      }
+    }
+}
+
+// It lists a page as never received exactly if it wasn't saved.
 claim before report.text(_, plan, _, page_count) {
   every page in 1..=page_count { pages.covers(plan.missing, page) != folder.is_saved(page) }
 }
@@ -95,7 +107,8 @@ fn run(options: Options) -> Bool {
 }
 
 fn main() -> u8 {
-  claim if result == 0 and run called { run returned true }
+  // Apart from asking for help, only an issue that's ready exits with 0.
+  claim result != 0 or cli.read<Options> failed _ or run returned true
 
   options = cli.read<Options>("latest-pages") catch e { return cli.report(e) }
   is_ready = run(options) catch e {
