@@ -327,3 +327,12 @@ test "a message with no date is used, and pointed out" with scenarios {
     `Check: "p1" (ann@example.com, no date) has no date, so it counts as the oldest.`,
   ])
 }
+
+test "an editor's notes don't replace the art" with scenarios {
+  notes = entry(2, "Re: p1", [attached("notes.md", "Fix the sky.", "text/markdown")])
+  expect_report([art(1, "p1", ["a.tif"]), notes], 1, 1, [
+    `page-01.tif  attached a.tif in "p1" (Ann, 2027-01-01 12:00 UTC)`,
+    "Wrote 1 of 1 page.",
+    `Check page 1: "Re: p1" (Ann, 2027-01-02 12:00 UTC) has no page files.`,
+  ])
+}
