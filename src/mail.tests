@@ -63,6 +63,52 @@ test "notes, signatures and logos aren't pages" {
   expect files_of([part(headers, "other")]) == []
 }
 
+table Document | extension: Str | kind: Str {
+  plain_text   | "txt"          | "text/plain"
+  markdown     | "md"           | "text/markdown"
+  rich_text    | "rtf"          | "application/rtf"
+  old_word     | "doc"          | "application/msword"
+  word         | "docx"         | "application/vnd.openxmlformats-officedocument.wordprocessingml.document"
+  word_macros  | "docm"         | "application/vnd.ms-word.document.macroEnabled.12"
+  open_text    | "odt"          | "application/vnd.oasis.opendocument.text"
+  apple_text   | "pages"        | "application/x-iwork-pages-sffpages"
+  old_excel    | "xls"          | "application/vnd.ms-excel"
+  excel        | "xlsx"         | "application/vnd.openxmlformats-officedocument.spreadsheetml.sheet"
+  excel_macros | "xlsm"         | "application/vnd.ms-excel.sheet.macroEnabled.12"
+  open_sheet   | "ods"          | "application/vnd.oasis.opendocument.spreadsheet"
+  apple_sheet  | "numbers"      | "application/x-iwork-numbers-sffnumbers"
+  card         | "vcf"          | "text/vcard"
+  invitation   | "ics"          | "application/ics"
+  signature    | "sig"          | "application/pgp-signature"
+  sealed       | "p7m"          | "application/pkcs7-mime"
+  outlook_mail | "msg"          | "application/vnd.ms-outlook"
+  winmail      | "dat"          | "application/vnd.ms-tnef"
+}
+
+test "a document isn't a page, whether its type or its name says what it is" {
+  document = each(Document.all)
+  sent = each(
+    attached("notes.{document.extension}", "notes", document.kind),
+    attached("notes.{document.extension}", "notes", "application/octet-stream"),
+    attached("p4 notes", "notes", document.kind),
+    part("Content-Type: {document.kind}\nContent-Disposition: attachment", "notes"),
+  )
+
+  expect files_of([sent]) == []
+}
+
+test "art is a page, even if it's labeled as a document" {
+  name = "a.{each("tif", "psd", "psb", "pdf", "eps", "ai", "svg", "zip", "rar")}"
+  kind = each("text/plain", "text/xml", "application/msword", "application/octet-stream")
+  expect files_of([attached(name, "art", kind)]).map(file => file.name) == [name]
+}
+
+test "art may be in a format that isn't known" {
+  headers = each("Content-Type: application/x-krita\n", "")
+    + "Content-Disposition: attachment; filename=a.kra"
+  expect files_of([part(headers, "art")]).map(file => file.extension) == ["kra"]
+}
+
 test "a message may be nothing but its file" {
   expect read_text("Subject: p4\n{attached("a.tif", "art")}").contents == [copy "art".bytes]
 }
