@@ -38,7 +38,8 @@ Dates
 
 Files
 - Only an image can be inline. It is if it's marked inline, or if it's unmarked and has a Content-ID or no name.
-- Text, Word and spreadsheet files, contact cards, invitations and digital signatures aren't pages. Nor is an inline image with the word logo, signature or icon in its name, unless the name gives a page.
+- Text, Word and spreadsheet files, contact cards, invitations, digital signatures, encrypted mail and Outlook's .msg and .dat files aren't pages. They're known by their extension, or by their type unless the extension is a usual one for art.
+- Nor is an inline image with the word logo, signature or icon in its name, unless the name has a page like p4.
 - Files in a forwarded message count as the forwarding message's own, unless the forwarded subject names different pages of the issue, or only pages outside it.
 - A bare number in a file's name only matches it to a page if the subject names that page. Only the last number is read, or the last two of a spread like NJ_04-05.tif, and a name like image004.png or art_v4.tif has none.
 - A name like p11.tif is always believed. Under "p12 rev" that file is used for neither page, and the message is pointed out.

@@ -107,29 +107,48 @@ fn decode(part: mime.Part, is_cut_off: Bool) -> (File, List<u8>) {
   (file, bytes)
 }
 
-// Art comes in too many formats to list, so these are the things that aren't art.
-const other_types: List<Text> = [
-  "application/pgp-signature", "application/pgp-keys", "application/pkcs7-signature",
-  "application/x-pkcs7-signature", "application/applefile", "application/ms-tnef",
-  "text/x-moz-deleted",
+// Art comes in too many formats to list, so these are the things that aren't art. The first ones
+// belong to the mail itself, and may bear the name of a page's file.
+const mail_types: List<Text> = [
+  "message/", "multipart/", "application/pgp-", "application/pkcs7-", "application/x-pkcs7-",
+  "application/applefile", "application/ms-tnef", "application/vnd.ms-tnef",
+  "application/vnd.ms-outlook", "text/x-moz-deleted",
+]
+
+const document_types: List<Text> = [
+  "text/", "application/rtf", "application/ics", "application/msword", "application/vnd.ms-word",
+  "application/vnd.ms-excel", "application/vnd.openxmlformats-officedocument.",
+  "application/vnd.oasis.opendocument.text", "application/vnd.oasis.opendocument.spreadsheet",
+  "application/x-iwork-",
 ]
 
 const other_extensions: List<Text> = [
-  "txt", "rtf", "doc", "docx", "odt", "xls", "xlsx", "csv", "htm", "html", "vcf", "ics", "asc",
-  "p7s", "eml",
+  "txt", "md", "rtf", "doc", "docx", "docm", "odt", "pages", "xls", "xlsx", "xlsm", "ods",
+  "numbers", "csv", "htm", "html", "vcf", "ics", "asc", "sig", "p7s", "p7m", "eml", "msg", "dat",
+]
+
+// A mail program may label any file as a document, so these outweigh that.
+const art_extensions: List<Text> = [
+  "tif", "tiff", "png", "jpg", "jpeg", "psd", "psb", "pdf", "eps", "ai", "svg", "zip", "rar",
 ]
 
 fn may_be_page(headers: mime.Headers) -> Bool {
-  kind = headers.content_type()
-  if other_types.has(kind) or kind.starts_with("message/") or kind.starts_with("multipart/") {
-    return false
-  }
+  if has_type(headers, mail_types) { return false }
+  is_document = has_type(headers, document_types) and not art_extensions.has(extension(headers))
+  name = headers.file_name() else return not is_document
 
-  name = headers.file_name() else return not kind.starts_with("text/")
+  // A part that gives no type is said to be text/plain.
+  if is_document and headers.get("content-type") is not none { return false }
+
   is_decoration = placement(headers) is :pasted
     and subjects.spans(name).is_empty()
     and tokens.split(name).any(token => token.kind is :word("logo" | "signature" | "icon"))
   not is_decoration and not other_extensions.has(extension(headers))
+}
+
+fn has_type(headers: mime.Headers, prefixes: [Text]) -> Bool {
+  kind = headers.content_type()
+  prefixes.any(prefix => kind.starts_with(prefix))
 }
 
 // Only an image can be pasted. Apple Mail marks an attached PDF as inline, for example.
