@@ -135,6 +135,20 @@ test "a file that's empty, garbled or cut off is damaged" {
   expect read_text(cut).message.files.map(file => file.is_damaged) == [false, true]
 }
 
+test "the note that Thunderbird leaves for a detached file isn't the file" {
+  stub = """
+    Content-Type: image/tiff; name="a.tif"
+    Content-Disposition: attachment; filename="a.tif"
+    X-Mozilla-External-Attachment-URL: file:///art/a.tif
+    X-Mozilla-Altered: AttachmentDetached; date="Tue Jan 05 10:00:00 2027"
+
+    You deleted an attachment from this message.
+
+    """
+
+  expect files_of([stub]).map(file => file.is_damaged) == [true]
+}
+
 test "a file is damaged if it ends a forwarded message that was cut off" {
   whole = forwarded("Subject: p4", [pasted("art"), pasted("artart")])
   expect files_of([whole]).map(file => file.is_damaged) == [false, false]
