@@ -101,6 +101,9 @@ fn decode(part: mime.Part, is_cut_off: Bool) -> (File, List<u8>) {
     is_damaged: true,
   }
 
+  // Thunderbird leaves a note in place of a file that it has detached, under the same name.
+  if part.headers.get("x-mozilla-external-attachment-url") is not none { return (file, []) }
+
   bytes = part.decoded_body_strict() catch _ { return (file, []) }
   file.size = bytes.size
   file.is_damaged = is_cut_off or bytes.is_empty()
