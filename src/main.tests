@@ -336,3 +336,15 @@ test "an editor's notes don't replace the art" with scenarios {
     `Check page 1: "Re: p1" (Ann, 2027-01-02 12:00 UTC) has no page files.`,
   ])
 }
+
+test "an inline image with no image type doesn't beat the attached art" with scenarios {
+  preview = samples.part(
+    "Content-Type: application/octet-stream\nContent-Disposition: inline; filename=image001.png",
+    "preview",
+  )
+
+  expect_report([entry(1, "p1", [preview, attached("a.tif", "art")])], 1, 0, [
+    `page-01.tif  attached a.tif in "p1" (Ann, 2027-01-01 12:00 UTC)`,
+    "Wrote 1 of 1 page.",
+  ])
+}
