@@ -39,6 +39,18 @@ test "attached files are told from inline images" {
     == [(sample.placement, sample.extension)]
 }
 
+test "a picture is inline if it's marked so or the text shows it, however it's labeled" {
+  kind = each("image/png", "application/octet-stream")
+  disposition = each("inline", "attachment", "")
+  shown = each("art@example.com", "art%40example.com", "art@example.com.au")
+  var headers = "Content-Type: {kind}; name=a.png\nContent-ID: <art@example.com>"
+  if disposition != "" { headers += "\nContent-Disposition: {disposition}" }
+
+  is_attached = disposition == "attachment" and shown == "art@example.com.au"
+  expect files_of([samples.showing([shown], [part(headers, "art")])]).map(file => file.placement)
+    == [if is_attached { :attached } else { :pasted }]
+}
+
 test "a picture is known by its type or by its name" {
   (name, kind, expected) = each(
     ("art", "IMAGE/webp", true),

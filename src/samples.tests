@@ -28,6 +28,17 @@ pub fn multipart(headers: Str, parts: [Text], boundary: Str = "outer") -> Text {
   text + "--{boundary}--\n"
 }
 
+// Returns a part that has these images, and HTML that shows the ones with these Content-IDs.
+pub fn showing(ids: [Str], images: [Text]) -> Text {
+  html = ids.map(id => "<img src=\"cid:{id}\">").join("")
+  var text = "Content-Type: multipart/related; boundary=related\n\n"
+  for each_part in [part("Content-Type: text/html", html)] + images {
+    text += "--related\n{each_part}"
+  }
+
+  text + "--related--\n"
+}
+
 // Returns a part that holds a whole message.
 pub fn forwarded(headers: Str, parts: [Text]) -> Text {
   "Content-Type: message/rfc822\n\n{multipart(headers, parts, "inner")}"
