@@ -74,6 +74,7 @@ fn page_files(
     matching_rules.is_unmatched(found.0) and holds(found.0, found.1)
   }
 
+  shown = shown_ids(message)
   var found = List<(File, List<u8>)>()
   for part in message.attachments() {
     if part.parts is [forwarded] {
@@ -84,19 +85,38 @@ fn page_files(
         its_cut = if forwarded.is_multipart { some(its_end) } else { cut_at }
         found.append(page_files(forwarded, its_cut, named, page_count))
       }
-    } else if may_be_page(part.headers) {
-      found.push(decode(part, cut_at is some(end) and part.end >= end))
+    } else {
+      placement = placement_of(part.headers, shown)
+      if may_be_page(part.headers, placement) {
+        found.push(decode(part, placement, cut_at is some(end) and part.end >= end))
+      }
     }
   }
 
   found
 }
 
-fn decode(part: mime.Part, is_cut_off: Bool) -> (File, List<u8>) {
+const url_ends = ascii_set("\"'<>) \t\r\n")
+
+// Returns the Content-IDs that the message's HTML refers to, in the order that it shows them.
+fn shown_ids(message: mime.Part) -> List<Text> {
+  html = message.body_parts("text/html").map(part => part.text_lossy()).join("\n")
+  html.split_text("cid:")[1..].map(rest => {
+    id = rest[..rest.find_in(url_ends) else rest.size]
+    id.percent_decode() else id
+  })
+}
+
+fn position_in(shown: [Text], headers: mime.Headers) -> Int? {
+  ids = mime.parse_message_ids(try headers.get("content-id"))
+  shown.find(try ids.first())
+}
+
+fn decode(part: mime.Part, placement: Placement, is_cut_off: Bool) -> (File, List<u8>) {
   var file = File {
     name: part.headers.file_name() else "",
     extension: extension(part.headers),
-    placement: placement(part.headers),
+    placement,
     is_picture: is_picture(part.headers),
     is_damaged: true,
   }
@@ -135,7 +155,7 @@ const art_extensions: List<Text> = [
   "tif", "tiff", "png", "jpg", "jpeg", "psd", "psb", "pdf", "eps", "ai", "svg", "zip", "rar",
 ]
 
-fn may_be_page(headers: mime.Headers) -> Bool {
+fn may_be_page(headers: mime.Headers, placement: Placement) -> Bool {
   if has_type(headers, mail_types) { return false }
   is_document = has_type(headers, document_types) and not art_extensions.has(extension(headers))
   name = headers.file_name() else return not is_document
@@ -143,7 +163,7 @@ fn may_be_page(headers: mime.Headers) -> Bool {
   // A part that gives no type is said to be text/plain.
   if is_document and headers.get("content-type") is not none { return false }
 
-  is_decoration = placement(headers) is :pasted
+  is_decoration = placement is :pasted
     and subjects.spans(name).is_empty()
     and tokens.split(name).any(token => token.kind is :word("logo" | "signature" | "icon"))
   not is_decoration and not other_extensions.has(extension(headers))
@@ -154,9 +174,10 @@ fn has_type(headers: mime.Headers, prefixes: [Text]) -> Bool {
   prefixes.any(prefix => kind.starts_with(prefix))
 }
 
-// Only an image can be pasted. Apple Mail marks an attached PDF as inline, for example.
-fn placement(headers: mime.Headers) -> Placement {
-  if not headers.content_type().starts_with("image/") { return :attached }
+// Only a picture can be pasted. Apple Mail marks an attached PDF as inline, for example.
+fn placement_of(headers: mime.Headers, shown: [Text]) -> Placement {
+  if not is_picture(headers) { return :attached }
+  if position_in(shown, headers) is not none { return :pasted }
   disposition = headers.get("content-disposition") else {
     is_plain_file = headers.get("content-id") is none and headers.file_name() is not none
     return if is_plain_file { :attached } else { :pasted }
