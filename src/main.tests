@@ -348,3 +348,11 @@ test "an inline image with no image type doesn't beat the attached art" with sce
     "Wrote 1 of 1 page.",
   ])
 }
+
+test "pasted pages are taken in the order that the editor saw them" with scenarios {
+  images = [samples.pasted_with_id("b", "second"), samples.pasted_with_id("a", "first")]
+  with_mailbox([entry(1, "pages 1-2", [samples.showing(["a", "b"], images)])], () => {
+    expect run_command("mail -p 2 -o art").exit_code == 0
+    expect (read_file("art/page-01.png"), read_file("art/page-02.png")) == ("first", "second")
+  })
+}

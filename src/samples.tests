@@ -16,6 +16,10 @@ pub fn pasted(contents: [u8]) -> Text {
   )
 }
 
+pub fn pasted_with_id(id: Str, contents: [u8]) -> Text {
+  part("Content-Type: image/png\nContent-ID: <{id}>", contents)
+}
+
 pub fn pasted_as(name: Str, contents: [u8]) -> Text {
   part("Content-Type: image/png\nContent-Disposition: inline; filename=\"{name}\"", contents)
 }
