@@ -51,6 +51,19 @@ test "a picture is inline if it's marked so or the text shows it, however it's l
     == [if is_attached { :attached } else { :pasted }]
 }
 
+test "each pasted image gets the page of its place in the text, however they're stored" (
+  ranks: [u8; 4],
+) {
+  ids: List<Str> = ["1", "11", "2", "12"]
+  stored = List.filled_by(4, at => at).sorted_by(at => ranks[at]).map(at => ids[at])
+  images = stored.map(id => samples.pasted_with_id(id, id))
+  found = read_text(multipart("Subject: pages 1-4", [samples.showing(ids, images)]))
+  expect found.message.files.size == 4
+  for index, file in found.message.files {
+    expect found.contents[index] == ids[file.pages[0] - 1].bytes
+  }
+}
+
 test "a picture is known by its type or by its name" {
   (name, kind, expected) = each(
     ("art", "IMAGE/webp", true),
