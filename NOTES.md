@@ -38,6 +38,7 @@ Dates
 
 Files
 - Only a picture can be inline. It is if the message's HTML shows it, if it's marked inline, or if it's unmarked and has a Content-ID or no name.
+- Inline images are in the order that the message's HTML shows them, and any that it doesn't show come last.
 - Text, Word and spreadsheet files, contact cards, invitations, digital signatures, encrypted mail and Outlook's .msg and .dat files aren't pages. They're known by their extension, or by their type unless the extension is a usual one for art.
 - Nor is an inline image with the word logo, signature or icon in its name, unless the name has a page like p4.
 - Files in a forwarded message count as the forwarding message's own, unless the forwarded subject names different pages of the issue, or only pages outside it.

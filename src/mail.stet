@@ -75,8 +75,9 @@ fn page_files(
   }
 
   shown = shown_ids(message)
+  parts = message.attachments().sorted_by(part => position_in(shown, part.headers) else shown.size)
   var found = List<(File, List<u8>)>()
-  for part in message.attachments() {
+  for part in parts {
     if part.parts is [forwarded] {
       its_spans = subjects.spans(forwarded.headers.get_text("subject") else "")
       if its_spans.is_empty() or pages.in_issue(its_spans, page_count) == named {
@@ -107,7 +108,9 @@ fn shown_ids(message: mime.Part) -> List<Text> {
   })
 }
 
+// Returns where the text shows this part, if it's a picture.
 fn position_in(shown: [Text], headers: mime.Headers) -> Int? {
+  if not is_picture(headers) { return none }
   ids = mime.parse_message_ids(try headers.get("content-id"))
   shown.find(try ids.first())
 }
