@@ -356,3 +356,12 @@ test "pasted pages are taken in the order that the editor saw them" with scenari
     expect (read_file("art/page-01.png"), read_file("art/page-02.png")) == ("first", "second")
   })
 }
+
+test "half a file isn't saved from a mailbox that was cut off" with scenarios {
+  whole = "From ann@example.com\nDate: 1 Jan 2027 12:00\nSubject: p1\n{attached("a.tif", "artart")}"
+  expect_report([whole.trim_suffix("YXJ0\n")], 1, 1, [
+    "Wrote 0 of 1 page.",
+    "Never received: 1",
+    `Check page 1: "p1" (ann@example.com, 2027-01-01 12:00 UTC) has a damaged file, which wasn't used.`,
+  ])
+}
