@@ -205,6 +205,27 @@ test "no part of a file passes for the whole, wherever the message is cut off" {
   }
 }
 
+test "a cut is noticed in a file that has no boundary after it, unless it's at a line's end" {
+  file = attached("a.tif", "the whole page")
+  whole = "Subject: p4\n" + each(file, "Content-Type: message/rfc822\n\n{file}")
+  expect read_text(whole).message.files.map(found => found.is_damaged) == [false]
+  for size in 0..whole.size {
+    expect read_text(whole[..size]).message.files.all(found => found.is_damaged)
+  }
+}
+
+test "a cut is noticed at any depth, even if the mail around it is whole" {
+  var text = attached("a.tif", "artart")
+  cut_depth = each(0..3)
+  for depth in 0..3 {
+    text = multipart("Subject: p4", [text], "b{depth}")
+    if depth == cut_depth { text = text[..text.find_bytes("YXJ0\n") else 0] + "\n" }
+    if depth < 2 and each(false, true) { text = "Content-Type: message/rfc822\n\n{text}" }
+  }
+
+  expect read_text(text).message.files.map(file => file.is_damaged) == [true]
+}
+
 test "a file with no name gets the usual extension for its type" {
   (kind, expected) = each(
     ("image/tiff", "tif"),
