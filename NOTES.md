@@ -47,7 +47,7 @@ Files
 - If the number of files doesn't fit the subject's pages, nothing is guessed: the pages keep their earlier versions, and the message is pointed out.
 - To tell whether a lone picture is a spread, its subject's pages are counted as written, including any outside the issue.
 - If two files are named for a page, the one that covers fewer of the issue's pages wins, and then the first. It wins even if it's damaged, and the page then isn't taken from the wider file.
-- A file that's empty, can't be decoded, was detached by Thunderbird or ends a message that was cut off is damaged, and is never used. That includes a forwarded message. A cut is known by the missing closing boundary, so one in a message that's nothing but its file can go unnoticed.
+- A file that's empty, can't be decoded, was detached by Thunderbird or ends a message that was cut off is damaged, and is never used. That includes a forwarded message. A cut is known by a missing closing boundary, or by a mailbox that ends in the middle of a line.
 - Archives and PDFs aren't opened, and links aren't followed.
 
 The folder

@@ -38,16 +38,16 @@ pub fn read(raw: mbox.Message, page_count: PageCount) -> Mail {
   claim is_sound(result.message, page_count)
   claim are_contents(result.message.files, result.contents)
 
-  (root, problems) = mime.parse(raw.bytes, mime.Limits {})
+  (root, _) = mime.parse(raw.bytes, mime.Limits {})
   subject = root.headers.get_text("subject") else ""
   named = subjects.parse(subject, page_count)
   sender = root.headers.get_text("from") else raw.sender
   date = sent_at(root.headers) else raw.received_at
 
-  // With no closing boundary, a part that runs to the end of the message may be half a file.
-  cut_at = if problems.has(:missing_final_boundary) { raw.bytes.trim_end().size } else { none }
+  // A mailbox ends each of its messages with a line ending.
+  is_cut_off = not raw.bytes.ends_with("\n")
   var files = List<File>(), contents = List<List<u8>>()
-  for (file, bytes) in take page_files(root, cut_at, named, page_count) {
+  for (file, bytes) in take page_files(root, is_cut_off, named, page_count) {
     files.push(file)
     contents.push(bytes)
   }
@@ -66,7 +66,7 @@ fn sent_at(headers: mime.Headers) -> Moment? {
 // Looks inside a forwarded message too, unless its own subject names other pages.
 fn page_files(
   message: mime.Part,
-  cut_at: Size?,
+  is_cut_off: Bool,
   named: [Int],
   page_count: PageCount,
 ) -> List<(File, List<u8>)> {
@@ -74,27 +74,35 @@ fn page_files(
     matching_rules.is_unmatched(found.0) and holds(found.0, found.1)
   }
 
+  // A part that runs to one of these ends has no boundary after it, and may be half a file.
+  var ends = multipart_ends(message)
+  if is_cut_off { ends.push(message.end) }
+
   shown = shown_ids(message)
   parts = message.attachments().sorted_by(part => position_in(shown, part.headers) else shown.size)
   var found = List<(File, List<u8>)>()
   for part in parts {
+    is_part_cut_off = ends.any(end => part.start <= end <= part.end)
     if part.parts is [forwarded] {
       its_spans = subjects.spans(forwarded.headers.get_text("subject") else "")
       if its_spans.is_empty() or pages.in_issue(its_spans, page_count) == named {
-        // It may have been cut off before it was forwarded, as a bounced message often is.
-        its_end = forwarded.body_start + forwarded.body.trim_end().size
-        its_cut = if forwarded.is_multipart { some(its_end) } else { cut_at }
-        found.append(page_files(forwarded, its_cut, named, page_count))
+        found.append(page_files(forwarded, is_part_cut_off, named, page_count))
       }
     } else {
       placement = placement_of(part.headers, shown)
       if may_be_page(part.headers, placement) {
-        found.push(decode(part, placement, cut_at is some(end) and part.end >= end))
+        found.push(decode(part, placement, is_part_cut_off))
       }
     }
   }
 
   found
+}
+
+// Returns where each multipart ends, apart from those in a forwarded message.
+fn multipart_ends(part: mime.Part) -> List<Int> {
+  if not part.is_multipart { return [] }
+  [part.body_start + part.body.trim_end().size] + part.parts.flat_map(multipart_ends)
 }
 
 const url_ends = ascii_set("\"'<>) \t\r\n")
