@@ -365,3 +365,11 @@ test "half a file isn't saved from a mailbox that was cut off" with scenarios {
     `Check page 1: "p1" (ann@example.com, 2027-01-01 12:00 UTC) has a damaged file, which wasn't used.`,
   ])
 }
+
+test "a forward that lists its pages in another order doesn't swap them" with scenarios {
+  batch = samples.forwarded("Subject: pp. 2, 1", [attached("a.tif", "2"), attached("b.tif", "1")])
+  with_mailbox([entry(1, "Fwd: pp. 1, 2", [batch])], () => {
+    expect run_command("mail -p 2 -o art").exit_code == 0
+    expect (read_file("art/page-01.tif"), read_file("art/page-02.tif")) == ("1", "2")
+  })
+}
