@@ -150,6 +150,35 @@ test "a forwarded message's files count, unless it's about other pages" {
   expect files_of([forwarded(headers, [attached("a.tif", "art")])]).size == count
 }
 
+// Returns the contents of each file that's matched to the page.
+fn Mail.art_for(self, page: Int) -> List<List<u8>> {
+  var art = List<List<u8>>()
+  for index, file in @message.files {
+    if file.pages.has(page) { art.push(@contents[index]) }
+  }
+
+  art
+}
+
+test "forwarding doesn't change which file is which page, however the pages are listed" {
+  sent: List<Int> = each([4, 5, 6], [6, 4, 5], [5, 4, 6], [30, 6, 5, 4], [4, 0, 5, 6])
+  subject = "Subject: pp. {sent.map(page => "{page}").join(", ")}"
+  (is_pasted, named_page) = (each(false, true), each(5, 99))
+  files = sent.map(page => {
+    name = if page == named_page { "p{page}.png" } else { "art.png" }
+    if is_pasted { samples.pasted_as(name, "{page}") } else { attached(name, "{page}") }
+  })
+
+  var forward = forwarded(subject, files)
+  if each(false, true) {
+    again = multipart("Subject: {each("art", "pp. 5-6, 4")}", [forward], "again")
+    forward = "Content-Type: message/rfc822\n\n{again}"
+  }
+
+  found = read_text(multipart(each(subject, "Subject: pages 4-6", "Subject: p6, 5, 4"), [forward]))
+  for page in 4..=6 { expect found.art_for(page) == [copy "{page}".bytes] }
+}
+
 test "a file that's empty, garbled or cut off is damaged" {
   garbled = attached("a.tif", "art").replace("YXJ0", "YX!*0")
   expect files_of([attached("a.tif", ""), garbled, pasted("art")]).map(file => file.is_damaged)
