@@ -4,7 +4,6 @@
 - **Is NJ_04-05.tif under "p4" named for another page?** One of its two numbers is the page, and one isn't. It's probably a spread that's being written as a single page, so it gets the Check line.
 - **What if a PDF is sent as an image,** as with batch.pdf labeled image/tiff? Anything that's sent as an image is a picture, so alone it doesn't stand for a batch, and the message is pointed out.
 - **What does "p1 - pages 3-4" name?** Pages 1, 3 and 4. After a dash or "to", a plural word for "page" starts a new list if it has a range of its own. Otherwise it ends the range, so "pp4-pp6" is 4-6, and "p1 - pages 3, 5" is 1-3 and 5.
-- **Whose order counts in a forward?** The forwarding message's. If "pp. 2, 1" is forwarded as "pp. 1, 2", files whose names don't help are swapped, and are only marked as matched by order.
 
 ## Rules that must always hold
 1. A subject gives me its pages in ascending order, each once, and all between 1 and the page count. One that names no pages gives none.
@@ -41,7 +40,7 @@ Files
 - Inline images are in the order that the message's HTML shows them, and any that it doesn't show come last.
 - Text, Word and spreadsheet files, contact cards, invitations, digital signatures, encrypted mail and Outlook's .msg and .dat files aren't pages. They're known by their extension, or by their type unless the extension is a usual one for art.
 - Nor is an inline image with the word logo, signature or icon in its name, unless the name has a page like p4.
-- Files in a forwarded message count as the forwarding message's own, unless the forwarded subject names different pages of the issue, or only pages outside it.
+- Files in a forwarded message count as the forwarding message's own, unless the forwarded subject names different pages of the issue, or only pages outside it. They follow the forwarded subject's order.
 - A bare number in a file's name only matches it to a page if the subject names that page. Only the last number is read, or the last two of a spread like NJ_04-05.tif, and a name like image004.png or art_v4.tif has none.
 - A name like p11.tif is always believed. Under "p12 rev" that file is used for neither page, and the message is pointed out.
 - If the number of files doesn't fit the subject's pages, nothing is guessed: the pages keep their earlier versions, and the message is pointed out.

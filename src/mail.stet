@@ -33,6 +33,13 @@ spec fn holds(file: File, bytes: [u8]) -> Bool {
   bytes.size == file.size and (file.is_damaged or not bytes.is_empty())
 }
 
+// The files have their contents, and haven't been matched yet.
+spec fn are_fresh(files: [(File, List<u8>)]) -> Bool {
+  every found in files {
+    matching_rules.is_unmatched(found.0) and holds(found.0, found.1)
+  }
+}
+
 pub fn read(raw: mbox.Message, page_count: PageCount) -> Mail {
   claim result.message.pages == subjects.parse(result.message.subject, page_count)
   claim is_sound(result.message, page_count)
@@ -47,7 +54,7 @@ pub fn read(raw: mbox.Message, page_count: PageCount) -> Mail {
   // A mailbox ends each of its messages with a line ending.
   is_cut_off = not raw.bytes.ends_with("\n")
   var files = List<File>(), contents = List<List<u8>>()
-  for (file, bytes) in take page_files(root, is_cut_off, named, page_count) {
+  for (file, bytes) in take page_files(root, is_cut_off, subject, page_count) {
     files.push(file)
     contents.push(bytes)
   }
@@ -63,16 +70,14 @@ fn sent_at(headers: mime.Headers) -> Moment? {
   if date.moment_in(zone.Zone.new_utc()) is :unique(moment) { moment } else { none }
 }
 
-// Looks inside a forwarded message too, unless its own subject names other pages.
+// Returns the files of a message that was sent under this subject, and those of its forwards.
 fn page_files(
   message: mime.Part,
   is_cut_off: Bool,
-  named: [Int],
+  subject: Str,
   page_count: PageCount,
 ) -> List<(File, List<u8>)> {
-  claim every found in result {
-    matching_rules.is_unmatched(found.0) and holds(found.0, found.1)
-  }
+  claim are_fresh(result)
 
   // A part that runs to one of these ends has no boundary after it, and may be half a file.
   var ends = multipart_ends(message)
@@ -84,10 +89,7 @@ fn page_files(
   for part in parts {
     is_part_cut_off = ends.any(end => part.start <= end <= part.end)
     if part.parts is [forwarded] {
-      its_spans = subjects.spans(forwarded.headers.get_text("subject") else "")
-      if its_spans.is_empty() or pages.in_issue(its_spans, page_count) == named {
-        found.append(page_files(forwarded, is_part_cut_off, named, page_count))
-      }
+      found.append(forwarded_files(forwarded, is_part_cut_off, subject, page_count))
     } else {
       placement = placement_of(part.headers, shown)
       if may_be_page(part.headers, placement) {
@@ -97,6 +99,27 @@ fn page_files(
   }
 
   found
+}
+
+// Returns a forward's files in the order that `subject` lists their pages, or none of them if its
+// own subject names other pages.
+fn forwarded_files(
+  forward: mime.Part,
+  is_cut_off: Bool,
+  subject: Str,
+  page_count: PageCount,
+) -> List<(File, List<u8>)> {
+  claim are_fresh(result)
+
+  its_subject = forward.headers.get_text("subject") else ""
+  if subjects.spans(its_subject).is_empty() {
+    return page_files(forward, is_cut_off, subject, page_count)
+  }
+
+  if subjects.parse(its_subject, page_count) != subjects.parse(subject, page_count) { return [] }
+  found = page_files(forward, is_cut_off, its_subject, page_count)
+  order = matching.reorder(found.map(((file, _)) => file), its_subject, subject, page_count)
+  order.map(index => found[index])
 }
 
 // Returns where each multipart ends, apart from those in a forwarded message.

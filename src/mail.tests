@@ -169,14 +169,21 @@ test "forwarding doesn't change which file is which page, however the pages are 
     if is_pasted { samples.pasted_as(name, "{page}") } else { attached(name, "{page}") }
   })
 
+  between: Str? = each(none, "art", "pp. 5-6, 4")
   var forward = forwarded(subject, files)
-  if each(false, true) {
-    again = multipart("Subject: {each("art", "pp. 5-6, 4")}", [forward], "again")
-    forward = "Content-Type: message/rfc822\n\n{again}"
+  if between is some(again) {
+    forward = "Content-Type: message/rfc822\n\n{multipart("Subject: {again}", [forward], "again")}"
   }
 
-  found = read_text(multipart(each(subject, "Subject: pages 4-6", "Subject: p6, 5, 4"), [forward]))
-  for page in 4..=6 { expect found.art_for(page) == [copy "{page}".bytes] }
+  outer = each(subject, "Subject: pages 4-6", "Subject: p6, 5, 4")
+  found = read_text(multipart(outer, [forward]))
+
+  // Three files don't fit a subject that lists four pages, so only a name is believed then.
+  is_misfit = between == "pp. 5-6, 4" and outer == subject and sent.size == 4
+  for page in 4..=6 {
+    is_matched = not is_misfit or page == named_page
+    expect found.art_for(page) == if is_matched { [copy "{page}".bytes] } else { [] }
+  }
 }
 
 test "a file that's empty, garbled or cut off is damaged" {

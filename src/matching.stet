@@ -50,6 +50,32 @@ pub fn match_files(edit files: List<File>, subject: Str, page_count: PageCount) 
   proof names_are_unchanged(attached, files, :attached, spans, page_count)
 }
 
+// Takes files that were sent under one subject, and returns their positions in the order that
+// they'd be sent under another that names the same pages of the issue.
+pub fn reorder(
+  take files: List<File>,
+  sent_as: Str,
+  subject: Str,
+  page_count: PageCount,
+) -> List<Int> {
+  proved require every file in files { rules.is_unmatched(file) }
+
+  spans = subjects.spans(subject)
+  positions = List.filled_by(files.size, index => index)
+  listed = subjects.parse(subject, page_count).size + files.size
+  order = as_written(spans, Set(), listed)
+  if order == as_written(subjects.spans(sent_as), Set(), listed) { return positions }
+
+  // A file for a page outside the issue has no place in the new order.
+  match_files(edit files, sent_as, page_count)
+  positions
+    .filter(index => files[index].basis is :unmatched or not files[index].pages.is_empty())
+    .sorted_by(index => {
+      page = files[index].pages.first() else return (0, 0)
+      (spans.find_where(span => span.has(page)) else 0, page)
+    })
+}
+
 fn match_placement(
   edit files: List<File>,
   placement: Placement,
