@@ -373,3 +373,11 @@ test "a forward that lists its pages in another order doesn't swap them" with sc
     expect (read_file("art/page-01.tif"), read_file("art/page-02.tif")) == ("1", "2")
   })
 }
+
+test "the pages in an attached .eml file are found" with scenarios {
+  original = samples.multipart("Subject: p1", [attached("a.tif", "art")], "inner")
+  expect_report([entry(1, "Fwd: p1", [attached("p1.eml", original, "message/rfc822")])], 1, 0, [
+    `page-01.tif  attached a.tif in "Fwd: p1" (Ann, 2027-01-01 12:00 UTC)`,
+    "Wrote 1 of 1 page.",
+  ])
+}
