@@ -150,6 +150,25 @@ test "a forwarded message's files count, unless it's about other pages" {
   expect files_of([forwarded(headers, [attached("a.tif", "art")])]).size == count
 }
 
+test "a forward is read the same way however it's wrapped" {
+  whole = multipart("Subject: {each("p4", "p5", "art")}", [attached("a.tif", "artart")], "inner")
+  original = whole.trim_suffix(each("", "YXJ0\n--inner--\n")) + "\n"
+  wrapped = each(
+    part("Content-Type: message/rfc822", original),
+    part("Content-Type: message/global", original),
+    attached("Art.EML", original, "application/octet-stream"),
+    "Content-Type: application/octet-stream; name=art.eml\n\n{original}",
+  )
+
+  expect files_of([wrapped]) == files_of(["Content-Type: message/rfc822\n\n{original}"])
+}
+
+test "a forward is only opened so deep" {
+  (depth, count) = each((20, 1), (5000, 0))
+  wrapper = "Content-Type: application/octet-stream; name=art.eml\n\n"
+  expect files_of([wrapper.repeat(depth) + attached("a.tif", "art")]).size == count
+}
+
 // Returns the contents of each file that's matched to the page.
 fn Mail.art_for(self, page: Int) -> List<List<u8>> {
   var art = List<List<u8>>()
