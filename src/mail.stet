@@ -10,6 +10,8 @@ import ./pages { PageCount }
 import ./subjects
 import ./tokens
 
+const limits = mime.Limits {}
+
 // `contents` has the decoded bytes of each of the message's files.
 pub data Mail { message: Message, contents: List<List<u8>> }
 
@@ -45,7 +47,7 @@ pub fn read(raw: mbox.Message, page_count: PageCount) -> Mail {
   claim is_sound(result.message, page_count)
   claim are_contents(result.message.files, result.contents)
 
-  (root, _) = mime.parse(raw.bytes, mime.Limits {})
+  (root, _) = mime.parse(raw.bytes, limits)
   subject = root.headers.get_text("subject") else ""
   named = subjects.parse(subject, page_count)
   sender = root.headers.get_text("from") else raw.sender
@@ -54,7 +56,7 @@ pub fn read(raw: mbox.Message, page_count: PageCount) -> Mail {
   // A mailbox ends each of its messages with a line ending.
   is_cut_off = not raw.bytes.ends_with("\n")
   var files = List<File>(), contents = List<List<u8>>()
-  for (file, bytes) in take page_files(root, is_cut_off, subject, page_count) {
+  for (file, bytes) in take page_files(root, is_cut_off, subject, page_count, 0) {
     files.push(file)
     contents.push(bytes)
   }
@@ -71,11 +73,13 @@ fn sent_at(headers: mime.Headers) -> Moment? {
 }
 
 // Returns the files of a message that was sent under this subject, and those of its forwards.
+// `depth` is how many forwards it's inside.
 fn page_files(
   message: mime.Part,
   is_cut_off: Bool,
   subject: Str,
   page_count: PageCount,
+  depth: Int,
 ) -> List<(File, List<u8>)> {
   claim are_fresh(result)
 
@@ -89,7 +93,11 @@ fn page_files(
   for part in parts {
     is_part_cut_off = ends.any(end => part.start <= end <= part.end)
     if part.parts is [forwarded] {
-      found.append(forwarded_files(forwarded, is_part_cut_off, subject, page_count))
+      found.append(forwarded_files(forwarded, is_part_cut_off, subject, page_count, depth + 1))
+    } else if is_mail(part.headers) {
+      bytes = part.decoded_body_strict() catch _ { continue }
+      (forwarded, _) = mime.parse(bytes, limits)
+      found.append(forwarded_files(forwarded, is_part_cut_off, subject, page_count, depth + 1))
     } else {
       placement = placement_of(part.headers, shown)
       if may_be_page(part.headers, placement) {
@@ -108,16 +116,18 @@ fn forwarded_files(
   is_cut_off: Bool,
   subject: Str,
   page_count: PageCount,
+  depth: Int,
 ) -> List<(File, List<u8>)> {
   claim are_fresh(result)
 
+  if depth > limits.max_depth { return [] }
   its_subject = forward.headers.get_text("subject") else ""
   if subjects.spans(its_subject).is_empty() {
-    return page_files(forward, is_cut_off, subject, page_count)
+    return page_files(forward, is_cut_off, subject, page_count, depth)
   }
 
   if subjects.parse(its_subject, page_count) != subjects.parse(subject, page_count) { return [] }
-  found = page_files(forward, is_cut_off, its_subject, page_count)
+  found = page_files(forward, is_cut_off, its_subject, page_count, depth)
   order = matching.reorder(found.map(((file, _)) => file), its_subject, subject, page_count)
   order.map(index => found[index])
 }
@@ -181,7 +191,7 @@ const document_types: List<Text> = [
 
 const other_extensions: List<Text> = [
   "txt", "md", "rtf", "doc", "docx", "docm", "odt", "pages", "xls", "xlsx", "xlsm", "ods",
-  "numbers", "csv", "htm", "html", "vcf", "ics", "asc", "sig", "p7s", "p7m", "eml", "msg", "dat",
+  "numbers", "csv", "htm", "html", "vcf", "ics", "asc", "sig", "p7s", "p7m", "msg", "dat",
 ]
 
 // A mail program may label any file as a document, so these outweigh that.
@@ -201,6 +211,10 @@ fn may_be_page(headers: mime.Headers, placement: Placement) -> Bool {
     and subjects.spans(name).is_empty()
     and tokens.split(name).any(token => token.kind is :word("logo" | "signature" | "icon"))
   not is_decoration and not other_extensions.has(extension(headers))
+}
+
+fn is_mail(headers: mime.Headers) -> Bool {
+  headers.content_type() is "message/rfc822" | "message/global" or extension(headers) == "eml"
 }
 
 fn has_type(headers: mime.Headers, prefixes: [Text]) -> Bool {
