@@ -381,3 +381,15 @@ test "the pages in an attached .eml file are found" with scenarios {
     "Wrote 1 of 1 page.",
   ])
 }
+
+test "an odd extension doesn't stop the run or lose the file's format" with scenarios {
+  (name, kind, saved) = each(
+    ("a." + "x".repeat(260), "image/tiff", "art/page-01.tif"),
+    ("batch.7z", "application/x-7z-compressed", "art/page-01.7z"),
+  )
+
+  with_mailbox([entry(1, "p1", [attached(name, "art", kind)])], () => {
+    expect run_command("mail -p 1 -o art").exit_code == 0
+    expect read_file(saved) == "art"
+  })
+}
