@@ -2,9 +2,14 @@
 import ./pages { Span }
 import ./tokens
 
+// This is longer than any format's, and leaves a page's name far below what a disk allows.
+const max_extension_size = 20
+
 // Returns the name without its extension, and the extension in lower case. The 4 of "p.4" isn't
 // one.
 pub fn split(name: Str) -> (Str, Text?) {
+  claim if result.1 is some(extension) { 1 <= extension.size <= max_extension_size }
+
   (stem, some(extension)) = name.cut_last('.') else return (name, none)
   is_extension = extension.bytes.all(byte => byte.is_letter() or byte.is_digit())
     and (extension.get(0) is some(first) and first.is_letter())
