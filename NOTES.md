@@ -50,6 +50,6 @@ Files
 - Archives and PDFs aren't opened, and links aren't followed.
 
 The folder
-- A page is saved as page-NN, with the sender's extension, or else the usual one for its type, or else .bin.
+- A page is saved as page-NN, with the sender's extension, or else the usual one for its type, or else .bin. An extension has up to 20 letters and digits, and starts with a letter unless it's 7z.
 - Hidden files, such as .DS_Store, don't stop a folder from counting as empty.
 - The mailbox has to be a file and not a pipe, because it's read twice.

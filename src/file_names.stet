@@ -11,9 +11,11 @@ pub fn split(name: Str) -> (Str, Text?) {
   claim if result.1 is some(extension) { 1 <= extension.size <= max_extension_size }
 
   (stem, some(extension)) = name.cut_last('.') else return (name, none)
-  is_extension = extension.bytes.all(byte => byte.is_letter() or byte.is_digit())
-    and (extension.get(0) is some(first) and first.is_letter())
-  if is_extension { (stem, extension.lower_ascii()) } else { (name, none) }
+  lower = extension.lower_ascii()
+  is_extension = 1 <= lower.size <= max_extension_size
+    and lower.bytes.all(byte => byte.is_letter() or byte.is_digit())
+    and (lower[0].is_letter() or lower == "7z")
+  if is_extension { (stem, lower) } else { (name, none) }
 }
 
 // The number after one of these counts versions, issues or the images that a program has made.

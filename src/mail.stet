@@ -196,7 +196,7 @@ const other_extensions: List<Text> = [
 
 // A mail program may label any file as a document, so these outweigh that.
 const art_extensions: List<Text> = [
-  "tif", "tiff", "png", "jpg", "jpeg", "psd", "psb", "pdf", "eps", "ai", "svg", "zip", "rar",
+  "tif", "tiff", "png", "jpg", "jpeg", "psd", "psb", "pdf", "eps", "ai", "svg", "zip", "rar", "7z",
 ]
 
 fn may_be_page(headers: mime.Headers, placement: Placement) -> Bool {
