@@ -36,6 +36,11 @@ test "other files follow the subject's order" {
   expect matched("pp. 99, 22-23", "a.tif b.tif c.tif") == [[], [22], []]
 }
 
+test "a name that a phone made up doesn't swap two pages" {
+  names = "3F2504E0-4F89-11D3-9A0C-0305E82C3301.jpeg 9B1DEB4D-3B7D-4BAD-9BDD-2B0D7B3DCB4D.jpeg"
+  expect matched("pages 4-5", names) == [[4], [5]]
+}
+
 test "inline images may repeat the attached pages, or add to them" {
   expect matched("pages 4-5", "a.tif b.tif", "c.png d.png") == [[4], [5], [4], [5]]
   expect matched("pages 4-6", "p5.tif", "a.png b.png") == [[5], [4], [6]]
