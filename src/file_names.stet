@@ -1,4 +1,5 @@
 // Reads what a file's name says about it.
+import uuid
 import ./pages { Span }
 import ./tokens
 
@@ -24,9 +25,13 @@ const counters: List<Text> = [
   "scan", "screenshot", "pastedgraphic", "untitled", "unnamed", "attachment",
 ]
 
+const uuid_size = 36
+
 // Returns the last number that could be a page, as in "Nightjar_012_04_v2", or the last two if
 // they're a spread, as in "Nightjar_04-05".
 pub fn last_number(stem: Str) -> Span? {
+  if uuid.parse(stem.last_bytes(uuid_size)) is not none { return none }
+
   var found: Span? = none, is_counter = false, is_after_dash = false
   for token in tokens.split(stem) {
     match token.kind {

@@ -1,5 +1,3 @@
-import uuid
-
 expect split("p04.final.TIF") == ("p04.final", some("tif"))
 expect split("p.4") == ("p.4", none)
 expect split("pp. 3, 9") == ("pp. 3, 9", none)
