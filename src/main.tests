@@ -393,3 +393,12 @@ test "an odd extension doesn't stop the run or lose the file's format" with scen
     expect read_file(saved) == "art"
   })
 }
+
+test "a signature doesn't stand in unnoticed for an attachment that was set aside" with scenarios {
+  parts = [attached("P1010004.JPG", "art"), pasted_as("image001.png", "signature")]
+  expect_report([entry(1, "p1", parts)], 1, 1, [
+    `page-01.png  inline image001.png in "p1" (Ann, 2027-01-01 12:00 UTC)`,
+    "Wrote 1 of 1 page.",
+    `Check page 1: "p1" (Ann, 2027-01-01 12:00 UTC) has an attachment that couldn't be matched to any page.`,
+  ])
+}
