@@ -168,3 +168,30 @@ expect doubts_in([entry(1, each("p4", "p5"), [attached("NJ_04-05.tif", "art")])]
 
 expect doubts_in([entry(1, "pages 2-3", [attached("art1.tif", "2"), attached("art2.tif", "3")])])
   == [Doubt { message: 0, reason: :other_number, pages: [2, 3] }]
+
+test "a guess gets a line if the message attaches a file for a page that it doesn't name" {
+  stray = attached("p{each(0, 3, 5, 23)}.tif", "art")
+  (other, is_guess) = each(
+    (pasted("art"), true),
+    (attached("a.tif", "art"), true),
+    (pasted_as("p4.png", "art"), false),
+    (attached("NJ_04.tif", "art"), false),
+  )
+
+  later = entry(2, "pp. 3, 5", [attached("p3.tif", "3"), attached("p5.tif", "5")])
+  expect doubts_in([entry(1, "p4", [stray, other]), later])
+    == if is_guess {
+      [Doubt { message: 0, reason: :unused_attachment, pages: [4] }]
+    } else {
+      []
+    }
+}
+
+// A wide file that narrower ones have replaced was still for the subject's pages.
+expect doubts_in([
+  entry(
+    1,
+    "pages 4-6",
+    ["pp4-5.tif", "p4.tif", "p5.tif", "a.tif"].map(name => attached(name, "a")),
+  ),
+]) == []
