@@ -42,7 +42,7 @@ Files
 - Nor is an inline image with the word logo, signature or icon in its name, unless the name has a page like p4.
 - Files in a forwarded message or an attached .eml file count as the forwarding message's own, unless the forwarded subject names different pages of the issue, or only pages outside it. They follow the forwarded subject's order.
 - A bare number in a file's name only matches it to a page if the subject names that page. Only the last number is read, or the last two of a spread like NJ_04-05.tif, and a name like image004.png or art_v4.tif has none. Nor has one that ends in a UUID.
-- A name like p11.tif is always believed. Under "p12 rev" that file is used for neither page, and the message is pointed out.
+- A name like p11.tif is always believed. Under "p12 rev" that file is used for neither page, and the message is pointed out. It isn't if another file is named for page 12, and page 11 comes from a later message.
 - If the number of files doesn't fit the subject's pages, nothing is guessed: the pages keep their earlier versions, and the message is pointed out.
 - To tell whether a lone picture is a spread, its subject's pages are counted as written, including any outside the issue.
 - If two files are named for a page, the one that covers fewer of the issue's pages wins, and then the first. It wins even if it's damaged, and the page then isn't taken from the wider file.

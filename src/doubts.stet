@@ -205,8 +205,7 @@ fn doubt_about(choice: Choice, mailbox: [Message], page_count: PageCount) -> Rea
   if candidates.any(file => file.is_damaged) { return :damaged }
   if candidates.count(file => file.placement == used.placement) > 1 { return :several_files }
 
-  has_spare = message.files.any(file => file.placement is :attached and file.basis is :unmatched)
-  if has_spare { return :unused_attachment }
+  if message.files.any(file => is_spare(file, used, message)) { return :unused_attachment }
 
   is_reply = message.subject.lower_ascii().starts_with("re:")
   if is_reply and used.placement is :pasted { return :reply_image }
@@ -218,6 +217,17 @@ fn doubt_about(choice: Choice, mailbox: [Message], page_count: PageCount) -> Rea
   }
 
   if may_be_another_page(used, choice.page, page_count) { :other_number } else { none }
+}
+
+// An attachment that went to none of the message's pages may be the real art. A name like p11.tif
+// only settles that if the file that was used has a name to go by too.
+fn is_spare(file: File, used: File, message: Message) -> Bool {
+  if file.placement is :pasted { return false }
+  if file.basis is :unmatched { return true }
+  label = subjects.spans(file_names.split(file.name).0)
+  used.basis is not :file_name
+    and not label.is_empty()
+    and not message.pages.any(page => label.any(span => span.has(page)))
 }
 
 // The number in a name like NJ_01.tif might be the issue's, so it doesn't stop a file being used.
