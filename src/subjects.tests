@@ -58,6 +58,8 @@ test "other numbers in a subject aren't pages" {
     "p12-2027-01-05",
     "p12, 5/1/27",
     "p12 - 600dpi",
+    "p12, 11x17",
+    "p12-20270105",
     "p12 to Ann by 14",
   )
 
