@@ -114,3 +114,26 @@ test "a list gives the pages that were written" (
 test "any text can be read" (before: Text, after: Text) {
   expect parse("{before} page 3 ! {after}", 22).has(3)
 }
+
+test "a date, time or size beside a page leaves just that page" (
+  page: SmallNumber,
+  number: SmallNumber,
+) {
+  other = each(
+    "{number}x17",
+    "{number}X17in",
+    "{number}×17",
+    "{number}bit",
+    "{number}%",
+    "{number}GB",
+    "{number}.5MB",
+    "{number}.30am",
+    "{number}:30",
+    "{number}mm",
+    "202701{number.zero_pad(2)}",
+  )
+
+  expect parse("p{page + 1}{each(", ", " - ", "-", " & ", "_")}{other}", 40) == [page + 1]
+}
+
+expect parse(each("p4.600dpi", "p4.11x17", "p4x2", "p4.5"), 22) == [4]
