@@ -7,7 +7,9 @@ pub type Kind = word(Text) | number(Int) | dash | mark(Char)
 pub data Token { kind: Kind, is_joined: Bool }
 
 // A number with one of these straight after it measures something other than pages.
-const units: List<Text> = ["st", "nd", "rd", "th", "am", "pm", "dpi", "ppi", "px", "kb", "mb"]
+const units: List<Text> = [
+  "st", "nd", "rd", "th", "am", "pm", "dpi", "ppi", "px", "kb", "mb", "gb", "bit", "mm",
+]
 
 // Cuts lower-case text into words, numbers and punctuation, as far as it's plainly written.
 pub spec fn plain_pieces(text: [u8]) -> [[u8]] {
@@ -99,9 +101,8 @@ fn read_number(text: Str) -> (Kind, Int) {
   if date_or_time_size(text) is some(size) { return (:word(text[..size]), size) }
 
   digits = leading_digits(text)
-  suffix = leading_letters(text[digits.size..])
-  if units.any(unit => unit == suffix) {
-    size = digits.size + suffix.size
+  if measure_size(text[digits.size..]) is some(more) {
+    size = digits.size + more
     return (:word(text[..size]), size)
   }
 
@@ -109,9 +110,26 @@ fn read_number(text: Str) -> (Kind, Int) {
   (:number(number), digits.size)
 }
 
-// Recognizes 10:30, 2027-01-05, 5/1/27 and 10.03.12 at the start of `text`.
+// Recognizes what follows the first digits in 600dpi, 5.5mb, 50% and 11x17.
+fn measure_size(rest: Str) -> Int? {
+  if rest.starts_with("%") { return 1 }
+
+  // "p4x2" is more likely a count than a size, and "p4.600dpi" has no fraction.
+  if (rest.strip_prefix("x") else rest.strip_prefix("×")) is some(after) {
+    height = leading_digits(after).size
+    return if height >= 2 { rest.size - after.size + height } else { none }
+  }
+
+  places = rest.strip_prefix(".").map(after => leading_digits(after).size) else 0
+  fraction = if 1 <= places <= 2 { 1 + places } else { 0 }
+  suffix = leading_letters(rest[fraction..])
+  if units.any(unit => unit == suffix) { fraction + suffix.size } else { none }
+}
+
+// Recognizes 10:30, 2027-01-05, 20270105, 5/1/27 and 10.03.12 at the start of `text`.
 fn date_or_time_size(text: Str) -> Int? {
   first = leading_digits(text).size
+  if first == 8 and text.starts_with("20") { return first }
   separator = try text.get(first)
   if separator is not ':' | '-' | '/' | '.' { return none }
 
