@@ -136,4 +136,4 @@ test "a date, time or size beside a page leaves just that page" (
   expect parse("p{page + 1}{each(", ", " - ", "-", " & ", "_")}{other}", 40) == [page + 1]
 }
 
-expect parse(each("p4.600dpi", "p4.11x17", "p4x2", "p4.5"), 22) == [4]
+expect parse(each("p4.600dpi", "p4.72dpi", "p4.16bit", "p4.11x17", "p4x2", "p4.5"), 22) == [4]

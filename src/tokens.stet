@@ -114,16 +114,20 @@ fn read_number(text: Str) -> (Kind, Int) {
 fn measure_size(rest: Str) -> Int? {
   if rest.starts_with("%") { return 1 }
 
-  // "p4x2" is more likely a count than a size, and "p4.600dpi" has no fraction.
+  // "p4x2" is more likely a count than a size.
   if (rest.strip_prefix("x") else rest.strip_prefix("×")) is some(after) {
     height = leading_digits(after).size
     return if height >= 2 { rest.size - after.size + height } else { none }
   }
 
-  places = rest.strip_prefix(".").map(after => leading_digits(after).size) else 0
-  fraction = if 1 <= places <= 2 { 1 + places } else { 0 }
-  suffix = leading_letters(rest[fraction..])
-  if units.any(unit => unit == suffix) { fraction + suffix.size } else { none }
+  suffix = leading_letters(rest)
+  if units.any(unit => unit == suffix) { return suffix.size }
+
+  // Only a time or a file's size has a fraction, so "p4.72dpi" is page 4.
+  places = leading_digits(try rest.strip_prefix(".")).size
+  unit = leading_letters(rest[1 + places..])
+  has_fraction = 1 <= places <= 2 and unit is "am" | "pm" | "mb" | "gb"
+  if has_fraction { 1 + places + unit.size } else { none }
 }
 
 // Recognizes 10:30, 2027-01-05, 20270105, 5/1/27 and 10.03.12 at the start of `text`.
