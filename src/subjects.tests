@@ -38,6 +38,8 @@ test "other ways to write several" {
     "pp. 4/5, 6",
     "3 pages: 4-6",
     "pages 4--6",
+    "pp. 4/5/6",
+    "pp4-pp6 - 2 fixes",
   )
 
   expect parse(subject, 22) == [4, 5, 6]
