@@ -139,3 +139,17 @@ test "a date, time or size beside a page leaves just that page" (
 }
 
 expect parse(each("p4.600dpi", "p4.72dpi", "p4.16bit", "p4.11x17", "p4x2", "p4.5"), 22) == [4]
+
+test "a run of pages is read whole, however it's written and whatever follows it" (
+  before: SmallNumber,
+  more: SmallNumber,
+) {
+  run = List.filled_by(more + 2, step => before + 3 + step)
+  (first, last) = (run[0], run[run.size - 1])
+  written = each(
+    "pp. {run.map(page => "{page}").join(each("/", ", ", "+"))}",
+    "pp{first}{each("-", " to ")}{each("", "p", "pp", "pages ")}{last}",
+  )
+
+  expect parse(written + each("", " rev 2", " - 2 fixes", ", 5/1/27"), 99) == run
+}
