@@ -21,7 +21,7 @@
 Subjects
 - A range that reaches outside the issue gives the pages that are inside it.
 - A backward range, such as "pages 7-4" or "p12 - 2 fixes", names only its first number.
-- Commas, semicolons, `&`, `+` and "and" continue a list. A space alone doesn't. "pp. 4/5" is two pages, and "page 4/22" is one.
+- Commas, semicolons, `&`, `+` and "and" continue a list. A space alone doesn't. "pp. 4/5" is two pages, "pp. 4/5/6" is three, and "page 4/22" is one.
 - Dates, times, ordinals and sizes, such as "2027-01-05", "10:30", "2nd", "600dpi" and "11x17", aren't pages. One that has a space in it or names a month isn't recognized, nor is "1/5" or "05-01-2027".
 
 Messages

@@ -175,7 +175,10 @@ fn read_span(all: [Token], at: Int) -> (Span, Int)? {
 
 fn begins_range(all: [Token], at: Int) -> Bool {
   after_link = skip_while(all, at + 1, is_range_link)
-  after_link > at + 1 and number_at(all, after_link) is not none
+  after_link > at + 1
+    and number_at(all, at) is some(first)
+    and number_at(all, after_link) is some(last)
+    and last >= first
 }
 
 // Whether this may come between a marker and its number, as in "pp. 3" or "page no. 4".

@@ -147,7 +147,17 @@ fn date_or_time_size(text: Str) -> Int? {
 
   // A dash also makes ranges, so it only makes a date after a year.
   third = leading_digits(text[end + 1..]).size
-  if third == 0 or (separator == '-' and first != 4) { none } else { end + 1 + third }
+  if third == 0 or (separator == '-' and first != 4) { return none }
+
+  size = end + 1 + third
+  if counts_up(text[..size]) { none } else { size }
+}
+
+// "4/5/6" is three pages, and not a date.
+fn counts_up(text: Str) -> Bool {
+  text.split('/').filter_map(digits => digits.to_int()) is [first, second, third]
+    and second - 1 == first
+    and third - 1 == second
 }
 
 fn leading_digits(text: Str) -> Str {
