@@ -1,9 +1,19 @@
 # Notes
 
 ## Open questions about the spec
+Each of these can give old or wrong art with no Check line and exit code 0.
+- **Should art under a subject that names no page get a Check line?** It's ignored, unless it has a name like p4.tif. So "pages revised: 4-6" and "page(s) 4-6" leave the old pages in place, and "pages 4 5 6", "pages #4-#6" or "p4/5" with a lone PDF replaces only page 4. A line for every unused picture or PDF would catch most of these, but also unrelated mail.
+- **Should a lone file that isn't a picture get a Check line when it replaces a picture?** A script.pdf or a font under "Re: p4" becomes page 4. A PDF under "p4 - 12 Jan" or "p4 - 10 fixes" becomes a whole range. A .psb that's sent with no image type is copied for every page.
+- **Should more signatures be pointed out?** A logo.png that's attached, and not inline, replaces the art. So does an inline signature under "[EXT] RE: p4" if the art was inline too. Beside pasted art, Outlook-ab4cd.png is taken as named for page 4.
+- **Should deleted messages, drafts and the letterer's own replies count?** They do, so a proof that's sent back under "Re: p4" becomes page 4.
+- **Should a doubtful date get a Check line?** A message that's dated 2037 beats every revision. An unreadable date gives way to the mailbox's, which may be the day of the export. A tie goes by the mailbox's order.
+- **Should every name be trusted as it is?** One picture named p04-600.tif is pages 4 to 600. But scan_05.tif and scan_04.tif have no page numbers, so under "pages 4-5" they go by order, and are swapped.
+- **Should any sign of a cut get a Check line?** A cut between two files hides the second, so an inline preview is used. A message that's nothing but its file gives half a page if it's cut exactly at a line's end. Only a missing blank line shows that, and not every mailbox ends with one.
+
+These are readings that could go either way.
 - **Is NJ_04-05.tif under "p4" named for another page?** One of its two numbers is the page, and one isn't. It's probably a spread that's being written as a single page, so it gets the Check line.
 - **What if a PDF is sent as an image,** as with batch.pdf labeled image/tiff? Anything that's sent as an image is a picture, so alone it doesn't stand for a batch, and the message is pointed out.
-- **What does "p1 - pages 3-4" name?** Pages 1, 3 and 4. After a dash or "to", a plural word for "page" starts a new list if it has a range of its own. Otherwise it ends the range, so "pp4-pp6" is 4-6, and "p1 - pages 3, 5" is 1-3 and 5.
+- **What does "p1 - pages 3-4" name?** Pages 1, 3 and 4. After a dash or "to", a plural word for "page" starts a new list if it has a range of its own. Otherwise it ends the range, so "pp4-pp6" is 4-6, and "p1 - pages 3, 5" is 1-3 and 5. A singular word always ends it, so "p1 - p3-4" is 1-3.
 
 ## Rules that must always hold
 1. A subject gives me its pages in ascending order, each once, and all between 1 and the page count. One that names no pages gives none.
@@ -45,9 +55,9 @@ Files
 - A name like p11.tif is always believed. Under "p12 rev" that file is used for neither page, and the message is pointed out. It isn't if another file is named for page 12, and page 11 comes from a later message.
 - If the number of files doesn't fit the subject's pages, nothing is guessed: the pages keep their earlier versions, and the message is pointed out.
 - To tell whether a lone picture is a spread, its subject's pages are counted as written, including any outside the issue.
-- If two files are named for a page, the one that covers fewer of the issue's pages wins, and then the first. It wins even if it's damaged, and the page then isn't taken from the wider file.
+- If two files are named for a page, the one that covers fewer of the issue's pages wins, even if it's damaged, and the page then isn't taken from the wider file. Of two that cover as many, the first undamaged one wins.
 - A file that's empty, can't be decoded, was detached by Thunderbird or ends a message that was cut off is damaged, and is never used. That includes a forwarded message. A cut is known by a missing closing boundary, or by a mailbox that ends in the middle of a line.
-- Archives and PDFs aren't opened, and links aren't followed.
+- Archives and PDFs aren't opened, links aren't followed, and a picture that's written into the HTML itself, as a data: URL, isn't found.
 
 The folder
 - A page is saved as page-NN, with the sender's extension, or else the usual one for its type, or else .bin. An extension has up to 20 letters and digits, and starts with a letter unless it's 7z.

@@ -14,6 +14,8 @@ Build it with `stet release -o out/latest-pages`. Then give it the mailbox as an
 
 The tool doesn't look inside pictures, so it can't tell a signature or a spread from a single page. It goes by subjects, file names and how the files were sent. So a signature can still be written as a page, and may get no `Check` line if it didn't replace an attached file.
 
+A subject in a wording that the tool doesn't know, such as "pages revised: 4-6", names no pages, and its message may be passed over with no `Check` line.
+
 Export one issue's mail at a time, since the tool can't tell one issue's page 4 from another's. Apple Mail exports a folder, so name the file `mbox` that's inside it.
 
 It exits with 0 if every page was written and there's nothing to check, with 1 if a page is missing or there's a `Check` line, and with 2 if it couldn't finish. After a 2, the folder may hold only some of the pages.
@@ -29,6 +31,8 @@ It exits with 0 if every page was written and there's nothing to check, with 1 i
 NOTES.md has the finer rules.
 
 ## What's proved, and what's tested
+The proofs start from each message's subject, date and files as they were read. Reading them is only tested: splitting the mailbox into messages, decoding headers and files, opening forwards, noticing damage, and deciding which files may be pages, which are pictures, which are inline and what order they're in.
+
 ### Subjects
 Proved:
 - A subject's pages are in ascending order, without duplicates, and between 1 and the page count.
@@ -55,7 +59,7 @@ Proved of each page that's saved:
 - A file with a name like p11.tif is never saved as another page. One picture is only saved as two pages if they're neighbors, or its own name gives them.
 - It's saved under a name that's free. The only other changes to the disk are to make and lock the folder.
 
-Only tested: splitting the mailbox into messages, reading dates, telling attachments from inline images and pictures from other files, decoding each file's own bytes, noticing damage, and the name that a page is saved under.
+Only tested: the name that a page is saved under.
 
 Checked on every run: the folder is empty, and a message still has the same subject, date, file names and sizes when it's read again for its files.
 
@@ -65,9 +69,9 @@ Proved of what the report is given to print:
 - A message that names a page is on the list to check, unless the page comes from that message or a later one.
 - If an inline image is chosen, and an older message names the page and has an undamaged attachment matched to it, the chosen message and that page are on the list to check.
 
-It's also proved that a run only exits with 0 if every page was saved, each from the very latest message that names it.
+It's also proved that a run only exits with 0 if every page was saved, each from the very latest message that names it in a wording that the tool knows.
 
 Only tested: the other things to check, which reason is given, and the printing. So is the fact that a run finishes at all on good mail.
 
 ### The tests
-They compare the whole program with a model, on drawn mail that has ranges, five kinds of file name, damaged files, forwards, time zones and missing dates. They also try every small batch of up to three files, a message that's cut off at each byte, failing disks, two runs at once, and mail that Python's library wrote.
+They compare the whole program with a model, on drawn mail that has ranges, five kinds of file name, damaged files, forwards, time zones and missing dates. They also try every small batch of up to three files, a message that's cut off at each byte, the ways of labeling a file and of wrapping a forward, failing disks, two runs at once, and mail that Python's library wrote.
