@@ -300,23 +300,37 @@ test "a full disk is reported, and leaves no part of a page" with scenarios {
   })
 }
 
+const killed_code = 137
+
+fn expect_whole_or_absent(outcome: CommandResult) {
+  for (name, art) in [("01.tif", "1"), ("04.png", "4 old"), ("05.tif", "5 new"), ("09.tif", "9")] {
+    saved = read_file("art/page-{name}")
+    expect saved == art or (saved is none and outcome.stdout == "")
+  }
+
+  // A run can be killed before its report or after it.
+  has_report = outcome.stdout.ends_with("Never received: 2-3, 6-8, 10\n")
+  expect outcome.exit_code == killed_code or (outcome.exit_code == 1) == has_report
+  expect outcome.exit_code != 0
+}
+
 test "a page is whole or absent whatever fails, and a report means they're all there"
     with scenarios {
   with_mailbox(weeks_of_mail(), () => {
     var outcome = CommandResult {}
     simulate(() => { outcome = run_command("mail -p 10 -o art") })
-    for (name, art) in [
-      ("01.tif", "1"),
-      ("04.png", "4 old"),
-      ("05.tif", "5 new"),
-      ("09.tif", "9"),
-    ] {
-      saved = read_file("art/page-{name}")
-      expect saved == art or (saved is none and outcome.stdout == "")
-    }
+    expect_whole_or_absent(outcome)
+  })
+}
 
-    expect (outcome.exit_code == 1) == outcome.stdout.ends_with("Never received: 2-3, 6-8, 10\n")
-    expect outcome.exit_code != 0
+test "the pages survive a power cut just after the report" with scenarios {
+  faults = "random_fault(step, 1), random_fault(step, 5), random_fault(step, 7), "
+    + "order(3771883648), dice(406100)"
+  with_mailbox(weeks_of_mail(), () => {
+    var outcome = CommandResult {}
+    simulate(replay: faults, () => { outcome = run_command("mail -p 10 -o art") })
+    expect_whole_or_absent(outcome)
+    expect outcome.exit_code == killed_code and outcome.stdout != ""
   })
 }
 
