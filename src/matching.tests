@@ -28,6 +28,11 @@ test "a file that's named for another page isn't passed off as the subject's" {
   expect matched("p12 rev", "p99.tif") == [[]]
 }
 
+test "a file that's named for page 1 doesn't make the other names count files" {
+  expect matched("pp. 2-3", "NJ_02-03.tif NJ_12_p1.tif") == [[2, 3], [1]]
+  expect matched("pp. 2-3", "p1.tif NJ_03.tif") == [[1], [3]]
+}
+
 test "other files follow the subject's order" {
   expect matched("pp. 9, 3", "a.tif b.tif") == [[9], [3]]
   expect matched("pages 4-6", "a.tif p4.tif b.tif") == [[5], [4], [6]]
