@@ -29,7 +29,9 @@ pub spec fn is_named_for(name: Str, page: Int) -> Bool {
 // Under "pages 2-3", art1.tif suggests that the numbers in the names aren't pages.
 pub spec fn may_count_files(files: [File], placement: Placement, subject: [Span]) -> Bool {
   not pages.covers(subject, 1) and any file in files {
-    file.placement == placement and bare_number(file.name) is some(Span { first: 1, last: 1 })
+    file.placement == placement
+      and label(file.name).is_empty()
+      and bare_number(file.name) is some(Span { first: 1, last: 1 })
   }
 }
 
