@@ -44,7 +44,7 @@ Those last two start from the subject's words and numbers. Splitting the text in
 ### Matching files to pages
 Proved of every message in the opened mailbox, for its attachments and for its inline images:
 - The message's pages are its subject's.
-- A name like p04.tif is believed. So is NJ_04.tif if the subject names page 4, unless a file is numbered 1 and the subject doesn't name page 1. A file whose name is believed gets no other page, and each page of the issue that it's named for gets a file that's named for it.
+- A name like p04.tif is believed. So is NJ_04.tif if the subject names page 4, unless a file has a bare 1, like art1.tif, and the subject doesn't name page 1. A file whose name is believed gets no other page, and each page of the issue that it's named for gets a file that's named for it.
 - The other files only get pages that the subject names and no name has taken. If there's one file for each, they follow the subject's order. If the subject names only one page, and no name has taken it, they're all matched to it.
 - A lone attachment that isn't a picture, and whose name isn't believed, gets all the subject's pages. If several attachments don't fit several pages, none is guessed at.
 - A picture is never matched to more than two pages, or to two that aren't neighbors, unless its own name gives them.

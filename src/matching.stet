@@ -137,7 +137,10 @@ fn numbers_count_files(files: [File], placement: Placement, spans: [Span]) -> Bo
   group = files.filter(file => file.placement == placement)
   not covers(spans, 1)
     and as_written(spans, Set(), group.size + 1).size == group.size
-    and group.any(file => file_names.last_number(file_names.split(file.name).0) == Span.single(1))
+    and group.any(file => {
+      (stem, _) = file_names.split(file.name)
+      subjects.spans(stem).is_empty() and file_names.last_number(stem) == Span.single(1)
+    })
 }
 
 // Beside pages4-7.pdf, p5.tif is the one for page 5.
