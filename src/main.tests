@@ -416,3 +416,39 @@ test "a signature doesn't stand in unnoticed for an attachment that was set asid
     `Check page 1: "p1" (Ann, 2027-01-01 12:00 UTC) has an attachment that couldn't be matched to any page.`,
   ])
 }
+
+test "art under a subject that names no page is pointed out, and isn't used" with scenarios {
+  forward = samples.forwarded("Subject: p1 rev", [attached("NJ_01.tif", "newer")])
+  entries = [
+    art(1, "pages 1-2", ["NJ_01.tif", "NJ_02.tif"]),
+    art(2, "pages revised: 1-2", ["NJ_01.tif", "NJ_02.tif"]),
+    entry(4, "see below", [forward]),
+  ]
+
+  expect_report(entries, 2, 1, [
+    `page-01.tif  attached NJ_01.tif in "pages 1-2" (Ann, 2027-01-01 12:00 UTC)`,
+    `page-02.tif  attached NJ_02.tif in "pages 1-2" (Ann, 2027-01-01 12:00 UTC)`,
+    "Wrote 2 of 2 pages.",
+    `Check: "pages revised: 1-2" (Ann, 2027-01-02 12:00 UTC) has an attached file, but its subject names no page.`,
+    `Check: "see below" (Ann, 2027-01-04 12:00 UTC) has an attached file, but its subject names no page.`,
+  ])
+}
+
+test "a subject with no page gets its line whatever its date, unless it has another"
+    with scenarios {
+  entries = [
+    art(1, "first look", ["p1.tif"]),
+    art(2, "pages 1-2", ["NJ_01.tif", "NJ_02.tif"]),
+    art(3, "fixes", ["p2.tif"]),
+    art(4, "p9", ["art.tif"]),
+  ]
+
+  expect_report(entries, 2, 1, [
+    `page-01.tif  attached NJ_01.tif in "pages 1-2" (Ann, 2027-01-02 12:00 UTC)`,
+    `page-02.tif  attached NJ_02.tif in "pages 1-2" (Ann, 2027-01-02 12:00 UTC)`,
+    "Wrote 2 of 2 pages.",
+    `Check: "first look" (Ann, 2027-01-01 12:00 UTC) has an attached file, but its subject names no page.`,
+    `Check page 2: "fixes" (Ann, 2027-01-03 12:00 UTC) has a file named for the page, but its subject doesn't name it.`,
+    `Check: "p9" (Ann, 2027-01-04 12:00 UTC) names a page that's outside the issue.`,
+  ])
+}
