@@ -37,6 +37,12 @@ spec fn hides_attachment(mailbox: [Message], choice: Choice) -> Bool {
   }
 }
 
+// The message has attached art, but its subject doesn't say what to do with it.
+spec fn has_stray_art(message: Message) -> Bool {
+  subjects.spans(message.subject).is_empty()
+    and any file in message.files { file.placement is :attached }
+}
+
 // Whether a message that names a page has to be pointed out, given the page's chosen file.
 spec fn needs_check(mailbox: [Message], index: Int, current: Choice?) -> Bool {
   choice = current else return true
@@ -46,13 +52,16 @@ spec fn needs_check(mailbox: [Message], index: Int, current: Choice?) -> Bool {
 
 // No newer version goes unnoticed, however its files were matched: a message that names a page is
 // pointed out, unless the page comes from that message or a later one. So is an inline image that
-// hides an attachment.
+// hides an attachment, and a message that has attached art and names no page.
 pub spec fn are_complete(doubts: [Doubt], mailbox: [Message], chosen: [Choice]) -> Bool {
   (every index, message in mailbox {
     every page in message.pages {
       points_out(doubts, index, page) or is_settled(mailbox, chosen, index, page)
     }
   })
+    and (every index, message in mailbox {
+      if has_stray_art(message) { doubts.any(doubt => doubt.message == index) }
+    })
     and every choice in chosen {
       if hides_attachment(mailbox, choice) { points_out(doubts, choice.message, choice.page) }
     }

@@ -83,6 +83,48 @@ test "an inline image only replaces an older attachment that could have been the
     == if is_replaced { [Doubt { message: 1, reason: :replaced_file, pages: [4] }] } else { [] }
 }
 
+type Wrapping = plain | encoded | eml_file | garbled
+type Topic = nothing | one_page | swapped_pages | outside_issue
+data Forward { wrapping: Wrapping, topic: Topic }
+type Forwards = List<Forward> where it.size <= 3
+
+fn Forward.around(self, part: Text, depth: Int) -> Text {
+  subject: Str = match @topic {
+    :nothing => "art"
+    :one_page => "p4 rev"
+    :swapped_pages => "pp. 5, 4"
+    :outside_issue => "p30"
+  }
+
+  message = samples.multipart("Subject: {subject}", [part], "b{depth}")
+  match @wrapping {
+    :plain => "Content-Type: message/rfc822\n\n{message}"
+    :encoded => samples.part("Content-Type: message/rfc822", message)
+    :eml_file => attached("art.eml", message, "application/octet-stream")
+    :garbled => samples.part("Content-Type: message/rfc822", message) + "!*\n"
+  }
+}
+
+test "attached art gets a line under a subject with no page, however it's forwarded" (
+  forwards: Forwards,
+  is_older: Bool,
+) {
+  for (file, is_art) in [
+    (attached("NJ_04.tif", "art"), true),
+    (attached("a.tif", ""), true),
+    (attached("a.pdf", "art", "application/pdf"), true),
+    (pasted("art"), false),
+    (samples.showing(["a"], [attached("a.png", "art", "image/png\nContent-ID: <a>")]), false),
+    (attached("script.docx", "words", "application/octet-stream"), false),
+  ] {
+    var part = file
+    for depth, forward in forwards { part = forward.around(part, depth) }
+    found = doubts_in([first_delivery(), entry(if is_older { 1 } else { 3 }, "see below", [part])])
+    expect found.map(doubt => (doubt.message, "{doubt.reason.text}"))
+      == if is_art { [(1, "has an attached file, but its subject names no page")] } else { [] }
+  }
+}
+
 // Drawn mail, for an issue that has 4 pages.
 type Number = Int where 0 <= it <= 5
 type Name = plain | counter(Number) | labeled(Number) | bare(Number) | pair(Number)
