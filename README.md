@@ -14,7 +14,7 @@ Build it with `stet release -o out/latest-pages`. Then give it the mailbox as an
 
 The tool doesn't look inside pictures, so it can't tell a signature or a spread from a single page. It goes by subjects, file names and how the files were sent. So a signature can still be written as a page, and may get no `Check` line if it didn't replace an attached file.
 
-A subject in a wording that the tool doesn't know, such as "pages revised: 4-6", names no pages, and its message may be passed over with no `Check` line.
+A subject in a wording that the tool doesn't know, such as "pages revised: 4-6", names no pages, and they aren't guessed. If that message, or one that it forwards, has an attached file that may be a page, it gets a `Check` line, whatever its date. Pasted art under a subject with no page can still be passed over with no `Check` line.
 
 Export one issue's mail at a time, since the tool can't tell one issue's page 4 from another's. Apple Mail exports a folder, so name the file `mbox` that's inside it.
 
@@ -67,6 +67,7 @@ Checked on every run: the folder is empty, and a message still has the same subj
 Proved of what the report is given to print:
 - Every page is either saved or on the list of those never received, and never both. It's only on that list if no message names it and has an undamaged file matched to it.
 - A message that names a page is on the list to check, unless the page comes from that message or a later one.
+- A message whose subject names no page, even outside the issue, is on the list to check if an attached file that may be a page was found in it or in a forward. Finding those files is only tested.
 - If an inline image is chosen, and an older message names the page and has an undamaged attachment matched to it, the chosen message and that page are on the list to check.
 
 It's also proved that a run only exits with 0 if every page was saved, each from the very latest message that names it in a wording that the tool knows.

@@ -19,6 +19,7 @@ pub table Reason    | text: Str {
   other_number      | "has a picture whose name may be for another page"
   no_date           | "has no date, so it counts as the oldest"
   outside_issue     | "names a page that's outside the issue"
+  no_page           | "has an attached file, but its subject names no page"
 }
 
 // `pages` is empty if the doubt is about the whole message.
@@ -40,7 +41,7 @@ spec fn hides_attachment(mailbox: [Message], choice: Choice) -> Bool {
 // The message has attached art, but its subject doesn't say what to do with it.
 spec fn has_stray_art(message: Message) -> Bool {
   subjects.spans(message.subject).is_empty()
-    and any file in message.files { file.placement is :attached }
+    and (message.forwards_attachment or any file in message.files { file.placement is :attached })
 }
 
 // Whether a message that names a page has to be pointed out, given the page's chosen file.
@@ -124,13 +125,25 @@ pub fn find(mailbox: [Message], chosen: [Choice], page_count: PageCount) -> List
       }
     }
 
-    doubts.append(page_doubts(mailbox, index, by_page, page_count))
+    invariant every done in 0..index {
+      if has_stray_art(mailbox[done]) { doubts.any(doubt => doubt.message == done) }
+    }
+
+    about_pages = page_doubts(mailbox, index, by_page, page_count)
+    doubts.extend(about_pages)
     if message.date is none and not message.pages.is_empty() {
       doubts.push(Doubt { message: index, reason: :no_date })
     }
 
-    if subjects.spans(message.subject).any(span => span.first < 1 or span.last > page_count) {
+    spans = subjects.spans(message.subject)
+    if spans.any(span => span.first < 1 or span.last > page_count) {
       doubts.push(Doubt { message: index, reason: :outside_issue })
+    }
+
+    has_attachment =
+      message.forwards_attachment or message.files.any(file => file.placement is :attached)
+    if spans.is_empty() and has_attachment and about_pages.is_empty() {
+      doubts.push(Doubt { message: index, reason: :no_page })
     }
   }
 
@@ -144,6 +157,7 @@ fn page_doubts(
   by_page: Map<Int, Choice>,
   page_count: PageCount,
 ) -> List<Doubt> {
+  claim every doubt in result { doubt.message == index }
   claim every page in mailbox[index].pages {
     if needs_check(mailbox, index, by_page.get(page)) { points_out(result, index, page) }
   }

@@ -9,7 +9,8 @@ fn doubts_in(entries: [Text]) -> List<Doubt> {
 
 fn first_delivery() -> Text { entry(2, "pages 4-5", [pasted("4"), pasted("5")]) }
 
-expect doubts_in([first_delivery(), entry(3, "Lunch?", [attached("menu4.tif", "menu")])]) == []
+expect doubts_in([first_delivery(), entry(3, "Lunch?", [attached("menu4.tif", "menu")])])
+  == [Doubt { message: 1, reason: :no_page }]
 
 test "a message that's passed over is pointed out, unless a later one replaced it" {
   (subject, parts, reason, affected): (Str, List<Text>, Reason, List<Int>) = each(
@@ -23,9 +24,11 @@ test "a message that's passed over is pointed out, unless a later one replaced i
     == [Doubt { message: 1, reason, pages: affected }]
 
   // Only the second case delivers a page, whose attachment the inline image then replaces.
-  replaced = Doubt { message: 0, reason: :replaced_file, pages: [4] }
-  expect doubts_in([first_delivery(), entry(1, subject, parts)])
-    == if reason is :unmatched { [replaced] } else { [] }
+  expect doubts_in([first_delivery(), entry(1, subject, parts)]) == match reason {
+    :unmatched => [Doubt { message: 0, reason: :replaced_file, pages: [4] }]
+    :not_in_subject => [Doubt { message: 1, reason: :no_page }]
+    else => []
+  }
 }
 
 test "a missing page points to the messages that name it" {
@@ -79,8 +82,13 @@ test "an inline image only replaces an older attachment that could have been the
     (entry(1, "p4", [pasted("art")]), false),
   )
 
-  expect doubts_in([older, entry(2, "p4 rev", [pasted("new")])])
-    == if is_replaced { [Doubt { message: 1, reason: :replaced_file, pages: [4] }] } else { [] }
+  var expected = List<Doubt>()
+  if older.contains("New art") { expected.push(Doubt { message: 0, reason: :no_page }) }
+  if is_replaced {
+    expected.push(Doubt { message: 1, reason: :replaced_file, pages: [4] })
+  }
+
+  expect doubts_in([older, entry(2, "p4 rev", [pasted("new")])]) == expected
 }
 
 type Wrapping = plain | encoded | eml_file | garbled

@@ -62,7 +62,11 @@ pub fn read(raw: mbox.Message, page_count: PageCount) -> Mail {
   }
 
   matching.match_files(edit files, subject, page_count)
-  Mail { message: Message { subject, sender, date, pages: named, files }, contents }
+  forwards_attachment = has_forwarded_attachment(root, 0)
+  Mail {
+    message: Message { subject, sender, date, pages: named, files, forwards_attachment },
+    contents,
+  }
 }
 
 // RFC 5322 says to take an unknown time zone as UTC.
@@ -130,6 +134,28 @@ fn forwarded_files(
   found = page_files(forward, is_cut_off, its_subject, page_count, depth)
   order = matching.reorder(found.map(((file, _)) => file), its_subject, subject, page_count)
   order.map(index => found[index])
+}
+
+// Whether any of a message's forwards has an attached file that may be a page, whatever its subject
+// and however damaged it is.
+fn has_forwarded_attachment(message: mime.Part, depth: Int) -> Bool {
+  message.attachments().any(part => {
+    if part.parts is [forward] { return has_attachment(forward, depth + 1) }
+    if not is_mail(part.headers) { return false }
+    bytes = part.decoded_body_lossy()
+    has_attachment(mime.parse(bytes, limits).0, depth + 1)
+  })
+}
+
+// A forward that's too deep to open may hold anything.
+fn has_attachment(forward: mime.Part, depth: Int) -> Bool {
+  if depth > limits.max_depth or has_forwarded_attachment(forward, depth) { return true }
+  shown = shown_ids(forward)
+  forward.attachments().any(part => {
+    not is_mail(part.headers)
+      and placement_of(part.headers, shown) is :attached
+      and may_be_page(part.headers, :attached)
+  })
 }
 
 // Returns where each multipart ends, apart from those in a forwarded message.

@@ -64,8 +64,8 @@ claim before report.text(_, plan, _, page_count) {
   every page in 1..=page_count { pages.covers(plan.missing, page) != folder.is_saved(page) }
 }
 
-// It has every message that may hold a newer version, and every inline image that hid an
-// attachment.
+// It has every message that may hold a newer version, every one that has attached art and names no
+// page, and every inline image that hid an attachment.
 claim before report.text(messages, plan, to_check, _) {
   doubts.are_complete(to_check, messages, plan.chosen)
 }

@@ -27,6 +27,7 @@ test "the current pages are written, and the missing ones are listed" with scena
       page-09.tif  attached NJ_09.tif in "pp. 1, 9" (Ann, 2027-01-04 12:00 UTC)
       Wrote 4 of 10 pages.
       Never received: 2-3, 6-8, 10
+      Check: "Lunch?" (Ann, 2027-01-03 12:00 UTC) has an attached file, but its subject names no page.
 
       """
 
@@ -309,7 +310,7 @@ fn expect_whole_or_absent(outcome: CommandResult) {
   }
 
   // A run can be killed before its report or after it.
-  has_report = outcome.stdout.ends_with("Never received: 2-3, 6-8, 10\n")
+  has_report = outcome.stdout.ends_with("but its subject names no page.\n")
   expect outcome.exit_code == killed_code or (outcome.exit_code == 1) == has_report
   expect outcome.exit_code != 0
 }

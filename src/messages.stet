@@ -32,4 +32,5 @@ pub data Message {
   date: Moment?,
   pages: List<Int>,  // the pages that the subject names
   files: List<File>,
+  forwards_attachment: Bool = false,  // even in a forward whose files don't count as its own
 }
