@@ -453,3 +453,24 @@ test "a subject with no page gets its line whatever its date, unless it has anot
     `Check: "p9" (Ann, 2027-01-04 12:00 UTC) names a page that's outside the issue.`,
   ])
 }
+
+fn pdf(name: Str) -> Text { attached(name, name, "application/pdf") }
+
+test "a PDF that replaces a picture is used, and pointed out" with scenarios {
+  entries = [
+    art(1, "pages 1-2", ["NJ_01.tif", "NJ_02.tif"]),
+    entry(2, "p3", [pasted_as("image001.png", "3")]),
+    entry(3, "Re: p1", [pdf("script.pdf")]),
+    entry(4, "p2 - 4 Jan", [pdf("fix.pdf")]),
+  ]
+
+  expect_report(entries, 4, 1, [
+    `page-01.pdf  attached script.pdf in "Re: p1" (Ann, 2027-01-03 12:00 UTC)`,
+    `page-02.pdf  attached fix.pdf in "p2 - 4 Jan" (Ann, 2027-01-04 12:00 UTC) [one file for several pages]`,
+    `page-03.pdf  attached fix.pdf in "p2 - 4 Jan" (Ann, 2027-01-04 12:00 UTC) [one file for several pages]`,
+    `page-04.pdf  attached fix.pdf in "p2 - 4 Jan" (Ann, 2027-01-04 12:00 UTC) [one file for several pages]`,
+    "Wrote 4 of 4 pages.",
+    `Check page 1: "Re: p1" (Ann, 2027-01-03 12:00 UTC) has a file that isn't a picture, and it replaced a picture.`,
+    `Check pages 2-3: "p2 - 4 Jan" (Ann, 2027-01-04 12:00 UTC) has a file that isn't a picture, and it replaced a picture.`,
+  ])
+}
