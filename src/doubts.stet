@@ -38,6 +38,19 @@ spec fn hides_attachment(mailbox: [Message], choice: Choice) -> Bool {
   }
 }
 
+// The chosen file isn't a picture, although another message delivered the page as one.
+spec fn hides_picture(mailbox: [Message], choice: Choice) -> Bool {
+  not mailbox[choice.message].files[choice.file].is_picture and any index, message in mailbox {
+    index != choice.message
+      and message.pages.has(choice.page)
+      and any file in message.files { file.is_picture and choices.shows(file, choice.page) }
+  }
+}
+
+spec fn may_hide_art(mailbox: [Message], choice: Choice) -> Bool {
+  hides_attachment(mailbox, choice) or hides_picture(mailbox, choice)
+}
+
 // The message has attached art, but its subject doesn't say what to do with it.
 spec fn has_stray_art(message: Message) -> Bool {
   subjects.spans(message.subject).is_empty()
@@ -47,13 +60,13 @@ spec fn has_stray_art(message: Message) -> Bool {
 // Whether a message that names a page has to be pointed out, given the page's chosen file.
 spec fn needs_check(mailbox: [Message], index: Int, current: Choice?) -> Bool {
   choice = current else return true
-  if choice.message == index { return hides_attachment(mailbox, choice) }
+  if choice.message == index { return may_hide_art(mailbox, choice) }
   not choices.is_no_older(mailbox, choice.message, index)
 }
 
 // No newer version goes unnoticed, however its files were matched: a message that names a page is
-// pointed out, unless the page comes from that message or a later one. So is an inline image that
-// hides an attachment, and a message that has attached art and names no page.
+// pointed out, unless the page comes from that message or a later one. So is a chosen file that
+// may hide the art, and a message that has attached art and names no page.
 pub spec fn are_complete(doubts: [Doubt], mailbox: [Message], chosen: [Choice]) -> Bool {
   (every index, message in mailbox {
     every page in message.pages {
@@ -64,7 +77,7 @@ pub spec fn are_complete(doubts: [Doubt], mailbox: [Message], chosen: [Choice]) 
       if has_stray_art(message) { doubts.any(doubt => doubt.message == index) }
     })
     and every choice in chosen {
-      if hides_attachment(mailbox, choice) { points_out(doubts, choice.message, choice.page) }
+      if may_hide_art(mailbox, choice) { points_out(doubts, choice.message, choice.page) }
     }
 }
 
@@ -114,7 +127,7 @@ pub fn find(mailbox: [Message], chosen: [Choice], page_count: PageCount) -> List
   var doubts = List<Doubt>()
   for index, message in mailbox {
     invariant every choice in chosen {
-      if choice.message < index and hides_attachment(mailbox, choice) {
+      if choice.message < index and may_hide_art(mailbox, choice) {
         points_out(doubts, choice.message, choice.page)
       }
     }

@@ -91,6 +91,31 @@ test "an inline image only replaces an older attachment that could have been the
   expect doubts_in([older, entry(2, "p4 rev", [pasted("new")])]) == expected
 }
 
+test "a file that isn't a picture only replaces an older picture that could have been the page" {
+  batch = attached("a.pdf", "art", "application/pdf")
+  (subject, parts, is_replaced): (Str, List<Text>, Bool) = each(
+    ("p4", [attached("a.tif", "art")], true),
+    ("p4", [pasted("art")], true),
+    ("p4", [batch, pasted("art")], true),
+    ("p4", [batch], false),
+    ("p4", [attached("a.tif", "")], false),
+    ("p5", [attached("p4.tif", "art")], false),
+    ("pages 4-5", [attached("p5.tif", "art")], false),
+  )
+
+  // A picture in the same message isn't an older one.
+  file = attached(each("script.pdf", "p4.pdf", "NJ_04.psb"), "new", "application/octet-stream")
+  found = doubts_in([entry(2, "p4 rev", [file, pasted("preview")]), entry(1, subject, parts)])
+  expect found
+      .filter(doubt => doubt.message == 0)
+      .map(doubt => (doubt.pages, "{doubt.reason.text}"))
+    == if is_replaced {
+      [([4], "has a file that isn't a picture, and it replaced a picture")]
+    } else {
+      []
+    }
+}
+
 type Wrapping = plain | encoded | eml_file | garbled
 type Topic = nothing | one_page | swapped_pages | outside_issue
 data Forward { wrapping: Wrapping, topic: Topic }
@@ -166,7 +191,16 @@ fn Name.bare_numbers(self) -> List<Int> {
 
 // Returns what has to be said about the file that was chosen, going by how it was sent.
 fn expected_lines(sent: SentFile, mailbox: [Message], choice: Choice) -> List<Text> {
-  if sent.form is :pdf { return [] }
+  if sent.form is :pdf {
+    was_picture = mailbox[..choice.message].any(older => {
+      older.pages.has(choice.page)
+        and older.files.any(file => file.extension != "pdf" and file.pages.has(choice.page))
+    })
+
+    if not was_picture { return [] }
+    return ["has a file that isn't a picture, and it replaced a picture"]
+  }
+
   basis = mailbox[choice.message].files[choice.file].basis
   if basis is :only_file {
     return ["has one picture for two pages, so it was taken as a spread"]
@@ -190,9 +224,7 @@ fn expected_lines(sent: SentFile, mailbox: [Message], choice: Choice) -> List<Te
   []
 }
 
-test "a chosen picture gets one line if it may be the wrong art, and none if not" (
-  sent: List<Sent>,
-) {
+test "a chosen file gets one line if it may be the wrong art, and none if not" (sent: List<Sent>) {
   text = sent.map(message => {
     subject = "pp. {message.named.map(page => "{page}").join(", ")}"
     entry(1, subject, message.files.map(file => file.part()))

@@ -65,7 +65,7 @@ claim before report.text(_, plan, _, page_count) {
 }
 
 // It has every message that may hold a newer version, every one that has attached art and names no
-// page, and every inline image that hid an attachment.
+// page, and every chosen file that may hide the art.
 claim before report.text(messages, plan, to_check, _) {
   doubts.are_complete(to_check, messages, plan.chosen)
 }
