@@ -2,7 +2,6 @@
 
 ## Open questions about the spec
 Each of these can give old or wrong art with no Check line and exit code 0.
-- **Should a lone file that isn't a picture get a Check line when it replaces a picture?** A script.pdf or a font under "Re: p4" becomes page 4. A PDF under "p4 - 12 Jan" or "p4 - 10 fixes" becomes a whole range. A .psb that's sent with no image type is copied for every page.
 - **Should more signatures be pointed out?** A logo.png that's attached, and not inline, replaces the art. So does an inline signature under "[EXT] RE: p4" if the art was inline too. Beside pasted art, Outlook-ab4cd.png is taken as named for page 4.
 - **Should deleted messages, drafts and the letterer's own replies count?** They do, so a proof that's sent back under "Re: p4" becomes page 4.
 - **Should a doubtful date get a Check line?** A message that's dated 2037 beats every revision. An unreadable date gives way to the mailbox's, which may be the day of the export. A tie goes by the mailbox's order.
@@ -26,6 +25,7 @@ These are readings that could go either way.
 9. An inline image never replaces an older attachment without a Check line for that page.
 10. If a message names a page, and the page is missing or comes from an older message, I get a Check line for it.
 11. A message that has attached art, and whose subject names no page, always gets a Check line.
+12. A file that isn't a picture never replaces an older picture without a Check line for that page.
 
 ## Other rules
 Subjects
@@ -38,7 +38,7 @@ Messages
 - If the latest message that names a page has no usable file for it, the page comes from the latest that has one, and the later message is pointed out.
 - Under a subject that names no page, an attached file counts as art even if it's damaged, or is in a forward that names other pages or can't all be decoded. A forward that's more than 100 deep isn't opened, and is taken to have one.
 - An inline image that's chosen from a message whose subject starts with "Re:" is always pointed out.
-- The message that supplies a page gets at most one Check line about that page. It's the first of these that applies: a damaged file, several files for the page, an unmatched attachment, an inline image in a reply, a spread, a replaced attachment, and a name that may be for another page.
+- The message that supplies a page gets at most one Check line about that page. It's the first of these that applies: a damaged file, several files for the page, an unmatched attachment, an inline image in a reply, a spread, a replaced attachment, a name that may be for another page, and a replaced picture.
 
 Dates
 - A message's date is its Date header, in UTC if the zone is missing or unknown. A date in the future is believed.

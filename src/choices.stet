@@ -142,4 +142,9 @@ pub fn attaches(message: Message, page: Int) -> Bool {
   best_file(message, page) is some(index) and message.files[index].placement is :attached
 }
 
+// Whether the message names the page, and has an undamaged picture for it, attached or inline.
+pub fn has_picture(message: Message, page: Int) -> Bool {
+  message.pages.has(page) and message.files.any(file => file.is_picture and is_usable(file, page))
+}
+
 fn is_usable(file: File, page: Int) -> Bool { file.pages.has(page) and not file.is_damaged }

@@ -17,6 +17,7 @@ pub table Reason    | text: Str {
   spread            | "has one picture for two pages, so it was taken as a spread"
   replaced_file     | "has an inline image that replaced an attached file"
   other_number      | "has a picture whose name may be for another page"
+  replaced_picture  | "has a file that isn't a picture, and it replaced a picture"
   no_date           | "has no date, so it counts as the oldest"
   outside_issue     | "names a page that's outside the issue"
   no_page           | "has an attached file, but its subject names no page"
@@ -252,7 +253,19 @@ fn doubt_about(choice: Choice, mailbox: [Message], page_count: PageCount) -> Rea
     return :replaced_file
   }
 
-  if may_be_another_page(used, choice.page, page_count) { :other_number } else { none }
+  if may_be_another_page(used, choice.page, page_count) { return :other_number }
+  if replaces_picture(mailbox, choice) { :replaced_picture } else { none }
+}
+
+fn replaces_picture(mailbox: [Message], choice: Choice) -> Bool {
+  claim result == hides_picture(mailbox, choice)
+
+  if mailbox[choice.message].files[choice.file].is_picture { return false }
+  for index, message in mailbox {
+    if index != choice.message and choices.has_picture(message, choice.page) { return true }
+  }
+
+  false
 }
 
 // An attachment that went to none of the message's pages may be the real art. A name like p11.tif
