@@ -474,3 +474,38 @@ test "a PDF that replaces a picture is used, and pointed out" with scenarios {
     `Check pages 2-3: "p2 - 4 Jan" (Ann, 2027-01-04 12:00 UTC) has a file that isn't a picture, and it replaced a picture.`,
   ])
 }
+
+test "an attached logo doesn't replace the art" with scenarios {
+  entries = [
+    art(1, "p1", ["NJ_01.tif"]),
+    entry(2, "Re: p1", [attached("logo.png", "logo", "image/png")]),
+    entry(3, "p2", [
+      pasted_as("image001.png", "2"),
+      attached("Studio-Logo.png", "logo", "image/png"),
+    ]),
+  ]
+
+  expect_report(entries, 2, 1, [
+    `page-01.tif  attached NJ_01.tif in "p1" (Ann, 2027-01-01 12:00 UTC)`,
+    `page-02.png  inline image001.png in "p2" (Ann, 2027-01-03 12:00 UTC)`,
+    "Wrote 2 of 2 pages.",
+    `Check page 1: "Re: p1" (Ann, 2027-01-02 12:00 UTC) has no page files.`,
+  ])
+}
+
+test "a revised PDF, a numbered icon and mail with no art leave no doubt" with scenarios {
+  script = attached("script.docx", "words", "application/msword")
+  entries = [
+    entry(1, "p1", [pdf("first.pdf")]),
+    entry(2, "p1 rev", [pdf("second.pdf")]),
+    art(3, "p2", ["Icon_02.tif"]),
+    entry(4, "lunch?", [pasted_as("image001.png", "menu")]),
+    entry(5, "script", [script, attached("logo.png", "logo", "image/png")]),
+  ]
+
+  expect_report(entries, 2, 0, [
+    `page-01.pdf  attached second.pdf in "p1 rev" (Ann, 2027-01-02 12:00 UTC)`,
+    `page-02.tif  attached Icon_02.tif in "p2" (Ann, 2027-01-03 12:00 UTC)`,
+    "Wrote 2 of 2 pages.",
+  ])
+}
