@@ -88,6 +88,25 @@ test "notes, signatures and logos aren't pages" {
   expect files_of([part(headers, "other")]) == []
 }
 
+test "a picture that's called a logo is only a page if its name gives one" {
+  word = each("logo", "Signature", "ICON")
+  (stem, is_page_if_attached, is_page_if_inline) = each(
+    ("{word}", false, false),
+    ("Studio-{word}_v2", false, false),
+    ("{word} (1)", false, false),
+    ("{word}_600dpi", false, false),
+    ("{word}_04", true, false),
+    ("{word}_04-05", true, false),
+    ("{word} p4", true, true),
+    ("{word}graphy", true, true),
+  )
+
+  kind = each("image/png", "application/octet-stream")
+  expect files_of([attached("{stem}.png", "art", kind)]).is_empty() != is_page_if_attached
+  expect files_of([samples.pasted_as("{stem}.png", "art")]).is_empty() != is_page_if_inline
+  expect files_of([attached("{stem}.pdf", "art", "application/pdf")]).size == 1
+}
+
 table Document | extension: Str | kind: Str {
   plain_text   | "txt"          | "text/plain"
   markdown     | "md"           | "text/markdown"

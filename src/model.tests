@@ -23,7 +23,14 @@ pub table Wording | before: Str        | link: Str | separator: Str | after: Str
   dated           | "[NJ] PGS #"       | " – "     | " & "          | ", 2027-01-05"
 }
 
-pub type Name = plain | counter(Number) | bare(Number) | pair(Number) | labeled(Item)
+pub type Name =
+  | plain
+  | counter(Number)
+  | bare(Number)
+  | pair(Number)
+  | labeled(Item)
+  | logo
+  | icon(Number)
 
 pub table Form | extension: Str {
   tiff         | "tif"
@@ -42,6 +49,8 @@ fn SentFile.part(self, contents: Str) -> Text {
     :bare(number) => "NJ_0{number}"
     :pair(number) => "NJ_0{number}-0{number + 1}"
     :labeled(item) => "NJ_12_p{item.text("-")}"
+    :logo => "Studio-Logo"
+    :icon(number) => "Icon_0{number}"
   }
 
   name = "{stem}.{@form.extension}"
@@ -57,9 +66,18 @@ fn SentFile.part(self, contents: Str) -> Text {
 
 fn SentFile.bare_numbers(self) -> List<Int> {
   match @name {
-    :bare(number) => [number]
+    :bare(number) | :icon(number) => [number]
     :pair(number) => [number, number + 1]
-    :plain | :counter(_) | :labeled(_) => []
+    :plain | :counter(_) | :labeled(_) | :logo => []
+  }
+}
+
+fn SentFile.may_be_page(self) -> Bool {
+  match @form {
+    :tiff => @name is not :logo
+    :inline_png => @name is not :logo | :icon(_)
+    :pdf => true
+    :script => false
   }
 }
 
@@ -127,8 +145,9 @@ fn in_issue(pages: [Int]) -> List<Int> { pages.filter(page => 1 <= page <= page_
 
 // Returns the pages that each file's name gives, or none if its name doesn't help.
 fn pages_by_name(group: [SentFile], written: [Int]) -> List<List<Int>?> {
-  numbers_count_files =
-    not written.has(1) and written.size == group.size and group.any(file => file.name == :bare(1))
+  numbers_count_files = not written.has(1)
+    and written.size == group.size
+    and group.any(file => file.bare_numbers() == [1])
 
   group.map(file => {
     if file.name is :labeled(item) { return in_issue(item.pages()) }
@@ -178,7 +197,7 @@ pub fn Sent.file_for(self, page: Int) -> Int? {
   for is_inline in [false, true] {
     var group = List<Int>()
     for index, file in @files {
-      if file.form is not :script and (file.form is :inline_png) == is_inline { group.push(index) }
+      if file.may_be_page() and (file.form is :inline_png) == is_inline { group.push(index) }
     }
 
     matched = pages_of_each(group.map(index => @files[index]), written, attached)
