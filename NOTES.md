@@ -2,7 +2,7 @@
 
 ## Open questions about the spec
 Each of these can give old or wrong art with no Check line and exit code 0.
-- **Should more signatures be pointed out?** A logo.png that's attached, and not inline, replaces the art. So does an inline signature under "[EXT] RE: p4" if the art was inline too. Beside pasted art, Outlook-ab4cd.png is taken as named for page 4.
+- **Should more signatures be pointed out?** An inline signature under "[EXT] RE: p4" replaces the art if the art was inline too. Beside pasted art, Outlook-ab4cd.png is taken as named for page 4.
 - **Should deleted messages, drafts and the letterer's own replies count?** They do, so a proof that's sent back under "Re: p4" becomes page 4.
 - **Should a doubtful date get a Check line?** A message that's dated 2037 beats every revision. An unreadable date gives way to the mailbox's, which may be the day of the export. A tie goes by the mailbox's order.
 - **Should every name be trusted as it is?** One picture named p04-600.tif is pages 4 to 600. But scan_05.tif and scan_04.tif have no page numbers, so under "pages 4-5" they go by order, and are swapped.
@@ -50,7 +50,7 @@ Files
 - Only a picture can be inline. It is if the message's HTML shows it, if it's marked inline, or if it's unmarked and has a Content-ID or no name.
 - Inline images are in the order that the message's HTML shows them, and any that it doesn't show come last.
 - Text, Word and spreadsheet files, contact cards, invitations, digital signatures, encrypted mail and Outlook's .msg and .dat files aren't pages. They're known by their extension, or by their type unless the extension is a usual one for art.
-- Nor is an inline image with the word logo, signature or icon in its name, unless the name has a page like p4.
+- Nor is a picture with the word logo, signature or icon in its name, unless the name has a page like p4, or the picture is attached and has a bare number, like Icon_04.tif.
 - Files in a forwarded message or an attached .eml file count as the forwarding message's own, unless the forwarded subject names different pages of the issue, or only pages outside it. They follow the forwarded subject's order.
 - A bare number in a file's name only matches it to a page if the subject names that page. Only the last number is read, or the last two of a spread like NJ_04-05.tif, and a name like image004.png or art_v4.tif has none. Nor has one that ends in a UUID.
 - A name like p11.tif is always believed. Under "p12 rev" that file is used for neither page, and the message is pointed out. It isn't if another file is named for page 12, and page 11 comes from a later message.

@@ -233,10 +233,16 @@ fn may_be_page(headers: mime.Headers, placement: Placement) -> Bool {
   // A part that gives no type is said to be text/plain.
   if is_document and headers.get("content-type") is not none { return false }
 
-  is_decoration = placement is :pasted
-    and subjects.spans(name).is_empty()
-    and tokens.split(name).any(token => token.kind is :word("logo" | "signature" | "icon"))
-  not is_decoration and not other_extensions.has(extension(headers))
+  if is_picture(headers) and is_decoration(name, placement) { return false }
+  not other_extensions.has(extension(headers))
+}
+
+// A comic may have one of these words in its title, so an attached Icon_04.tif is art.
+fn is_decoration(name: Str, placement: Placement) -> Bool {
+  (stem, _) = file_names.split(name)
+  tokens.split(name).any(token => token.kind is :word("logo" | "signature" | "icon"))
+    and subjects.spans(stem).is_empty()
+    and (placement is :pasted or file_names.last_number(stem) is none)
 }
 
 fn is_mail(headers: mime.Headers) -> Bool {
