@@ -509,3 +509,16 @@ test "a revised PDF, a numbered icon and mail with no art leave no doubt" with s
     "Wrote 2 of 2 pages.",
   ])
 }
+
+test "a name that Outlook made up doesn't beat the pasted art" with scenarios {
+  parts = [pasted_as("image001.png", "art"), pasted_as("Outlook-ab4cd.png", "signature")]
+  entries = [art(1, "pages 1-3", ["NJ_01.tif", "NJ_02.tif", "NJ_03.tif"]), entry(2, "p4", parts)]
+  expect_report(entries, 4, 1, [
+    `page-01.tif  attached NJ_01.tif in "pages 1-3" (Ann, 2027-01-01 12:00 UTC)`,
+    `page-02.tif  attached NJ_02.tif in "pages 1-3" (Ann, 2027-01-01 12:00 UTC)`,
+    `page-03.tif  attached NJ_03.tif in "pages 1-3" (Ann, 2027-01-01 12:00 UTC)`,
+    `page-04.png  inline image001.png in "p4" (Ann, 2027-01-02 12:00 UTC)`,
+    "Wrote 4 of 4 pages.",
+    `Check page 4: "p4" (Ann, 2027-01-02 12:00 UTC) has several files for the page, and the first was used.`,
+  ])
+}
