@@ -277,3 +277,20 @@ expect doubts_in([
     ["pp4-5.tif", "p4.tif", "p5.tif", "a.tif"].map(name => attached(name, "a")),
   ),
 ]) == []
+
+// Returns each file's pages, and the doubts, for a message that has this file beside others.
+fn outcome_with(file: Text, sent: Sent) -> (List<List<Int>>, List<Doubt>) {
+  subject = "pp. {sent.named.map(page => "{page}").join(", ")}"
+  text = entry(1, subject, sent.files.map(other => other.part()) + [file])
+  (mail.read(mbox.parse(text)[0], 22).message.files.map(each => each.pages), doubts_in([text]))
+}
+
+test "a name that Outlook made up says no more than image001 does" (sent: Sent, name: Name) {
+  for form in Form.all {
+    usual = SentFile { name: :plain, form }.part().replace("\"art.", "\"image001.")
+    for prefix in ["Outlook-", "OUTLOOK-ab1", "outlook-x"] {
+      made_up = SentFile { name, form }.part().replace("filename=\"", "filename=\"{prefix}")
+      expect outcome_with(made_up, sent) == outcome_with(usual, sent)
+    }
+  }
+}

@@ -95,6 +95,8 @@ test "a picture that's called a logo is only a page if its name gives one" {
     ("Studio-{word}_v2", false, false),
     ("{word} (1)", false, false),
     ("{word}_600dpi", false, false),
+    ("Outlook-{word}_04", false, false),
+    ("Outlook-{word} p4", false, false),
     ("{word}_04", true, false),
     ("{word}_04-05", true, false),
     ("{word} p4", true, true),

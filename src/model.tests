@@ -29,6 +29,7 @@ pub type Name =
   | bare(Number)
   | pair(Number)
   | labeled(Item)
+  | from_outlook(Number)
   | logo
   | icon(Number)
 
@@ -49,6 +50,7 @@ fn SentFile.part(self, contents: Str) -> Text {
     :bare(number) => "NJ_0{number}"
     :pair(number) => "NJ_0{number}-0{number + 1}"
     :labeled(item) => "NJ_12_p{item.text("-")}"
+    :from_outlook(number) => "Outlook-ab{number}cd"
     :logo => "Studio-Logo"
     :icon(number) => "Icon_0{number}"
   }
@@ -68,7 +70,7 @@ fn SentFile.bare_numbers(self) -> List<Int> {
   match @name {
     :bare(number) | :icon(number) => [number]
     :pair(number) => [number, number + 1]
-    :plain | :counter(_) | :labeled(_) | :logo => []
+    :plain | :counter(_) | :labeled(_) | :from_outlook(_) | :logo => []
   }
 }
 
