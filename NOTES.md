@@ -2,7 +2,7 @@
 
 ## Open questions about the spec
 Each of these can give old or wrong art with no Check line and exit code 0.
-- **Should more signatures be pointed out?** An inline signature under "[EXT] RE: p4" replaces the art if the art was inline too. Beside pasted art, Outlook-ab4cd.png is taken as named for page 4.
+- **Should more signatures be pointed out?** An inline signature under "[EXT] RE: p4" replaces the art if the art was inline too.
 - **Should deleted messages, drafts and the letterer's own replies count?** They do, so a proof that's sent back under "Re: p4" becomes page 4.
 - **Should a doubtful date get a Check line?** A message that's dated 2037 beats every revision. An unreadable date gives way to the mailbox's, which may be the day of the export. A tie goes by the mailbox's order.
 - **Should every name be trusted as it is?** One picture named p04-600.tif is pages 4 to 600. But scan_05.tif and scan_04.tif have no page numbers, so under "pages 4-5" they go by order, and are swapped.
@@ -53,7 +53,8 @@ Files
 - Nor is a picture with the word logo, signature or icon in its name, unless the name has a page like p4, or the picture is attached and has a bare number, like Icon_04.tif.
 - Files in a forwarded message or an attached .eml file count as the forwarding message's own, unless the forwarded subject names different pages of the issue, or only pages outside it. They follow the forwarded subject's order.
 - A bare number in a file's name only matches it to a page if the subject names that page. Only the last number is read, or the last two of a spread like NJ_04-05.tif, and a name like image004.png or art_v4.tif has none. Nor has one that ends in a UUID.
-- A name like p11.tif is always believed. Under "p12 rev" that file is used for neither page, and the message is pointed out. It isn't if another file is named for page 12, and page 11 comes from a later message.
+- A name that starts with "Outlook-", in any case, gives no page and no bare number.
+- Any other name like p11.tif is always believed. Under "p12 rev" that file is used for neither page, and the message is pointed out. It isn't if another file is named for page 12, and page 11 comes from a later message.
 - If the number of files doesn't fit the subject's pages, nothing is guessed: the pages keep their earlier versions, and the message is pointed out.
 - To tell whether a lone picture is a spread, its subject's pages are counted as written, including any outside the issue.
 - If two files are named for a page, the one that covers fewer of the issue's pages wins, even if it's damaged, and the page then isn't taken from the wider file. Of two that cover as many, the first undamaged one wins.

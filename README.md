@@ -50,7 +50,9 @@ Proved of every message in the opened mailbox, for its attachments and for its i
 - A lone attachment that isn't a picture, and whose name isn't believed, gets all the subject's pages. If several attachments don't fit several pages, none is guessed at.
 - A picture is never matched to more than two pages, or to two that aren't neighbors, unless its own name gives them.
 
-Only tested: finding the bare number in a name, whether numbers like art1.tif count files, which of two named files wins, that a spread is accepted, and inline images that only show the pages that aren't attached.
+A name that starts with "Outlook-" counts as having no page or number, here and below.
+
+Only tested: knowing those names, finding the bare number in a name, whether numbers like art1.tif count files, which of two named files wins, that a spread is accepted, and inline images that only show the pages that aren't attached.
 
 ### The files that are saved
 Proved of each page that's saved:

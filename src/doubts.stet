@@ -273,7 +273,7 @@ fn replaces_picture(mailbox: [Message], choice: Choice) -> Bool {
 fn is_spare(file: File, used: File, message: Message) -> Bool {
   if file.placement is :pasted { return false }
   if file.basis is :unmatched { return true }
-  label = subjects.spans(file_names.split(file.name).0)
+  label = subjects.spans(file_names.stem(file.name))
   used.basis is not :file_name
     and not label.is_empty()
     and not message.pages.any(page => label.any(span => span.has(page)))
@@ -282,6 +282,6 @@ fn is_spare(file: File, used: File, message: Message) -> Bool {
 // The number in a name like NJ_01.tif might be the issue's, so it doesn't stop a file being used.
 fn may_be_another_page(file: File, page: Int, page_count: PageCount) -> Bool {
   if not file.is_picture or file.basis is :file_name { return false }
-  number = file_names.last_number(file_names.split(file.name).0) else return false
+  number = file_names.last_number(file_names.stem(file.name)) else return false
   pages.in_issue([number], page_count).any(other => other != page)
 }

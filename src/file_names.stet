@@ -19,6 +19,11 @@ pub fn split(name: Str) -> (Str, Text?) {
   if is_extension { (stem, lower) } else { (name, none) }
 }
 
+// Returns the part of a name that may give pages. One that Outlook made up has none.
+pub fn stem(name: Str) -> Str {
+  if name.lower_ascii().starts_with("outlook-") { "" } else { split(name).0 }
+}
+
 // The number after one of these counts versions, issues or the images that a program has made.
 const counters: List<Text> = [
   "v", "ver", "version", "r", "rev", "revision", "issue", "copy", "image", "img", "dsc", "photo",

@@ -239,7 +239,7 @@ fn may_be_page(headers: mime.Headers, placement: Placement) -> Bool {
 
 // A comic may have one of these words in its title, so an attached Icon_04.tif is art.
 fn is_decoration(name: Str, placement: Placement) -> Bool {
-  (stem, _) = file_names.split(name)
+  stem = file_names.stem(name)
   tokens.split(name).any(token => token.kind is :word("logo" | "signature" | "icon"))
     and subjects.spans(stem).is_empty()
     and (placement is :pasted or file_names.last_number(stem) is none)

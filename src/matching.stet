@@ -29,7 +29,7 @@ spec fn are_neighbors(matched: [Int]) -> Bool {
 }
 
 spec fn name_gives(name: Str, page: Int) -> Bool {
-  stem = file_names.split(name).0
+  stem = file_names.stem(name)
   subjects.spans(stem).any(span => span.has(page))
     or (file_names.last_number(stem) is some(number) and number.has(page))
 }
@@ -120,7 +120,7 @@ fn match_by_name(
   numbers_are_pages = not numbers_count_files(files, placement, spans)
   for edit file in files {
     if file.placement != placement { continue }
-    (stem, _) = file_names.split(file.name)
+    stem = file_names.stem(file.name)
     var named = subjects.spans(stem)
     if named.is_empty() and numbers_are_pages and file_names.last_number(stem) is some(number) {
       if covers(spans, number.first) and covers(spans, number.last) { named.push(number) }
@@ -138,7 +138,7 @@ fn numbers_count_files(files: [File], placement: Placement, spans: [Span]) -> Bo
   not covers(spans, 1)
     and as_written(spans, Set(), group.size + 1).size == group.size
     and group.any(file => {
-      (stem, _) = file_names.split(file.name)
+      stem = file_names.stem(file.name)
       subjects.spans(stem).is_empty() and file_names.last_number(stem) == Span.single(1)
     })
 }

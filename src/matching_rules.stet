@@ -7,10 +7,10 @@ import ./pages { PageCount, Span }
 import ./subjects
 
 // The pages in a name like p04.tif or pages4-7.pdf.
-pub spec fn label(name: Str) -> List<Span> { subjects.spans(file_names.split(name).0) }
+pub spec fn label(name: Str) -> List<Span> { subjects.spans(file_names.stem(name)) }
 
 // The number in a name like NJ_04.tif.
-pub spec fn bare_number(name: Str) -> Span? { file_names.last_number(file_names.split(name).0) }
+pub spec fn bare_number(name: Str) -> Span? { file_names.last_number(file_names.stem(name)) }
 
 pub spec fn number_fits(name: Str, subject: [Span]) -> Bool {
   bare_number(name) is some(number)
