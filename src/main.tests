@@ -522,3 +522,12 @@ test "a name that Outlook made up doesn't beat the pasted art" with scenarios {
     `Check page 4: "p4" (Ann, 2027-01-02 12:00 UTC) has several files for the page, and the first was used.`,
   ])
 }
+
+test "a preview from a message that was cut off is pointed out" with scenarios {
+  whole = entry(1, "p1", [pasted_as("image001.png", "preview"), attached("a.tif", "art")])
+  expect_report([whole.cut_text("Content-Type: image/tiff").0], 1, 1, [
+    `page-01.png  inline image001.png in "p1" (Ann, 2027-01-01 12:00 UTC)`,
+    "Wrote 1 of 1 page.",
+    `Check page 1: "p1" (Ann, 2027-01-01 12:00 UTC) was cut off, so a file may be missing.`,
+  ])
+}
