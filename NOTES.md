@@ -6,7 +6,6 @@ Each of these can give old or wrong art with no Check line and exit code 0.
 - **Should deleted messages, drafts and the letterer's own replies count?** They do, so a proof that's sent back under "Re: p4" becomes page 4.
 - **Should a doubtful date get a Check line?** A message that's dated 2037 beats every revision. An unreadable date gives way to the mailbox's, which may be the day of the export. A tie goes by the mailbox's order.
 - **Should every name be trusted as it is?** One picture named p04-600.tif is pages 4 to 600. But scan_05.tif and scan_04.tif have no page numbers, so under "pages 4-5" they go by order, and are swapped.
-- **Should any sign of a cut get a Check line?** A cut between two files hides the second, so an inline preview is used. A message that's nothing but its file gives half a page if it's cut exactly at a line's end. Only a missing blank line shows that, and not every mailbox ends with one.
 
 These are readings that could go either way.
 - **Is NJ_04-05.tif under "p4" named for another page?** One of its two numbers is the page, and one isn't. It's probably a spread that's being written as a single page, so it gets the Check line.
@@ -38,7 +37,7 @@ Messages
 - If the latest message that names a page has no usable file for it, the page comes from the latest that has one, and the later message is pointed out.
 - Under a subject that names no page, an attached file counts as art even if it's damaged, or is in a forward that names other pages or can't all be decoded. A forward that's more than 100 deep isn't opened, and is taken to have one.
 - An inline image that's chosen from a message whose subject starts with "Re:" is always pointed out.
-- The message that supplies a page gets at most one Check line about that page. It's the first of these that applies: a damaged file, several files for the page, an unmatched attachment, an inline image in a reply, a spread, a replaced attachment, a name that may be for another page, and a replaced picture.
+- The message that supplies a page gets at most one Check line about that page. It's the first of these that applies: a damaged file, several files for the page, an unmatched attachment, an inline image in a reply, a spread, a replaced attachment, a name that may be for another page, a replaced picture, and a cut.
 
 Dates
 - A message's date is its Date header, in UTC if the zone is missing or unknown. A date in the future is believed.
@@ -59,6 +58,7 @@ Files
 - To tell whether a lone picture is a spread, its subject's pages are counted as written, including any outside the issue.
 - If two files are named for a page, the one that covers fewer of the issue's pages wins, even if it's damaged, and the page then isn't taken from the wider file. Of two that cover as many, the first undamaged one wins.
 - A file that's empty, can't be decoded, was detached by Thunderbird or ends a message that was cut off is damaged, and is never used. That includes a forwarded message. A cut is known by a missing closing boundary, or by a mailbox that ends in the middle of a line.
+- A message also counts as cut off if a part of it lacks its closing boundary, or a forward whose files count as its own does. A cut in a forward that's about other pages doesn't count.
 - Archives and PDFs aren't opened, links aren't followed, and a picture that's written into the HTML itself, as a data: URL, isn't found.
 
 The folder

@@ -27,6 +27,7 @@ It exits with 0 if every page was written and there's nothing to check, with 1 i
 - A lone picture whose name doesn't give its pages isn't used for several. The exception is a subject that names exactly two neighboring pages: the picture is then copied for both as a spread, with a `Check` line. A picture is a file that's sent as an image, or whose name ends in .tif, .tiff, .png, .jpg, .jpeg or .psd.
 - If a picture was matched by something other than its name, and the name has the bare number of a different page, as with NJ_01.tif under "p2 rev", it's still used. The number might be the issue's, so it gets a `Check` line.
 - A file that isn't a picture, such as a PDF, is used like any other. But if an older message has an undamaged picture for the page, attached or inline, it gets a `Check` line.
+- Each page that comes from a message that was cut off gets a `Check` line, since a better file may be missing.
 - A `Check` line points to a message that you should read. For example, it's later than the one that was used, but its file is damaged or only linked to.
 
 NOTES.md has the finer rules.
@@ -73,6 +74,7 @@ Proved of what the report is given to print:
 - A message whose subject names no page, even outside the issue, is on the list to check if an attached file that may be a page was found in it or in a forward. Finding those files is only tested.
 - If an inline image is chosen, and an older message names the page and has an undamaged attachment matched to it, the chosen message and that page are on the list to check.
 - So are they if the chosen file isn't a picture, and an older message names the page and has an undamaged picture matched to it.
+- So are they if the chosen message was found to be cut off. Noticing a cut is only tested.
 
 It's also proved that a run only exits with 0 if every page was saved, each from the very latest message that names it in a wording that the tool knows.
 

@@ -18,6 +18,7 @@ pub table Reason    | text: Str {
   replaced_file     | "has an inline image that replaced an attached file"
   other_number      | "has a picture whose name may be for another page"
   replaced_picture  | "has a file that isn't a picture, and it replaced a picture"
+  cut_off           | "was cut off, so a file may be missing"
   no_date           | "has no date, so it counts as the oldest"
   outside_issue     | "names a page that's outside the issue"
   no_page           | "has an attached file, but its subject names no page"
@@ -49,7 +50,9 @@ spec fn hides_picture(mailbox: [Message], choice: Choice) -> Bool {
 }
 
 spec fn may_hide_art(mailbox: [Message], choice: Choice) -> Bool {
-  hides_attachment(mailbox, choice) or hides_picture(mailbox, choice)
+  hides_attachment(mailbox, choice)
+    or hides_picture(mailbox, choice)
+    or mailbox[choice.message].is_cut_off
 }
 
 // The message has attached art, but its subject doesn't say what to do with it.
@@ -254,7 +257,8 @@ fn doubt_about(choice: Choice, mailbox: [Message], page_count: PageCount) -> Rea
   }
 
   if may_be_another_page(used, choice.page, page_count) { return :other_number }
-  if replaces_picture(mailbox, choice) { :replaced_picture } else { none }
+  if replaces_picture(mailbox, choice) { return :replaced_picture }
+  if message.is_cut_off { :cut_off } else { none }
 }
 
 fn replaces_picture(mailbox: [Message], choice: Choice) -> Bool {

@@ -15,6 +15,14 @@ const limits = mime.Limits {}
 // `contents` has the decoded bytes of each of the message's files.
 pub data Mail { message: Message, contents: List<List<u8>> }
 
+// A message's files with their bytes, and whether a cut may have hidden others.
+data Found { files: List<(File, List<u8>)> = [], is_cut_off: Bool = false }
+
+fn Found.add(edit self, take other: Found) {
+  @is_cut_off = @is_cut_off or other.is_cut_off
+  @files.append(other.files)
+}
+
 // A message's pages are its subject's, and its files are matched to them by the rules.
 pub spec fn is_sound(message: Message, page_count: PageCount) -> Bool {
   spans = subjects.spans(message.subject)
@@ -54,19 +62,25 @@ pub fn read(raw: mbox.Message, page_count: PageCount) -> Mail {
   date = sent_at(root.headers) else raw.received_at
 
   // A mailbox ends each of its messages with a line ending.
-  is_cut_off = not raw.bytes.ends_with("\n")
+  found = page_files(root, not raw.bytes.ends_with("\n"), subject, page_count, 0)
   var files = List<File>(), contents = List<List<u8>>()
-  for (file, bytes) in take page_files(root, is_cut_off, subject, page_count, 0) {
+  for (file, bytes) in take found.files {
     files.push(file)
     contents.push(bytes)
   }
 
   matching.match_files(edit files, subject, page_count)
-  forwards_attachment = has_forwarded_attachment(root, 0)
-  Mail {
-    message: Message { subject, sender, date, pages: named, files, forwards_attachment },
-    contents,
+  message = Message {
+    subject,
+    sender,
+    date,
+    pages: named,
+    files,
+    forwards_attachment: has_forwarded_attachment(root, 0),
+    is_cut_off: found.is_cut_off,
   }
+
+  Mail { message, contents }
 }
 
 // RFC 5322 says to take an unknown time zone as UTC.
@@ -84,8 +98,8 @@ fn page_files(
   subject: Str,
   page_count: PageCount,
   depth: Int,
-) -> List<(File, List<u8>)> {
-  claim are_fresh(result)
+) -> Found {
+  claim are_fresh(result.files)
 
   // A part that runs to one of these ends has no boundary after it, and may be half a file.
   var ends = multipart_ends(message)
@@ -93,19 +107,19 @@ fn page_files(
 
   shown = shown_ids(message)
   parts = message.attachments().sorted_by(part => position_in(shown, part.headers) else shown.size)
-  var found = List<(File, List<u8>)>()
+  var found = Found { is_cut_off: is_cut_off or is_unclosed(message) }
   for part in parts {
     is_part_cut_off = ends.any(end => part.start <= end <= part.end)
     if part.parts is [forwarded] {
-      found.append(forwarded_files(forwarded, is_part_cut_off, subject, page_count, depth + 1))
+      found.add(forwarded_files(forwarded, is_part_cut_off, subject, page_count, depth + 1))
     } else if is_mail(part.headers) {
       bytes = part.decoded_body_strict() catch _ { continue }
       (forwarded, _) = mime.parse(bytes, limits)
-      found.append(forwarded_files(forwarded, is_part_cut_off, subject, page_count, depth + 1))
+      found.add(forwarded_files(forwarded, is_part_cut_off, subject, page_count, depth + 1))
     } else {
       placement = placement_of(part.headers, shown)
       if may_be_page(part.headers, placement) {
-        found.push(decode(part, placement, is_part_cut_off))
+        found.files.push(decode(part, placement, is_part_cut_off))
       }
     }
   }
@@ -121,19 +135,22 @@ fn forwarded_files(
   subject: Str,
   page_count: PageCount,
   depth: Int,
-) -> List<(File, List<u8>)> {
-  claim are_fresh(result)
+) -> Found {
+  claim are_fresh(result.files)
 
-  if depth > limits.max_depth { return [] }
+  if depth > limits.max_depth { return Found {} }
   its_subject = forward.headers.get_text("subject") else ""
   if subjects.spans(its_subject).is_empty() {
     return page_files(forward, is_cut_off, subject, page_count, depth)
   }
 
-  if subjects.parse(its_subject, page_count) != subjects.parse(subject, page_count) { return [] }
+  if subjects.parse(its_subject, page_count) != subjects.parse(subject, page_count) {
+    return Found {}
+  }
+
   found = page_files(forward, is_cut_off, its_subject, page_count, depth)
-  order = matching.reorder(found.map(((file, _)) => file), its_subject, subject, page_count)
-  order.map(index => found[index])
+  order = matching.reorder(found.files.map(((file, _)) => file), its_subject, subject, page_count)
+  Found { files: order.map(index => found.files[index]), is_cut_off: found.is_cut_off }
 }
 
 // Whether any of a message's forwards has an attached file that may be a page, whatever its subject
@@ -162,6 +179,18 @@ fn has_attachment(forward: mime.Part, depth: Int) -> Bool {
 fn multipart_ends(part: mime.Part) -> List<Int> {
   if not part.is_multipart { return [] }
   [part.body_start + part.body.trim_end().size] + part.parts.flat_map(multipart_ends)
+}
+
+// Whether a multipart lacks its closing boundary, apart from those in a forwarded message. The
+// parser doesn't report that if the mail around it is whole.
+fn is_unclosed(part: mime.Part) -> Bool {
+  if not part.is_multipart { return false }
+  last = part.parts.last() else {
+    boundary = part.headers.param_lossy("content-type", "boundary") else ""
+    return not part.body.contains("--{boundary}--")
+  }
+
+  last.end == part.end or part.parts.any(is_unclosed)
 }
 
 const url_ends = ascii_set("\"'<>) \t\r\n")

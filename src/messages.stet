@@ -33,4 +33,5 @@ pub data Message {
   pages: List<Int>,  // the pages that the subject names
   files: List<File>,
   forwards_attachment: Bool = false,  // even in a forward whose files don't count as its own
+  is_cut_off: Bool = false,           // it was, or a forward whose files count as its own was
 }
