@@ -531,3 +531,15 @@ test "a preview from a message that was cut off is pointed out" with scenarios {
     `Check page 1: "p1" (Ann, 2027-01-01 12:00 UTC) was cut off, so a file may be missing.`,
   ])
 }
+
+test "a resolution in a picture's name isn't the end of a range" with scenarios {
+  batch = art(1, "pages 1-4", ["NJ_01.tif", "NJ_02.tif", "NJ_03.tif", "NJ_04.tif"])
+  expect_report([batch, art(2, "Re: pages 1-4", ["p02-600.tif"])], 4, 1, [
+    `page-01.tif  attached NJ_01.tif in "pages 1-4" (Ann, 2027-01-01 12:00 UTC)`,
+    `page-02.tif  attached p02-600.tif in "Re: pages 1-4" (Ann, 2027-01-02 12:00 UTC)`,
+    `page-03.tif  attached NJ_03.tif in "pages 1-4" (Ann, 2027-01-01 12:00 UTC)`,
+    `page-04.tif  attached NJ_04.tif in "pages 1-4" (Ann, 2027-01-01 12:00 UTC)`,
+    "Wrote 4 of 4 pages.",
+    `Check pages 1, 3-4: "Re: pages 1-4" (Ann, 2027-01-02 12:00 UTC) has files, but none could be matched to the page.`,
+  ])
+}
