@@ -252,7 +252,7 @@ expect doubts_in([entry(1, "pages 2-3", [attached("art1.tif", "2"), attached("ar
   == [Doubt { message: 0, reason: :other_number, pages: [2, 3] }]
 
 test "a guess gets a line if the message attaches a file for a page that it doesn't name" {
-  stray = attached("p{each(0, 3, 5, 23)}.tif", "art")
+  stray = attached("p{each("0", "3", "5", "23", "3-600")}.tif", "art")
   (other, is_guess) = each(
     (pasted("art"), true),
     (attached("a.tif", "art"), true),

@@ -35,11 +35,11 @@ claim before folder.save_page(_, source, choice, _) {
 // It's all of an undamaged file.
 claim before folder.save_page(_, source, choice, bytes) { folder.is_whole(source, choice, bytes) }
 
-// A file with a name like p11.tif is never saved as another page.
+// A file with a name like p11.tif or p11-600.tif is never saved as another page.
 claim before folder.save_page(_, source, choice, _) {
   source.messages.get(choice.message)?.files.get(choice.file) is some(file)
     and (matching_rules.label(file.name).is_empty()
-      or matching_rules.is_named_for(file.name, choice.page))
+      or matching_rules.is_named_for(file, choice.page, source.page_count))
 }
 
 // One picture is only saved as two pages if they're neighbors, or its own name gives them.

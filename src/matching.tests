@@ -28,6 +28,15 @@ test "a file that's named for another page isn't passed off as the subject's" {
   expect matched("p12 rev", "p99.tif") == [[]]
 }
 
+test "a range that ends past the issue is one page in a picture's name, but not in a PDF's" {
+  expect matched("pages 20-22", "p20-22.tif") == [[20, 21, 22]]
+  name = "p20-{each(23, 600)}"
+  expect matched("pages 20-22", "{name}.tif", "{name}.png") == [[20], [20]]
+  expect matched("pages 20-22", "{name}.tif a.tif b.tif") == [[20], [21], [22]]
+  expect matched("pages 4-22", "p4-6_{name}.tif") == [[4, 5, 6, 20]]
+  expect matched("pages 20-22", "{name}.pdf") == [[20, 21, 22]]
+}
+
 test "a file that's named for page 1 doesn't make the other names count files" {
   expect matched("pp. 2-3", "NJ_02-03.tif NJ_12_p1.tif") == [[2, 3], [1]]
   expect matched("pp. 2-3", "p1.tif NJ_03.tif") == [[1], [3]]

@@ -18,11 +18,15 @@ pub spec fn number_fits(name: Str, subject: [Span]) -> Bool {
     and pages.covers(subject, number.last)
 }
 
-pub spec fn is_named_for(name: Str, page: Int) -> Bool {
-  if label(name).is_empty() {
-    bare_number(name) is some(number) and number.first <= page <= number.last
+// A picture is only named for the rest of a range if that ends inside the issue.
+pub spec fn is_named_for(file: File, page: Int, page_count: PageCount) -> Bool {
+  if label(file.name).is_empty() {
+    bare_number(file.name) is some(number) and number.first <= page <= number.last
   } else {
-    pages.covers(label(name), page)
+    any span in label(file.name) {
+      page == span.first
+        or (span.first < page <= span.last and (span.last <= page_count or not file.is_picture))
+    }
   }
 }
 
@@ -61,9 +65,9 @@ pub spec fn is_taken(files: [File], placement: Placement, page: Int) -> Bool {
 pub spec fn names_decide(files: [File], placement: Placement, page_count: PageCount) -> Bool {
   every file in files {
     if goes_by_name(file, placement) {
-      (every page in file.pages { is_named_for(file.name, page) })
+      (every page in file.pages { is_named_for(file, page, page_count) })
         and every page in 1..=page_count {
-          if is_named_for(file.name, page) { is_taken(files, placement, page) }
+          if is_named_for(file, page, page_count) { is_taken(files, placement, page) }
         }
     }
   }

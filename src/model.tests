@@ -152,7 +152,11 @@ fn pages_by_name(group: [SentFile], written: [Int]) -> List<List<Int>?> {
     and group.any(file => file.bare_numbers() == [1])
 
   group.map(file => {
-    if file.name is :labeled(item) { return in_issue(item.pages()) }
+    if file.name is :labeled(item) {
+      is_resolution = file.form is not :pdf and item.pages().any(page => page > page_count)
+      return in_issue(if is_resolution { [item.first] } else { item.pages() })
+    }
+
     numbers = file.bare_numbers()
     is_believed = not numbers.is_empty() and numbers.all(number => written.has(number))
     if is_believed and not numbers_count_files { in_issue(numbers) } else { none }
