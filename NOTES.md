@@ -5,7 +5,7 @@ Each of these can give old or wrong art with no Check line and exit code 0.
 - **Should more signatures be pointed out?** An inline signature under "[EXT] RE: p4" replaces the art if the art was inline too.
 - **Should deleted messages, drafts and the letterer's own replies count?** They do, so a proof that's sent back under "Re: p4" becomes page 4.
 - **Should a doubtful date get a Check line?** A message that's dated 2037 beats every revision. An unreadable date gives way to the mailbox's, which may be the day of the export. A tie goes by the mailbox's order.
-- **Should every name be trusted as it is?** One picture named p04-600.tif is pages 4 to 600. But scan_05.tif and scan_04.tif have no page numbers, so under "pages 4-5" they go by order, and are swapped.
+- **Should every name be trusted as it is?** scan_05.tif and scan_04.tif have no page numbers, so under "pages 4-5" they go by order, and are swapped.
 
 These are readings that could go either way.
 - **Is NJ_04-05.tif under "p4" named for another page?** One of its two numbers is the page, and one isn't. It's probably a spread that's being written as a single page, so it gets the Check line.

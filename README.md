@@ -24,6 +24,7 @@ It exits with 0 if every page was written and there's nothing to check, with 1 i
 - A subject names pages after `p`, `pg`, `page` or their plurals: "pages 4-7 revised", "p12 rev", "pp. 3, 9", "pgs 4 to 6 & 9".
 - Each page comes from the latest message that names it and has a file for it. Within that message, an attached file beats an inline image. A later inline image beats an older attachment, and then gets a `Check` line.
 - A file's name says which page it is, as in `p04.tif` or `Nightjar_04.tif`. Other files follow the subject's order, if there are as many files as pages. A lone PDF or archive is copied whole for each page. The report marks those two guesses in brackets.
+- In a picture's name, a range that ends past the issue's last page gives only its first page, so `p02-600.tif` is page 2.
 - A lone picture whose name doesn't give its pages isn't used for several. The exception is a subject that names exactly two neighboring pages: the picture is then copied for both as a spread, with a `Check` line. A picture is a file that's sent as an image, or whose name ends in .tif, .tiff, .png, .jpg, .jpeg or .psd.
 - If a picture was matched by something other than its name, and the name has the bare number of a different page, as with NJ_01.tif under "p2 rev", it's still used. The number might be the issue's, so it gets a `Check` line.
 - A file that isn't a picture, such as a PDF, is used like any other. But if an older message has an undamaged picture for the page, attached or inline, it gets a `Check` line.
@@ -60,7 +61,7 @@ Proved of each page that's saved:
 - It's a page of the issue, and comes from a message in your mailbox whose subject names it. No later message names the page and has an undamaged file matched to it.
 - It's only an inline image if that message has no undamaged attachment matched to the page.
 - Its bytes are the ones that reading the message gave for the chosen file. They have that file's size, and it isn't empty or marked as damaged.
-- A file with a name like p11.tif is never saved as another page. One picture is only saved as two pages if they're neighbors, or its own name gives them.
+- A file with a name like p11.tif is never saved as another page, and nor is a picture like p11-600.tif, whose range ends past the issue. One picture is only saved as two pages if they're neighbors, or its own name gives them.
 - It's saved under a name that's free. The only other changes to the disk are to make and lock the folder.
 
 Only tested: the name that a page is saved under.

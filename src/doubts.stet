@@ -245,7 +245,9 @@ fn doubt_about(choice: Choice, mailbox: [Message], page_count: PageCount) -> Rea
   if candidates.any(file => file.is_damaged) { return :damaged }
   if candidates.count(file => file.placement == used.placement) > 1 { return :several_files }
 
-  if message.files.any(file => is_spare(file, used, message)) { return :unused_attachment }
+  if message.files.any(file => is_spare(file, used, message, page_count)) {
+    return :unused_attachment
+  }
 
   is_reply = message.subject.lower_ascii().starts_with("re:")
   if is_reply and used.placement is :pasted { return :reply_image }
@@ -274,10 +276,10 @@ fn replaces_picture(mailbox: [Message], choice: Choice) -> Bool {
 
 // An attachment that went to none of the message's pages may be the real art. A name like p11.tif
 // only settles that if the file that was used has a name to go by too.
-fn is_spare(file: File, used: File, message: Message) -> Bool {
+fn is_spare(file: File, used: File, message: Message, page_count: PageCount) -> Bool {
   if file.placement is :pasted { return false }
   if file.basis is :unmatched { return true }
-  label = subjects.spans(file_names.stem(file.name))
+  label = file_names.label(file, page_count)
   used.basis is not :file_name
     and not label.is_empty()
     and not message.pages.any(page => label.any(span => span.has(page)))

@@ -1,6 +1,8 @@
 // Reads what a file's name says about it.
 import uuid
-import ./pages { Span }
+import ./messages { File }
+import ./pages { PageCount, Span }
+import ./subjects
 import ./tokens
 
 // This is longer than any format's, and leaves a page's name far below what a disk allows.
@@ -22,6 +24,14 @@ pub fn split(name: Str) -> (Str, Text?) {
 // Returns the part of a name that may give pages. One that Outlook made up has none.
 pub fn stem(name: Str) -> Str {
   if name.lower_ascii().starts_with("outlook-") { "" } else { split(name).0 }
+}
+
+// Returns the pages in a name like p04.tif or pages4-7.pdf. A picture's range that ends past the
+// issue, as in p02-600.tif, is more likely a page and a resolution.
+pub fn label(file: File, page_count: PageCount) -> List<Span> {
+  subjects.spans(stem(file.name)).map(span => {
+    if file.is_picture and span.last > page_count { Span.single(span.first) } else { span }
+  })
 }
 
 // The number after one of these counts versions, issues or the images that a program has made.

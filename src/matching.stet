@@ -121,7 +121,7 @@ fn match_by_name(
   for edit file in files {
     if file.placement != placement { continue }
     stem = file_names.stem(file.name)
-    var named = subjects.spans(stem)
+    var named = file_names.label(file, page_count)
     if named.is_empty() and numbers_are_pages and file_names.last_number(stem) is some(number) {
       if covers(spans, number.first) and covers(spans, number.last) { named.push(number) }
     }
