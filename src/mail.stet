@@ -76,7 +76,7 @@ pub fn read(raw: mbox.Message, page_count: PageCount) -> Mail {
     date,
     pages: named,
     files,
-    forwards_attachment: has_forwarded_attachment(root, 0),
+    forwards_attachment: named.is_empty() and has_forwarded_attachment(root, 0),
     is_cut_off: found.is_cut_off,
   }
 

@@ -188,8 +188,8 @@ test "a forward is only opened so deep" {
   (depth, count) = each((20, 1), (5000, 0))
   wrapper = "Content-Type: application/octet-stream; name=art.eml\n\n"
   forward = wrapper.repeat(depth) + attached("a.tif", "art")
-  message = read_text(multipart("Subject: p4", [forward])).message
-  expect message.files.size == count and message.forwards_attachment
+  expect files_of([forward]).size == count
+  expect read_text(multipart("Subject: see below", [forward])).message.forwards_attachment
 }
 
 // Returns the contents of each file that's matched to the page.

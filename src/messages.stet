@@ -32,6 +32,6 @@ pub data Message {
   date: Moment?,
   pages: List<Int>,  // the pages that the subject names
   files: List<File>,
-  forwards_attachment: Bool = false,  // even in a forward whose files don't count as its own
+  forwards_attachment: Bool = false,  // in any forward, but only looked for if `pages` is empty
   is_cut_off: Bool = false,           // it was, or a forward whose files count as its own was
 }
