@@ -1,16 +1,9 @@
 # Notes
 
 ## Open questions about the spec
-Each of these can give old or wrong art with no Check line and exit code 0.
-- **Should more signatures be pointed out?** An inline signature under "[EXT] RE: p4" replaces the art if the art was inline too.
-- **Should deleted messages, drafts and the letterer's own replies count?** They do, so a proof that's sent back under "Re: p4" becomes page 4.
-- **Should a doubtful date get a Check line?** A message that's dated 2037 beats every revision. An unreadable date gives way to the mailbox's, which may be the day of the export. A tie goes by the mailbox's order.
-- **Should every name be trusted as it is?** scan_05.tif and scan_04.tif have no page numbers, so under "pages 4-5" they go by order, and are swapped.
-
-These are readings that could go either way.
-- **Is NJ_04-05.tif under "p4" named for another page?** One of its two numbers is the page, and one isn't. It's probably a spread that's being written as a single page, so it gets the Check line.
-- **What if a PDF is sent as an image,** as with batch.pdf labeled image/tiff? Anything that's sent as an image is a picture, so alone it doesn't stand for a batch, and the message is pointed out.
-- **What does "p1 - pages 3-4" name?** Pages 1, 3 and 4. After a dash or "to", a plural word for "page" starts a new list if it has a range of its own. Otherwise it ends the range, so "pp4-pp6" is 4-6, and "p1 - pages 3, 5" is 1-3 and 5. A singular word always ends it, so "p1 - p3-4" is 1-3.
+- **Is a message cut off if the mailbox ends straight after its closing boundary,** with no line ending? No file can be missing then, but a mailbox that ends in the middle of a line is how a cut is known. So its pages get the Check line.
+- **Is the bare spread in NJ_22-23.tif a range that ends past a 22-page issue?** It's taken not to be. As with any spread, its name is only believed if the subject names both pages. Alone under "pp. 21-22", it's written as those two, with a Check line.
+- **Should logo@2x.png or logo_2027.png be a page if it's attached?** Any bare number makes it one, even one that's outside the issue, so it can still replace the art with no Check line.
 
 ## Rules that must always hold
 1. A subject gives me its pages in ascending order, each once, and all between 1 and the page count. One that names no pages gives none.
@@ -31,6 +24,7 @@ Subjects
 - A range that reaches outside the issue gives the pages that are inside it.
 - A backward range, such as "pages 7-4" or "p12 - 2 fixes", names only its first number.
 - Commas, semicolons, `&`, `+` and "and" continue a list. A space alone doesn't. "pp. 4/5" is two pages, "pp. 4/5/6" is three, and "page 4/22" is one.
+- After a dash or "to", a plural word for "page" starts a new list if it has a range of its own. Otherwise it ends the range, so "pp4-pp6" is 4-6, and "p1 - pages 3, 5" is 1-3 and 5. A singular word always ends it, so "p1 - p3-4" is 1-3.
 - Dates, times, ordinals and sizes, such as "2027-01-05", "10:30", "2nd", "600dpi" and "11x17", aren't pages. One that has a space in it or names a month isn't recognized, nor is "1/5" or "05-01-2027".
 
 Messages
@@ -40,20 +34,16 @@ Messages
 - The message that supplies a page gets at most one Check line about that page. It's the first of these that applies: a damaged file, several files for the page, an unmatched attachment, an inline image in a reply, a spread, a replaced attachment, a name that may be for another page, a replaced picture, and a cut.
 
 Dates
-- A message's date is its Date header, in UTC if the zone is missing or unknown. A date in the future is believed.
-- With no readable Date header, the mailbox's own date for the message is used. With neither, the message is the oldest.
-- Of two messages with the same date, the one further on in the mailbox wins.
-- Messages that are flagged as deleted or as drafts count like any other.
+- A message's date is its Date header, in UTC if the zone is missing or unknown.
+- With no readable Date header, and no date in the mailbox either, the message is the oldest.
 
 Files
 - Only a picture can be inline. It is if the message's HTML shows it, if it's marked inline, or if it's unmarked and has a Content-ID or no name.
 - Inline images are in the order that the message's HTML shows them, and any that it doesn't show come last.
 - Text, Word and spreadsheet files, contact cards, invitations, digital signatures, encrypted mail and Outlook's .msg and .dat files aren't pages. They're known by their extension, or by their type unless the extension is a usual one for art.
-- Nor is a picture with the word logo, signature or icon in its name, unless the name has a page like p4, or the picture is attached and has a bare number, like Icon_04.tif.
-- Files in a forwarded message or an attached .eml file count as the forwarding message's own, unless the forwarded subject names different pages of the issue, or only pages outside it. They follow the forwarded subject's order.
+- Files in a forwarded message or an attached .eml file count as the forwarding message's own, unless the forwarded subject names different pages of the issue, or only pages outside it.
 - A bare number in a file's name only matches it to a page if the subject names that page. Only the last number is read, or the last two of a spread like NJ_04-05.tif, and a name like image004.png or art_v4.tif has none. Nor has one that ends in a UUID.
-- A name that starts with "Outlook-", in any case, gives no page and no bare number.
-- Any other name like p11.tif is always believed. Under "p12 rev" that file is used for neither page, and the message is pointed out. It isn't if another file is named for page 12, and page 11 comes from a later message.
+- A name like p11.tif is always believed, unless it starts with "Outlook-". Under "p12 rev" that file is used for neither page, and the message is pointed out. It isn't if another file is named for page 12, and page 11 comes from a later message.
 - If the number of files doesn't fit the subject's pages, nothing is guessed: the pages keep their earlier versions, and the message is pointed out.
 - To tell whether a lone picture is a spread, its subject's pages are counted as written, including any outside the issue.
 - If two files are named for a page, the one that covers fewer of the issue's pages wins, even if it's damaged, and the page then isn't taken from the wider file. Of two that cover as many, the first undamaged one wins.

@@ -12,9 +12,9 @@ Build it with `stet release -o out/latest-pages`. Then give it the mailbox as an
     Never received: 4-6
     Check page 3: "Re: p3 rev" (Ann <ann@example.com>, 2027-01-06 12:00 UTC) has no page files.
 
-The tool doesn't look inside pictures, so it can't tell a signature or a spread from a single page. It goes by subjects, file names and how the files were sent. So a signature can still be written as a page, and may get no `Check` line if it didn't replace an attached file.
+The tool doesn't look inside pictures, so it can't tell a signature or a spread from a single page. It goes by subjects, file names and how the files were sent, and has the limits that are listed below.
 
-A subject in a wording that the tool doesn't know, such as "pages revised: 4-6", names no pages, and they aren't guessed. If that message, or one that it forwards, has an attached file that may be a page, it gets a `Check` line, whatever its date. Pasted art under a subject with no page can still be passed over with no `Check` line.
+A subject in a wording that the tool doesn't know, such as "pages revised: 4-6", names no pages, and they aren't guessed. If that message, or one that it forwards, has an attached file that may be a page, it gets a `Check` line, whatever its date.
 
 Export one issue's mail at a time, since the tool can't tell one issue's page 4 from another's. Apple Mail exports a folder, so name the file `mbox` that's inside it.
 
@@ -29,9 +29,27 @@ It exits with 0 if every page was written and there's nothing to check, with 1 i
 - If a picture was matched by something other than its name, and the name has the bare number of a different page, as with NJ_01.tif under "p2 rev", it's still used. The number might be the issue's, so it gets a `Check` line.
 - A file that isn't a picture, such as a PDF, is used like any other. But if an older message has an undamaged picture for the page, attached or inline, it gets a `Check` line.
 - Each page that comes from a message that was cut off gets a `Check` line, since a better file may be missing.
+- A picture with the word logo, signature or icon in its name isn't a page, unless the name has a page like p4, or it's attached and has a bare number, like `Icon_04.tif`. A name that starts with "Outlook-" gives no page or number.
 - A `Check` line points to a message that you should read. For example, it's later than the one that was used, but its file is damaged or only linked to.
 
 NOTES.md has the finer rules.
+
+## Limits
+Each of these can give you old or wrong art with no `Check` line:
+- Pasted art under a subject with no page can still be passed over.
+- A subject may be read only in part. "pages 4 5 6" names just page 4, so a lone PDF under it doesn't replace pages 5 and 6.
+- Deleted mail, drafts and your own replies count. A proof that you send back under "Re: p4" becomes page 4.
+- Dates are believed, so a message that's dated 2037 beats every revision. An unreadable date gives way to the mailbox's own, which may be the day of the export. In a tie, the message that's further on in the mailbox wins.
+- "p4 - 12 Jan" is the range 4-12. A lone PDF under it becomes all nine pages, and only gets a `Check` line for those where it replaces a picture.
+- Names like `scan_05.tif` and `scan_04.tif` have no page numbers, so they go by order, and may be swapped.
+- A forward's files follow the order of the forwarded subject, and not of the one that it was forwarded under.
+- An inline signature may replace inline art. An attached one may replace any art, unless it's known by its name.
+- A single-part message that's cut exactly at a line's end may go unnoticed, and give half a page.
+
+These could be read either way:
+- `NJ_04-05.tif` under "p4" is used for page 4, with a `Check` line, since it's probably a spread.
+- A PDF that's sent as an image is a picture. So alone it doesn't stand for a batch, and its message is pointed out.
+- "p1 - pages 3-4" names pages 1, 3 and 4.
 
 ## What's proved, and what's tested
 The proofs start from each message's subject, date and files as they were read. Reading them is only tested: splitting the mailbox into messages, decoding headers and files, opening forwards, noticing damage, and deciding which files may be pages, which are pictures, which are inline and what order they're in.
@@ -52,7 +70,7 @@ Proved of every message in the opened mailbox, for its attachments and for its i
 - A lone attachment that isn't a picture, and whose name isn't believed, gets all the subject's pages. If several attachments don't fit several pages, none is guessed at.
 - A picture is never matched to more than two pages, or to two that aren't neighbors, unless its own name gives them.
 
-A name that starts with "Outlook-" counts as having no page or number, here and below.
+A name that starts with "Outlook-" counts as having no page or number, here and below. A picture is only named for the first page of a range that ends past the issue.
 
 Only tested: knowing those names, finding the bare number in a name, whether numbers like art1.tif count files, which of two named files wins, that a spread is accepted, and inline images that only show the pages that aren't attached.
 
@@ -82,4 +100,4 @@ It's also proved that a run only exits with 0 if every page was saved, each from
 Only tested: the other things to check, which reason is given, and the printing. So is the fact that a run finishes at all on good mail.
 
 ### The tests
-They compare the whole program with a model, on drawn mail that has ranges, five kinds of file name, damaged files, forwards, time zones and missing dates. They also try every small batch of up to three files, a message that's cut off at each byte, the ways of labeling a file and of wrapping a forward, failing disks, two runs at once, and mail that Python's library wrote.
+They compare the whole program with a model, on drawn mail that has ranges, eight kinds of file name, damaged files, forwards, time zones and missing dates. They also try every small batch of up to three files, a message that's cut off at each byte, the ways of labeling a file and of wrapping a forward, failing disks, two runs at once, and mail that Python's library wrote.
