@@ -1,11 +1,12 @@
 # Notes
 
 ## Open questions about the spec
-- **Is a message cut off if the mailbox ends straight after its closing boundary,** with no line ending? No file can be missing then, but a mailbox that ends in the middle of a line is how a cut is known. So its pages get the Check line.
-- **Is the bare spread in NJ_22-23.tif a range that ends past a 22-page issue?** It's taken not to be. As with any spread, its name is only believed if the subject names both pages. Alone under "pp. 21-22", it's written as those two, with a Check line.
-- **Should logo@2x.png or logo_2027.png be a page if it's attached?** Any bare number makes it one, even one that's outside the issue, so it can still replace the art with no Check line.
+- **Can a file that has no name be dropped?** The report calls it "file", but that isn't its name. So `drop file in …` leaves it alone, and matches nothing. Its message can only be skipped.
+- **What's the From address of a message that has several, or no From header?** `skip from` takes any of several. With no header, it takes the sender that the report prints, which is the mailbox's own.
 
 ## Rules that must always hold
+Rules 1 to 12 hold of the mail as I've decided it: without the messages that I skipped and the files that I dropped, and with the pages that I gave in place of a subject's. A Check line that they call for is counted and not printed if I checked its message.
+
 1. A subject gives me its pages in ascending order, each once, and all between 1 and the page count. One that names no pages gives none.
 2. I never letter an old version: each page comes from the latest message, by date, that names it and has a file for it.
 3. If one message has a page both attached and pasted inline, I get the attached file.
@@ -18,6 +19,9 @@
 10. If a message names a page, and the page is missing or comes from an older message, I get a Check line for it.
 11. A message that has attached art, and whose subject names no page, always gets a Check line.
 12. A file that isn't a picture never replaces an older picture without a Check line for that page.
+13. A decision never hides mail that it doesn't name. A later revision still wins, and a Check line is only hidden if I checked its own message.
+14. Marking a message as checked never changes a file that I get.
+15. No decision is silently ignored: it matches, gets a Check line, or stops the run.
 
 ## Other rules
 Subjects
@@ -41,15 +45,26 @@ Files
 - Only a picture can be inline. It is if the message's HTML shows it, if it's marked inline, or if it's unmarked and has a Content-ID or no name.
 - Inline images are in the order that the message's HTML shows them, and any that it doesn't show come last.
 - Text, Word and spreadsheet files, contact cards, invitations, digital signatures, encrypted mail and Outlook's .msg and .dat files aren't pages. They're known by their extension, or by their type unless the extension is a usual one for art.
-- Files in a forwarded message or an attached .eml file count as the forwarding message's own, unless the forwarded subject names different pages of the issue, or only pages outside it.
+- Files in a forwarded message or an attached .eml file count as the forwarding message's own, unless the forwarded subject names different pages of the issue, or only pages outside it. Under a `pages` decision they all count, at any depth that's opened.
 - A bare number in a file's name only matches it to a page if the subject names that page. Only the last number is read, or the last two of a spread like NJ_04-05.tif, and a name like image004.png or art_v4.tif has none. Nor has one that ends in a UUID.
+- A bare spread is only believed if the subject names both pages, even if it ends past the issue. So in a 22-page issue, NJ_22-23.tif alone under "pp. 21-22" is written as those two, with a Check line.
 - A name like p11.tif is always believed, unless it starts with "Outlook-". Under "p12 rev" that file is used for neither page, and the message is pointed out. It isn't if another file is named for page 12, and page 11 comes from a later message.
 - If the number of files doesn't fit the subject's pages, nothing is guessed: the pages keep their earlier versions, and the message is pointed out.
 - To tell whether a lone picture is a spread, its subject's pages are counted as written, including any outside the issue.
 - If two files are named for a page, the one that covers fewer of the issue's pages wins, even if it's damaged, and the page then isn't taken from the wider file. Of two that cover as many, the first undamaged one wins.
-- A file that's empty, can't be decoded, was detached by Thunderbird or ends a message that was cut off is damaged, and is never used. That includes a forwarded message. A cut is known by a missing closing boundary, or by a mailbox that ends in the middle of a line.
+- A file that's empty, can't be decoded, was detached by Thunderbird or ends a message that was cut off is damaged, and is never used. That includes a forwarded message. A cut is known by a missing closing boundary, or by a mailbox that ends in the middle of a line, even straight after a closing boundary.
 - A message also counts as cut off if a part of it lacks its closing boundary, or a forward whose files count as its own does. A cut in a forward that's about other pages doesn't count.
 - Archives and PDFs aren't opened, links aren't followed, and a picture that's written into the HTML itself, as a data: URL, isn't found.
+
+Decisions
+- The file has to be in UTF-8, or it can't be read. A decision's words are in lower case, with one space after each.
+- A MESSAGE has to look like `"…" (…)`, with nothing after it, or its line has none of the five forms.
+- In a LIST, spaces around a number don't matter, a page that's repeated keeps its first place, and 3-3 isn't a rising range.
+- A second `pages` line for a MESSAGE stops the run even if it gives the same pages, or fits no message.
+- A drop matches a file that may be a page in any forward, even one that's about other pages, and in a message that's skipped. The name of an attached .eml file isn't such a file's.
+- If ` in "` comes more than once in a drop, each is tried as the end of NAME. A name with a character that the report can't print may be given as the report prints it.
+- Dropping the file that a cut damaged doesn't stop its message counting as cut off.
+- A `checked` line matches its message even if that has no Check lines. It never hides a line that says a decision matches nothing.
 
 The folder
 - A page is saved as page-NN, with the sender's extension, or else the usual one for its type, or else .bin. An extension has up to 20 letters and digits, and starts with a letter unless it's 7z.
