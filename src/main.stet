@@ -2,6 +2,7 @@ import cli
 import io
 import extra/mbox
 import ./choices
+import ./decisions { Decisions }
 import ./doubts
 import ./folder
 import ./mailbox
@@ -17,7 +18,7 @@ claim never uses io.save_new except [folder.save_page]
 // Each page that's saved is from the mailbox that was opened, for the page count that was given.
 claim before folder.save_page(_, source, _, _) {
   any cli.read<Options>(_, _, _, _, _) returned options {
-    any mailbox.open(path, _) returned opened {
+    any mailbox.open(path, _, _) returned opened {
       path == options.mailbox.path()
         and opened.messages == source.messages
         and source.page_count == options.pages
@@ -48,8 +49,8 @@ claim before folder.save_page(_, source, choice, _) inside run {
 }
 
 // The report is about the whole mailbox, and doesn't call a page missing if any message has it.
-claim before report.text(messages, plan, _, page_count) {
-  (any mailbox.open(_, _) returned opened {
+claim before report.text(messages, plan, _, _, page_count) {
+  (any mailbox.open(_, _, _) returned opened {
     opened.messages == messages and opened.page_count == page_count
   })
     and every page in 1..=page_count {
@@ -60,25 +61,34 @@ claim before report.text(messages, plan, _, page_count) {
 }
 
 // It lists a page as never received exactly if it wasn't saved.
-claim before report.text(_, plan, _, page_count) {
+claim before report.text(_, plan, _, _, page_count) {
   every page in 1..=page_count { pages.covers(plan.missing, page) != folder.is_saved(page) }
 }
 
 // It has every message that may hold a newer version, every one that has attached art and names no
 // page, and every chosen file that may hide the art.
-claim before report.text(messages, plan, to_check, _) {
+claim before report.text(messages, plan, to_check, _, _) {
   doubts.are_complete(to_check, messages, plan.chosen)
 }
 
 // Writes out the latest version of each comic page in a mailbox, and lists the missing pages.
 data Options {
-  mailbox: cli.File,  // the exported mailbox, in mbox format
-  pages: PageCount,   // how many pages the issue has
-  out: cli.File,      // a new or empty folder for the pages
+  mailbox: cli.File,     // the exported mailbox, in mbox format
+  pages: PageCount,      // how many pages the issue has
+  out: cli.File,         // a new or empty folder for the pages
+  decisions: cli.File?,  // a text file of decisions that overrule the mail
 }
 
 Options is cli.Cli {
-  mailbox as "MAILBOX", pages as "-p --pages COUNT", out as "-o --out FOLDER"
+  mailbox as "MAILBOX",
+  pages as "-p --pages COUNT",
+  out as "-o --out FOLDER",
+  decisions as "--decisions FILE"
+}
+
+fn read_decisions(options: Options) -> Decisions {
+  file = options.decisions else return Decisions()
+  decisions.parse(io.read_text(file.path()))
 }
 
 // Returns whether the issue is ready to letter.
@@ -92,7 +102,8 @@ fn run(options: Options) -> Bool {
     }
   }
 
-  source = mailbox.open(options.mailbox.path(), options.pages)
+  decided = read_decisions(options)
+  source = mailbox.open(options.mailbox.path(), options.pages, decided)
   plan = choices.plan(source.messages, options.pages)
   folder.write_pages(options.out.path(), source, plan.chosen)
   to_check = doubts.find(source.messages, plan.chosen, options.pages)
@@ -102,7 +113,8 @@ fn run(options: Options) -> Bool {
     doubts.latest_if_no_doubt(source.messages, plan.chosen, to_check, options.pages)
   }
 
-  io.write_stdout(report.text(source.messages, plan, to_check, options.pages))
+  overruled = report.Overruled { skipped: source.skipped.size }
+  io.write_stdout(report.text(source.messages, plan, to_check, overruled, options.pages))
   plan.missing.is_empty() and to_check.is_empty()
 }
 
@@ -116,6 +128,8 @@ fn main() -> u8 {
       io.Error(problem) => io.report(2, "latest-pages: {problem}")
       mbox.FormatError(_) => io.report(2, "latest-pages: the mailbox isn't in mbox format")
       mbox.TooLargeError(problem) => io.report(2, "latest-pages: {problem}")
+      decisions.BadLine(bad) =>
+        io.report(2, "latest-pages: line {bad.line} of the decisions {bad.problem.text}")
       folder.NotEmpty(_) => io.report(2, "latest-pages: --out must be a new or empty folder")
     }
   }

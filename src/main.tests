@@ -543,3 +543,81 @@ test "a resolution in a picture's name isn't the end of a range" with scenarios 
     `Check pages 1, 3-4: "Re: pages 1-4" (Ann, 2027-01-02 12:00 UTC) has files, but none could be matched to the page.`,
   ])
 }
+
+// Returns how the report prints the message that `entry` makes.
+fn label(day: Int, subject: Str, from: Str = "Ann") -> Text {
+  "\"{subject}\" ({from}, 2027-01-{day.zero_pad(2)} 12:00 UTC)"
+}
+
+// Like `expect_report`, with a file that has these decisions. Each page has to hold the name of the
+// file that its line gives, as those from `art` do.
+fn expect_decided(entries: [Text], decided: [Text], page_count: Int, exit_code: u8, lines: [Text]) {
+  with_mailbox(entries, () => {
+    write_file("decisions", decided.join("\n"))
+    expect run_command("mail -p {page_count} -o art --decisions decisions")
+      == CommandResult { exit_code, stdout: lines.join("\n") + "\n" }
+
+    for line in lines {
+      (page, some(source)) = line.cut_text("  ") else continue
+      expect read_file("art/{page}") is some(name) and source.contains(" {name} in \"")
+    }
+  })
+}
+
+test "a skip leaves out each message that's printed so, and no other" with scenarios {
+  entries = [
+    art(2, "p1 rev", ["wrong.tif"]),
+    art(1, "p1", ["a.tif"]),
+    art(2, "p1 rev", ["wrong again.tif"]),
+    art(2, "p2 rev", ["b.tif"]),
+  ]
+
+  expect_decided(entries, ["skip {label(2, "p1 rev")}"], 2, 0, [
+    "page-01.tif  attached a.tif in {label(1, "p1")}",
+    "page-02.tif  attached b.tif in {label(2, "p2 rev")}",
+    "Wrote 2 of 2 pages.",
+    "Skipped 2 messages.",
+  ])
+}
+
+test "any message can be named by pasting it from the report" with scenarios {
+  (headers, printed) = each(
+    ("Subject: =?utf-8?Q?p1=09=1B!?=", "\"p1\u{fffd}\u{fffd}!\" (ann@example.com, no date)"),
+    (`Subject: # "p1" (a, b): c`, `"# "p1" (a, b): c" (ann@example.com, no date)`),
+    ("From: =?utf-8?Q?Zo=C3=AB?= (art)", `"" (Zoë (art), no date)`),
+  )
+
+  entries = ["From ann@example.com\n{headers}\n{attached("a.tif", "art")}"]
+  with_mailbox(entries, () => {
+    expect run_command("mail -p 1 -o art").stdout.contains(printed)
+  })
+
+  expect_decided(entries, ["skip {printed}"], 1, 1, [
+    "Wrote 0 of 1 page.",
+    "Never received: 1",
+    "Skipped 1 message.",
+  ])
+}
+
+test "an empty file of decisions changes nothing" with scenarios {
+  with_mailbox(weeks_of_mail(), () => {
+    write_file("decisions", "")
+    expect run_command("mail -p 10 -o a --decisions decisions") == run_command("mail -p 10 -o b")
+  })
+}
+
+test "decisions that can't be used stop the run before any page is written" with scenarios {
+  (name, complaint) = each(
+    ("absent", "no such file"),
+    ("latin1", "UTF-8"),
+    ("wrong", "latest-pages: line 2 of the decisions isn't a skip, "),
+  )
+
+  with_mailbox(weeks_of_mail(), () => {
+    write_file("latin1", [u8('#'), 0xe9])
+    write_file("wrong", "# Issue 4\nforget it\n")
+    outcome = run_command("mail -p 10 -o art --decisions {name}")
+    expect outcome.exit_code == 2 and outcome.stdout == "" and outcome.stderr.contains(complaint)
+    expect read_file("art/page-01.tif") is none
+  })
+}

@@ -1,4 +1,6 @@
 // What's known about an editor's message, apart from the contents of its files.
+import printf
+import zone
 
 pub table Placement | label: Str {
   attached          | "attached"
@@ -34,4 +36,10 @@ pub data Message {
   files: List<File>,
   forwards_attachment: Bool = false,  // in any forward, but only looked for if `pages` is empty
   is_cut_off: Bool = false,           // it was, or a forward whose files count as its own was
+}
+
+// How the report prints the message, and so how a decision names it.
+pub fn Message.label(self) -> Text {
+  date = @date.map(moment => zone.format("%Y-%m-%d %H:%M UTC", moment)) else "no date"
+  printf.replace_control_chars("\"{@subject}\" ({@sender}, {date})")
 }

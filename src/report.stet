@@ -1,16 +1,28 @@
 // Tells the letterer where each page came from, which pages are missing and what to check.
 import printf
-import zone
 import ./choices { Choice, Plan }
 import ./doubts { Doubt }
 import ./folder
 import ./messages { File, Message }
 import ./pages { PageCount, Span }
 
-pub fn text(mailbox: [Message], plan: Plan, to_check: [Doubt], page_count: PageCount) -> Text {
+// What the letterer's decisions came to.
+pub data Overruled { skipped: Size }
+
+pub fn text(
+  mailbox: [Message],
+  plan: Plan,
+  to_check: [Doubt],
+  overruled: Overruled,
+  page_count: PageCount,
+) -> Text {
   var lines = plan.chosen.map(choice => source_line(mailbox, choice, page_count))
   lines.push("Wrote {plan.chosen.size} of {page_count.with_noun("page", "pages")}.")
   if not plan.missing.is_empty() { lines.push("Never received: {span_list(plan.missing)}") }
+  if overruled.skipped > 0 {
+    lines.push("Skipped {overruled.skipped.with_noun("message", "messages")}.")
+  }
+
   for doubt in to_check { lines.push(doubt_line(mailbox, doubt)) }
 
   // Subjects and names are whatever their senders chose, which may include terminal escapes.
@@ -22,23 +34,18 @@ fn source_line(mailbox: [Message], choice: Choice, page_count: PageCount) -> Tex
   file = message.files[choice.file]
   name = folder.page_name(choice.page, file, page_count)
   caveat = if file.basis.caveat.is_empty() { "" } else { " [{file.basis.caveat}]" }
-  "{name}  {describe_file(file)} in {describe_message(message)}{caveat}"
+  "{name}  {describe_file(file)} in {message.label()}{caveat}"
 }
 
 fn doubt_line(mailbox: [Message], doubt: Doubt) -> Text {
   noun = if doubt.pages.size == 1 { "page" } else { "pages" }
   topic = if doubt.pages.is_empty() { "" } else { " {noun} {span_list(pages.runs(doubt.pages))}" }
-  "Check{topic}: {describe_message(mailbox[doubt.message])} {doubt.reason.text}."
+  "Check{topic}: {mailbox[doubt.message].label()} {doubt.reason.text}."
 }
 
 fn describe_file(file: File) -> Text {
   name = if file.name.is_empty() { "file" } else { file.name }
   "{file.placement.label} {name}"
-}
-
-fn describe_message(message: Message) -> Text {
-  date = message.date.map(moment => zone.format("%Y-%m-%d %H:%M UTC", moment)) else "no date"
-  "\"{message.subject}\" ({message.sender}, {date})"
 }
 
 fn span_list(spans: [Span]) -> Text {

@@ -1,0 +1,55 @@
+// Reads the letterer's file of decisions, and finds the ones that are about a message.
+import unicode
+import ./messages { Message }
+
+// A message is named as the report prints it.
+pub type Target = message(Text)
+pub type Action = skip
+pub data Decision { line: Int, target: Target, action: Action }
+
+pub table Problem | text: LogLine {
+  no_form         | "isn't a skip, skip from, drop, pages or checked line"
+}
+
+pub data BadLine { line: Int, problem: Problem }
+
+pub type Decisions { pub readonly all: List<Decision>, by_target: Map<Target, List<Decision>> }
+
+pub fn Decisions.new(take all: List<Decision> = []) -> Decisions {
+  Decisions { by_target: all.group_by(decision => decision.target), all }
+}
+
+pub fn Decisions.about(self, message: Message) -> List<Decision> {
+  if @all.is_empty() { return [] }
+  @by_target.get(:message(message.label())) else []
+}
+
+pub fn Decisions.skips(self, message: Message) -> Bool {
+  @about(message).any(decision => decision.action is :skip)
+}
+
+// Fails at the first line that's wrong.
+pub fn parse(text: Str) -> Decisions {
+  var all = List<Decision>()
+  for index, written in text.lines() {
+    line = index + 1
+    words = unicode.trim(written)
+    if words.is_empty() or words.starts_with("#") { continue }
+    all.push(parse_line(words, line) else fail BadLine { line, problem: :no_form })
+  }
+
+  Decisions.new(all)
+}
+
+fn parse_line(words: Str, line: Int) -> Decision? {
+  (verb, some(rest)) = words.cut(' ') else return none
+  match verb {
+    "skip" => Decision { line, target: try parse_message(rest), action: :skip }
+    else => none
+  }
+}
+
+fn parse_message(text: Str) -> Target? {
+  inside = try (try text.strip_prefix("\"")).strip_suffix(")")
+  if inside.contains("\" (") { :message(text) } else { none }
+}
