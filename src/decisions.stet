@@ -28,6 +28,18 @@ pub fn Decisions.skips(self, message: Message) -> Bool {
   @about(message).any(decision => decision.action is :skip)
 }
 
+// Returns the lines of the file that fit none of these messages, in order.
+pub fn Decisions.unmatched_lines(self, kept: [Message], skipped: [Message]) -> List<Int> {
+  var matched = Set<Int>()
+  for message in kept { matched.extend(@lines_that_fit(message)) }
+  for message in skipped { matched.extend(@lines_that_fit(message)) }
+  @all.map(decision => decision.line).filter(line => not matched.has(line))
+}
+
+fn Decisions.lines_that_fit(self, message: Message) -> List<Int> {
+  @about(message).map(decision => decision.line)
+}
+
 // Fails at the first line that's wrong.
 pub fn parse(text: Str) -> Decisions {
   var all = List<Decision>()

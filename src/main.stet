@@ -113,9 +113,13 @@ fn run(options: Options) -> Bool {
     doubts.latest_if_no_doubt(source.messages, plan.chosen, to_check, options.pages)
   }
 
-  overruled = report.Overruled { skipped: source.skipped.size }
+  overruled = report.Overruled {
+    skipped: source.skipped.size,
+    unmatched_lines: decided.unmatched_lines(source.messages, source.skipped),
+  }
+
   io.write_stdout(report.text(source.messages, plan, to_check, overruled, options.pages))
-  plan.missing.is_empty() and to_check.is_empty()
+  plan.missing.is_empty() and to_check.is_empty() and overruled.unmatched_lines.is_empty()
 }
 
 fn main() -> u8 {

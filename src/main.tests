@@ -621,3 +621,31 @@ test "decisions that can't be used stop the run before any page is written" with
     expect read_file("art/page-01.tif") is none
   })
 }
+
+test "a decision that fits no message gets a line, after the others" with scenarios {
+  entries = [art(1, "p1", ["a.tif"]), art(2, "p1 rev", ["b.tif"]), art(3, "Re: p1", [])]
+  decided: List<Text> = [
+    "skip {label(2, "P1 rev")}",
+    "skip {label(2, "p1 rev")}",
+    "",
+    "skip {label(2, "p1 rev")}",
+    "skip {label(4, "Re: p1")}",
+  ]
+
+  expect_decided(entries, decided, 1, 1, [
+    "page-01.tif  attached a.tif in {label(1, "p1")}",
+    "Wrote 1 of 1 page.",
+    "Skipped 1 message.",
+    "Check page 1: {label(3, "Re: p1")} has no page files.",
+    "Check: line 1 of the decisions matches nothing.",
+    "Check: line 5 of the decisions matches nothing.",
+  ])
+}
+
+test "a decision that fits no message is enough for exit code 1" with scenarios {
+  expect_decided([art(1, "p1", ["a.tif"])], ["skip {label(1, "p1", "Bo")}"], 1, 1, [
+    "page-01.tif  attached a.tif in {label(1, "p1")}",
+    "Wrote 1 of 1 page.",
+    "Check: line 1 of the decisions matches nothing.",
+  ])
+}

@@ -7,7 +7,7 @@ import ./messages { File, Message }
 import ./pages { PageCount, Span }
 
 // What the letterer's decisions came to.
-pub data Overruled { skipped: Size }
+pub data Overruled { skipped: Size, unmatched_lines: List<Int> }
 
 pub fn text(
   mailbox: [Message],
@@ -24,6 +24,9 @@ pub fn text(
   }
 
   for doubt in to_check { lines.push(doubt_line(mailbox, doubt)) }
+  for line in overruled.unmatched_lines {
+    lines.push("Check: line {line} of the decisions matches nothing.")
+  }
 
   // Subjects and names are whatever their senders chose, which may include terminal escapes.
   lines.map(line => printf.replace_control_chars(line) + "\n").join("")
