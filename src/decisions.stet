@@ -2,8 +2,10 @@
 import unicode
 import ./messages { Message }
 
-// A message is named as the report prints it.
-pub type Target = message(Text)
+pub type Target =
+  | message(Text)  // as the report prints it
+  | sender(Text)   // an address, with its case folded
+
 pub type Action = skip
 pub data Decision { line: Int, target: Target, action: Action }
 
@@ -21,8 +23,14 @@ pub fn Decisions.new(take all: List<Decision> = []) -> Decisions {
 
 pub fn Decisions.about(self, message: Message) -> List<Decision> {
   if @all.is_empty() { return [] }
-  @by_target.get(:message(message.label())) else []
+  targets(message).flat_map(target => @by_target.get(target) else [])
 }
+
+fn targets(message: Message) -> List<Target> {
+  [Target.message(message.label())] + message.addresses.map(sender)
+}
+
+fn sender(address: Str) -> Target { :sender(unicode.fold_simple(address)) }
 
 pub fn Decisions.skips(self, message: Message) -> Bool {
   @about(message).any(decision => decision.action is :skip)
@@ -56,7 +64,10 @@ pub fn parse(text: Str) -> Decisions {
 fn parse_line(words: Str, line: Int) -> Decision? {
   (verb, some(rest)) = words.cut(' ') else return none
   match verb {
-    "skip" => Decision { line, target: try parse_message(rest), action: :skip }
+    "skip" => {
+      target = rest.strip_prefix("from ").map(sender) else try parse_message(rest)
+      Decision { line, target, action: :skip }
+    }
     else => none
   }
 }

@@ -13,6 +13,8 @@ test "the first line that has none of the forms is refused" {
     "forget it",
     "{label}",
     "skip",
+    "skip from ",
+    "skip ann@example.com",
     "Skip {label}",
     "skip Re: p1",
     "skip \"Re: p1\"",

@@ -73,6 +73,7 @@ pub fn read(raw: mbox.Message, page_count: PageCount) -> Mail {
   message = Message {
     subject,
     sender,
+    addresses: from_addresses(root.headers) else [raw.sender],
     date,
     pages: named,
     files,
@@ -81,6 +82,11 @@ pub fn read(raw: mbox.Message, page_count: PageCount) -> Mail {
   }
 
   Mail { message, contents }
+}
+
+// The header isn't decoded first, or a sender's name could pass for an address.
+fn from_addresses(headers: mime.Headers) -> List<Text>? {
+  mime.parse_mailboxes_lossy(try headers.get("from")).map(from => from.address)
 }
 
 // RFC 5322 says to take an unknown time zone as UTC.

@@ -649,3 +649,54 @@ test "a decision that fits no message is enough for exit code 1" with scenarios 
     "Check: line 1 of the decisions matches nothing.",
   ])
 }
+
+test "skip from leaves out all my own mail" with scenarios {
+  homer = "Homer <home@example.com>"
+  entries = [
+    art(1, "pages 1-2", ["NJ_01.tif", "NJ_02.tif"]),
+    entry(2, "Re: p1", [pdf("lettered.pdf")], "Me <Me@Example.com>"),
+    entry(3, "p2 rev", [attached("NJ_02 new.tif", "NJ_02 new.tif")], homer),
+    entry(4, "invoice", [pdf("invoice.pdf")], "me@example.com"),
+  ]
+
+  expect_decided(entries, ["skip from me@example.com"], 2, 0, [
+    "page-01.tif  attached NJ_01.tif in {label(1, "pages 1-2")}",
+    "page-02.tif  attached NJ_02 new.tif in {label(3, "p2 rev", homer)}",
+    "Wrote 2 of 2 pages.",
+    "Skipped 2 messages.",
+  ])
+}
+
+test "skip from goes by the whole From address, and by whoever forwarded" with scenarios {
+  (headers, is_skipped) = each(
+    ("From: ZOË@example.COM", true),
+    ("From: \"Ray, Zoë\" <zoë@example.com>", true),
+    ("From: zoë@example.com (Zoë)", true),
+    ("From: ann@example.com, zoë@example.com", true),
+    ("From: mizoë@example.com", false),
+    ("From: zoë@example.com.au", false),
+    ("From: \"zoë@example.com\" <ann@example.com>", false),
+    ("From: =?utf-8?Q?=3Czo=C3=AB=40example=2Ecom=3E=2C?= <ann@example.com>", false),
+    ("From: ann@example.com\nSender: zoë@example.com\nTo: zoë@example.com", false),
+  )
+
+  forward = samples.forwarded("From: {each("zoë", "ann")}@example.com", [pasted("art")])
+  message = samples.multipart("{headers}\nSubject: p1", [forward])
+  with_mailbox(["From zoë@example.com Fri Jan  1 00:00:00 2027\n{message}"], () => {
+    write_file("decisions", "skip from Zoë@Example.com")
+    outcome = run_command("mail -p 1 -o art --decisions decisions")
+    expect (read_file("art/page-01.png") is none) == is_skipped
+    expect outcome.stdout.ends_with(
+      if is_skipped { "Skipped 1 message.\n" } else { "matches nothing.\n" }
+    )
+  })
+}
+
+test "with no From header, skip from goes by the sender that's printed" with scenarios {
+  entries = ["From ann@example.com\nSubject: p1\n{pasted("1")}"]
+  expect_decided(entries, ["skip from ann@example.com"], 1, 1, [
+    "Wrote 0 of 1 page.",
+    "Never received: 1",
+    "Skipped 1 message.",
+  ])
+}

@@ -31,6 +31,7 @@ pub data File {
 pub data Message {
   subject: Text = "",
   sender: Text = "",
+  addresses: List<Text> = [],  // the ones in `sender`, which is nearly always one
   date: Moment?,
   pages: List<Int>,  // the pages that the subject names
   files: List<File>,

@@ -49,7 +49,7 @@ pub fn forwarded(headers: Str, parts: [Text]) -> Text {
 }
 
 // Returns a mailbox's entry for a message that was sent at noon on that day of January.
-pub fn entry(day: Int, subject: Str, parts: [Text]) -> Text {
-  headers = "From: Ann\nDate: {day} Jan 2027 12:00 +0000\nSubject: {subject}"
+pub fn entry(day: Int, subject: Str, parts: [Text], from: Str = "Ann") -> Text {
+  headers = "From: {from}\nDate: {day} Jan 2027 12:00 +0000\nSubject: {subject}"
   "From ann@example.com Sun Jan 31 00:00:00 2027\n{multipart(headers, parts)}\n"
 }
