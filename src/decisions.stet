@@ -6,7 +6,7 @@ pub type Target =
   | message(Text)  // as the report prints it
   | sender(Text)   // an address, with its case folded
 
-pub type Action = skip
+pub type Action = skip | checked
 pub data Decision { line: Int, target: Target, action: Action }
 
 pub table Problem | text: LogLine {
@@ -34,6 +34,14 @@ fn sender(address: Str) -> Target { :sender(unicode.fold_simple(address)) }
 
 pub fn Decisions.skips(self, message: Message) -> Bool {
   @about(message).any(decision => decision.action is :skip)
+}
+
+pub fn Decisions.has_checked(self, message: Message) -> Bool {
+  @about(message).any(decision => decision.action is :checked)
+}
+
+pub fn Decisions.without_checked(self) -> Decisions {
+  Decisions.new(@all.filter(decision => decision.action is not :checked))
 }
 
 // Returns the lines of the file that fit none of these messages, in order.
@@ -68,6 +76,7 @@ fn parse_line(words: Str, line: Int) -> Decision? {
       target = rest.strip_prefix("from ").map(sender) else try parse_message(rest)
       Decision { line, target, action: :skip }
     }
+    "checked" => Decision { line, target: try parse_message(rest), action: :checked }
     else => none
   }
 }

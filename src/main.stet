@@ -103,10 +103,11 @@ fn run(options: Options) -> Bool {
   }
 
   decided = read_decisions(options)
-  source = mailbox.open(options.mailbox.path(), options.pages, decided)
+  source = mailbox.open(options.mailbox.path(), options.pages, decided.without_checked())
   plan = choices.plan(source.messages, options.pages)
   folder.write_pages(options.out.path(), source, plan.chosen)
-  to_check = doubts.find(source.messages, plan.chosen, options.pages)
+  found = doubts.find(source.messages, plan.chosen, options.pages)
+  to_check = found.filter(doubt => not decided.has_checked(source.messages[doubt.message]))
   prove if to_check.is_empty() {
     every choice in plan.chosen { doubts.is_latest(source.messages, choice) }
   } by {
@@ -115,6 +116,7 @@ fn run(options: Options) -> Bool {
 
   overruled = report.Overruled {
     skipped: source.skipped.size,
+    hidden: found.size - to_check.size,
     unmatched_lines: decided.unmatched_lines(source.messages, source.skipped),
   }
 

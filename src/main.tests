@@ -700,3 +700,53 @@ test "with no From header, skip from goes by the sender that's printed" with sce
     "Skipped 1 message.",
   ])
 }
+
+test "the lines of a message that I've checked are only counted" with scenarios {
+  entries = [
+    art(1, "pages 1-2", ["NJ_01.tif", "NJ_02.tif"]),
+    entry(2, "p1 rev", [pasted_as("image001.png", "image001.png")]),
+    art(3, "Re: pages 2-3", []),
+  ]
+
+  decided: List<Text> = [
+    "\u{feff}# read on Friday\r",
+    "\r",
+    "  checked {label(2, "p1 rev")} \r",
+    "checked {label(3, "Re: pages 2-3")}",
+  ]
+
+  expect_decided(entries, decided, 2, 0, [
+    "page-01.png  inline image001.png in {label(2, "p1 rev")}",
+    "page-02.tif  attached NJ_02.tif in {label(1, "pages 1-2")}",
+    "Wrote 2 of 2 pages.",
+    "Hid 3 Check lines.",
+  ])
+}
+
+test "a skip outweighs checked, and a missing page still gives exit code 1" with scenarios {
+  other = "Nightjar #5 pages 1-2"
+  entries = [art(1, "p1", ["NJ_01.tif"]), art(2, other, ["p1.tif", "p2.tif"]), art(3, "Re: p1", [])]
+  decided: List<Text> = [
+    "checked {label(2, other)}",
+    "skip {label(2, other)}",
+    "checked {label(3, "Re: p1")}",
+  ]
+
+  expect_decided(entries, decided, 2, 1, [
+    "page-01.tif  attached NJ_01.tif in {label(1, "p1")}",
+    "Wrote 1 of 2 pages.",
+    "Never received: 2",
+    "Skipped 1 message.",
+    "Hid 1 Check line.",
+  ])
+}
+
+test "checking a message doesn't hide a later one's line about the same page" with scenarios {
+  entries = [art(1, "p1", ["a.tif"]), art(2, "Re: p1", []), art(3, "Re: p1", [])]
+  expect_decided(entries, ["checked {label(1, "p1")}", "checked {label(2, "Re: p1")}"], 1, 1, [
+    "page-01.tif  attached a.tif in {label(1, "p1")}",
+    "Wrote 1 of 1 page.",
+    "Hid 1 Check line.",
+    "Check page 1: {label(3, "Re: p1")} has no page files.",
+  ])
+}

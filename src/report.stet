@@ -7,7 +7,7 @@ import ./messages { File, Message }
 import ./pages { PageCount, Span }
 
 // What the letterer's decisions came to.
-pub data Overruled { skipped: Size, unmatched_lines: List<Int> }
+pub data Overruled { skipped: Size, hidden: Size, unmatched_lines: List<Int> }
 
 pub fn text(
   mailbox: [Message],
@@ -21,6 +21,10 @@ pub fn text(
   if not plan.missing.is_empty() { lines.push("Never received: {span_list(plan.missing)}") }
   if overruled.skipped > 0 {
     lines.push("Skipped {overruled.skipped.with_noun("message", "messages")}.")
+  }
+
+  if overruled.hidden > 0 {
+    lines.push("Hid {overruled.hidden.with_noun("Check line", "Check lines")}.")
   }
 
   for doubt in to_check { lines.push(doubt_line(mailbox, doubt)) }
