@@ -1,4 +1,5 @@
 // Reads the letterer's file of decisions, and finds the ones that are about a message.
+import printf
 import unicode
 import ./messages { Message }
 
@@ -6,7 +7,7 @@ pub type Target =
   | message(Text)  // as the report prints it
   | sender(Text)   // an address, with its case folded
 
-pub type Action = skip | checked
+pub type Action = skip | drop(Text) | checked
 pub data Decision { line: Int, target: Target, action: Action }
 
 pub table Problem | text: LogLine {
@@ -36,6 +37,16 @@ pub fn Decisions.skips(self, message: Message) -> Bool {
   @about(message).any(decision => decision.action is :skip)
 }
 
+// Returns the names of the message's files that aren't pages.
+pub fn Decisions.drops(self, message: Message) -> List<Text> {
+  @about(message).filter_map(decision => if decision.action is :drop(name) { name } else { none })
+}
+
+// A file may be named as it was sent, or as the report prints it.
+pub fn is_name_of(name: Str, file_name: Str) -> Bool {
+  name == file_name or name == printf.replace_control_chars(file_name)
+}
+
 pub fn Decisions.has_checked(self, message: Message) -> Bool {
   @about(message).any(decision => decision.action is :checked)
 }
@@ -49,11 +60,19 @@ pub fn Decisions.unmatched_lines(self, kept: [Message], skipped: [Message]) -> L
   var matched = Set<Int>()
   for message in kept { matched.extend(@lines_that_fit(message)) }
   for message in skipped { matched.extend(@lines_that_fit(message)) }
-  @all.map(decision => decision.line).filter(line => not matched.has(line))
+  var lines = @all.map(decision => decision.line).filter(line => not matched.has(line))
+  lines.dedup()
+  lines
 }
 
 fn Decisions.lines_that_fit(self, message: Message) -> List<Int> {
-  @about(message).map(decision => decision.line)
+  @about(message).filter(decision => has_effect(decision.action, message)).map(each => each.line)
+}
+
+// A drop needs a file to drop.
+fn has_effect(action: Action, message: Message) -> Bool {
+  :drop(name) = action else return true
+  message.dropped.any(file_name => is_name_of(name, file_name))
 }
 
 // Fails at the first line that's wrong.
@@ -63,25 +82,40 @@ pub fn parse(text: Str) -> Decisions {
     line = index + 1
     words = unicode.trim(written)
     if words.is_empty() or words.starts_with("#") { continue }
-    all.push(parse_line(words, line) else fail BadLine { line, problem: :no_form })
+    readings = parse_line(words)
+    if readings.is_empty() { fail BadLine { line, problem: :no_form } }
+    for (target, action) in take readings { all.push(Decision { line, target, action }) }
   }
 
   Decisions.new(all)
 }
 
-fn parse_line(words: Str, line: Int) -> Decision? {
-  (verb, some(rest)) = words.cut(' ') else return none
+// Returns each way to read the line. Only a drop can have more than one.
+fn parse_line(words: Str) -> List<(Target, Action)> {
+  if words.strip_prefix("skip from ") is some(address) { return [(sender(address), :skip)] }
+  (verb, some(rest)) = words.cut(' ') else return []
   match verb {
-    "skip" => {
-      target = rest.strip_prefix("from ").map(sender) else try parse_message(rest)
-      Decision { line, target, action: :skip }
-    }
-    "checked" => Decision { line, target: try parse_message(rest), action: :checked }
-    else => none
+    "skip" => reading(rest, :skip)
+    "drop" => parse_drop(rest)
+    "checked" => reading(rest, :checked)
+    else => []
   }
 }
 
-fn parse_message(text: Str) -> Target? {
-  inside = try (try text.strip_prefix("\"")).strip_suffix(")")
-  if inside.contains("\" (") { :message(text) } else { none }
+// Both a name and a subject may have ` in "` in them, so only the mail can say where the name ends.
+fn parse_drop(text: Str) -> List<(Target, Action)> {
+  var readings = List<(Target, Action)>()
+  for end in 1..text.size {
+    if text.bytes[end..].starts_with(" in ") {
+      readings.append(reading(text[end + " in ".size..], :drop(text[..end])))
+    }
+  }
+
+  readings
+}
+
+// Returns nothing if the message isn't in the form that the report prints.
+fn reading(message: Str, take action: Action) -> List<(Target, Action)> {
+  is_label = message.starts_with("\"") and message[1..].contains("\" (") and message.ends_with(")")
+  if is_label { [(:message(message), action)] } else { [] }
 }

@@ -17,6 +17,10 @@ test "the first line that has none of the forms is refused" {
     "skip ann@example.com",
     "Skip {label}",
     "skip Re: p1",
+    "drop {label}",
+    "drop in {label}",
+    "drop  in {label}",
+    "drop a.tif in p1",
     "checked from ann@example.com",
     "skip \"Re: p1\"",
     "skip {label} has no page files.",

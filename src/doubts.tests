@@ -1,4 +1,5 @@
 import extra/mbox
+import ./decisions
 import ./mail
 import ./samples { attached, entry, pasted, pasted_as }
 
@@ -155,6 +156,17 @@ test "attached art gets a line under a subject with no page, however it's forwar
     found = doubts_in([first_delivery(), entry(if is_older { 1 } else { 3 }, "see below", [part])])
     expect found.map(doubt => (doubt.message, "{doubt.reason.text}"))
       == if is_art { [(1, "has an attached file, but its subject names no page")] } else { [] }
+  }
+}
+
+test "a drop reaches a file however it's forwarded, and leaves no doubt" (forwards: Forwards) {
+  var part = attached("menu.tif", "menu")
+  for depth, forward in forwards { part = forward.around(part, depth) }
+  for subject in ["see below", "p4", "pp. 4, 5"] {
+    decided = decisions.parse("drop menu.tif in \"{subject}\" (Ann, 2027-01-03 12:00 UTC)")
+    message = mail.read(mbox.parse(entry(3, subject, [part]))[0], 22, decided).message
+    expect message.files == [] and decided.unmatched_lines([message], []) == []
+    expect find([message], [], 22).all(doubt => doubt.reason is :no_file)
   }
 }
 

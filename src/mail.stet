@@ -2,6 +2,7 @@
 import zone
 import extra/mbox
 import extra/mime
+import ./decisions { Decisions }
 import ./file_names
 import ./matching
 import ./matching_rules
@@ -21,6 +22,13 @@ data Found { files: List<(File, List<u8>)> = [], is_cut_off: Bool = false }
 fn Found.add(edit self, take other: Found) {
   @is_cut_off = @is_cut_off or other.is_cut_off
   @files.append(other.files)
+}
+
+// What's been decided about a message's files, including those in its forwards.
+data Ruling { drops: List<Text> }
+
+fn Ruling.is_dropped(self, headers: mime.Headers) -> Bool {
+  @drops.any(name => headers.file_name() is some(sent) and decisions.is_name_of(name, sent))
 }
 
 // A message's pages are its subject's, and its files are matched to them by the rules.
@@ -50,19 +58,26 @@ spec fn are_fresh(files: [(File, List<u8>)]) -> Bool {
   }
 }
 
-pub fn read(raw: mbox.Message, page_count: PageCount) -> Mail {
+pub fn read(raw: mbox.Message, page_count: PageCount, decided: Decisions = Decisions()) -> Mail {
   claim result.message.pages == subjects.parse(result.message.subject, page_count)
   claim is_sound(result.message, page_count)
   claim are_contents(result.message.files, result.contents)
 
   (root, _) = mime.parse(raw.bytes, limits)
   subject = root.headers.get_text("subject") else ""
-  named = subjects.parse(subject, page_count)
-  sender = root.headers.get_text("from") else raw.sender
-  date = sent_at(root.headers) else raw.received_at
+  var message = Message {
+    subject,
+    sender: root.headers.get_text("from") else raw.sender,
+    addresses: from_addresses(root.headers) else [raw.sender],
+    date: sent_at(root.headers) else raw.received_at,
+    pages: subjects.parse(subject, page_count),
+    files: [],
+  }
+
+  ruling = Ruling { drops: decided.drops(message) }
 
   // A mailbox ends each of its messages with a line ending.
-  found = page_files(root, not raw.bytes.ends_with("\n"), subject, page_count, 0)
+  found = page_files(root, not raw.bytes.ends_with("\n"), subject, ruling, page_count, 0)
   var files = List<File>(), contents = List<List<u8>>()
   for (file, bytes) in take found.files {
     files.push(file)
@@ -70,17 +85,11 @@ pub fn read(raw: mbox.Message, page_count: PageCount) -> Mail {
   }
 
   matching.match_files(edit files, subject, page_count)
-  message = Message {
-    subject,
-    sender,
-    addresses: from_addresses(root.headers) else [raw.sender],
-    date,
-    pages: named,
-    files,
-    forwards_attachment: named.is_empty() and has_forwarded_attachment(root, 0),
-    is_cut_off: found.is_cut_off,
-  }
-
+  message.files = files
+  message.is_cut_off = found.is_cut_off
+  message.forwards_attachment =
+    message.pages.is_empty() and has_forwarded_attachment(root, ruling, 0)
+  if not ruling.drops.is_empty() { message.dropped = dropped_names(root, ruling, 0) }
   Mail { message, contents }
 }
 
@@ -102,6 +111,7 @@ fn page_files(
   message: mime.Part,
   is_cut_off: Bool,
   subject: Str,
+  ruling: Ruling,
   page_count: PageCount,
   depth: Int,
 ) -> Found {
@@ -117,14 +127,14 @@ fn page_files(
   for part in parts {
     is_part_cut_off = ends.any(end => part.start <= end <= part.end)
     if part.parts is [forwarded] {
-      found.add(forwarded_files(forwarded, is_part_cut_off, subject, page_count, depth + 1))
+      found.add(forwarded_files(forwarded, is_part_cut_off, subject, ruling, page_count, depth + 1))
     } else if is_mail(part.headers) {
       bytes = part.decoded_body_strict() catch _ { continue }
       (forwarded, _) = mime.parse(bytes, limits)
-      found.add(forwarded_files(forwarded, is_part_cut_off, subject, page_count, depth + 1))
+      found.add(forwarded_files(forwarded, is_part_cut_off, subject, ruling, page_count, depth + 1))
     } else {
       placement = placement_of(part.headers, shown)
-      if may_be_page(part.headers, placement) {
+      if may_be_page(part.headers, placement) and not ruling.is_dropped(part.headers) {
         found.files.push(decode(part, placement, is_part_cut_off))
       }
     }
@@ -139,6 +149,7 @@ fn forwarded_files(
   forward: mime.Part,
   is_cut_off: Bool,
   subject: Str,
+  ruling: Ruling,
   page_count: PageCount,
   depth: Int,
 ) -> Found {
@@ -147,38 +158,59 @@ fn forwarded_files(
   if depth > limits.max_depth { return Found {} }
   its_subject = forward.headers.get_text("subject") else ""
   if subjects.spans(its_subject).is_empty() {
-    return page_files(forward, is_cut_off, subject, page_count, depth)
+    return page_files(forward, is_cut_off, subject, ruling, page_count, depth)
   }
 
   if subjects.parse(its_subject, page_count) != subjects.parse(subject, page_count) {
     return Found {}
   }
 
-  found = page_files(forward, is_cut_off, its_subject, page_count, depth)
+  found = page_files(forward, is_cut_off, its_subject, ruling, page_count, depth)
   order = matching.reorder(found.files.map(((file, _)) => file), its_subject, subject, page_count)
   Found { files: order.map(index => found.files[index]), is_cut_off: found.is_cut_off }
 }
 
 // Whether any of a message's forwards has an attached file that may be a page, whatever its subject
 // and however damaged it is.
-fn has_forwarded_attachment(message: mime.Part, depth: Int) -> Bool {
+fn has_forwarded_attachment(message: mime.Part, ruling: Ruling, depth: Int) -> Bool {
   message.attachments().any(part => {
-    if part.parts is [forward] { return has_attachment(forward, depth + 1) }
+    if part.parts is [forward] { return has_attachment(forward, ruling, depth + 1) }
     if not is_mail(part.headers) { return false }
     bytes = part.decoded_body_lossy()
-    has_attachment(mime.parse(bytes, limits).0, depth + 1)
+    has_attachment(mime.parse(bytes, limits).0, ruling, depth + 1)
   })
 }
 
 // A forward that's too deep to open may hold anything.
-fn has_attachment(forward: mime.Part, depth: Int) -> Bool {
-  if depth > limits.max_depth or has_forwarded_attachment(forward, depth) { return true }
+fn has_attachment(forward: mime.Part, ruling: Ruling, depth: Int) -> Bool {
+  if depth > limits.max_depth or has_forwarded_attachment(forward, ruling, depth) { return true }
   shown = shown_ids(forward)
   forward.attachments().any(part => {
     not is_mail(part.headers)
       and placement_of(part.headers, shown) is :attached
       and may_be_page(part.headers, :attached)
+      and not ruling.is_dropped(part.headers)
   })
+}
+
+// Returns the name of each file that's dropped and might otherwise be a page. It looks in every
+// forward, whatever its subject and however damaged it is.
+fn dropped_names(message: mime.Part, ruling: Ruling, depth: Int) -> List<Text> {
+  if depth > limits.max_depth { return [] }
+  shown = shown_ids(message)
+  var names = List<Text>()
+  for part in message.attachments() {
+    if part.parts is [forward] {
+      names.append(dropped_names(forward, ruling, depth + 1))
+    } else if is_mail(part.headers) {
+      bytes = part.decoded_body_lossy()
+      names.append(dropped_names(mime.parse(bytes, limits).0, ruling, depth + 1))
+    } else if ruling.is_dropped(part.headers) and part.headers.file_name() is some(name) {
+      if may_be_page(part.headers, placement_of(part.headers, shown)) { names.push(name) }
+    }
+  }
+
+  names
 }
 
 // Returns where each multipart ends, apart from those in a forwarded message.

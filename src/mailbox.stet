@@ -14,10 +14,11 @@ pub type Mailbox {
   places: List<(Size, Size)>,           // where each of `messages` starts and ends in the file
   file: io.File,
   pub readonly page_count: PageCount,
+  pub readonly decided: Decisions,
 }
   claim every message in @messages { mail.is_sound(message, @page_count) }
 
-pub fn open(path: Path, page_count: PageCount, decided: Decisions = Decisions()) -> Mailbox {
+pub fn open(path: Path, page_count: PageCount, take decided: Decisions = Decisions()) -> Mailbox {
   claim if succeeds { result.page_count == page_count }
 
   // It reads to the end of the mailbox, and leaves out no message but the skipped ones.
@@ -32,7 +33,7 @@ pub fn open(path: Path, page_count: PageCount, decided: Decisions = Decisions())
   var found = List<Message>(), skipped = List<Message>()
   var places = List<(Size, Size)>(), start: Size = 0
   while reader.next(() => file.next_at(edit at)) is some(raw) {
-    message = mail.read(raw, page_count).message
+    message = mail.read(raw, page_count, decided).message
     if decided.skips(message) {
       skipped.push(message)
     } else {
@@ -43,14 +44,14 @@ pub fn open(path: Path, page_count: PageCount, decided: Decisions = Decisions())
     start = reader.offset()
   }
 
-  Mailbox { messages: found, skipped, places, file, page_count }
+  Mailbox { messages: found, skipped, places, file, page_count, decided }
 }
 
 // Returns the bytes of each of a message's files. Fails if it's no longer the same message.
 pub fn Mailbox.contents(self, index: Size) -> List<List<u8>> {
   claim if succeeds { mail.are_contents(@messages[index].files, result) }
   claim if succeeds {
-    any mail.read(_, _) returned again {
+    any mail.read(_, _, _) returned again {
       again.message == @messages[index] and again.contents == result
     }
   }
@@ -59,7 +60,7 @@ pub fn Mailbox.contents(self, index: Size) -> List<List<u8>> {
   bytes = @file.read_exact(start, end - start) else fail @file.error(:changed)
   parsed = mbox.parse(bytes) catch _ { fail @file.error(:changed) }
   [raw] = parsed else fail @file.error(:changed)
-  again = mail.read(raw, @page_count)
+  again = mail.read(raw, @page_count, @decided)
   if again.message != @messages[index] { fail @file.error(:changed) }
   again.contents
 }

@@ -750,3 +750,100 @@ test "checking a message doesn't hide a later one's line about the same page" wi
     "Check page 1: {label(3, "Re: p1")} has no page files.",
   ])
 }
+
+// Returns inline images that hold their own names.
+fn images(names: [Str]) -> List<Text> { names.map(name => pasted_as(name, name)) }
+
+test "a drop takes a file out of its own message, whose others are matched afresh" with scenarios {
+  entries = [
+    entry(1, "pages 1-2", images(["image001.png", "image002.png", "image003.png"])),
+    art(2, "p3", ["p3 in pencil.tif", "p3 inked.tif"]),
+    entry(3, "p4", images(["image003.png"])),
+  ]
+
+  decided: List<Text> = [
+    "drop image003.png in {label(1, "pages 1-2")}",
+    "drop p3 in pencil.tif in {label(2, "p3")}",
+  ]
+
+  expect_decided(entries, decided, 4, 0, [
+    "page-01.png  inline image001.png in {label(1, "pages 1-2")} [matched by order]",
+    "page-02.png  inline image002.png in {label(1, "pages 1-2")} [matched by order]",
+    "page-03.tif  attached p3 inked.tif in {label(2, "p3")}",
+    "page-04.png  inline image003.png in {label(3, "p4")}",
+    "Wrote 4 of 4 pages.",
+  ])
+}
+
+test "a near miss matches nothing, and changes nothing" with scenarios {
+  entries = [art(1, "p1", ["NJ_01.tif"]), art(2, "Re: p1", []), art(3, "Re: p1", [])]
+  decided: List<Text> = [
+    "# Nightjar 4",
+    "skip {label(4, "Re: p1")}",
+    "checked {label(2, "Re: p1")}",
+    "",
+    "drop nj_01.tif in {label(1, "p1")}",
+    "skip from example.com",
+  ]
+
+  expect_decided(entries, decided, 1, 1, [
+    "page-01.tif  attached NJ_01.tif in {label(1, "p1")}",
+    "Wrote 1 of 1 page.",
+    "Hid 1 Check line.",
+    "Check page 1: {label(3, "Re: p1")} has no page files.",
+    "Check: line 2 of the decisions matches nothing.",
+    "Check: line 5 of the decisions matches nothing.",
+    "Check: line 6 of the decisions matches nothing.",
+  ])
+}
+
+test "a drop's name and its subject may each have the word in, and quotes" with scenarios {
+  (sent, name) = each(
+    (`typo in \"boom\" (2).tif`, `typo in "boom" (2).tif`),
+    ("\u{200e}b.tif", each("\u{200e}b.tif", "\u{fffd}b.tif")),
+  )
+
+  subject = each("p1", `p1 typo in "boom" (again)`)
+  decided: List<Text> = [
+    "drop {name} in {label(1, subject)}",
+    "drop {name}x in {label(1, subject)}",
+  ]
+  expect_decided([art(1, subject, [sent, "a.tif", sent])], decided, 1, 1, [
+    "page-01.tif  attached a.tif in {label(1, subject)}",
+    "Wrote 1 of 1 page.",
+    "Check: line 2 of the decisions matches nothing.",
+  ])
+}
+
+test "a drop only matches a file that may be a page, even in a skipped message" with scenarios {
+  other_pages = samples.multipart("Subject: p2", images(["b.png"]), "inner")
+  parts = [
+    attached("a.tif", ""),
+    attached("logo.png", "logo"),
+    attached("notes.txt", "notes"),
+    attached("c.eml", other_pages, "message/rfc822"),
+    pasted("nameless"),
+  ]
+
+  names: List<Str> = ["a.tif", "b.png", "logo.png", "notes.txt", "c.eml", "file"]
+  decided = names.map(name => "drop {name} in {label(1, "p1")}") + ["skip {label(1, "p1")}"]
+  expect_decided([entry(1, "p1", parts), art(1, "p1", [])], decided, 1, 1, [
+    "Wrote 0 of 1 page.",
+    "Never received: 1",
+    "Skipped 2 messages.",
+    "Check: line 3 of the decisions matches nothing.",
+    "Check: line 4 of the decisions matches nothing.",
+    "Check: line 5 of the decisions matches nothing.",
+    "Check: line 6 of the decisions matches nothing.",
+  ])
+}
+
+test "a file is dropped from a forward before the others are put in order" with scenarios {
+  batch = samples.forwarded("Subject: pp. 2, 1", images(["a.png", "banner.png", "b.png"]))
+  source = label(1, "Fwd: pp. 1, 2")
+  expect_decided([entry(1, "Fwd: pp. 1, 2", [batch])], ["drop banner.png in {source}"], 2, 0, [
+    "page-01.png  inline b.png in {source} [matched by order]",
+    "page-02.png  inline a.png in {source} [matched by order]",
+    "Wrote 2 of 2 pages.",
+  ])
+}

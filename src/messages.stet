@@ -35,6 +35,8 @@ pub data Message {
   date: Moment?,
   pages: List<Int>,  // the pages that the subject names
   files: List<File>,
+  // the names of the files that a decision took out, here or in any forward
+  dropped: List<Text> = [],
   forwards_attachment: Bool = false,  // in any forward, but only looked for if `pages` is empty
   is_cut_off: Bool = false,           // it was, or a forward whose files count as its own was
 }
