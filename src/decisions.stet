@@ -2,16 +2,19 @@
 import printf
 import unicode
 import ./messages { Message }
+import ./pages { PageCount, Span }
 
 pub type Target =
   | message(Text)  // as the report prints it
   | sender(Text)   // an address, with its case folded
 
-pub type Action = skip | drop(Text) | checked
+pub type Action = skip | drop(Text) | pages(List<Span>) | checked
 pub data Decision { line: Int, target: Target, action: Action }
 
 pub table Problem | text: LogLine {
   no_form         | "isn't a skip, skip from, drop, pages or checked line"
+  outside_issue   | "has a page that's outside the issue"
+  second_list     | "is a second pages line for its message"
 }
 
 pub data BadLine { line: Int, problem: Problem }
@@ -40,6 +43,14 @@ pub fn Decisions.skips(self, message: Message) -> Bool {
 // Returns the names of the message's files that aren't pages.
 pub fn Decisions.drops(self, message: Message) -> List<Text> {
   @about(message).filter_map(decision => if decision.action is :drop(name) { name } else { none })
+}
+
+pub fn Decisions.pages_of(self, message: Message) -> List<Span>? {
+  for decision in @about(message) {
+    if decision.action is :pages(spans) { return spans }
+  }
+
+  none
 }
 
 // A file may be named as it was sent, or as the report prints it.
@@ -76,15 +87,25 @@ fn has_effect(action: Action, message: Message) -> Bool {
 }
 
 // Fails at the first line that's wrong.
-pub fn parse(text: Str) -> Decisions {
-  var all = List<Decision>()
+pub fn parse(text: Str, page_count: PageCount) -> Decisions {
+  var all = List<Decision>(), given_pages = Set<Target>()
   for index, written in text.lines() {
     line = index + 1
     words = unicode.trim(written)
     if words.is_empty() or words.starts_with("#") { continue }
     readings = parse_line(words)
     if readings.is_empty() { fail BadLine { line, problem: :no_form } }
-    for (target, action) in take readings { all.push(Decision { line, target, action }) }
+    for (target, action) in take readings {
+      if action is :pages(spans) {
+        if spans.any(span => span.first < 1 or span.last > page_count) {
+          fail BadLine { line, problem: :outside_issue }
+        }
+
+        if not given_pages.add(target) { fail BadLine { line, problem: :second_list } }
+      }
+
+      all.push(Decision { line, target, action })
+    }
   }
 
   Decisions.new(all)
@@ -97,6 +118,7 @@ fn parse_line(words: Str) -> List<(Target, Action)> {
   match verb {
     "skip" => reading(rest, :skip)
     "drop" => parse_drop(rest)
+    "pages" | "page" => parse_pages(rest)
     "checked" => reading(rest, :checked)
     else => []
   }
@@ -112,6 +134,22 @@ fn parse_drop(text: Str) -> List<(Target, Action)> {
   }
 
   readings
+}
+
+fn parse_pages(text: Str) -> List<(Target, Action)> {
+  (list, some(message)) = text.cut_text(": ") else return []
+  var spans = List<Span>()
+  for item in list.split(',') { spans.push(parse_span(item) else return []) }
+  reading(message, :pages(spans))
+}
+
+// Reads "4" or "4-7".
+fn parse_span(item: Str) -> Span? {
+  (start, end) = item.cut('-')
+  first = try start.trim().parse_digits(10)
+  digits = end else return Span.single(first)
+  last = try digits.trim().parse_digits(10)
+  if first < last { Span { first, last } } else { none }
 }
 
 // Returns nothing if the message isn't in the form that the report prints.

@@ -2,11 +2,11 @@ const label = `"Re: p1" (Ann <ann@example.com>, 2027-01-01 02:00 UTC)`
 
 test "blank lines, comments, outer spaces, CR LF and a byte order mark are ignored" {
   text = "{each("", "\u{feff}")}# skip this\n\n \t\n  # and this\n \tskip {label} {each("", "\n")}"
-  expect parse(text.replace("\n", each("\n", "\r\n"))).all
+  expect parse(text.replace("\n", each("\n", "\r\n")), 22).all
     == [Decision { line: 5, target: :message(label), action: :skip }]
 }
 
-expect parse(each("", "\u{feff}", "\n")).all == []
+expect parse(each("", "\u{feff}", "\n"), 22).all == []
 
 test "the first line that has none of the forms is refused" {
   words = each(
@@ -17,6 +17,9 @@ test "the first line that has none of the forms is refused" {
     "skip ann@example.com",
     "Skip {label}",
     "skip Re: p1",
+    "pages 4 {label}",
+    "pages 4: p1",
+    "pages {each("", "4,", "4 5", "7-4", "4-4", "4-", "-4", "+4", "1-2-3", "4 to 7", "p4")}: {label}",
     "drop {label}",
     "drop in {label}",
     "drop  in {label}",
@@ -26,8 +29,34 @@ test "the first line that has none of the forms is refused" {
     "skip {label} has no page files.",
   )
 
-  expect parse("# Issue 4\nskip {label}\n{words}\nnonsense") fails BadLine {
+  expect parse("# Issue 4\nskip {label}\n{words}\nnonsense", 22) fails BadLine {
     line: 3,
     problem: :no_form,
+  }
+}
+
+test "a list keeps its order" {
+  (list, expected): (Str, List<Span>) = each(
+    ("5, 4", [Span.single(5), Span.single(4)]),
+    ("1-3, 9", [Span { first: 1, last: 3 }, Span.single(9)]),
+    ("22,01 - 2", [Span.single(22), Span { first: 1, last: 2 }]),
+  )
+
+  source = `"Re: p1" (Ann, no date)`
+  expect parse("{each("page", "pages")} {list}: {source}", 22).all
+    == [Decision { line: 1, target: :message(source), action: :pages(expected) }]
+}
+
+expect parse(
+  "pages {each("0", "23", "0-2", "1, 21-23", "1-9223372036854775807")}: {label}",
+  22,
+) fails BadLine { line: 1, problem: :outside_issue }
+
+test "a message only gets one list" {
+  first = "pages 4: {label}\nchecked {label}\npages 4: {label.replace("02:00", "03:00")}"
+  expect parse(first, 22).all.size == 3
+  expect parse("{first}\npage {each(4, 5)}: {label}\nnonsense", 22) fails BadLine {
+    line: 4,
+    problem: :second_list,
   }
 }

@@ -4,7 +4,6 @@ import ./file_names
 import ./mail
 import ./messages { File, Message }
 import ./pages { PageCount }
-import ./subjects
 
 pub table Reason    | text: Str {
   no_file           | "has no page files"
@@ -57,7 +56,7 @@ spec fn may_hide_art(mailbox: [Message], choice: Choice) -> Bool {
 
 // The message has attached art, but its subject doesn't say what to do with it.
 spec fn has_stray_art(message: Message) -> Bool {
-  subjects.spans(message.subject).is_empty()
+  message.spans().is_empty()
     and (message.forwards_attachment or any file in message.files { file.placement is :attached })
 }
 
@@ -94,7 +93,7 @@ spec fn is_settled(mailbox: [Message], chosen: [Choice], index: Int, page: Int) 
 // No later message's subject names the page, whether or not it has a file for it.
 pub spec fn is_latest(mailbox: [Message], choice: Choice) -> Bool {
   choice.message < mailbox.size and every index, message in mailbox {
-    if pages.covers(subjects.spans(message.subject), choice.page) {
+    if pages.covers(message.spans(), choice.page) {
       choices.is_no_older(mailbox, choice.message, index)
     }
   }
@@ -117,7 +116,7 @@ pub proof fn latest_if_no_doubt(
 
   prove every message in mailbox {
     every page in 1..=page_count {
-      message.pages.has(page) == pages.covers(subjects.spans(message.subject), page)
+      message.pages.has(page) == pages.covers(message.spans(), page)
     }
   }
 }
@@ -152,7 +151,7 @@ pub fn find(mailbox: [Message], chosen: [Choice], page_count: PageCount) -> List
       doubts.push(Doubt { message: index, reason: :no_date })
     }
 
-    spans = subjects.spans(message.subject)
+    spans = message.spans()
     if spans.any(span => span.first < 1 or span.last > page_count) {
       doubts.push(Doubt { message: index, reason: :outside_issue })
     }

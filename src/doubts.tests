@@ -163,7 +163,7 @@ test "a drop reaches a file however it's forwarded, and leaves no doubt" (forwar
   var part = attached("menu.tif", "menu")
   for depth, forward in forwards { part = forward.around(part, depth) }
   for subject in ["see below", "p4", "pp. 4, 5"] {
-    decided = decisions.parse("drop menu.tif in \"{subject}\" (Ann, 2027-01-03 12:00 UTC)")
+    decided = decisions.parse("drop menu.tif in \"{subject}\" (Ann, 2027-01-03 12:00 UTC)", 22)
     message = mail.read(mbox.parse(entry(3, subject, [part]))[0], 22, decided).message
     expect message.files == [] and decided.unmatched_lines([message], []) == []
     expect find([message], [], 22).all(doubt => doubt.reason is :no_file)

@@ -25,15 +25,15 @@ fn Found.add(edit self, take other: Found) {
 }
 
 // What's been decided about a message's files, including those in its forwards.
-data Ruling { drops: List<Text> }
+data Ruling { drops: List<Text>, takes_every_forward: Bool }
 
 fn Ruling.is_dropped(self, headers: mime.Headers) -> Bool {
   @drops.any(name => headers.file_name() is some(sent) and decisions.is_name_of(name, sent))
 }
 
-// A message's pages are its subject's, and its files are matched to them by the rules.
+// A message's pages are the ones that it names, and its files are matched to them by the rules.
 pub spec fn is_sound(message: Message, page_count: PageCount) -> Bool {
-  spans = subjects.spans(message.subject)
+  spans = message.spans()
   (every page: Int {
     message.pages.has(page) == (1 <= page <= page_count and pages.covers(spans, page))
   })
@@ -59,7 +59,10 @@ spec fn are_fresh(files: [(File, List<u8>)]) -> Bool {
 }
 
 pub fn read(raw: mbox.Message, page_count: PageCount, decided: Decisions = Decisions()) -> Mail {
-  claim result.message.pages == subjects.parse(result.message.subject, page_count)
+  claim if result.message.decided_pages is none {
+    result.message.pages == subjects.parse(result.message.subject, page_count)
+  }
+
   claim is_sound(result.message, page_count)
   claim are_contents(result.message.files, result.contents)
 
@@ -74,7 +77,12 @@ pub fn read(raw: mbox.Message, page_count: PageCount, decided: Decisions = Decis
     files: [],
   }
 
-  ruling = Ruling { drops: decided.drops(message) }
+  message.decided_pages = decided.pages_of(message)
+  if message.decided_pages is some(spans) { message.pages = pages.in_issue(spans, page_count) }
+  ruling = Ruling {
+    drops: decided.drops(message),
+    takes_every_forward: message.decided_pages is not none,
+  }
 
   // A mailbox ends each of its messages with a line ending.
   found = page_files(root, not raw.bytes.ends_with("\n"), subject, ruling, page_count, 0)
@@ -84,7 +92,7 @@ pub fn read(raw: mbox.Message, page_count: PageCount, decided: Decisions = Decis
     contents.push(bytes)
   }
 
-  matching.match_files(edit files, subject, page_count)
+  matching.match_files(edit files, message.spans(), page_count)
   message.files = files
   message.is_cut_off = found.is_cut_off
   message.forwards_attachment =
@@ -144,7 +152,7 @@ fn page_files(
 }
 
 // Returns a forward's files in the order that `subject` lists their pages, or none of them if its
-// own subject names other pages.
+// own subject names other pages. If the pages were decided, subjects make no difference.
 fn forwarded_files(
   forward: mime.Part,
   is_cut_off: Bool,
@@ -157,7 +165,7 @@ fn forwarded_files(
 
   if depth > limits.max_depth { return Found {} }
   its_subject = forward.headers.get_text("subject") else ""
-  if subjects.spans(its_subject).is_empty() {
+  if ruling.takes_every_forward or subjects.spans(its_subject).is_empty() {
     return page_files(forward, is_cut_off, subject, ruling, page_count, depth)
   }
 

@@ -9,7 +9,6 @@ import ./mailbox
 import ./matching_rules
 import ./pages { PageCount }
 import ./report
-import ./subjects
 
 // Nothing is ever replaced or removed: files are only created under names that are free.
 claim never uses files except [files.read, io.make_folders, io.lock, io.save_new]
@@ -30,7 +29,7 @@ claim before folder.save_page(_, source, _, _) {
 claim before folder.save_page(_, source, choice, _) {
   1 <= choice.page <= source.page_count
     and choices.is_current(source.messages, choice)
-    and pages.covers(subjects.spans(source.messages[choice.message].subject), choice.page)
+    and pages.covers(source.messages[choice.message].spans(), choice.page)
 }
 
 // It's all of an undamaged file.
@@ -88,7 +87,7 @@ Options is cli.Cli {
 
 fn read_decisions(options: Options) -> Decisions {
   file = options.decisions else return Decisions()
-  decisions.parse(io.read_text(file.path()))
+  decisions.parse(io.read_text(file.path()), options.pages)
 }
 
 // Returns whether the issue is ready to letter.

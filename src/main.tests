@@ -610,11 +610,14 @@ test "decisions that can't be used stop the run before any page is written" with
   (name, complaint) = each(
     ("absent", "no such file"),
     ("latin1", "UTF-8"),
+    ("outside", "latest-pages: line 3 of the decisions has a page that's outside the issue\n"),
     ("wrong", "latest-pages: line 2 of the decisions isn't a skip, "),
   )
 
   with_mailbox(weeks_of_mail(), () => {
     write_file("latin1", [u8('#'), 0xe9])
+    source = label(3, "Lunch?")
+    write_file("outside", "# Nightjar 4\nchecked {source}\npages 10-11: {source}\nforget it\n")
     write_file("wrong", "# Issue 4\nforget it\n")
     outcome = run_command("mail -p 10 -o art --decisions {name}")
     expect outcome.exit_code == 2 and outcome.stdout == "" and outcome.stderr.contains(complaint)
@@ -845,5 +848,86 @@ test "a file is dropped from a forward before the others are put in order" with 
     "page-01.png  inline b.png in {source} [matched by order]",
     "page-02.png  inline a.png in {source} [matched by order]",
     "Wrote 2 of 2 pages.",
+  ])
+}
+
+fn forward_of(subject: Str, names: [Str]) -> Text {
+  samples.forwarded("Subject: {subject}", names.map(name => attached(name, name)))
+}
+
+test "decided pages stand in for a subject's, and a later revision still wins" with scenarios {
+  entries = [
+    art(1, "pages 1-4", ["NJ_01.tif", "NJ_02.tif", "NJ_03.tif", "NJ_04.tif"]),
+    art(2, "Re: pages 1-4", ["fixed.tif"]),
+    entry(3, "see below", [
+      forward_of("p3 rev", ["new_03.tif"]),
+      forward_of("p4 rev", ["new_04.tif"]),
+    ]),
+    art(4, "p4 again", ["newest_04.tif"]),
+  ]
+
+  decided: List<Text> = [
+    "page 2: {label(2, "Re: pages 1-4")}",
+    "pages 3-4: {label(3, "see below")}",
+  ]
+  expect_decided(entries, decided, 4, 0, [
+    "page-01.tif  attached NJ_01.tif in {label(1, "pages 1-4")}",
+    "page-02.tif  attached fixed.tif in {label(2, "Re: pages 1-4")}",
+    "page-03.tif  attached new_03.tif in {label(3, "see below")}",
+    "page-04.tif  attached newest_04.tif in {label(4, "p4 again")}",
+    "Wrote 4 of 4 pages.",
+  ])
+}
+
+test "the rules for order, replies and lone pictures hold of decided pages" with scenarios {
+  entries = [
+    art(1, "pages 1-2", ["second.tif", "first.tif"]),
+    entry(2, "Re: lunch", images(["image001.png", "image002.png"])),
+    art(3, "art", ["art.tif"]),
+  ]
+
+  decided: List<Text> = [
+    "pages 2, 1: {label(1, "pages 1-2")}",
+    "drop image002.png in {label(2, "Re: lunch")}",
+    "page 3: {label(2, "Re: lunch")}",
+    "pages 4-6: {label(3, "art")}",
+  ]
+
+  expect_decided(entries, decided, 6, 1, [
+    "page-01.tif  attached first.tif in {label(1, "pages 1-2")} [matched by order]",
+    "page-02.tif  attached second.tif in {label(1, "pages 1-2")} [matched by order]",
+    "page-03.png  inline image001.png in {label(2, "Re: lunch")}",
+    "Wrote 3 of 6 pages.",
+    "Never received: 4-6",
+    "Check page 3: {label(2, "Re: lunch")} is a reply, so its inline image may be a signature or an old version.",
+    "Check pages 4-6: {label(3, "art")} has files, but none could be matched to the page.",
+  ])
+}
+
+test "a name still outweighs a decided page, and the subject's own pages are gone" with scenarios {
+  source = label(1, "pp. 1, 30")
+  expect_decided([art(1, "pp. 1, 30", ["p1.tif"])], ["page 2: {source}"], 2, 1, [
+    "Wrote 0 of 2 pages.",
+    "Never received: 1-2",
+    "Check page 1: {source} has a file named for the page, but its subject doesn't name it.",
+    "Check page 2: {source} has files, but none could be matched to the page.",
+  ])
+}
+
+test "under decided pages, every forward's files count in the order they come" with scenarios {
+  inner = forward_of(each("pp. 3, 2", "p30", "art"), ["b.tif", "c.tif"])
+  outer = samples.multipart(
+    "Subject: {each("pp. 3, 2, 1", "p9")}",
+    [attached("a.tif", "a.tif"), inner],
+    "fwd",
+  )
+  subject = each("pages 1-3", "see below")
+  source = label(1, subject)
+  entries = [entry(1, subject, [attached("art.eml", outer, "message/rfc822")])]
+  expect_decided(entries, ["pages 1-3: {source}"], 3, 0, [
+    "page-01.tif  attached a.tif in {source} [matched by order]",
+    "page-02.tif  attached b.tif in {source} [matched by order]",
+    "page-03.tif  attached c.tif in {source} [matched by order]",
+    "Wrote 3 of 3 pages.",
   ])
 }

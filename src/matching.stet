@@ -34,16 +34,15 @@ spec fn name_gives(name: Str, page: Int) -> Bool {
     or (file_names.last_number(stem) is some(number) and number.has(page))
 }
 
-// Sets each file's `pages` and `basis`. Attached files and inline images are matched separately,
-// since a message may have a page in both forms.
-pub fn match_files(edit files: List<File>, subject: Str, page_count: PageCount) {
+// Sets each file's `pages` and `basis`, in a message that names `spans`. Attached files and inline
+// images are matched separately, since a message may have a page in both forms.
+pub fn match_files(edit files: List<File>, spans: [Span], page_count: PageCount) {
   proved require every file in files { rules.is_unmatched(file) }
   claim if are_possible(old files) { are_possible(files) }
   claim rules.are_same_files(old files, files)
-  claim rules.are_matched(files, :attached, subjects.spans(subject), page_count)
-  claim rules.are_matched(files, :pasted, subjects.spans(subject), page_count)
+  claim rules.are_matched(files, :attached, spans, page_count)
+  claim rules.are_matched(files, :pasted, spans, page_count)
 
-  spans = subjects.spans(subject)
   match_placement(edit files, :attached, spans, page_count)
   spec attached = files
   match_placement(edit files, :pasted, spans, page_count)
@@ -67,7 +66,7 @@ pub fn reorder(
   if order == as_written(subjects.spans(sent_as), Set(), listed) { return positions }
 
   // A file for a page outside the issue has no place in the new order.
-  match_files(edit files, sent_as, page_count)
+  match_files(edit files, subjects.spans(sent_as), page_count)
   positions
     .filter(index => files[index].basis is :unmatched or not files[index].pages.is_empty())
     .sorted_by(index => {

@@ -11,7 +11,7 @@ fn named_file(name: Str, placement: Placement) -> File {
 fn matched(subject: Str, attached: Str, pasted: Str = "") -> List<List<Int>> {
   var files = attached.words().map(name => named_file(name, :attached))
     + pasted.words().map(name => named_file(name, :pasted))
-  match_files(edit files, subject, 22)
+  match_files(edit files, subjects.spans(subject), 22)
   files.map(file => file.pages)
 }
 

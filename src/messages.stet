@@ -1,6 +1,8 @@
 // What's known about an editor's message, apart from the contents of its files.
 import printf
 import zone
+import ./pages { Span }
+import ./subjects
 
 pub table Placement | label: Str {
   attached          | "attached"
@@ -33,13 +35,17 @@ pub data Message {
   sender: Text = "",
   addresses: List<Text> = [],  // the ones in `sender`, which is nearly always one
   date: Moment?,
-  pages: List<Int>,  // the pages that the subject names
+  decided_pages: List<Span>? = none,  // these stand in for the ones in the subject
+  pages: List<Int>,                   // the pages of the issue that it names
   files: List<File>,
   // the names of the files that a decision took out, here or in any forward
   dropped: List<Text> = [],
   forwards_attachment: Bool = false,  // in any forward, but only looked for if `pages` is empty
   is_cut_off: Bool = false,           // it was, or a forward whose files count as its own was
 }
+
+// The pages and ranges that its subject names, or is taken to name, in order.
+pub fn Message.spans(self) -> List<Span> { @decided_pages else subjects.spans(@subject) }
 
 // How the report prints the message, and so how a decision names it.
 pub fn Message.label(self) -> Text {
