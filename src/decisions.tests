@@ -60,3 +60,35 @@ test "a message only gets one list" {
     problem: :second_list,
   }
 }
+
+type Piece = Int where 0 <= it < 14
+
+test "each line is a decision, a comment or blank, or stops the run" (drawn: List<Piece>) {
+  pieces: List<Str> = [
+    "\nskip ",
+    "from ",
+    "\ndrop ",
+    " in ",
+    "\npages ",
+    "4",
+    "-",
+    ", ",
+    ": ",
+    "\nchecked ",
+    label,
+    "\n",
+    "#",
+    "é",
+  ]
+
+  text = drawn.map(piece => pieces[piece]).join("")
+  lines = text.lines().map(line => line.trim())
+  decided = parse(text, 22) catch bad {
+    expect lines[bad.line - 1] != "" and not lines[bad.line - 1].starts_with("#")
+    _ = parse(lines[..bad.line - 1].join("\n"), 22)
+    return
+  }
+
+  expect decided.unmatched_lines([], []).map(line => lines[line - 1])
+    == lines.filter(line => line != "" and not line.starts_with("#"))
+}

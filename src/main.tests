@@ -263,10 +263,10 @@ fn listed_as_missing(stdout: Str) -> List<Int> {
 }
 
 // Returns the name and contents of each file in the folder that could be this page.
-fn saved_as(page: Int) -> List<(Text, Text)> {
+fn saved_as(page: Int, out: Str = "art") -> List<(Text, Text)> {
   model.Form.all.filter_map(form => {
     name = "page-0{page}.{form.extension}"
-    (name, try read_file("art/{name}"))
+    (name, try read_file("{out}/{name}"))
   })
 }
 
@@ -930,4 +930,76 @@ test "under decided pages, every forward's files count in the order they come" w
     "page-03.tif  attached c.tif in {source} [matched by order]",
     "Wrote 3 of 3 pages.",
   ])
+}
+
+// Runs the tool on drawn mail, with the pages going to `out`.
+fn run_drawn(sent: [model.Sent], decided: [model.Decision], out: Str) -> CommandResult {
+  var text = ""
+  for position, message in sent { text += message.entry(position) }
+  write_file("{out}.mbox", text)
+  write_file("{out}.txt", decided.map(decision => decision.line()).join("\n"))
+  run_command("{out}.mbox -p {model.page_count} -o {out} --decisions {out}.txt")
+}
+
+// Returns the report's lines about the mail, without the subjects, which are in quotes.
+fn lines_about_mail(stdout: Str) -> List<Text> {
+  stdout.lines()
+    .filter(line => not line.starts_with("Skipped") and not line.starts_with("Check: line"))
+    .map(line => line.cut('"').0 + (line.cut_last('"').1 else ""))
+}
+
+test "decided mail gives the pages and the lines that it would if it were sent so" (
+  sent: List<model.Sent>,
+  drawn: List<model.Drawn>,
+) with scenarios {
+  decided = model.decisions_for(sent, drawn.filter(each => each.verdict is not :checked))
+  rewritten = sent.map(message => message.as_decided(decided))
+  with_mailbox([], () => {
+    outcome = run_drawn(sent, decided, "art")
+    expect outcome.stderr == ""
+    expect lines_about_mail(outcome.stdout)
+      == lines_about_mail(run_drawn(rewritten, [], "plain").stdout)
+    for page in 1..=model.page_count {
+      expected = model.current_file(rewritten, page)
+      expect saved_as(page) == if expected is some(file) { [file] } else { [] }
+    }
+  })
+}
+
+test "checked only hides its own message's lines, and every decision is accounted for" (
+  sent: List<model.Sent>,
+  drawn: List<model.Drawn>,
+) with scenarios {
+  decided = model.decisions_for(sent, drawn)
+  checked = decided.filter(decision => decision.effect is :checked).map(decision => decision.label)
+  with_mailbox([], () => {
+    unchecked = decided.filter(decision => decision.effect is not :checked)
+    before = run_drawn(sent, unchecked, "plain").stdout.lines().map(line => copy line)
+    doubts =
+      before.filter(line => line.starts_with("Check") and not line.starts_with("Check: line"))
+    shown = doubts.filter(line => not checked.any(source => line.contains(source)))
+
+    var lines =
+      before.filter(line => not line.starts_with("Check") and not line.starts_with("Skipped"))
+    skipped = sent.count(message => message.is_skipped(decided))
+    hidden = doubts.size - shown.size
+    if skipped > 0 {
+      lines.push("Skipped {skipped} message{if skipped > 1 { "s" } else { "" }}.")
+    }
+
+    if hidden > 0 {
+      lines.push("Hid {hidden} Check line{if hidden > 1 { "s" } else { "" }}.")
+    }
+
+    lines.extend(shown)
+    for index, decision in decided {
+      if sent.any(message => decision.fits(message)) { continue }
+      lines.push("Check: line {index + 1} of the decisions matches nothing.")
+    }
+
+    is_ready = not lines.any(line => line.starts_with("Check") or line.starts_with("Never"))
+    expect run_drawn(sent, decided, "art")
+      == CommandResult { exit_code: if is_ready { 0 } else { 1 }, stdout: lines.join("\n") + "\n" }
+    for page in 1..=model.page_count { expect saved_as(page) == saved_as(page, "plain") }
+  })
 }

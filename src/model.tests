@@ -43,7 +43,7 @@ pub table Form | extension: Str {
 pub type Damage = empty | garbled
 pub data SentFile { name: Name, form: Form, damage: Damage? = none }
 
-fn SentFile.part(self, contents: Str) -> Text {
+fn SentFile.file_name(self) -> Text {
   stem: Text = match @name {
     :plain => "art"
     :counter(number) => "art_v{number}"
@@ -55,7 +55,11 @@ fn SentFile.part(self, contents: Str) -> Text {
     :icon(number) => "Icon_0{number}"
   }
 
-  name = "{stem}.{@form.extension}"
+  "{stem}.{@form.extension}"
+}
+
+fn SentFile.part(self, contents: Str) -> Text {
+  name = @file_name()
   body = if @damage == :empty { "" } else { contents }
   part = match @form {
     :tiff => samples.attached(name, body)
@@ -94,15 +98,24 @@ pub data Sent {
   hours: Hours = 0,
   dating: Dating = :utc,
   is_forward: Bool = false,
+  is_mine: Bool = false,
 } where items.size <= 3 and files.size <= 4
 
 // The contents of a file say which it is.
 fn art(message: Int, file: Int) -> Text { "message {message}, file {file}" }
 
+fn Sent.subject(self) -> Text {
+  list = @items.map(item => item.text(@wording.link)).join(@wording.separator)
+  "{@wording.before}{list}{@wording.after}"
+}
+
+fn Sent.sender(self) -> Text {
+  if @is_mine { "Me <Me@Example.com>" } else { "home@example.com" }
+}
+
 // Returns the mailbox's entry for the message that's at this position.
 pub fn Sent.entry(self, position: Int) -> Text {
-  list = @items.map(item => item.text(@wording.link)).join(@wording.separator)
-  subject = "Subject: {@wording.before}{list}{@wording.after}"
+  subject = "Subject: {@subject()}"
   var parts = List<Text>()
   for index, file in @files { parts.push(file.part(art(position, index))) }
   if @is_forward { parts = [samples.forwarded(subject, parts)] }
@@ -114,7 +127,8 @@ pub fn Sent.entry(self, position: Int) -> Text {
     else => " Sun Jan 31 00:00:00 2027"
   }
 
-  "From ann@example.com{received}\n{samples.multipart("{@date_header()}\n{subject}", parts)}\n"
+  headers = "From: {@sender()}\n{@date_header()}\n{subject}"
+  "From ann@example.com{received}\n{samples.multipart(headers, parts)}\n"
 }
 
 fn Sent.local_time(self, offset: Int) -> (Int, Text) {
@@ -229,4 +243,86 @@ pub fn current_file(mailbox: [Sent], page: Int) -> (Text, Text)? {
   }
 
   current
+}
+
+// How the report prints the message.
+pub fn Sent.label(self) -> Text {
+  (day, time) = @local_time(0)
+  date: Text = if @dating is :undated { "no date" } else { "2027-01-{day.zero_pad(2)} {time} UTC" }
+  "\"{@subject().trim_end()}\" ({@sender()}, {date})"
+}
+
+pub type FirstPage = Int where 1 <= it <= page_count
+pub data Listed { first: FirstPage, length: Length }
+
+// The item stops at the issue's end, since a list that goes past it is refused.
+fn Listed.item(self) -> Item {
+  Item { first: @first, length: min(@length, page_count - @first + 1) }
+}
+
+pub type Verdict = skip | skip_mine | drop(u8) | pages(Listed, Listed?) | checked
+
+// `about` picks one of the mailbox's messages, or one that isn't there.
+pub data Drawn { about: u8, verdict: Verdict }
+
+pub type Effect = skip | skip_mine | drop(Text) | pages(List<Item>) | checked
+pub data Decision { label: Text, effect: Effect }
+
+// Leaves out a second list for a message, which is refused.
+pub fn decisions_for(mailbox: [Sent], drawn: [Drawn]) -> List<Decision> {
+  absent = Sent { items: [], files: [], wording: :revised }
+  var decided = List<Decision>(), given_pages = Set<Text>()
+  for choice in drawn {
+    message = mailbox.get(Int(choice.about) % (mailbox.size + 1)) else absent
+    names = message.files.map(file => file.file_name()) + ["art.tif"]
+    effect: Effect = match choice.verdict {
+      :skip => :skip
+      :skip_mine => :skip_mine
+      :drop(file) => :drop(names[Int(file) % names.size])
+      :pages(first, none) => :pages([first.item()])
+      :pages(first, some(second)) => :pages([first.item(), second.item()])
+      :checked => :checked
+    }
+
+    if effect is :pages(_) and not given_pages.add(message.label()) { continue }
+    decided.push(Decision { label: message.label(), effect })
+  }
+
+  decided
+}
+
+pub fn Decision.line(self) -> Text {
+  match @effect {
+    :skip => "skip {@label}"
+    :skip_mine => "skip from me@example.com"
+    :drop(name) => "drop {name} in {@label}"
+    :pages(items) => "pages {items.map(item => item.text("-")).join(", ")}: {@label}"
+    :checked => "checked {@label}"
+  }
+}
+
+pub fn Decision.fits(self, message: Sent) -> Bool {
+  if @effect is :skip_mine { return message.is_mine }
+  if @label != message.label() { return false }
+  :drop(name) = @effect else return true
+  message.files.any(file => file.file_name() == name and file.may_be_page())
+}
+
+pub fn Sent.is_skipped(self, decided: [Decision]) -> Bool {
+  decided.any(decision => decision.effect is :skip | :skip_mine and decision.fits(self))
+}
+
+// Returns what would have been sent if no decision were needed. A file's contents give its
+// position, so a skipped message is left with nothing in it, and a dropped file becomes a script.
+pub fn Sent.as_decided(self, decided: [Decision]) -> Sent {
+  if @is_skipped(decided) { return Sent { items: [], files: [] } }
+  var items = copy @items, files = copy @files
+  for decision in decided.filter(each => each.fits(self)) {
+    if decision.effect is :pages(listed) { items = listed }
+    for edit file in files {
+      if decision.effect == :drop(file.file_name()) { file.form = :script }
+    }
+  }
+
+  Sent { ..self, items, files }
 }
