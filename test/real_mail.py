@@ -28,12 +28,15 @@ def message(subject, hours, attached=(), pasted=()):
     return mail
 
 
-def run(name, messages, page_count):
+def run(name, messages, page_count, decisions=None):
     box = mailbox.mbox(f"{name}.mbox")
     for mail in messages:
         box.add(mail)
     box.close()
     command = [os.environ["PROGRAM"], f"{name}.mbox", "--pages", str(page_count), "--out", name]
+    if decisions is not None:
+        Path(f"{name}.txt").write_text("\n".join(decisions), encoding="utf-8-sig", newline="\r\n")
+        command += ["--decisions", f"{name}.txt"]
     done = subprocess.run(command, capture_output=True, text=True)
     assert done.stderr == "", done.stderr
     return done, {path.name: path.read_bytes() for path in Path(name).iterdir()}
@@ -64,3 +67,29 @@ done, files = run("large", (
 ), 200)
 assert files == expected
 assert done.returncode == 0 and done.stdout.endswith("Wrote 200 of 200 pages.\n"), done.stdout
+
+# A wrong line stops the run before the folder is made.
+Path("wrong.txt").write_text("# Issue 4\nforget it\n")
+done = subprocess.run(
+    [os.environ["PROGRAM"], "small.mbox", "-p", "10", "-o", "wrong", "--decisions", "wrong.txt"],
+    capture_output=True, text=True)
+assert done.returncode == 2 and done.stdout == "" and "line 2 " in done.stderr, done
+assert not Path("wrong").exists()
+
+# 1,000 Check lines, each settled by decisions that are pasted from the report.
+vague = [
+    message("new art", hour, attached=[("art.tif", b"%d" % hour), ("réf 2.tif", b"reference")])
+    for hour in range(1000)
+]
+done, files = run("vague", vague, 200)
+sources = [line[line.index('"'):line.rindex(")") + 1] for line in done.stdout.splitlines()[2:]]
+assert files == {} and len(sources) == 1000
+decisions = [f"page {hour % 200 + 1}: {source}" for hour, source in enumerate(sources[:600])]
+decisions += [f"drop réf 2.tif in {source}" for source in sources[:600]]
+decisions += [f"skip {source}" for source in sources[600:700]]
+decisions += [f"checked {source}" for source in sources[700:]]
+rng.shuffle(decisions)
+done, files = run("decided", vague, 200, decisions)
+assert files == {f"page-{hour - 399:03}.tif": b"%d" % hour for hour in range(400, 600)}
+assert done.returncode == 0
+assert done.stdout.endswith("Skipped 100 messages.\nHid 300 Check lines.\n"), done.stdout
