@@ -20,12 +20,10 @@ pub fn text(
   lines.push("Wrote {plan.chosen.size} of {page_count.with_noun("page", "pages")}.")
   if not plan.missing.is_empty() { lines.push("Never received: {span_list(plan.missing)}") }
   if overruled.skipped > 0 {
-    lines.push("Skipped {overruled.skipped.with_noun("message", "messages")}.")
+    lines.push("Skipped {counted(overruled.skipped, "message")}.")
   }
 
-  if overruled.hidden > 0 {
-    lines.push("Hid {overruled.hidden.with_noun("Check line", "Check lines")}.")
-  }
+  if overruled.hidden > 0 { lines.push("Hid {counted(overruled.hidden, "Check line")}.") }
 
   for doubt in to_check { lines.push(doubt_line(mailbox, doubt)) }
   for line in overruled.unmatched_lines {
@@ -35,6 +33,12 @@ pub fn text(
   // Subjects and names are whatever their senders chose, which may include terminal escapes.
   lines.map(line => printf.replace_control_chars(line) + "\n").join("")
 }
+
+fn counted(count: Size, noun: Str) -> Text {
+  if count == 1 { "1 {noun}" } else { "{count} {noun}s" }
+}
+
+expect counted(1000, "message") == "1000 messages"
 
 fn source_line(mailbox: [Message], choice: Choice, page_count: PageCount) -> Text {
   message = mailbox[choice.message]
