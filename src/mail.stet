@@ -71,7 +71,11 @@ pub fn read(raw: mbox.Message, page_count: PageCount, decided: Decisions = Decis
   var message = Message {
     subject,
     sender: root.headers.get_text("from") else raw.sender,
-    addresses: from_addresses(root.headers) else [raw.sender],
+    addresses: if decided.all.is_empty() {
+      []
+    } else {
+      from_addresses(root.headers) else [raw.sender]
+    },
     date: sent_at(root.headers) else raw.received_at,
     pages: subjects.parse(subject, page_count),
     files: [],

@@ -33,7 +33,7 @@ pub data File {
 pub data Message {
   subject: Text = "",
   sender: Text = "",
-  addresses: List<Text> = [],  // the ones in `sender`, which is nearly always one
+  addresses: List<Text> = [],  // those in `sender`, but only read if there are decisions
   date: Moment?,
   decided_pages: List<Span>? = none,  // these stand in for the ones in the subject
   pages: List<Int>,                   // the pages of the issue that it names
