@@ -1,6 +1,7 @@
 // Reads the letterer's file of decisions, and finds the ones that are about a message.
 import printf
 import unicode
+import ./decision_rules as rules
 import ./messages { Message }
 import ./pages { PageCount, Span }
 
@@ -20,12 +21,25 @@ pub table Problem | text: LogLine {
 pub data BadLine { line: Int, problem: Problem }
 
 pub type Decisions { pub readonly all: List<Decision>, by_target: Map<Target, List<Decision>> }
+  claim every decision in @all {
+    @by_target.get(decision.target) is some(group) and group.has(decision)
+  }
+  claim every target, group in @by_target {
+    every decision in group { decision.target == target and @all.has(decision) }
+  }
 
 pub fn Decisions.new(take all: List<Decision> = []) -> Decisions {
+  claim result.all == old all
+
   Decisions { by_target: all.group_by(decision => decision.target), all }
 }
 
-pub fn Decisions.about(self, message: Message) -> List<Decision> {
+fn Decisions.about(self, message: Message) -> List<Decision> {
+  claim every decision in result { @all.has(decision) and rules.names(decision, message) }
+  claim every decision in @all {
+    if rules.names(decision, message) { result.has(decision) }
+  }
+
   if @all.is_empty() { return [] }
   targets(message).flat_map(target => @by_target.get(target) else [])
 }
@@ -37,6 +51,8 @@ fn targets(message: Message) -> List<Target> {
 fn sender(address: Str) -> Target { :sender(unicode.fold_simple(address)) }
 
 pub fn Decisions.skips(self, message: Message) -> Bool {
+  claim result == rules.is_skipped(@all, message)
+
   @about(message).any(decision => decision.action is :skip)
 }
 
@@ -46,6 +62,8 @@ pub fn Decisions.drops(self, message: Message) -> List<Text> {
 }
 
 pub fn Decisions.pages_of(self, message: Message) -> List<Span>? {
+  claim rules.has_its_pages(@all, Message { ..message, decided_pages: result })
+
   for decision in @about(message) {
     if decision.action is :pages(spans) { return spans }
   }
@@ -59,6 +77,8 @@ pub fn is_name_of(name: Str, file_name: Str) -> Bool {
 }
 
 pub fn Decisions.has_checked(self, message: Message) -> Bool {
+  claim result == rules.is_checked(@all, message)
+
   @about(message).any(decision => decision.action is :checked)
 }
 
@@ -68,15 +88,35 @@ pub fn Decisions.without_checked(self) -> Decisions {
 
 // Returns the lines of the file that fit none of these messages, in order.
 pub fn Decisions.unmatched_lines(self, kept: [Message], skipped: [Message]) -> List<Int> {
-  var matched = Set<Int>()
-  for message in kept { matched.extend(@lines_that_fit(message)) }
-  for message in skipped { matched.extend(@lines_that_fit(message)) }
+  claim rules.are_unmatched(result, @all, kept, skipped)
+
+  matched = @matched_lines(kept).union(@matched_lines(skipped))
   var lines = @all.map(decision => decision.line).filter(line => not matched.has(line))
   lines.dedup()
   lines
 }
 
+fn Decisions.matched_lines(self, mailbox: [Message]) -> Set<Int> {
+  claim every line: Int { result.has(line) == rules.is_matched(@all, line, mailbox) }
+
+  var matched = Set<Int>()
+  for at, message in mailbox {
+    invariant every line: Int {
+      matched.has(line) == rules.is_matched(@all, line, mailbox[..at])
+    }
+
+    matched.extend(@lines_that_fit(message))
+  }
+
+  matched
+}
+
 fn Decisions.lines_that_fit(self, message: Message) -> List<Int> {
+  claim every line: Int {
+    result.has(line)
+      == any decision in @all { decision.line == line and rules.fits(decision, message) }
+  }
+
   @about(message).filter(decision => has_effect(decision.action, message)).map(each => each.line)
 }
 
@@ -88,14 +128,26 @@ fn has_effect(action: Action, message: Message) -> Bool {
 
 // Fails at the first line that's wrong.
 pub fn parse(text: Str, page_count: PageCount) -> Decisions {
+  claim if succeeds { rules.has_every_line(result.all, text.lines()) }
+  claim if succeeds { rules.are_lists_usable(result.all, page_count) }
+
   var all = List<Decision>(), given_pages = Set<Target>()
-  for index, written in text.lines() {
+  lines = text.lines()
+  for index, written in lines {
+    invariant rules.has_every_line(all, lines[..index]) and rules.are_lists_usable(all, page_count)
+    invariant every done in all { done.action is not :pages(_) or given_pages.has(done.target) }
+
     line = index + 1
     words = unicode.trim(written)
     if words.is_empty() or words.starts_with("#") { continue }
     readings = parse_line(words)
     if readings.is_empty() { fail BadLine { line, problem: :no_form } }
-    for (target, action) in take readings {
+    for at, (target, action) in readings {
+      invariant rules.has_every_line(all, lines[..index])
+        and rules.are_lists_usable(all, page_count)
+      invariant every done in all { done.action is not :pages(_) or given_pages.has(done.target) }
+      invariant at == 0 or any done in all { done.line == line }
+
       if action is :pages(spans) {
         if spans.any(span => span.first < 1 or span.last > page_count) {
           fail BadLine { line, problem: :outside_issue }
