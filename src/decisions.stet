@@ -83,6 +83,8 @@ pub fn Decisions.has_checked(self, message: Message) -> Bool {
 }
 
 pub fn Decisions.without_checked(self) -> Decisions {
+  claim result.all == @all.filter(decision => decision.action is not :checked)
+
   Decisions.new(@all.filter(decision => decision.action is not :checked))
 }
 

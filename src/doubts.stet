@@ -1,5 +1,7 @@
 // Finds the messages that the letterer should look at before trusting the chosen pages.
 import ./choices { Choice }
+import ./decision_rules
+import ./decisions { Decision, Decisions }
 import ./file_names
 import ./mail
 import ./messages { File, Message }
@@ -90,19 +92,42 @@ spec fn is_settled(mailbox: [Message], chosen: [Choice], index: Int, page: Int) 
   }
 }
 
-// No later message's subject names the page, whether or not it has a file for it.
-pub spec fn is_latest(mailbox: [Message], choice: Choice) -> Bool {
+// No later message's subject names the page, whether or not it has a file for it, unless the
+// letterer has checked that message.
+pub spec fn is_latest(mailbox: [Message], choice: Choice, decided: [Decision]) -> Bool {
   choice.message < mailbox.size and every index, message in mailbox {
     if pages.covers(message.spans(), choice.page) {
       choices.is_no_older(mailbox, choice.message, index)
+        or decision_rules.is_checked(decided, message)
     }
   }
+}
+
+spec fn is_checked(doubt: Doubt, mailbox: [Message], decided: [Decision]) -> Bool {
+  mailbox.get(doubt.message) is some(message) and decision_rules.is_checked(decided, message)
+}
+
+// A doubt is shown exactly if its own message hasn't been checked.
+pub spec fn are_shown(
+  shown: [Doubt],
+  doubts: [Doubt],
+  mailbox: [Message],
+  decided: [Decision],
+) -> Bool {
+  every doubt in doubts { shown.has(doubt) != is_checked(doubt, mailbox, decided) }
+}
+
+pub fn unchecked(doubts: [Doubt], mailbox: [Message], decided: Decisions) -> List<Doubt> {
+  claim are_shown(result, doubts, mailbox, decided.all)
+
+  doubts.filter(doubt => not decided.has_checked(mailbox[doubt.message]))
 }
 
 pub proof fn latest_if_no_doubt(
   mailbox: [Message],
   chosen: [Choice],
   doubts: [Doubt],
+  decided: [Decision],
   page_count: PageCount,
 ) {
   require every message in mailbox { mail.is_sound(message, page_count) }
@@ -111,8 +136,8 @@ pub proof fn latest_if_no_doubt(
     1 <= choice.page <= page_count and choices.is_current(mailbox, choice)
   }
 
-  require doubts.is_empty() and are_complete(doubts, mailbox, chosen)
-  claim every choice in chosen { is_latest(mailbox, choice) }
+  require are_shown([], doubts, mailbox, decided) and are_complete(doubts, mailbox, chosen)
+  claim every choice in chosen { is_latest(mailbox, choice, decided) }
 
   prove every message in mailbox {
     every page in 1..=page_count {

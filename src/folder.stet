@@ -3,6 +3,7 @@ import io
 import ./choices { Choice }
 import ./mailbox { Mailbox }
 import ./matching
+import ./matching_rules
 import ./messages { File }
 import ./pages { PageCount }
 
@@ -28,6 +29,7 @@ pub fn write_pages(folder: Path, source: Mailbox, chosen: [Choice]) {
   }
 
   claim before save_page(_, from, choice, bytes) { is_whole(from, choice, bytes) }
+  claim before save_page(_, from, choice, _) { fits_its_name(from, choice) }
   claim before save_page(_, from, choice, _) { fits_earlier_pages(from, choice) }
   claim every save_page(_, _, choice, _) returned _ { chosen.has(choice) }
   claim if succeeds {
@@ -69,6 +71,7 @@ pub fn write_pages(folder: Path, source: Mailbox, chosen: [Choice]) {
         }
       }
 
+      proof names_are_kept(source, choice)
       save_page(folder, source, choice, contents[choice.file])
     }
   }
@@ -79,6 +82,17 @@ pub spec fn is_whole(source: Mailbox, choice: Choice, bytes: [u8]) -> Bool {
   source.messages.get(choice.message)?.files.get(choice.file) is some(file)
     and not file.is_damaged
     and bytes.size == file.size > 0
+}
+
+pub spec fn fits_its_name(source: Mailbox, choice: Choice) -> Bool {
+  source.messages.get(choice.message)?.files.get(choice.file) is some(file)
+    and (matching_rules.label(file.name).is_empty()
+      or matching_rules.is_named_for(file, choice.page, source.page_count))
+}
+
+proof fn names_are_kept(source: Mailbox, choice: Choice) {
+  require choices.is_current(source.messages, choice)
+  claim fits_its_name(source, choice)
 }
 
 pub spec fn fits_earlier_pages(source: Mailbox, choice: Choice) -> Bool {

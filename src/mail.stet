@@ -2,6 +2,7 @@
 import zone
 import extra/mbox
 import extra/mime
+import ./decision_rules
 import ./decisions { Decisions }
 import ./file_names
 import ./matching
@@ -63,6 +64,7 @@ pub fn read(raw: mbox.Message, page_count: PageCount, decided: Decisions = Decis
     result.message.pages == subjects.parse(result.message.subject, page_count)
   }
 
+  claim decision_rules.has_its_pages(decided.all, result.message)
   claim is_sound(result.message, page_count)
   claim are_contents(result.message.files, result.contents)
 

@@ -3,7 +3,8 @@
 import io
 import system
 import extra/mbox
-import ./decisions { Decisions }
+import ./decision_rules
+import ./decisions { Decision, Decisions }
 import ./mail
 import ./messages { Message }
 import ./pages { PageCount }
@@ -18,13 +19,29 @@ pub type Mailbox {
 }
   claim every message in @messages { mail.is_sound(message, @page_count) }
 
+// Just the messages that a decision skips are set aside, and the others name the decided pages.
+pub spec fn is_as_decided(source: Mailbox, all: [Decision]) -> Bool {
+  (every message in source.skipped { decision_rules.is_skipped(all, message) })
+    and every message in source.messages {
+      not decision_rules.is_skipped(all, message) and decision_rules.has_its_pages(all, message)
+    }
+}
+
 pub fn open(path: Path, page_count: PageCount, take decided: Decisions = Decisions()) -> Mailbox {
-  claim if succeeds { result.page_count == page_count }
+  claim if succeeds {
+    result.page_count == page_count and is_as_decided(result, old decided.all)
+  }
 
   // It reads to the end of the mailbox, and leaves out no message but the skipped ones.
   claim if succeeds { last mbox.Reader.next returned none }
   claim if succeeds {
     result.messages.size + result.skipped.size == mbox.Reader.next.calls.size - 1
+  }
+
+  claim if succeeds {
+    every mail.read(_, _, _) returned each {
+      result.messages.has(each.message) or result.skipped.has(each.message)
+    }
   }
 
   file = io.open(path)
@@ -33,6 +50,8 @@ pub fn open(path: Path, page_count: PageCount, take decided: Decisions = Decisio
   var found = List<Message>(), skipped = List<Message>()
   var places = List<(Size, Size)>(), start: Size = 0
   while reader.next(() => file.next_at(edit at)) is some(raw) {
+    invariant found.size + skipped.size == mbox.Reader.next.calls.size
+
     message = mail.read(raw, page_count, decided).message
     if decided.skips(message) {
       skipped.push(message)

@@ -2,11 +2,11 @@ import cli
 import io
 import extra/mbox
 import ./choices
+import ./decision_rules
 import ./decisions { Decisions }
 import ./doubts
 import ./folder
 import ./mailbox
-import ./matching_rules
 import ./pages { PageCount }
 import ./report
 
@@ -25,7 +25,22 @@ claim before folder.save_page(_, source, _, _) {
   }
 }
 
-// It's in the issue, its message's subject names it, and no later message has a file for it.
+// The mail is read as the letterer decided. The checked lines play no part in that, nor in choosing
+// the files.
+claim before mailbox.open(_, _, given) {
+  any read_decisions(_) returned decided {
+    given.all == decided.all.filter(decision => decision.action is not :checked)
+  }
+}
+
+claim before folder.write_pages(_, source, chosen) {
+  (any mailbox.open(_, _, given) returned _ { mailbox.is_as_decided(source, given.all) })
+    and any choices.plan(messages, _) returned plan {
+      messages == source.messages and plan.chosen == chosen
+    }
+}
+
+// It's in the issue, its message names it, and no later message has a file for it.
 claim before folder.save_page(_, source, choice, _) {
   1 <= choice.page <= source.page_count
     and choices.is_current(source.messages, choice)
@@ -36,11 +51,7 @@ claim before folder.save_page(_, source, choice, _) {
 claim before folder.save_page(_, source, choice, bytes) { folder.is_whole(source, choice, bytes) }
 
 // A file with a name like p11.tif or p11-600.tif is never saved as another page.
-claim before folder.save_page(_, source, choice, _) {
-  source.messages.get(choice.message)?.files.get(choice.file) is some(file)
-    and (matching_rules.label(file.name).is_empty()
-      or matching_rules.is_named_for(file, choice.page, source.page_count))
-}
+claim before folder.save_page(_, source, choice, _) { folder.fits_its_name(source, choice) }
 
 // One picture is only saved as two pages if they're neighbors, or its own name gives them.
 claim before folder.save_page(_, source, choice, _) inside run {
@@ -65,9 +76,26 @@ claim before report.text(_, plan, _, _, page_count) {
 }
 
 // It has every message that may hold a newer version, every one that has attached art and names no
-// page, and every chosen file that may hide the art.
-claim before report.text(messages, plan, to_check, _, _) {
-  doubts.are_complete(to_check, messages, plan.chosen)
+// page, and every chosen file that may hide the art. Only those that were checked are left out.
+claim before report.text(messages, plan, to_check, overruled, _) {
+  any read_decisions(_) returned decided {
+    any doubts.find(_, _, _) returned found {
+      doubts.are_complete(found, messages, plan.chosen)
+        and doubts.are_shown(to_check, found, messages, decided.all)
+        and overruled.hidden == found.size - to_check.size
+    }
+  }
+}
+
+// It has each decision that fits no message, and no other.
+claim before report.text(_, _, _, overruled, _) {
+  any read_decisions(_) returned decided {
+    any mailbox.open(_, _, _) returned source {
+      decision_rules.are_unmatched(
+        overruled.unmatched_lines, decided.all, source.messages, source.skipped,
+      ) and overruled.skipped == source.skipped.size
+    }
+  }
 }
 
 // Writes out the latest version of each comic page in a mailbox, and lists the missing pages.
@@ -86,19 +114,33 @@ Options is cli.Cli {
 }
 
 fn read_decisions(options: Options) -> Decisions {
+  claim if succeeds and options.decisions is not none {
+    any decisions.parse(_, page_count) returned parsed {
+      parsed.all == result.all and page_count == options.pages
+    }
+  }
+
   file = options.decisions else return Decisions()
   decisions.parse(io.read_text(file.path()), options.pages)
 }
 
 // Returns whether the issue is ready to letter.
 fn run(options: Options) -> Bool {
-  // If it is, every page was saved from the very latest message that names it.
+  // If it is, every page was saved from the very latest message that names it, apart from any that
+  // were checked.
   claim if succeeds and result {
-    every page in 1..=options.pages {
-      any folder.save_page(_, source, choice, _) returned _ {
-        choice.page == page and doubts.is_latest(source.messages, choice)
+    any read_decisions(_) returned decided {
+      every page in 1..=options.pages {
+        any folder.save_page(_, source, choice, _) returned _ {
+          choice.page == page and doubts.is_latest(source.messages, choice, decided.all)
+        }
       }
     }
+  }
+
+  // Every decision matched, too.
+  claim if succeeds and result {
+    any report.text(_, _, _, overruled, _) returned _ { overruled.unmatched_lines.is_empty() }
   }
 
   decided = read_decisions(options)
@@ -106,11 +148,11 @@ fn run(options: Options) -> Bool {
   plan = choices.plan(source.messages, options.pages)
   folder.write_pages(options.out.path(), source, plan.chosen)
   found = doubts.find(source.messages, plan.chosen, options.pages)
-  to_check = found.filter(doubt => not decided.has_checked(source.messages[doubt.message]))
+  to_check = doubts.unchecked(found, source.messages, decided)
   prove if to_check.is_empty() {
-    every choice in plan.chosen { doubts.is_latest(source.messages, choice) }
+    every choice in plan.chosen { doubts.is_latest(source.messages, choice, decided.all) }
   } by {
-    doubts.latest_if_no_doubt(source.messages, plan.chosen, to_check, options.pages)
+    doubts.latest_if_no_doubt(source.messages, plan.chosen, found, decided.all, options.pages)
   }
 
   overruled = report.Overruled {
