@@ -18,7 +18,35 @@ A subject in a wording that the tool doesn't know, such as "pages revised: 4-6",
 
 Export one issue's mail at a time, since the tool can't tell one issue's page 4 from another's. Apple Mail exports a folder, so name the file `mbox` that's inside it.
 
-It exits with 0 if every page was written and there's nothing to check, with 1 if a page is missing or there's a `Check` line, and with 2 if it couldn't finish. After a 2, the folder may hold only some of the pages.
+It exits with 0 if every page was written and there's nothing to check, with 1 if a page is missing or a `Check` line is printed, and with 2 if it couldn't finish. After a 2, the folder may hold only some of the pages.
+
+## Overruling it
+Add `--decisions FILE` to give it a text file of your own decisions, which you can keep from one export to the next. Say that you've read Ann's reply above, and it's only a thank-you. Paste it from the report, from its opening quote to its closing bracket, and its `Check` line is settled:
+
+    $ cat decisions.txt
+    # Only a thank-you.
+    checked "Re: p3 rev" (Ann <ann@example.com>, 2027-01-06 12:00 UTC)
+    $ out/latest-pages editors.mbox --pages 6 --out pages-2 --decisions decisions.txt
+    page-01.tif  inline file in "pages 1-2" (Ann <ann@example.com>, 2027-01-02 12:00 UTC) [matched by order]
+    page-02.tif  inline file in "pages 1-2" (Ann <ann@example.com>, 2027-01-02 12:00 UTC) [matched by order]
+    page-03.tif  attached NJ_03.tif in "p3 rev" (Ann <ann@example.com>, 2027-01-05 12:00 UTC)
+    Wrote 3 of 6 pages.
+    Never received: 4-6
+    Hid 1 Check line.
+
+The file has one decision on each line, in any order. Blank lines, lines that start with #, spaces at either end, Windows line endings and a byte order mark are ignored. MESSAGE means every message that the report would print exactly so, and a message may have several decisions.
+
+| Decision | What it does |
+|-|-|
+| `skip MESSAGE` | Treats the message as if it weren't in the mailbox, whatever else you decide about it. |
+| `skip from ADDRESS` | Skips every message with that whole From address, in any case. A forward goes by whoever forwarded it. |
+| `drop NAME in MESSAGE` | Its files of exactly that name aren't pages, including those in its forwards. Its other files are matched afresh. |
+| `pages LIST: MESSAGE` | Takes its subject to name just these pages, in this order, as in `pages 5, 4`, `pages 1-3, 9` or `page 2`. Its forwards' files all count, in the order they come. A reply is still a reply. |
+| `checked MESSAGE` | Its `Check` lines aren't printed, and don't count toward the exit code. No file changes. |
+
+All the rules below hold of the mail as you've decided it. So a later revision still wins, and `p11.tif` never becomes page 12. The report counts the messages that were skipped and the lines that were hidden.
+
+A decision that fits no message, or a drop that fits no file that may be a page, gets a line such as `Check: line 4 of the decisions matches nothing.` The run stops with 2, before it touches the folder, if the file can't be read, a line has none of the five forms, a LIST has a page outside the issue, or a MESSAGE has a second `pages` line.
 
 ## How a page is chosen
 - A subject names pages after `p`, `pg`, `page` or their plurals: "pages 4-7 revised", "p12 rev", "pp. 3, 9", "pgs 4 to 6 & 9".
@@ -38,12 +66,13 @@ NOTES.md has the finer rules.
 Each of these can give you old or wrong art with no `Check` line:
 - Pasted art under a subject with no page can still be passed over.
 - A subject may be read only in part. "pages 4 5 6" names just page 4, so a lone PDF under it doesn't replace pages 5 and 6.
-- Deleted mail, drafts and your own replies count. A proof that you send back under "Re: p4" becomes page 4.
+- Deleted mail, drafts and your own replies count. A proof that you send back under "Re: p4" becomes page 4, unless you `skip from` your own address.
 - Dates are believed, so a message that's dated 2037 beats every revision. An unreadable date gives way to the mailbox's own, which may be the day of the export. In a tie, the message that's further on in the mailbox wins.
 - "p4 - 12 Jan" is the range 4-12. A lone PDF under it becomes all nine pages, and only gets a `Check` line for those where it replaces a picture.
 - Names like `scan_05.tif` and `scan_04.tif` have no page numbers, so they go by order, and may be swapped.
 - A forward's files follow the order of the forwarded subject, and not of the one that it was forwarded under.
 - An inline signature may replace inline art. An attached one may replace any art, unless it's known by its name.
+- An attached `logo_2027.png` or `logo@2x.png` can still become a page, since its name has a bare number. You can `drop` it.
 - A single-part message that's cut exactly at a line's end may go unnoticed, and give half a page.
 
 These could be read either way:
@@ -52,7 +81,9 @@ These could be read either way:
 - "p1 - pages 3-4" names pages 1, 3 and 4.
 
 ## What's proved, and what's tested
-The proofs start from each message's subject, date and files as they were read. Reading them is only tested: splitting the mailbox into messages, decoding headers and files, opening forwards, noticing damage, and deciding which files may be pages, which are pictures, which are inline and what order they're in.
+The proofs start from each message's subject, date and files as they were read. Reading them is only tested: splitting the mailbox into messages, decoding headers and files, opening forwards, taking out the files that you drop, noticing damage, and deciding which files may be pages, which are pictures, which are inline and what order they're in.
+
+From "Matching files to pages" on, the mailbox leaves out the messages that you skip, and a subject names the pages that you decided, if you did.
 
 ### Subjects
 Proved:
@@ -87,7 +118,7 @@ Only tested: the name that a page is saved under.
 Checked on every run: the folder is empty, and a message still has the same subject, date, file names and sizes when it's read again for its files.
 
 ### The report
-Proved of what the report is given to print:
+Proved of what the report is given to print, before the lines that you've checked are taken off its list:
 - Every page is either saved or on the list of those never received, and never both. It's only on that list if no message names it and has an undamaged file matched to it.
 - A message that names a page is on the list to check, unless the page comes from that message or a later one.
 - A message whose subject names no page, even outside the issue, is on the list to check if an attached file that may be a page was found in it or in a forward. Finding those files is only tested.
@@ -95,9 +126,21 @@ Proved of what the report is given to print:
 - So are they if the chosen file isn't a picture, and an older message names the page and has an undamaged picture matched to it.
 - So are they if the chosen message was found to be cut off. Noticing a cut is only tested.
 
-It's also proved that a run only exits with 0 if every page was saved, each from the very latest message that names it in a wording that the tool knows.
+It's also proved that a run only exits with 0 if every page was saved, each from the very latest message that names it in a wording that the tool knows, apart from messages that you've checked.
 
 Only tested: the other things to check, which reason is given, and the printing. So is the fact that a run finishes at all on good mail.
 
+### Decisions
+Proved of the file:
+- If it's accepted, each line that isn't blank or a comment gave a decision, each LIST is inside the issue, and no MESSAGE has two.
+
+Proved from the decisions as they were read:
+- A message is left out exactly if a skip names it or its address. Its subject is overruled exactly if a `pages` line names it, and then by that line's list.
+- A `Check` line about a message is hidden exactly if a `checked` line names that message.
+- The mail is read, and the files are chosen, without the `checked` lines.
+- A decision is listed as matching nothing exactly if it names no message, skipped or not, or is a drop for which no file was dropped. A run that lists one doesn't exit with 0.
+
+Only tested: reading a line's words and its list, that good lines are accepted, which error is given, that the folder is then left alone, finding a From address, which files a drop takes out, and taking every forward under a `pages` line.
+
 ### The tests
-They compare the whole program with a model, on drawn mail that has ranges, eight kinds of file name, damaged files, forwards, time zones and missing dates. They also try every small batch of up to three files, a message that's cut off at each byte, the ways of labeling a file and of wrapping a forward, failing disks, two runs at once, and mail that Python's library wrote.
+They compare the whole program with a model, on drawn mail that has ranges, eight kinds of file name, damaged files, forwards, time zones and missing dates, with and without drawn decisions. They also try every small batch of up to three files, a message that's cut off at each byte, the ways of labeling a file and of wrapping a forward, failing disks, two runs at once, and mail that Python's library wrote.
