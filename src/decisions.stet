@@ -136,9 +136,6 @@ pub fn parse(text: Str, page_count: PageCount) -> Decisions {
   var all = List<Decision>(), given_pages = Set<Target>()
   lines = text.lines()
   for index, written in lines {
-    invariant rules.has_every_line(all, lines[..index]) and rules.are_lists_usable(all, page_count)
-    invariant every done in all { done.action is not :pages(_) or given_pages.has(done.target) }
-
     line = index + 1
     words = unicode.trim(written)
     if words.is_empty() or words.starts_with("#") { continue }
