@@ -140,7 +140,7 @@ Proved from the decisions as they were read:
 - The mail is read, and the files are chosen, without the `checked` lines.
 - A decision is listed as matching nothing exactly if it names no message, skipped or not, or is a drop for which no file was dropped. A run that lists one doesn't exit with 0.
 
-Only tested: reading a line's words and its list, that good lines are accepted, which error is given, that the folder is then left alone, finding a From address, which files a drop takes out, and taking every forward under a `pages` line.
+Only tested: reading a line's words and its list, that good lines are accepted, which error is given, that the folder is then left alone, how a message is printed, finding a From address, which files a drop takes out, and taking every forward under a `pages` line.
 
 ### The tests
 They compare the whole program with a model, on drawn mail that has ranges, eight kinds of file name, damaged files, forwards, time zones and missing dates, with and without drawn decisions. They also try every small batch of up to three files, a message that's cut off at each byte, the ways of labeling a file and of wrapping a forward, failing disks, two runs at once, and mail that Python's library wrote.

@@ -45,7 +45,13 @@ pub data Message {
 }
 
 // The pages and ranges that its subject names, or is taken to name, in order.
-pub fn Message.spans(self) -> List<Span> { @decided_pages else subjects.spans(@subject) }
+pub fn Message.spans(self) -> List<Span> {
+  // Other claims rely on this to say which pages a message names.
+  claim if @decided_pages is some(listed) { result == listed }
+  claim if @decided_pages is none { result == subjects.spans(@subject) }
+
+  @decided_pages else subjects.spans(@subject)
+}
 
 // How the report prints the message, and so how a decision names it.
 pub fn Message.label(self) -> Text {
