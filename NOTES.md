@@ -1,8 +1,8 @@
 # Notes
 
 ## Open questions about the spec
-- **Can a file that has no name be dropped?** The report calls it "file", but that isn't its name. So `drop file in …` leaves it alone, and matches nothing. Its message can only be skipped.
-- **What's the From address of a message that has several, or no From header?** `skip from` takes any of several. With no header, it takes the sender that the report prints, which is the mailbox's own.
+- **Under `--keep-names`, what if two pages' files have the same name, such as image001.png?** The ticket asks for that name for both, which would lose a page against rules 5 and 6. So one keeps it, and the other is saved as page-NN. Its line shows both names, but it gets no Check line, and the exit code doesn't change.
+- **Should a name that starts with a dot, or that the report can't print, be kept?** It isn't, and the file is saved as page-NN. A hidden page would be missed, and would leave the folder counting as empty. A line that can't print a name can't say what the page was saved under.
 
 ## Rules that must always hold
 Rules 1 to 12 hold of the mail as I've decided it: without the messages that I skipped and the files that I dropped, and with the pages that I gave in place of a subject's. A Check line that they call for is counted and not printed if I checked its message.
@@ -22,6 +22,7 @@ Rules 1 to 12 hold of the mail as I've decided it: without the messages that I s
 13. A decision never hides mail that it doesn't name. A later revision still wins, and a Check line is only hidden if I checked its own message.
 14. Marking a message as checked never changes a file that I get.
 15. No decision is silently ignored: it matches, gets a Check line, or stops the run.
+16. `--keep-names` never changes which of the editors' files is chosen for a page.
 
 ## Other rules
 Subjects
@@ -62,11 +63,18 @@ Decisions
 - In a LIST, spaces around a number don't matter, a page that's repeated keeps its first place, and 3-3 isn't a rising range.
 - A second `pages` line for a MESSAGE stops the run even if it gives the same pages, or fits no message.
 - A drop matches a file that may be a page in any forward, even one that's about other pages, and in a message that's skipped. The name of an attached .eml file isn't such a file's.
+- The report calls a file with no name "file", but `drop file in …` matches nothing.
+- `skip from` takes any of several From addresses. With no From header, it takes the sender that the report prints, which is the mailbox's own.
 - If ` in "` comes more than once in a drop, each is tried as the end of NAME. A name with a character that the report can't print may be given as the report prints it.
 - Dropping the file that a cut damaged doesn't stop its message counting as cut off.
 - A `checked` line matches its message even if that has no Check lines. It never hides a line that says a decision matches nothing.
 
 The folder
-- A page is saved as page-NN, with the sender's extension, or else the usual one for its type, or else .bin. An extension has up to 20 letters and digits, and starts with a letter unless it's 7z.
+- Unless its name is kept, a page is saved as page-NN, with the sender's extension, or else the usual one for its type, or else .bin. An extension has up to 20 letters and digits, and starts with a letter unless it's 7z.
+- Under `--keep-names`, a file's name is the one that the report gives it, without any folders that the sender put before it. No extension is added.
+- If different files want one name, the first to be saved keeps it. Messages are saved in the order of the lowest page that each supplies, and a message's files in page order.
+- Files that have the same name and the same bytes count as one for that, even from different messages, and share the name.
+- The disk decides which names are the same. So Art.tif and art.tif are both kept, unless it ignores case, as a Mac's usually does.
+- A named file is saved as page-NN if its name is taken, starts with a dot, has a character that the report can't print, or is one that the disk calls invalid, such as one that's too long. It's still saved once, under the first of its pages.
 - Hidden files, such as .DS_Store, don't stop a folder from counting as empty.
 - The mailbox has to be a file and not a pipe, because it's read twice.

@@ -46,6 +46,8 @@ The file has one decision on each line, in any order. Blank lines, lines that st
 
 All the rules below hold of the mail as you've decided it. So a later revision still wins, and `p11.tif` never becomes page 12. The report counts the messages that were skipped and the lines that were hidden.
 
+A file with no name can't be dropped, although the report calls it "file". You can only skip its message.
+
 A decision that fits no message, or a drop that fits no file that may be a page, gets a line such as `Check: line 4 of the decisions matches nothing.` The run stops with 2, before it touches the folder, if the file can't be read, a line has none of the five forms, a LIST has a page outside the issue, or a MESSAGE has a second `pages` line.
 
 ## How a page is chosen
