@@ -9,17 +9,23 @@ import ./pages { PageCount }
 
 pub data NotEmpty {}
 
+// The name that each page was saved under, and whether the editors' names were asked for.
+pub data Saved { names: Map<Int, Text>, keeps_names: Bool }
+
+// How a page is to be saved. `shared` has the name that an earlier page saved the same file under.
+pub type Naming = by_page | as_sent | shared(Text)
+
 // The number is padded so that the names sort in page order.
-pub fn page_name(page: Int, file: File, page_count: PageCount) -> Text {
+fn page_name(page: Int, file: File, page_count: PageCount) -> Text {
   "page-{page.zero_pad(max("{page_count}".size, 2))}.{file.extension}"
 }
 
 // Refuses a folder that's in use, where an old page-04.png could pass for the new page-04.tif.
-pub fn write_pages(folder: Path, source: Mailbox, chosen: [Choice]) {
+pub fn write_pages(folder: Path, source: Mailbox, chosen: [Choice], keeps_names: Bool) -> Saved {
   proved require every choice in chosen { choices.is_current(source.messages, choice) }
 
   // Each page gets the bytes of its own file, from a fresh reading of its own message.
-  claim before save_page(into, from, choice, bytes) {
+  claim before save_page(into, from, choice, bytes, _) {
     into == folder
       and from.messages == source.messages
       and chosen.has(choice)
@@ -28,10 +34,10 @@ pub fn write_pages(folder: Path, source: Mailbox, chosen: [Choice]) {
       and contents.get(choice.file) == bytes
   }
 
-  claim before save_page(_, from, choice, bytes) { is_whole(from, choice, bytes) }
-  claim before save_page(_, from, choice, _) { fits_its_name(from, choice) }
-  claim before save_page(_, from, choice, _) { fits_earlier_pages(from, choice) }
-  claim every save_page(_, _, choice, _) returned _ { chosen.has(choice) }
+  claim before save_page(_, from, choice, bytes, _) { is_whole(from, choice, bytes) }
+  claim before save_page(_, from, choice, _, _) { fits_its_name(from, choice) }
+  claim before save_page(_, from, choice, _, _) { fits_earlier_pages(from, choice) }
+  claim every save_page(_, _, choice, _, _) returned _ { chosen.has(choice) }
   claim if succeeds {
     every choice in chosen { is_saved_from(source, choice) }
   }
@@ -47,11 +53,13 @@ pub fn write_pages(folder: Path, source: Mailbox, chosen: [Choice]) {
     groups.get(choice.message) is some(group) and group.has(choice)
   }
 
+  var names = Map<Int, Text>()
   for index, group in groups {
     invariant every choice in chosen { _rest.has(choice.message) or is_saved_from(source, choice) }
 
     spec later = _rest
     contents = source.contents(index)
+    var by_file = Map<Size, Text>()
     for at, choice in group {
       invariant every other in chosen {
         other.message == index or later.has(other.message) or is_saved_from(source, other)
@@ -72,9 +80,20 @@ pub fn write_pages(folder: Path, source: Mailbox, chosen: [Choice]) {
       }
 
       proof names_are_kept(source, choice)
-      save_page(folder, source, choice, contents[choice.file])
+      file = source.messages[index].files[choice.file]
+      naming = naming_of(file, by_file.get(choice.file), keeps_names)
+      name = save_page(folder, source, choice, contents[choice.file], naming)
+      by_file[choice.file] = name
+      names[choice.page] = name
     }
   }
+
+  Saved { names, keeps_names }
+}
+
+fn naming_of(file: File, saved_as: Text?, keeps_names: Bool) -> Naming {
+  if not keeps_names or file.name.is_empty() { return :by_page }
+  if saved_as is some(name) { :shared(name) } else { :as_sent }
 }
 
 // The file isn't damaged, and there are as many bytes as it had when the mailbox was opened.
@@ -97,7 +116,7 @@ proof fn names_are_kept(source: Mailbox, choice: Choice) {
 
 pub spec fn fits_earlier_pages(source: Mailbox, choice: Choice) -> Bool {
   source.messages.get(choice.message)?.files.get(choice.file) is some(file)
-    and every save_page(_, _, earlier, _) returned _ {
+    and every save_page(_, _, earlier, _, _) returned _ {
       if earlier.message == choice.message and earlier.file == choice.file {
         matching.may_be_both(file, earlier.page, choice.page)
       }
@@ -105,29 +124,44 @@ pub spec fn fits_earlier_pages(source: Mailbox, choice: Choice) -> Bool {
 }
 
 pub spec fn is_saved_from(source: Mailbox, choice: Choice) -> Bool {
-  any save_page(_, from, saved, _) returned _ {
+  any save_page(_, from, saved, _, _) returned _ {
     saved == choice and from.messages == source.messages
   }
 }
 
 pub spec fn is_saved(page: Int) -> Bool {
-  any save_page(_, _, choice, _) returned _ { choice.page == page }
+  any save_page(_, _, choice, _, _) returned _ { choice.page == page }
 }
 
 // This is the only place that saves a file, so the claims in src/main.stet are about its calls.
-pub fn save_page(folder: Path, source: Mailbox, choice: Choice, bytes: [u8]) {
+// It's called for every page, and returns the name that the page's file has in the folder.
+pub fn save_page(
+  folder: Path,
+  source: Mailbox,
+  choice: Choice,
+  bytes: [u8],
+  naming: Naming,
+) -> Text {
   spec file = source.messages[choice.message].files[choice.file]
   proved require choices.is_current(source.messages, choice)
   claim before io.save_new(path, saved, _) {
-    path == page_path(folder, choice.page, file, source.page_count) and saved == bytes
+    saved == bytes
+      and (path == path_in(folder, page_name(choice.page, file, source.page_count))
+        or (naming is :as_sent and path == path_in(folder, file.name)))
   }
 
-  claim if succeeds { io.save_new returned _ }
+  claim if succeeds and naming is not :shared(_) { io.save_new returned _ }
 
+  if naming is :shared(name) { return name }
   used = source.messages[choice.message].files[choice.file]
-  io.save_new(page_path(folder, choice.page, used, source.page_count), bytes)
+  name = if naming is :as_sent {
+    used.name
+  } else {
+    page_name(choice.page, used, source.page_count)
+  }
+
+  io.save_new(path_in(folder, name), bytes)
+  name
 }
 
-fn page_path(folder: Path, page: Int, file: File, page_count: PageCount) -> Path {
-  "{folder}/{page_name(page, file, page_count)}"
-}
+fn path_in(folder: Path, name: Str) -> Path { "{folder}/{name}" }

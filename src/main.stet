@@ -15,7 +15,7 @@ claim never uses files except [files.read, io.make_folders, io.lock, io.save_new
 claim never uses io.save_new except [folder.save_page]
 
 // Each page that's saved is from the mailbox that was opened, for the page count that was given.
-claim before folder.save_page(_, source, _, _) {
+claim before folder.save_page(_, source, _, _, _) {
   any cli.read<Options>(_, _, _, _, _) returned options {
     any mailbox.open(path, _, _) returned opened {
       path == options.mailbox.path()
@@ -33,7 +33,7 @@ claim before mailbox.open(_, _, given) {
   }
 }
 
-claim before folder.write_pages(_, source, chosen) {
+claim before folder.write_pages(_, source, chosen, _) {
   (any mailbox.open(_, _, given) returned _ { mailbox.is_as_decided(source, given.all) })
     and any choices.plan(messages, _) returned plan {
       messages == source.messages and plan.chosen == chosen
@@ -41,25 +41,27 @@ claim before folder.write_pages(_, source, chosen) {
 }
 
 // It's in the issue, its message names it, and no later message has a file for it.
-claim before folder.save_page(_, source, choice, _) {
+claim before folder.save_page(_, source, choice, _, _) {
   1 <= choice.page <= source.page_count
     and choices.is_current(source.messages, choice)
     and pages.covers(source.messages[choice.message].spans(), choice.page)
 }
 
 // It's all of an undamaged file.
-claim before folder.save_page(_, source, choice, bytes) { folder.is_whole(source, choice, bytes) }
+claim before folder.save_page(_, source, choice, bytes, _) {
+  folder.is_whole(source, choice, bytes)
+}
 
 // A file with a name like p11.tif or p11-600.tif is never saved as another page.
-claim before folder.save_page(_, source, choice, _) { folder.fits_its_name(source, choice) }
+claim before folder.save_page(_, source, choice, _, _) { folder.fits_its_name(source, choice) }
 
 // One picture is only saved as two pages if they're neighbors, or its own name gives them.
-claim before folder.save_page(_, source, choice, _) inside run {
+claim before folder.save_page(_, source, choice, _, _) inside run {
   folder.fits_earlier_pages(source, choice)
 }
 
 // The report is about the whole mailbox, and doesn't call a page missing if any message has it.
-claim before report.text(messages, plan, _, _, page_count) {
+claim before report.text(messages, plan, _, _, _, page_count) {
   (any mailbox.open(_, _, _) returned opened {
     opened.messages == messages and opened.page_count == page_count
   })
@@ -71,13 +73,13 @@ claim before report.text(messages, plan, _, _, page_count) {
 }
 
 // It lists a page as never received exactly if it wasn't saved.
-claim before report.text(_, plan, _, _, page_count) {
+claim before report.text(_, plan, _, _, _, page_count) {
   every page in 1..=page_count { pages.covers(plan.missing, page) != folder.is_saved(page) }
 }
 
 // It has every message that may hold a newer version, every one that has attached art and names no
 // page, and every chosen file that may hide the art. Only those that were checked are left out.
-claim before report.text(messages, plan, to_check, overruled, _) {
+claim before report.text(messages, plan, _, to_check, overruled, _) {
   any read_decisions(_) returned decided {
     any doubts.find(_, _, _) returned found {
       doubts.are_complete(found, messages, plan.chosen)
@@ -88,7 +90,7 @@ claim before report.text(messages, plan, to_check, overruled, _) {
 }
 
 // It has each decision that fits no message, and no other.
-claim before report.text(_, _, _, overruled, _) {
+claim before report.text(_, _, _, _, overruled, _) {
   any read_decisions(_) returned decided {
     any mailbox.open(_, _, _) returned source {
       decision_rules.are_unmatched(
@@ -104,13 +106,15 @@ data Options {
   pages: PageCount,      // how many pages the issue has
   out: cli.File,         // a new or empty folder for the pages
   decisions: cli.File?,  // a text file of decisions that overrule the mail
+  keep_names: Bool,      // save each page under the name that the editor gave its file
 }
 
 Options is cli.Cli {
   mailbox as "MAILBOX",
   pages as "-p --pages COUNT",
   out as "-o --out FOLDER",
-  decisions as "--decisions FILE"
+  decisions as "--decisions FILE",
+  keep_names as "--keep-names"
 }
 
 fn read_decisions(options: Options) -> Decisions {
@@ -131,7 +135,7 @@ fn run(options: Options) -> Bool {
   claim if succeeds and result {
     any read_decisions(_) returned decided {
       every page in 1..=options.pages {
-        any folder.save_page(_, source, choice, _) returned _ {
+        any folder.save_page(_, source, choice, _, _) returned _ {
           choice.page == page and doubts.is_latest(source.messages, choice, decided.all)
         }
       }
@@ -140,13 +144,13 @@ fn run(options: Options) -> Bool {
 
   // Every decision matched, too.
   claim if succeeds and result {
-    any report.text(_, _, _, overruled, _) returned _ { overruled.unmatched_lines.is_empty() }
+    any report.text(_, _, _, _, overruled, _) returned _ { overruled.unmatched_lines.is_empty() }
   }
 
   decided = read_decisions(options)
   source = mailbox.open(options.mailbox.path(), options.pages, decided.without_checked())
   plan = choices.plan(source.messages, options.pages)
-  folder.write_pages(options.out.path(), source, plan.chosen)
+  saved = folder.write_pages(options.out.path(), source, plan.chosen, options.keep_names)
   found = doubts.find(source.messages, plan.chosen, options.pages)
   to_check = doubts.unchecked(found, source.messages, decided)
   prove if to_check.is_empty() {
@@ -161,7 +165,7 @@ fn run(options: Options) -> Bool {
     unmatched_lines: decided.unmatched_lines(source.messages, source.skipped),
   }
 
-  io.write_stdout(report.text(source.messages, plan, to_check, overruled, options.pages))
+  io.write_stdout(report.text(source.messages, plan, saved, to_check, overruled, options.pages))
   plan.missing.is_empty() and to_check.is_empty() and overruled.unmatched_lines.is_empty()
 }
 

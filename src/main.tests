@@ -1003,3 +1003,157 @@ test "checked only hides its own message's lines, and every decision is accounte
     for page in 1..=model.page_count { expect saved_as(page) == saved_as(page, "plain") }
   })
 }
+
+// Returns the name and contents of each file in a folder, in order of name.
+fn files_in(out: Str) -> List<(Text, Text)> {
+  var files = List<(Text, Text)>()
+  scenarios.main_host().edit_disk(disk => {
+    for path, bytes in disk.files {
+      if path.strip_prefix("{out}/") is some(name) { files.push((name, bytes.utf8_lossy())) }
+    }
+  })
+
+  files.sorted()
+}
+
+// Runs the tool with --keep-names, and compares its exit code, its report and its whole folder.
+fn expect_kept(options: Str, exit_code: u8, lines: [Text], files: [(Text, Text)]) {
+  expect run_command("mail -o art --keep-names {options}")
+    == CommandResult { exit_code, stdout: lines.join("\n") + "\n" }
+  expect files_in("art") == files.sorted()
+}
+
+test "pages keep their editor's names, and the folder still has to be empty" with scenarios {
+  parts = [attached("NJ_02.tif", "2"), attached("NJ_01.tif", "1")]
+  with_mailbox([entry(1, "pages 1-2", parts)], () => {
+    expect_kept(
+      "-p 2",
+      0,
+      [
+        "Page 1: NJ_01.tif  attached NJ_01.tif in {label(1, "pages 1-2")}",
+        "Page 2: NJ_02.tif  attached NJ_02.tif in {label(1, "pages 1-2")}",
+        "Wrote 2 of 2 pages.",
+      ],
+      [("NJ_01.tif", "1"), ("NJ_02.tif", "2")],
+    )
+
+    stderr = "latest-pages: --out must be a new or empty folder\n"
+    expect run_command("mail -p 2 -o art --keep-names") == CommandResult { exit_code: 2, stderr }
+  })
+}
+
+test "a kept name has its spaces and capitals, and its page's number isn't padded" with scenarios {
+  entries = [
+    entry(1, "pages 9-10", [attached("NJ_09.tif", "9"), attached("NJ_10.tif", "10")]),
+    entry(2, "p10 rev", [attached("Fixed Sky.PNG", "10 new", "application/octet-stream")]),
+  ]
+
+  with_mailbox(entries, () => {
+    expect_kept(
+      "-p 12",
+      1,
+      [
+        "Page 9: NJ_09.tif  attached NJ_09.tif in {label(1, "pages 9-10")}",
+        "Page 10: Fixed Sky.PNG  attached Fixed Sky.PNG in {label(2, "p10 rev")}",
+        "Wrote 2 of 12 pages.",
+        "Never received: 1-8, 11-12",
+      ],
+      [("NJ_09.tif", "9"), ("Fixed Sky.PNG", "10 new")],
+    )
+  })
+}
+
+test "an inline image keeps its name, and one with none is saved for each page" with scenarios {
+  entries = [
+    entry(1, "p1", [pasted_as("image001.png", "1")]),
+    entry(2, "p2", [pasted("2")]),
+    entry(3, "pp. 3-4", [samples.part("Content-Type: application/pdf", "3-4")]),
+  ]
+
+  with_mailbox(entries, () => {
+    expect_kept(
+      "-p 4",
+      0,
+      [
+        "Page 1: image001.png  inline image001.png in {label(1, "p1")}",
+        "Page 2: page-02.png  inline file in {label(2, "p2")}",
+        "Page 3: page-03.pdf  attached file in {label(3, "pp. 3-4")} [one file for several pages]",
+        "Page 4: page-04.pdf  attached file in {label(3, "pp. 3-4")} [one file for several pages]",
+        "Wrote 4 of 4 pages.",
+      ],
+      [("image001.png", "1"), ("page-02.png", "2"), ("page-03.pdf", "3-4"), ("page-04.pdf", "3-4")],
+    )
+  })
+}
+
+test "a named spread is saved once, and has a line for each page" with scenarios {
+  parts = [attached("NJ_01.tif", "1"), attached("NJ_02-03.tif", "2-3")]
+  with_mailbox([entry(1, "pages 1-3", parts)], () => {
+    expect_kept(
+      "-p 3",
+      0,
+      [
+        "Page 1: NJ_01.tif  attached NJ_01.tif in {label(1, "pages 1-3")}",
+        "Page 2: NJ_02-03.tif  attached NJ_02-03.tif in {label(1, "pages 1-3")}",
+        "Page 3: NJ_02-03.tif  attached NJ_02-03.tif in {label(1, "pages 1-3")}",
+        "Wrote 3 of 3 pages.",
+      ],
+      [("NJ_01.tif", "1"), ("NJ_02-03.tif", "2-3")],
+    )
+  })
+}
+
+test "a lone PDF is saved once, even if a revision comes between its pages" with scenarios {
+  entries = [
+    entry(1, "pages 1-3", [attached("inks.pdf", "1-3", "application/pdf")]),
+    entry(2, "p2 rev", [attached("NJ_02.tif", "2")]),
+  ]
+
+  with_mailbox(entries, () => {
+    batch = "inks.pdf  attached inks.pdf in {label(1, "pages 1-3")} [one file for several pages]"
+    expect_kept(
+      "-p 3",
+      0,
+      [
+        "Page 1: {batch}",
+        "Page 2: NJ_02.tif  attached NJ_02.tif in {label(2, "p2 rev")}",
+        "Page 3: {batch}",
+        "Wrote 3 of 3 pages.",
+      ],
+      [("inks.pdf", "1-3"), ("NJ_02.tif", "2")],
+    )
+  })
+}
+
+test "a forwarded file keeps its name, with its accents" with scenarios {
+  disposition = "Content-Disposition: attachment; filename*=utf-8''Caf%C3%A9%20p1.tif"
+  file = samples.part("Content-Type: image/tiff\n{disposition}", "1")
+  with_mailbox([entry(2, "Fwd: p1", [samples.forwarded("Subject: p1", [file])], "Bob")], () => {
+    expect_kept(
+      "-p 1",
+      0,
+      [
+        "Page 1: Café p1.tif  attached Café p1.tif in {label(2, "Fwd: p1", "Bob")}",
+        "Wrote 1 of 1 page.",
+      ],
+      [("Café p1.tif", "1")],
+    )
+  })
+}
+
+test "names are kept together with decisions" with scenarios {
+  parts = [attached("p1_old.tif", "old"), attached("p1_new.tif", "new")]
+  with_mailbox([entry(1, "p1 rev", parts), entry(2, "Re: p1 rev", [])], () => {
+    write_file("decisions", "drop p1_old.tif in {label(1, "p1 rev")}\n")
+    expect_kept(
+      "-p 1 --decisions decisions",
+      1,
+      [
+        "Page 1: p1_new.tif  attached p1_new.tif in {label(1, "p1 rev")}",
+        "Wrote 1 of 1 page.",
+        "Check page 1: {label(2, "Re: p1 rev")} has no page files.",
+      ],
+      [("p1_new.tif", "new")],
+    )
+  })
+}

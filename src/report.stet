@@ -2,7 +2,7 @@
 import printf
 import ./choices { Choice, Plan }
 import ./doubts { Doubt }
-import ./folder
+import ./folder { Saved }
 import ./messages { File, Message }
 import ./pages { PageCount, Span }
 
@@ -12,11 +12,12 @@ pub data Overruled { skipped: Size, hidden: Size, unmatched_lines: List<Int> }
 pub fn text(
   mailbox: [Message],
   plan: Plan,
+  saved: Saved,
   to_check: [Doubt],
   overruled: Overruled,
   page_count: PageCount,
 ) -> Text {
-  var lines = plan.chosen.map(choice => source_line(mailbox, choice, page_count))
+  var lines = plan.chosen.map(choice => source_line(mailbox, choice, saved))
   lines.push("Wrote {plan.chosen.size} of {page_count.with_noun("page", "pages")}.")
   if not plan.missing.is_empty() { lines.push("Never received: {span_list(plan.missing)}") }
   if overruled.skipped > 0 {
@@ -40,12 +41,13 @@ fn counted(count: Size, noun: Str) -> Text {
 
 expect counted(1000, "message") == "1000 messages"
 
-fn source_line(mailbox: [Message], choice: Choice, page_count: PageCount) -> Text {
+fn source_line(mailbox: [Message], choice: Choice, saved: Saved) -> Text {
   message = mailbox[choice.message]
   file = message.files[choice.file]
-  name = folder.page_name(choice.page, file, page_count)
+  page: Text = if saved.keeps_names { "Page {choice.page}: " } else { "" }
+  name = saved.names[choice.page]
   caveat = if file.basis.caveat.is_empty() { "" } else { " [{file.basis.caveat}]" }
-  "{name}  {describe_file(file)} in {message.label()}{caveat}"
+  "{page}{name}  {describe_file(file)} in {message.label()}{caveat}"
 }
 
 fn doubt_line(mailbox: [Message], doubt: Doubt) -> Text {
