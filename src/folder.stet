@@ -150,18 +150,22 @@ pub fn save_page(
         or (naming is :as_sent and path == path_in(folder, file.name)))
   }
 
-  claim if succeeds and naming is not :shared(_) { io.save_new returned _ }
+  claim if succeeds and naming is not :shared(_) { io.save_new called }
 
   if naming is :shared(name) { return name }
   used = source.messages[choice.message].files[choice.file]
-  name = if naming is :as_sent {
-    used.name
-  } else {
-    page_name(choice.page, used, source.page_count)
-  }
+  if naming is :as_sent and try_to_save(path_in(folder, used.name), bytes) { return used.name }
 
+  // No editor's file has taken this name, since one that's named for a page is never another page.
+  name = page_name(choice.page, used, source.page_count)
   io.save_new(path_in(folder, name), bytes)
   name
+}
+
+// Returns false if a different file has the name. Only the disk knows whether Art.tif is art.tif.
+fn try_to_save(path: Path, bytes: [u8]) -> Bool {
+  io.save_new(path, bytes) catch io.Error { reason: :exists, .. } { return io.read(path) == bytes }
+  true
 }
 
 fn path_in(folder: Path, name: Str) -> Path { "{folder}/{name}" }

@@ -1157,3 +1157,73 @@ test "names are kept together with decisions" with scenarios {
     )
   })
 }
+
+test "a different file whose name is taken is saved under its page's number" with scenarios {
+  entries = [
+    entry(3, "p2", [pasted_as("image001.png", "2")]),
+    entry(2, "p1", [pasted_as("image001.png", "1")]),
+    entry(1, "pp. 3-4", [attached("art.tif", "3"), attached("art.tif", "4")]),
+  ]
+
+  lines: List<Text> = [
+    "Page 1: image001.png  inline image001.png in {label(2, "p1")}",
+    "Page 2: page-02.png  inline image001.png in {label(3, "p2")}",
+    "Page 3: art.tif  attached art.tif in {label(1, "pp. 3-4")} [matched by order]",
+    "Page 4: page-04.tif  attached art.tif in {label(1, "pp. 3-4")} [matched by order]",
+    "Wrote 4 of 4 pages.",
+  ]
+
+  files: List<(Text, Text)> = [
+    ("image001.png", "1"),
+    ("page-02.png", "2"),
+    ("art.tif", "3"),
+    ("page-04.tif", "4"),
+  ]
+  with_mailbox(entries, () => expect_kept("-p 4", 0, lines, files))
+}
+
+test "a revised PDF of the same name is saved once, unless it's the same file" with scenarios {
+  (revision, name) = each(("new", "page-02.pdf"), ("old", "inks.pdf"))
+  entries = [
+    entry(1, "pages 1-3", [attached("inks.pdf", "old", "application/pdf")]),
+    entry(2, "pp. 2-3", [attached("inks.pdf", revision, "application/pdf")]),
+  ]
+
+  lines: List<Text> = [
+    "Page 1: inks.pdf  attached inks.pdf in {label(1, "pages 1-3")} [one file for several pages]",
+    "Page 2: {name}  attached inks.pdf in {label(2, "pp. 2-3")} [one file for several pages]",
+    "Page 3: {name}  attached inks.pdf in {label(2, "pp. 2-3")} [one file for several pages]",
+    "Wrote 3 of 3 pages.",
+  ]
+
+  var files: List<(Text, Text)> = [("inks.pdf", "old")]
+  _ = files.push_unique((name, revision))
+  with_mailbox(entries, () => expect_kept("-p 3", 0, lines, files))
+}
+
+test "names that differ in case are both kept, unless the disk ignores case" with scenarios {
+  (ignores_case, name) = each((false, "art.tif"), (true, "page-02.tif"))
+  lines: List<Text> = [
+    "Page 1: Art.TIF  attached Art.TIF in {label(1, "p1")}",
+    "Page 2: {name}  attached art.tif in {label(2, "p2")}",
+    "Wrote 2 of 2 pages.",
+  ]
+
+  with_mailbox([art(1, "p1", ["Art.TIF"]), art(2, "p2", ["art.tif"])], () => {
+    scenarios.main_host().edit_disk(disk => { disk.ignores_case = ignores_case })
+    expect_kept("-p 2", 0, lines, [("Art.TIF", "Art.TIF"), (name, "art.tif")])
+  })
+}
+
+test "an editor's page-02.png can't take the name that page 2 needs" with scenarios {
+  name = each("page-02.png", "PAGE-02.PNG")
+  entries = [entry(1, "p1", [pasted_as(name, "1")]), entry(2, "p2", [pasted("2")])]
+  lines: List<Text> = [
+    "Page 2: page-02.png  inline file in {label(2, "p2")}",
+    "Wrote 1 of 2 pages.",
+    "Never received: 1",
+    "Check page 1: {label(1, "p1")} has files, but none could be matched to the page.",
+  ]
+
+  with_mailbox(entries, () => expect_kept("-p 2", 1, lines, [("page-02.png", "2")]))
+}
