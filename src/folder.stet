@@ -1,5 +1,6 @@
 // Writes the chosen files to the letterer's folder.
 import io
+import printf
 import ./choices { Choice }
 import ./mailbox { Mailbox }
 import ./matching
@@ -46,7 +47,7 @@ pub fn write_pages(folder: Path, source: Mailbox, chosen: [Choice], keeps_names:
   _lock = io.lock("{folder}/")
 
   // A file manager leaves hidden files in a folder that looks empty.
-  if io.list_names(folder).any(name => not name.starts_with(".")) { fail NotEmpty {} }
+  if io.list_names(folder).any(name => not is_hidden(name)) { fail NotEmpty {} }
 
   groups = chosen.group_by(choice => choice.message)
   prove every choice in chosen {
@@ -93,8 +94,14 @@ pub fn write_pages(folder: Path, source: Mailbox, chosen: [Choice], keeps_names:
 
 fn naming_of(file: File, saved_as: Text?, keeps_names: Bool) -> Naming {
   if not keeps_names or file.name.is_empty() { return :by_page }
-  if saved_as is some(name) { :shared(name) } else { :as_sent }
+  if saved_as is some(name) { return :shared(name) }
+
+  // The letterer has to be able to see the page in the folder, and its name in the report.
+  is_printable = printf.replace_control_chars(file.name) == file.name
+  if is_printable and not is_hidden(file.name) { :as_sent } else { :by_page }
 }
+
+fn is_hidden(name: Str) -> Bool { name.starts_with(".") }
 
 // The file isn't damaged, and there are as many bytes as it had when the mailbox was opened.
 pub spec fn is_whole(source: Mailbox, choice: Choice, bytes: [u8]) -> Bool {
@@ -162,9 +169,15 @@ pub fn save_page(
   name
 }
 
-// Returns false if a different file has the name. Only the disk knows whether Art.tif is art.tif.
+// Returns false if a different file has the name, or no file can. Only the disk knows whether
+// Art.tif is art.tif, and how long a name may be.
 fn try_to_save(path: Path, bytes: [u8]) -> Bool {
-  io.save_new(path, bytes) catch io.Error { reason: :exists, .. } { return io.read(path) == bytes }
+  io.save_new(path, bytes) catch e {
+    if e.reason is :exists { return io.read(path) == bytes }
+    if e.reason is :invalid { return false }
+    fail e
+  }
+
   true
 }
 

@@ -1227,3 +1227,46 @@ test "an editor's page-02.png can't take the name that page 2 needs" with scenar
 
   with_mailbox(entries, () => expect_kept("-p 2", 1, lines, [("page-02.png", "2")]))
 }
+
+test "a name that's hidden, unprintable or too long gives way to the page's number" with scenarios {
+  (sent, printed) = each(
+    (".inks.pdf", ".inks.pdf"),
+    ("inks\u{202e}.pdf", "inks\u{fffd}.pdf"),
+    ("é".repeat(126) + ".pdf", "é".repeat(126) + ".pdf"),
+  )
+
+  source = "attached {printed} in {label(1, "pp. 1-2")} [one file for several pages]"
+  lines: List<Text> = [
+    "Page 1: page-01.pdf  {source}",
+    "Page 2: page-01.pdf  {source}",
+    "Wrote 2 of 2 pages.",
+  ]
+  with_mailbox([entry(1, "pp. 1-2", [pdf(sent)])], () => {
+    expect_kept("-p 2", 0, lines, [("page-01.pdf", sent)])
+  })
+}
+
+test "an odd name is kept, but never leads out of the folder" with scenarios {
+  longest = "a".repeat(251) + ".tif"
+  (sent, name) = each(
+    ("../mail", "mail"),
+    ("/tmp/a.tif", "a.tif"),
+    (`C:\\art\\a.tif`, "a.tif"),
+    ("-a  b?.tif", "-a  b?.tif"),
+    (longest, longest),
+  )
+
+  lines: List<Text> = ["Page 1: {name}  attached {name} in {label(1, "p1")}", "Wrote 1 of 1 page."]
+  with_mailbox([art(1, "p1", [sent])], () => expect_kept("-p 1", 0, lines, [(name, sent)]))
+}
+
+test "an editor's name never replaces a hidden file of mine" with scenarios {
+  lines: List<Text> = [
+    "Page 1: page-01.tif  attached .a.tif in {label(1, "p1")}",
+    "Wrote 1 of 1 page.",
+  ]
+  with_mailbox([art(1, "p1", [".a.tif"])], () => {
+    write_file("art/.a.tif", "mine")
+    expect_kept("-p 1", 0, lines, [(".a.tif", "mine"), ("page-01.tif", ".a.tif")])
+  })
+}
