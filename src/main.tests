@@ -1270,3 +1270,80 @@ test "an editor's name never replaces a hidden file of mine" with scenarios {
     expect_kept("-p 1", 0, lines, [(".a.tif", "mine"), ("page-01.tif", ".a.tif")])
   })
 }
+
+test "keeping names changes only the names, and they match the model" (
+  sent: List<model.Sent>,
+  drawn: List<model.Drawn>,
+) with scenarios {
+  decided = model.decisions_for(sent, drawn)
+  rewritten = sent.map(message => message.as_decided(decided))
+  with_mailbox([], () => {
+    plain = run_drawn(sent, decided, "plain")
+    var lines = plain.stdout.lines().map(line => copy line), files = List<(Text, Text)>(), at = 0
+    for page in 1..=model.page_count {
+      (name, contents) = model.kept_file(rewritten, page) else continue
+      (plain_name, some(source)) = lines[at].cut_text("  ") else panic("it has no source")
+      expect read_file("plain/{plain_name}") == contents
+      lines[at] = "Page {page}: {name}  {source}"
+      _ = files.push_unique((name, contents))
+      at += 1
+    }
+
+    expect run_command("plain.mbox -p {model.page_count} -o art --decisions plain.txt --keep-names")
+      == CommandResult { exit_code: plain.exit_code, stdout: lines.join("\n") + "\n" }
+    expect files_in("art") == files.sorted()
+  })
+}
+
+// Every message calls its file art.tif, and there are few enough contents that some are the same.
+test "each line names a file with that page's bytes, and the folder has no others" (
+  contents: [model.Length; 5],
+) with scenarios {
+  var entries = List<Text>()
+  for index, bytes in contents {
+    entries.push(entry(1, "p{index + 1}", [attached("art.tif", "{bytes}")]))
+  }
+
+  with_mailbox(entries, () => {
+    outcome = run_command("mail -p 5 -o art --keep-names")
+    expect outcome.exit_code == 0
+    var files = List<(Text, Text)>()
+    for index, line in outcome.stdout.lines()[..5] {
+      name = line.cut_text("  ").0.trim_prefix("Page {index + 1}: ")
+      expect (name == "art.tif") == (contents[index] == contents[0])
+      _ = files.push_unique((name, "{contents[index]}"))
+    }
+
+    expect files_in("art") == files.sorted()
+  })
+}
+
+fn clashing_mail() -> List<Text> {
+  [
+    entry(1, "p1", [attached("art.tif", "1")]),
+    entry(2, "p2", [attached("art.tif", "2")]),
+    entry(3, "pp. 3-4", [attached("NJ_03-04.tif", "3-4")]),
+  ]
+}
+
+test "a kept page is whole or absent whatever fails, and a failing disk renames none"
+    with scenarios {
+  with_mailbox(clashing_mail(), () => {
+    var outcome = CommandResult {}
+    simulate(() => { outcome = run_command("mail -p 4 -o art --keep-names") })
+    all: List<(Text, Text)> = [("NJ_03-04.tif", "3-4"), ("art.tif", "1"), ("page-02.tif", "2")]
+
+    // A save that's killed may leave a hidden file.
+    saved = files_in("art").filter(((name, _)) => not name.starts_with("."))
+    expect saved.all(file => all.has(file)) and (saved == all or outcome.stdout == "")
+    has_report = outcome.stdout.ends_with("Wrote 4 of 4 pages.\n")
+    expect outcome.exit_code == killed_code or (outcome.exit_code == 0) == has_report
+  })
+}
+
+test "two runs that keep names never mix their pages in one folder" with scenarios {
+  with_mailbox(clashing_mail(), () => {
+    write_file("other", entry(1, "p1", [attached("art.tif", "other")]))
+    check_concurrent("mail -p 4 -o art --keep-names", "other -p 4 -o art --keep-names")
+  })
+}

@@ -231,18 +231,40 @@ pub fn Sent.file_for(self, page: Int) -> Int? {
   none
 }
 
-// Goes through the mail in the order that it was sent. Returns the page's file name and contents.
-pub fn current_file(mailbox: [Sent], page: Int) -> (Text, Text)? {
-  var current: (Text, Text)? = none
+// Goes through the mail in the order that it was sent. Returns the positions of the page's message
+// and of its file.
+fn source_of(mailbox: [Sent], page: Int) -> (Int, Int)? {
+  var current: (Int, Int)? = none
   for hours in -1..=3 {
     for position, message in mailbox {
       if hours != if message.dating is :undated { -1 } else { message.hours } { continue }
       index = message.file_for(page) else continue
-      current = ("page-0{page}.{message.files[index].form.extension}", art(position, index))
+      current = (position, index)
     }
   }
 
   current
+}
+
+// Returns the page's file name and contents.
+pub fn current_file(mailbox: [Sent], page: Int) -> (Text, Text)? {
+  (position, index) = try source_of(mailbox, page)
+  ("page-0{page}.{mailbox[position].files[index].form.extension}", art(position, index))
+}
+
+// Returns the page's file name and contents under --keep-names.
+pub fn kept_file(mailbox: [Sent], page: Int) -> (Text, Text)? {
+  (position, index) = try source_of(mailbox, page)
+  name = mailbox[position].files[index].file_name()
+  sources = List.filled_by(page_count, before => source_of(mailbox, before + 1))
+  first_to_be_saved = sources
+    .filter_map(source => source)
+    .filter(((message, file)) => mailbox[message].files[file].file_name() == name)
+    .min_by(
+      ((message, _)) => sources.find_where(source => source?.0 == message) else panic("unused")
+    )
+  if first_to_be_saved == (position, index) { return (name, art(position, index)) }
+  current_file(mailbox, 1 + try sources.find((position, index)))
 }
 
 // How the report prints the message.

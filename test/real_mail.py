@@ -28,12 +28,13 @@ def message(subject, hours, attached=(), pasted=()):
     return mail
 
 
-def run(name, messages, page_count, decisions=None):
+def run(name, messages, page_count, decisions=None, options=()):
     box = mailbox.mbox(f"{name}.mbox")
     for mail in messages:
         box.add(mail)
     box.close()
     command = [os.environ["PROGRAM"], f"{name}.mbox", "--pages", str(page_count), "--out", name]
+    command += options
     if decisions is not None:
         Path(f"{name}.txt").write_text("\n".join(decisions), encoding="utf-8-sig", newline="\r\n")
         command += ["--decisions", f"{name}.txt"]
@@ -67,6 +68,29 @@ done, files = run("large", (
 ), 200)
 assert files == expected
 assert done.returncode == 0 and done.stdout.endswith("Wrote 200 of 200 pages.\n"), done.stdout
+
+# The same novel with its names kept. Every file is art.tif, so only page 1 can have that name.
+done, files = run("clashing", (
+    message(f"p{page} rev", hour, attached=[("art.tif", art)]) for hour, page, art in revisions
+), 200, options=["--keep-names"])
+expected["art.tif"] = expected.pop("page-001.tif")
+assert files == expected
+assert done.returncode == 0 and done.stdout.startswith("Page 1: art.tif  attached art.tif in ")
+
+# A real disk takes a name of 255 bytes, and no more.
+longest = "é" * 125 + "a.tif"
+done, files = run("kept", [
+    message("p1", 1, attached=[("Café Finál.TIF", b"1")]),
+    message("pp. 2-3", 2, attached=[("NJ_02-03.tif", b"2-3")]),
+    message("p4", 3, attached=[(longest, b"4")]),
+    message("p5", 4, attached=[("a" + longest, b"5")]),
+    message("p6", 5, pasted=[b"6"]),
+], 6, options=["--keep-names"])
+assert files == {
+    "Café Finál.TIF": b"1", "NJ_02-03.tif": b"2-3", longest: b"4", "page-05.tif": b"5",
+    "page-06.png": b"6",
+}, files
+assert done.returncode == 0 and done.stdout.endswith("Wrote 6 of 6 pages.\n"), done.stdout
 
 # A wrong line stops the run before the folder is made.
 Path("wrong.txt").write_text("# Issue 4\nforget it\n")
