@@ -43,6 +43,25 @@ pub fn write_pages(folder: Path, source: Mailbox, chosen: [Choice], keeps_names:
     every choice in chosen { is_saved_from(source, choice) }
   }
 
+  claim if succeeds {
+    result.keeps_names == keeps_names
+      and every page, name in result.names { is_saved_as(page, name) }
+  }
+
+  claim if succeeds {
+    every save_page(_, _, choice, _, _) returned _ { result.names.has(choice.page) }
+  }
+
+  claim before save_page(_, _, _, bytes, naming) {
+    if naming is :shared(name) { may_share(name, bytes) }
+  }
+
+  claim before save_page(_, from, choice, _, naming) {
+    if not keeps_names or from.messages[choice.message].files[choice.file].name.is_empty() {
+      naming is :by_page
+    }
+  }
+
   io.make_folders(folder)
   _lock = io.lock("{folder}/")
 
@@ -57,6 +76,8 @@ pub fn write_pages(folder: Path, source: Mailbox, chosen: [Choice], keeps_names:
   var names = Map<Int, Text>()
   for index, group in groups {
     invariant every choice in chosen { _rest.has(choice.message) or is_saved_from(source, choice) }
+    invariant every page, name in names { is_saved_as(page, name) }
+    invariant every save_page(_, _, done, _, _) returned _ { names.has(done.page) }
 
     spec later = _rest
     contents = source.contents(index)
@@ -67,6 +88,11 @@ pub fn write_pages(folder: Path, source: Mailbox, chosen: [Choice], keeps_names:
       }
 
       invariant every done in group[..at] { is_saved_from(source, done) }
+      invariant every page, name in names { is_saved_as(page, name) }
+      invariant every save_page(_, _, done, _, _) returned _ { names.has(done.page) }
+      invariant every file, name in by_file {
+        contents.get(file) is some(bytes) and may_share(name, bytes)
+      }
 
       prove chosen.has(choice) and choices.is_current(source.messages, choice)
       prove matching.are_possible(source.messages[choice.message].files)
@@ -140,6 +166,21 @@ pub spec fn is_saved(page: Int) -> Bool {
   any save_page(_, _, choice, _, _) returned _ { choice.page == page }
 }
 
+// These bytes were saved under that name, or were read back from it.
+spec fn holds(folder: Path, name: Str, bytes: [u8]) -> Bool {
+  (any io.save_new(path, saved, _) returned _ { path == path_in(folder, name) and saved == bytes })
+    or any io.read(path, _) returned found { path == path_in(folder, name) and found == bytes }
+}
+
+pub spec fn is_saved_as(page: Int, name: Str) -> Bool {
+  any save_page(_, _, choice, _, _) returned given { choice.page == page and given == name }
+}
+
+// An earlier page has these bytes under that name.
+pub spec fn may_share(name: Str, bytes: [u8]) -> Bool {
+  any save_page(_, _, _, saved, _) returned given { given == name and saved == bytes }
+}
+
 // This is the only place that saves a file, so the claims in src/main.stet are about its calls.
 // It's called for every page, and returns the name that the page's file has in the folder.
 pub fn save_page(
@@ -157,7 +198,13 @@ pub fn save_page(
         or (naming is :as_sent and path == path_in(folder, file.name)))
   }
 
-  claim if succeeds and naming is not :shared(_) { io.save_new called }
+  claim if succeeds and naming is not :shared(_) { holds(folder, result, bytes) }
+  claim if succeeds and naming is :by_page {
+    result == page_name(choice.page, file, source.page_count) and io.save_new returned _
+  }
+
+  claim if succeeds and naming is :as_sent { result == file.name or io.save_new failed _ }
+  claim if naming is :shared(name) { succeeds and result == name and io.save_new never called }
 
   if naming is :shared(name) { return name }
   used = source.messages[choice.message].files[choice.file]

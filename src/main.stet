@@ -60,6 +60,23 @@ claim before folder.save_page(_, source, choice, _, _) inside run {
   folder.fits_earlier_pages(source, choice)
 }
 
+// An editor's name is only used if that was asked for.
+claim before folder.save_page(_, _, _, _, naming) {
+  any cli.read<Options>(_, _, _, _, _) returned options { options.keep_names or naming is :by_page }
+}
+
+// A page only shares a name with one that has the same bytes.
+claim before folder.save_page(_, _, _, bytes, naming) {
+  if naming is :shared(name) { folder.may_share(name, bytes) }
+}
+
+// The report has the name that each page was saved under.
+claim before report.text(_, plan, saved, _, _, _) {
+  every choice in plan.chosen {
+    saved.names.get(choice.page) is some(name) and folder.is_saved_as(choice.page, name)
+  }
+}
+
 // The report is about the whole mailbox, and doesn't call a page missing if any message has it.
 claim before report.text(messages, plan, _, _, _, page_count) {
   (any mailbox.open(_, _, _) returned opened {
