@@ -20,6 +20,23 @@ Export one issue's mail at a time, since the tool can't tell one issue's page 4 
 
 It exits with 0 if every page was written and there's nothing to check, with 1 if a page is missing or a `Check` line is printed, and with 2 if it couldn't finish. After a 2, the folder may hold only some of the pages.
 
+## Keeping the editors' names
+Add `--keep-names` to save each page under the name that the editor gave its file. The same files are chosen, and it works together with `--decisions`. Each line then starts with the page's number and the name that it was saved under:
+
+    $ out/latest-pages editors.mbox --pages 6 --out named --keep-names
+    Page 1: page-01.tif  inline file in "pages 1-2" (Ann <ann@example.com>, 2027-01-02 12:00 UTC) [matched by order]
+    Page 2: page-02.tif  inline file in "pages 1-2" (Ann <ann@example.com>, 2027-01-02 12:00 UTC) [matched by order]
+    Page 3: NJ_03.tif  attached NJ_03.tif in "p3 rev" (Ann <ann@example.com>, 2027-01-05 12:00 UTC)
+    Wrote 3 of 6 pages.
+    Never received: 4-6
+    Check page 3: "Re: p3 rev" (Ann <ann@example.com>, 2027-01-06 12:00 UTC) has no page files.
+
+A file that has no name is saved as it is without the option. A named file that stands for several pages, such as a spread or a lone PDF, is saved once, and each of its pages has a line.
+
+If different files have the same name, as pasted images often do, the first to be saved keeps it, and the others are saved as page-NN. So is a file whose name starts with a dot, can't be printed or is too long for the disk. That gets no `Check` line, but the page's own line shows both names:
+
+    Page 5: page-05.png  inline image001.png in "p5" (Ann <ann@example.com>, 2027-01-07 12:00 UTC)
+
 ## Overruling it
 Add `--decisions FILE` to give it a text file of your own decisions, which you can keep from one export to the next. Say that you've read Ann's reply above, and it's only a thank-you. Paste it from the report, from its opening quote to its closing bracket, and its `Check` line is settled:
 
@@ -53,9 +70,9 @@ A decision that fits no message, or a drop that fits no file that may be a page,
 ## How a page is chosen
 - A subject names pages after `p`, `pg`, `page` or their plurals: "pages 4-7 revised", "p12 rev", "pp. 3, 9", "pgs 4 to 6 & 9".
 - Each page comes from the latest message that names it and has a file for it. Within that message, an attached file beats an inline image. A later inline image beats an older attachment, and then gets a `Check` line.
-- A file's name says which page it is, as in `p04.tif` or `Nightjar_04.tif`. Other files follow the subject's order, if there are as many files as pages. A lone PDF or archive is copied whole for each page. The report marks those two guesses in brackets.
+- A file's name says which page it is, as in `p04.tif` or `Nightjar_04.tif`. Other files follow the subject's order, if there are as many files as pages. A lone PDF or archive is used whole for each page. The report marks those two guesses in brackets.
 - In a picture's name, a range that ends past the issue's last page gives only its first page, so `p02-600.tif` is page 2.
-- A lone picture whose name doesn't give its pages isn't used for several. The exception is a subject that names exactly two neighboring pages: the picture is then copied for both as a spread, with a `Check` line. A picture is a file that's sent as an image, or whose name ends in .tif, .tiff, .png, .jpg, .jpeg or .psd.
+- A lone picture whose name doesn't give its pages isn't used for several. The exception is a subject that names exactly two neighboring pages: the picture is then used for both as a spread, with a `Check` line. A picture is a file that's sent as an image, or whose name ends in .tif, .tiff, .png, .jpg, .jpeg or .psd.
 - If a picture was matched by something other than its name, and the name has the bare number of a different page, as with NJ_01.tif under "p2 rev", it's still used. The number might be the issue's, so it gets a `Check` line.
 - A file that isn't a picture, such as a PDF, is used like any other. But if an older message has an undamaged picture for the page, attached or inline, it gets a `Check` line.
 - Each page that comes from a message that was cut off gets a `Check` line, since a better file may be missing.
@@ -113,9 +130,13 @@ Proved of each page that's saved:
 - It's only an inline image if that message has no undamaged attachment matched to the page.
 - Its bytes are the ones that reading the message gave for the chosen file. They have that file's size, and it isn't empty or marked as damaged.
 - A file with a name like p11.tif is never saved as another page, and nor is a picture like p11-600.tif, whose range ends past the issue. One picture is only saved as two pages if they're neighbors, or its own name gives them.
-- It's saved under a name that's free. The only other changes to the disk are to make and lock the folder.
+- It's saved under a name that's free, or with `--keep-names` it shares a file that has the same bytes. The only other changes to the disk are to make and lock the folder.
+- The report is given the name of that file, which has the page's own bytes even if editors gave several files one name.
+- Without `--keep-names`, or if its file has no name, it gets a file of its own, under its page's number.
 
-Only tested: the name that a page is saved under.
+All of this is proved with and without `--keep-names`, and the files are chosen from the mail alone.
+
+Only tested: how page-NN is spelled, when an editor's name is kept, and that a file for several pages is then saved once.
 
 Checked on every run: the folder is empty, and a message still has the same subject, date, file names and sizes when it's read again for its files.
 
@@ -145,4 +166,4 @@ Proved from the decisions as they were read:
 Only tested: reading a line's words and its list, that good lines are accepted, which error is given, that the folder is then left alone, how a message is printed, finding a From address, which files a drop takes out, and taking every forward under a `pages` line.
 
 ### The tests
-They compare the whole program with a model, on drawn mail that has ranges, eight kinds of file name, damaged files, forwards, time zones and missing dates, with and without drawn decisions. They also try every small batch of up to three files, a message that's cut off at each byte, the ways of labeling a file and of wrapping a forward, failing disks, two runs at once, and mail that Python's library wrote.
+They compare the whole program with a model, on drawn mail that has ranges, eight kinds of file name, damaged files, forwards, time zones and missing dates, with and without drawn decisions and `--keep-names`. They also try every small batch of up to three files, a message that's cut off at each byte, the ways of labeling a file and of wrapping a forward, failing disks, a disk that ignores case, two runs at once, and mail that Python's library wrote.
