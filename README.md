@@ -100,70 +100,78 @@ These could be read either way:
 - "p1 - pages 3-4" names pages 1, 3 and 4.
 
 ## What's proved, and what's tested
-The proofs start from each message's subject, date and files as they were read. Reading them is only tested: splitting the mailbox into messages, decoding headers and files, opening forwards, taking out the files that you drop, noticing damage, and deciding which files may be pages, which are pictures, which are inline and what order they're in.
+The proofs start from each message's subject, date and files as they were read. Reading them is only tested:
+- splitting the mailbox into messages, decoding headers and files, and opening forwards
+- noticing damage and cuts
+- deciding which files may be pages, which are pictures, which are inline and what order they're in
+- finding the page or the number in a file's name, and knowing the "Outlook-" names that have none
 
-From "Matching files to pages" on, the mailbox leaves out the messages that you skip, and a subject names the pages that you decided, if you did.
+It's also only tested that a run on good mail finishes, and that the report is printed correctly.
+
+The rules about pages leave out the messages that you skip. A message "names" the pages that the tool reads in its own subject, or those that you decided. A forward is part of the message that carries it, and goes by that message's subject and date. So nothing is proved about mail that's missing from a mailbox that was cut short, or about a page that only a forward's subject names.
 
 ### Subjects
 Proved:
 - A subject's pages are in ascending order, without duplicates, and between 1 and the page count.
-- Every page of the issue in a plain list after a word for "page" is found, as in "pp. 3, 5-7 & 9". A plain list has one mark or word between its numbers. This leaves out the p of "1080p", and a later word for "page" that follows a dash or "to".
+- Every page of the issue in a plain list is found, as in "pp. 3, 5-7 & 9". Such a list follows a word for "page", and has one separator between its numbers. The p of "1080p" doesn't start one, nor does the second p of "p4-p6".
 - A number is only a page, or the start of a range, if a word for "page" comes before it with no unrelated word between. So the 3 and the 2 in "Issue 3, p12 rev 2" aren't pages, and a subject with no such word has none.
 
-Those last two start from the subject's words and numbers. Splitting the text into them is proved as far as it has only ASCII words, spaces, the marks `, . - &`, and numbers of up to three digits that come last or before a space, a comma or a dash. So the pages in "p12 rev", "pages 4-7 revised" and "pp. 3, 9" are proved to be found from the text itself, for any numbers up to 999. Other wordings, and telling dates and sizes from pages, are only tested.
+The last two rules start from a subject that's been split into words and numbers, and that splitting is only proved for simple text. From the text itself, it's proved that "p12 rev", "pages 4-7 revised" and "pp. 3, 9" give their pages, with any numbers up to 999.
+
+Only tested: that those three give no other pages, other wordings, and telling dates and sizes from pages.
 
 ### Matching files to pages
-Proved of every message in the opened mailbox, for its attachments and for its inline images:
-- The message's pages are its subject's.
-- A name like p04.tif is believed. So is NJ_04.tif if the subject names page 4, unless a file has a bare 1, like art1.tif, and the subject doesn't name page 1. A file whose name is believed gets no other page, and each page of the issue that it's named for gets a file that's named for it.
+A message's attachments and its inline images are matched separately. Proved of each:
+- A file like p04.tif goes by its name. So does NJ_04.tif if the subject names page 4. The exception is when the numbers may just count the files: one has a bare 1, like art1.tif, and the subject doesn't name page 1.
+- A file that goes by its name gets no other page. Each page of the issue in its name gets that file, or another that's named for it. In a picture's name, a range that ends past the issue counts as its first page.
 - The other files only get pages that the subject names and no name has taken. If there's one file for each, they follow the subject's order. If the subject names only one page, and no name has taken it, they're all matched to it.
-- A lone attachment that isn't a picture, and whose name isn't believed, gets all the subject's pages. If several attachments don't fit several pages, none is guessed at.
+- A lone attachment that isn't a picture, and doesn't go by its name, gets all the subject's pages. If several attachments don't fit several pages, none is guessed at.
 - A picture is never matched to more than two pages, or to two that aren't neighbors, unless its own name gives them.
 
-A name that starts with "Outlook-" counts as having no page or number, here and below. A picture is only named for the first page of a range that ends past the issue.
-
-Only tested: knowing those names, finding the bare number in a name, whether numbers like art1.tif count files, which of two named files wins, that a spread is accepted, and inline images that only show the pages that aren't attached.
+Only tested: what happens in that exception, which of two named files wins, that a spread is accepted, and inline images that only show the pages that aren't attached.
 
 ### The files that are saved
 Proved of each page that's saved:
 - It's a page of the issue, and comes from a message in your mailbox whose subject names it. No later message names the page and has an undamaged file matched to it.
 - It's only an inline image if that message has no undamaged attachment matched to the page.
-- Its bytes are the ones that reading the message gave for the chosen file. They have that file's size, and it isn't empty or marked as damaged.
-- A file with a name like p11.tif is never saved as another page, and nor is a picture like p11-600.tif, whose range ends past the issue. One picture is only saved as two pages if they're neighbors, or its own name gives them.
-- It's saved under a name that's free, or with `--keep-names` it shares a file that has the same bytes. The only other changes to the disk are to make and lock the folder.
-- The report is given the name of that file, which has the page's own bytes even if editors gave several files one name.
+- It has all the bytes that were read for the chosen file, and that file isn't empty or known to be damaged.
+- A file with a name like p11.tif is never saved as another page, and nor is a picture like p11-600.tif, whose range ends past the issue.
+- One picture is only saved as two pages if they're neighbors, or its own name gives them.
+- Nothing is overwritten. The page gets a new file, or with `--keep-names` it may share one that has the same bytes. The only other changes to the disk are to make and lock the folder.
+- The report is given that file's name. The file has the page's own bytes, even if editors gave several files one name.
 - Without `--keep-names`, or if its file has no name, it gets a file of its own, under its page's number.
 
-All of this is proved with and without `--keep-names`, and the files are chosen from the mail alone.
+All of this is proved with and without `--keep-names`, which plays no part in choosing the files.
 
 Only tested: how page-NN is spelled, when an editor's name is kept, and that a file for several pages is then saved once.
 
 Checked on every run: the folder is empty, and a message still has the same subject, date, file names and sizes when it's read again for its files.
 
 ### The report
-Proved of what the report is given to print, before the lines that you've checked are taken off its list:
-- Every page is either saved or on the list of those never received, and never both. It's only on that list if no message names it and has an undamaged file matched to it.
-- A message that names a page is on the list to check, unless the page comes from that message or a later one.
-- A message whose subject names no page, even outside the issue, is on the list to check if an attached file that may be a page was found in it or in a forward. Finding those files is only tested.
-- If an inline image is chosen, and an older message names the page and has an undamaged attachment matched to it, the chosen message and that page are on the list to check.
-- So are they if the chosen file isn't a picture, and an older message names the page and has an undamaged picture matched to it.
-- So are they if the chosen message was found to be cut off. Noticing a cut is only tested.
+It's proved that every page is either saved or listed as never received, and never both. It's only listed if no message names it and has an undamaged file matched to it.
 
-It's also proved that a run only exits with 0 if every page was saved, each from the very latest message that names it in a wording that the tool knows, apart from messages that you've checked.
+It's proved that a message gets a `Check` line in each of these cases, unless you've checked it:
+- It names a page, and the page is missing or comes from an older message.
+- Its subject names no page, even outside the issue, and an attached file that may be a page was found in it or in a forward. A picture that's marked inline doesn't count as attached.
+- A page comes from its inline image, and an older message names the page and has an undamaged attachment matched to it.
+- A page comes from its file that isn't a picture, and an older message names the page and has an undamaged picture matched to it.
+- A page comes from it, and it was found to be cut off.
 
-Only tested: the other things to check, which reason is given, and the printing. So is the fact that a run finishes at all on good mail.
+It's also proved that a run only exits with 0 if every page was saved from the very latest message that names it, apart from messages that you've checked. That doesn't prove that the file is the right art: see "Limits".
+
+Only tested: the other `Check` lines, and which reason a line gives.
 
 ### Decisions
 Proved of the file:
-- If it's accepted, each line that isn't blank or a comment gave a decision, each LIST is inside the issue, and no MESSAGE has two.
+- If it's accepted, each line that isn't blank or a comment gave a decision, each LIST is inside the issue, and no MESSAGE has two LISTs.
 
 Proved from the decisions as they were read:
 - A message is left out exactly if a skip names it or its address. Its subject is overruled exactly if a `pages` line names it, and then by that line's list.
 - A `Check` line about a message is hidden exactly if a `checked` line names that message.
-- The mail is read, and the files are chosen, without the `checked` lines.
-- A decision is listed as matching nothing exactly if it names no message, skipped or not, or is a drop for which no file was dropped. A run that lists one doesn't exit with 0.
+- The `checked` lines play no part in reading the mail or choosing the files.
+- A decision is listed as matching nothing exactly if it names no message, not even a skipped one, or is a drop that found no file. A run that lists one doesn't exit with 0.
 
-Only tested: reading a line's words and its list, that good lines are accepted, which error is given, that the folder is then left alone, how a message is printed, finding a From address, which files a drop takes out, and taking every forward under a `pages` line.
+Only tested: reading a line's words and its list, that good lines are accepted, which error is given, that the folder is then left alone, how MESSAGE is spelled, finding a From address, which files a drop takes out, and taking every forward under a `pages` line.
 
 ### The tests
 They compare the whole program with a model, on drawn mail that has ranges, eight kinds of file name, damaged files, forwards, time zones and missing dates, with and without drawn decisions and `--keep-names`. They also try every small batch of up to three files, a message that's cut off at each byte, the ways of labeling a file and of wrapping a forward, failing disks, a disk that ignores case, two runs at once, and mail that Python's library wrote.
