@@ -1,8 +1,7 @@
 # Notes
 
 ## Open questions about the spec
-- **Under `--keep-names`, what if two pages' files have the same name, such as image001.png?** The ticket asks for that name for both, which would lose a page against rules 5 and 6. So one keeps it, and the other is saved as page-NN. Its line shows both names, but it gets no Check line, and the exit code doesn't change.
-- **Should a name that starts with a dot, or that the report can't print, be kept?** It isn't, and the file is saved as page-NN. A hidden page would be missed, and would leave the folder counting as empty. A line that can't print a name can't say what the page was saved under.
+None.
 
 ## Rules that must always hold
 Rules 1 to 12 hold of the mail as I've decided it: without the messages that I skipped and the files that I dropped, and with the pages that I gave in place of a subject's. A Check line that they call for is counted and not printed if I checked its message.
