@@ -1347,3 +1347,39 @@ test "two runs that keep names never mix their pages in one folder" with scenari
     check_concurrent("mail -p 4 -o art --keep-names", "other -p 4 -o art --keep-names")
   })
 }
+
+fn old_pages() -> Text { art(1, "pages 1-2", ["NJ_01.tif", "NJ_02.tif"]) }
+
+test "art for an old page is still pointed out once its message's own page is revised"
+    with scenarios {
+  entries = [
+    old_pages(),
+    art(2, "Re: p1", ["NJ_01.tif", "NJ_02.tif"]),
+    art(3, "p1 rev", ["NJ_01.tif"]),
+  ]
+
+  expect_decided(entries, [], 2, 1, [
+    "page-01.tif  attached NJ_01.tif in {label(3, "p1 rev")}",
+    "page-02.tif  attached NJ_02.tif in {label(1, "pages 1-2")}",
+    "Wrote 2 of 2 pages.",
+    "Check page 2: {label(2, "Re: p1")} has a file that may be for the page, but its subject doesn't name it.",
+  ])
+}
+
+test "a later page settles art that's numbered for it, and checked hides the line" with scenarios {
+  entries = [
+    art(1, "pages 1-3", ["NJ_01.tif", "NJ_02.tif", "NJ_03.tif"]),
+    art(2, "Re: p1", ["NJ_02.tif"]),
+    art(3, "p2 rev", ["NJ_02.tif"]),
+    entry(4, "Re: p1", [pdf("NJ_03.pdf")]),
+    art(5, "p1 final", ["NJ_01.tif"]),
+  ]
+
+  expect_decided(entries, ["checked {label(4, "Re: p1")}"], 3, 0, [
+    "page-01.tif  attached NJ_01.tif in {label(5, "p1 final")}",
+    "page-02.tif  attached NJ_02.tif in {label(3, "p2 rev")}",
+    "page-03.tif  attached NJ_03.tif in {label(1, "pages 1-3")}",
+    "Wrote 3 of 3 pages.",
+    "Hid 1 Check line.",
+  ])
+}
