@@ -4,6 +4,7 @@ import ./decision_rules
 import ./decisions { Decision, Decisions }
 import ./file_names
 import ./mail
+import ./matching_rules
 import ./messages { File, Message }
 import ./pages { PageCount }
 
@@ -92,6 +93,27 @@ spec fn is_settled(mailbox: [Message], chosen: [Choice], index: Int, page: Int) 
   }
 }
 
+spec fn has_art_for(message: Message, page: Int, page_count: PageCount) -> Bool {
+  any file in message.files {
+    file.placement is :attached and matching_rules.is_named_for(file, page, page_count)
+  }
+}
+
+// A message is pointed out if it has attached art that's numbered for a missing or older page,
+// whatever its subject says and whatever the file was matched to.
+pub spec fn is_numbered_art_noticed(
+  doubts: [Doubt],
+  mailbox: [Message],
+  chosen: [Choice],
+  page_count: PageCount,
+) -> Bool {
+  every index, message in mailbox {
+    doubts.any(doubt => doubt.message == index) or every page in 1..=page_count {
+      if has_art_for(message, page, page_count) { is_settled(mailbox, chosen, index, page) }
+    }
+  }
+}
+
 // No later message's subject names the page, whether or not it has a file for it, unless the
 // letterer has checked that message.
 pub spec fn is_latest(mailbox: [Message], choice: Choice, decided: [Decision]) -> Bool {
@@ -150,6 +172,7 @@ pub fn find(mailbox: [Message], chosen: [Choice], page_count: PageCount) -> List
   proved require pages.is_ascending(chosen.map(choice => choice.page))
   proved require every choice in chosen { choices.is_current(mailbox, choice) }
   claim are_complete(result, mailbox, chosen)
+  claim is_numbered_art_noticed(result, mailbox, chosen, page_count)
 
   by_page = Map.of(chosen, choice => (choice.page, choice))
   var doubts = List<Doubt>()

@@ -94,12 +94,14 @@ claim before report.text(_, plan, _, _, _, page_count) {
   every page in 1..=page_count { pages.covers(plan.missing, page) != folder.is_saved(page) }
 }
 
-// It has every message that may hold a newer version, every one that has attached art and names no
-// page, and every chosen file that may hide the art. Only those that were checked are left out.
-claim before report.text(messages, plan, _, to_check, overruled, _) {
+// It has every message that may hold a newer version, by its subject or by an attachment's name,
+// every one that has attached art and names no page, and every chosen file that may hide the art.
+// Only those that were checked are left out.
+claim before report.text(messages, plan, _, to_check, overruled, page_count) {
   any read_decisions(_) returned decided {
     any doubts.find(_, _, _) returned found {
       doubts.are_complete(found, messages, plan.chosen)
+        and doubts.is_numbered_art_noticed(found, messages, plan.chosen, page_count)
         and doubts.are_shown(to_check, found, messages, decided.all)
         and overruled.hidden == found.size - to_check.size
     }
