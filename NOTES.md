@@ -4,7 +4,7 @@
 None.
 
 ## Rules that must always hold
-Rules 1 to 12 hold of the mail as I've decided it: without the messages that I skipped and the files that I dropped, and with the pages that I gave in place of a subject's. A Check line that they call for is counted and not printed if I checked its message.
+Rules 1 to 12 and 17 hold of the mail as I've decided it: without the messages that I skipped and the files that I dropped, and with the pages that I gave in place of a subject's. A Check line that they call for is counted and not printed if I checked its message.
 
 1. A subject gives me its pages in ascending order, each once, and all between 1 and the page count. One that names no pages gives none.
 2. I never letter an old version: each page comes from the latest message, by date, that names it and has a file for it.
@@ -22,6 +22,7 @@ Rules 1 to 12 hold of the mail as I've decided it: without the messages that I s
 14. Marking a message as checked never changes a file that I get.
 15. No decision is silently ignored: it matches, gets a Check line, or stops the run.
 16. `--keep-names` never changes which of the editors' files is chosen for a page.
+17. Attached art that's numbered for a missing or older page is always pointed out.
 
 ## Other rules
 Subjects
@@ -34,6 +35,7 @@ Subjects
 Messages
 - If the latest message that names a page has no usable file for it, the page comes from the latest that has one, and the later message is pointed out.
 - Under a subject that names no page, an attached file counts as art even if it's damaged, or is in a forward that names other pages or can't all be decoded. A forward that's more than 100 deep isn't opened, and is taken to have one.
+- For rule 17, a damaged file or a PDF counts as art. A name like p1_04.tif is numbered for page 1 alone.
 - An inline image that's chosen from a message whose subject starts with "Re:" is always pointed out.
 - The message that supplies a page gets at most one Check line about that page. It's the first of these that applies: a damaged file, several files for the page, an unmatched attachment, an inline image in a reply, a spread, a replaced attachment, a name that may be for another page, a replaced picture, and a cut.
 

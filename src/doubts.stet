@@ -13,6 +13,7 @@ pub table Reason    | text: Str {
   unmatched         | "has files, but none could be matched to the page"
   damaged           | "has a damaged file, which wasn't used"
   not_in_subject    | "has a file named for the page, but its subject doesn't name it"
+  other_page        | "has a file that may be for the page, but its subject doesn't name it"
   several_files     | "has several files for the page, and the first was used"
   unused_attachment | "has an attachment that couldn't be matched to any page"
   reply_image       | "is a reply, so its inline image may be a signature or an old version"
@@ -176,7 +177,7 @@ pub fn find(mailbox: [Message], chosen: [Choice], page_count: PageCount) -> List
 
   by_page = Map.of(chosen, choice => (choice.page, choice))
   var doubts = List<Doubt>()
-  for index, message in mailbox {
+  for index in 0..mailbox.size {
     invariant every choice in chosen {
       if choice.message < index and may_hide_art(mailbox, choice) {
         points_out(doubts, choice.message, choice.page)
@@ -193,25 +194,67 @@ pub fn find(mailbox: [Message], chosen: [Choice], page_count: PageCount) -> List
       if has_stray_art(mailbox[done]) { doubts.any(doubt => doubt.message == done) }
     }
 
-    about_pages = page_doubts(mailbox, index, by_page, page_count)
-    doubts.extend(about_pages)
-    if message.date is none and not message.pages.is_empty() {
-      doubts.push(Doubt { message: index, reason: :no_date })
+    invariant every done in 0..index {
+      doubts.any(doubt => doubt.message == done) or every page in 1..=page_count {
+        if has_art_for(mailbox[done], page, page_count) { is_settled(mailbox, chosen, done, page) }
+      }
     }
 
-    spans = message.spans()
-    if spans.any(span => span.first < 1 or span.last > page_count) {
-      doubts.push(Doubt { message: index, reason: :outside_issue })
-    }
-
-    has_attachment =
-      message.forwards_attachment or message.files.any(file => file.placement is :attached)
-    if spans.is_empty() and has_attachment and about_pages.is_empty() {
-      doubts.push(Doubt { message: index, reason: :no_page })
-    }
+    doubts.extend(message_doubts(mailbox, index, by_page, page_count))
   }
 
   doubts
+}
+
+fn message_doubts(
+  mailbox: [Message],
+  index: Size,
+  by_page: Map<Int, Choice>,
+  page_count: PageCount,
+) -> List<Doubt> {
+  claim every doubt in result { doubt.message == index }
+  claim not result.is_empty() or every page in 1..=page_count {
+    if has_art_for(mailbox[index], page, page_count) {
+      by_page.get(page) is some(choice) and choices.is_no_older(mailbox, choice.message, index)
+    }
+  }
+
+  message = mailbox[index]
+  var doubts = page_doubts(mailbox, index, by_page, page_count)
+  if message.date is none and not message.pages.is_empty() {
+    doubts.push(Doubt { message: index, reason: :no_date })
+  }
+
+  spans = message.spans()
+  if spans.any(span => span.first < 1 or span.last > page_count) {
+    doubts.push(Doubt { message: index, reason: :outside_issue })
+  }
+
+  // The rest are only for a message that nothing else points out.
+  if not doubts.is_empty() { return doubts }
+  has_attachment =
+    message.forwards_attachment or message.files.any(file => file.placement is :attached)
+  if spans.is_empty() and has_attachment { return [Doubt { message: index, reason: :no_page }] }
+
+  outdated = numbered_pages(message, page_count)
+    .filter(page => is_missing_or_older(mailbox, index, by_page.get(page)))
+  if outdated.is_empty() { return [] }
+  [Doubt { message: index, reason: :other_page, pages: outdated }]
+}
+
+// Returns the pages of the issue that the names of a message's attachments give.
+fn numbered_pages(message: Message, page_count: PageCount) -> List<Int> {
+  claim every page in 1..=page_count {
+    if has_art_for(message, page, page_count) { result.has(page) }
+  }
+
+  attached = message.files.filter(file => file.placement is :attached)
+  pages.in_issue(attached.flat_map(file => file_names.numbers(file, page_count)), page_count)
+}
+
+fn is_missing_or_older(mailbox: [Message], index: Size, current: Choice?) -> Bool {
+  choice = current else return true
+  choices.is_later(mailbox, index, choice.message)
 }
 
 // Returns the doubts about a message's pages, with one for each reason.

@@ -236,13 +236,18 @@ fn expected_lines(sent: SentFile, mailbox: [Message], choice: Choice) -> List<Te
   []
 }
 
-test "a chosen file gets one line if it may be the wrong art, and none if not" (sent: List<Sent>) {
+// The messages all have one date, so each is later than those before it.
+fn read_drawn(sent: [Sent]) -> List<Message> {
   text = sent.map(message => {
     subject = "pp. {message.named.map(page => "{page}").join(", ")}"
     entry(1, subject, message.files.map(file => file.part()))
   })
 
-  mailbox = mbox.parse(text.join("")).map(raw => mail.read(raw, 4).message)
+  mbox.parse(text.join("")).map(raw => mail.read(raw, 4).message)
+}
+
+test "a chosen file gets one line if it may be the wrong art, and none if not" (sent: List<Sent>) {
+  mailbox = read_drawn(sent)
   chosen = choices.plan(mailbox, 4).chosen
   doubts = find(mailbox, chosen, 4)
   for choice in chosen {
@@ -364,4 +369,41 @@ test "a cut is only mentioned for the pages that it may have changed, and after 
   entries = [entry(1, "p4", before), latest]
   expect lines_for_page(entries) == expected
   expect lines_for_page(entries + [entry(3, "p4", [attached("a.tif", "new")])]) == []
+}
+
+test "a message with no other line gets one for just the old pages that its art is numbered for" (
+  sent: List<Sent>,
+) {
+  mailbox = read_drawn(sent)
+  chosen = choices.plan(mailbox, 4).chosen
+  doubts = find(mailbox, chosen, 4)
+  for index, message in sent {
+    own = doubts.filter(doubt => doubt.message == index)
+    if own.any(doubt => doubt.reason is not :other_page) {
+      expect own.all(doubt => doubt.reason is not :other_page)
+      continue
+    }
+
+    outdated = [1, 2, 3, 4].filter(page => {
+      message.files.any(file => file.form is not :inline_png and file.name.bare_numbers().has(page))
+        and not message.named.has(page)
+        and not chosen.any(choice => choice.page == page and choice.message > index)
+    })
+
+    expect own.map(doubt => doubt.pages) == if outdated.is_empty() { [] } else { [outdated] }
+  }
+}
+
+test "only an attachment's bare number of a page gets a line from a message that's replaced" {
+  (file, outdated): (Text, List<Int>) = each(
+    (attached("NJ_04-05.tif", "art"), [4, 5]),
+    (attached("NJ_22-23.tif", "art"), [22]),
+    (attached("NJ_04.tif", ""), [4]),
+    (attached("{each("art_v4", "NJ_23", "p1_04", "Outlook-4")}.tif", "art"), []),
+    (attached("NJ_04.docx", "words", "application/msword"), []),
+    (pasted_as("NJ_04.png", "art"), []),
+  )
+
+  entries = [first_delivery(), entry(3, "p1", [file]), entry(4, "p1", [attached("a.tif", "new")])]
+  expect doubts_in(entries).flat_map(doubt => doubt.pages) == outdated
 }

@@ -1,5 +1,6 @@
 // Reads what a file's name says about it.
 import uuid
+import ./matching_rules
 import ./messages { File }
 import ./pages { PageCount, Span }
 import ./subjects
@@ -32,6 +33,17 @@ pub fn label(file: File, page_count: PageCount) -> List<Span> {
   subjects.spans(stem(file.name)).map(span => {
     if file.is_picture and span.last > page_count { Span.single(span.first) } else { span }
   })
+}
+
+// Returns the pages that a file's name may give: its label, or else its bare number.
+pub fn numbers(file: File, page_count: PageCount) -> List<Span> {
+  claim every page: Int {
+    if matching_rules.is_named_for(file, page, page_count) { pages.covers(result, page) }
+  }
+
+  labeled = label(file, page_count)
+  if labeled.is_empty() and last_number(stem(file.name)) is some(number) { return [number] }
+  labeled
 }
 
 // The number after one of these counts versions, issues or the images that a program has made.
