@@ -1,7 +1,7 @@
 # Notes
 
 ## Open questions about the spec
-None.
+- **Does art in a forward that's about other pages count for rule 17?** The ticket doesn't mention forwards, but says "always", so it does, as it does for rule 11. If "p1 rev" forwards a "p2 rev" that attaches NJ_02.tif or p2.tif, it gets a Check line while page 2 is older, even if the forward is old mail.
 
 ## Rules that must always hold
 Rules 1 to 12 and 17 hold of the mail as I've decided it: without the messages that I skipped and the files that I dropped, and with the pages that I gave in place of a subject's. A Check line that they call for is counted and not printed if I checked its message.

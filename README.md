@@ -74,7 +74,7 @@ A decision that fits no message, or a drop that fits no file that may be a page,
 - In a picture's name, a range that ends past the issue's last page gives only its first page, so `p02-600.tif` is page 2.
 - A lone picture whose name doesn't give its pages isn't used for several. The exception is a subject that names exactly two neighboring pages: the picture is then used for both as a spread, with a `Check` line. A picture is a file that's sent as an image, or whose name ends in .tif, .tiff, .png, .jpg, .jpeg or .psd.
 - If a picture was matched by something other than its name, and the name has the bare number of a different page, as with NJ_01.tif under "p2 rev", it's still used. The number might be the issue's, so it gets a `Check` line.
-- An attachment may have the bare number of a page that its subject doesn't name, as with NJ_02.tif under "Re: p1". If that page is missing or comes from an older message, the attachment's message gets a `Check` line about it, unless it already has another.
+- An attachment may have the bare number of a page that its subject doesn't name, as with NJ_02.tif under "Re: p1". If that page is missing or comes from an older message, the attachment's message gets a `Check` line about it, unless it already has another. That goes for an attachment in any forward too, even one that's about other pages.
 - A file that isn't a picture, such as a PDF, is used like any other. But if an older message has an undamaged picture for the page, attached or inline, it gets a `Check` line.
 - Each page that comes from a message that was cut off gets a `Check` line, since a better file may be missing.
 - A picture with the word logo, signature or icon in its name isn't a page, unless the name has a page like p4, or it's attached and has a bare number, like `Icon_04.tif`. A name that starts with "Outlook-" gives no page or number.
@@ -154,7 +154,7 @@ It's proved that every page is either saved or listed as never received, and nev
 It's proved that a message gets a `Check` line in each of these cases, unless you've checked it:
 - It names a page, and the page is missing or comes from an older message.
 - Its subject names no page, even outside the issue, and an attached file that may be a page was found in it or in a forward. A picture that's marked inline doesn't count as attached.
-- An attachment that was found in it is numbered for a page, like NJ_02.tif or p2.tif, and the page is missing or comes from an older message. The line may be about something else in that message.
+- An attachment that was found in it or in a forward is numbered for a page, like NJ_02.tif or p2.tif, and the page is missing or comes from an older message. The line may be about something else in that message.
 - A page comes from its inline image, and an older message names the page and has an undamaged attachment matched to it.
 - A page comes from its file that isn't a picture, and an older message names the page and has an undamaged picture matched to it.
 - A page comes from it, and it was found to be cut off.

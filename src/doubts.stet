@@ -61,7 +61,8 @@ spec fn may_hide_art(mailbox: [Message], choice: Choice) -> Bool {
 // The message has attached art, but its subject doesn't say what to do with it.
 spec fn has_stray_art(message: Message) -> Bool {
   message.spans().is_empty()
-    and (message.forwards_attachment or any file in message.files { file.placement is :attached })
+    and (not message.forwarded.is_empty()
+      or any file in message.files { file.placement is :attached })
 }
 
 // Whether a message that names a page has to be pointed out, given the page's chosen file.
@@ -95,9 +96,10 @@ spec fn is_settled(mailbox: [Message], chosen: [Choice], index: Int, page: Int) 
 }
 
 spec fn has_art_for(message: Message, page: Int, page_count: PageCount) -> Bool {
-  any file in message.files {
-    file.placement is :attached and matching_rules.is_named_for(file, page, page_count)
-  }
+  (any file in message.forwarded { matching_rules.is_named_for(file, page, page_count) })
+    or any file in message.files {
+      file.placement is :attached and matching_rules.is_named_for(file, page, page_count)
+    }
 }
 
 // A message is pointed out if it has attached art that's numbered for a missing or older page,
@@ -232,24 +234,26 @@ fn message_doubts(
 
   // The rest are only for a message that nothing else points out.
   if not doubts.is_empty() { return doubts }
-  has_attachment =
-    message.forwards_attachment or message.files.any(file => file.placement is :attached)
-  if spans.is_empty() and has_attachment { return [Doubt { message: index, reason: :no_page }] }
+  attached = message.files.filter(file => file.placement is :attached) + message.forwarded
+  if spans.is_empty() and not attached.is_empty() {
+    return [Doubt { message: index, reason: :no_page }]
+  }
 
-  outdated = numbered_pages(message, page_count)
+  outdated = numbered_pages(attached, page_count)
     .filter(page => is_missing_or_older(mailbox, index, by_page.get(page)))
   if outdated.is_empty() { return [] }
   [Doubt { message: index, reason: :other_page, pages: outdated }]
 }
 
-// Returns the pages of the issue that the names of a message's attachments give.
-fn numbered_pages(message: Message, page_count: PageCount) -> List<Int> {
-  claim every page in 1..=page_count {
-    if has_art_for(message, page, page_count) { result.has(page) }
+// Returns the pages of the issue that these files' names give.
+fn numbered_pages(files: [File], page_count: PageCount) -> List<Int> {
+  claim every file in files {
+    every page in 1..=page_count {
+      if matching_rules.is_named_for(file, page, page_count) { result.has(page) }
+    }
   }
 
-  attached = message.files.filter(file => file.placement is :attached)
-  pages.in_issue(attached.flat_map(file => file_names.numbers(file, page_count)), page_count)
+  pages.in_issue(files.flat_map(file => file_names.numbers(file, page_count)), page_count)
 }
 
 fn is_missing_or_older(mailbox: [Message], index: Size, current: Choice?) -> Bool {

@@ -407,3 +407,26 @@ test "only an attachment's bare number of a page gets a line from a message that
   entries = [first_delivery(), entry(3, "p1", [file]), entry(4, "p1", [attached("a.tif", "new")])]
   expect doubts_in(entries).flat_map(doubt => doubt.pages) == outdated
 }
+
+test "art that's numbered for an old page gets its line however it's forwarded" (
+  forwards: Forwards,
+  is_older: Bool,
+) {
+  for (file, is_art) in [
+    (attached("NJ_06.tif", "art"), true),
+    (attached("p6.tif", "art"), true),
+    (attached("a.tif", "art"), false),
+    (pasted_as("NJ_06.png", "art"), false),
+  ] {
+    var part = file
+    for depth, forward in forwards { part = forward.around(part, depth) }
+    found = doubts_in([
+      entry(2, "p6", [attached("a.tif", "6")]),
+      entry(if is_older { 1 } else { 3 }, "p1", [part]),
+      entry(4, "p1", [attached("a.tif", "1")]),
+    ])
+
+    expect found.map(doubt => (doubt.message, doubt.pages))
+      == if is_art and not is_older { [(1, [6])] } else { [] }
+  }
+}

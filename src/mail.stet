@@ -101,8 +101,7 @@ pub fn read(raw: mbox.Message, page_count: PageCount, decided: Decisions = Decis
   matching.match_files(edit files, message.spans(), page_count)
   message.files = files
   message.is_cut_off = found.is_cut_off
-  message.forwards_attachment =
-    message.pages.is_empty() and has_forwarded_attachment(root, ruling, 0)
+  message.forwarded = forwarded_attachments(root, ruling, 0)
   if not ruling.drops.is_empty() { message.dropped = dropped_names(root, ruling, 0) }
   Mail { message, contents }
 }
@@ -184,27 +183,29 @@ fn forwarded_files(
   Found { files: order.map(index => found.files[index]), is_cut_off: found.is_cut_off }
 }
 
-// Whether any of a message's forwards has an attached file that may be a page, whatever its subject
-// and however damaged it is.
-fn has_forwarded_attachment(message: mime.Part, ruling: Ruling, depth: Int) -> Bool {
-  message.attachments().any(part => {
-    if part.parts is [forward] { return has_attachment(forward, ruling, depth + 1) }
-    if not is_mail(part.headers) { return false }
+// Returns the attached files that may be pages in each of a message's forwards, whatever its
+// subject and however damaged it is.
+fn forwarded_attachments(message: mime.Part, ruling: Ruling, depth: Int) -> List<File> {
+  message.attachments().flat_map(part => {
+    if part.parts is [forward] { return attachments_in(forward, ruling, depth + 1) }
+    if not is_mail(part.headers) { return [] }
     bytes = part.decoded_body_lossy()
-    has_attachment(mime.parse(bytes, limits).0, ruling, depth + 1)
+    attachments_in(mime.parse(bytes, limits).0, ruling, depth + 1)
   })
 }
 
-// A forward that's too deep to open may hold anything.
-fn has_attachment(forward: mime.Part, ruling: Ruling, depth: Int) -> Bool {
-  if depth > limits.max_depth or has_forwarded_attachment(forward, ruling, depth) { return true }
+// A forward that's too deep to open is taken to have one file, with no name.
+fn attachments_in(forward: mime.Part, ruling: Ruling, depth: Int) -> List<File> {
+  if depth > limits.max_depth { return [File { placement: :attached }] }
   shown = shown_ids(forward)
-  forward.attachments().any(part => {
+  own = forward.attachments().filter(part => {
     not is_mail(part.headers)
       and placement_of(part.headers, shown) is :attached
       and may_be_page(part.headers, :attached)
       and not ruling.is_dropped(part.headers)
   })
+
+  own.map(part => describe(part.headers, :attached)) + forwarded_attachments(forward, ruling, depth)
 }
 
 // Returns the name of each file that's dropped and might otherwise be a page. It looks in every
@@ -263,14 +264,17 @@ fn position_in(shown: [Text], headers: mime.Headers) -> Int? {
   shown.find(try ids.first())
 }
 
-fn decode(part: mime.Part, placement: Placement, is_cut_off: Bool) -> (File, List<u8>) {
-  var file = File {
-    name: part.headers.file_name() else "",
-    extension: extension(part.headers),
+fn describe(headers: mime.Headers, placement: Placement) -> File {
+  File {
+    name: headers.file_name() else "",
+    extension: extension(headers),
     placement,
-    is_picture: is_picture(part.headers),
-    is_damaged: true,
+    is_picture: is_picture(headers),
   }
+}
+
+fn decode(part: mime.Part, placement: Placement, is_cut_off: Bool) -> (File, List<u8>) {
+  var file = File { ..describe(part.headers, placement), is_damaged: true }
 
   // Thunderbird leaves a note in place of a file that it has detached, under the same name.
   if part.headers.get("x-mozilla-external-attachment-url") is not none { return (file, []) }

@@ -189,7 +189,7 @@ test "a forward is only opened so deep" {
   wrapper = "Content-Type: application/octet-stream; name=art.eml\n\n"
   forward = wrapper.repeat(depth) + attached("a.tif", "art")
   expect files_of([forward]).size == count
-  expect read_text(multipart("Subject: see below", [forward])).message.forwards_attachment
+  expect read_text(multipart("Subject: see below", [forward])).message.forwarded.size == 1
 }
 
 // Returns the contents of each file that's matched to the page.

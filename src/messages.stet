@@ -40,8 +40,9 @@ pub data Message {
   files: List<File>,
   // the names of the files that a decision took out, here or in any forward
   dropped: List<Text> = [],
-  forwards_attachment: Bool = false,  // in any forward, but only looked for if `pages` is empty
-  is_cut_off: Bool = false,           // it was, or a forward whose files count as its own was
+  // the attached files in any forward, whether or not they're in `files`, but not read or matched
+  forwarded: List<File> = [],
+  is_cut_off: Bool = false,  // it was, or a forward whose files count as its own was
 }
 
 // The pages and ranges that its subject names, or is taken to name, in order.
