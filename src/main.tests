@@ -1383,3 +1383,42 @@ test "a later page settles art that's numbered for it, and checked hides the lin
     "Hid 1 Check line.",
   ])
 }
+
+// Returns a message whose HTML shows these images in order. Each holds its own name.
+fn shown_in_order(day: Int, subject: Str, names: [Str]) -> Text {
+  ids = List.filled_by(names.size, at => "i{at}")
+  parts = List.filled_by(names.size, at => "Content-ID: <{ids[at]}>\n" + images(names)[at])
+  entry(day, subject, [samples.showing(ids.map(id => id[..]), parts)])
+}
+
+test "pasted pages whose names give only some of the pages go by order" with scenarios {
+  names: List<Str> = ["Pasted Graphic.png", "Pasted Graphic 1.png", "Pasted Graphic 2.png"]
+  source = label(1, "pages 1-3")
+  expect_decided([shown_in_order(1, "pages 1-3", names)], [], 3, 1, [
+    "page-01.png  inline Pasted Graphic.png in {source} [matched by order]",
+    "page-02.png  inline Pasted Graphic 1.png in {source} [matched by order]",
+    "page-03.png  inline Pasted Graphic 2.png in {source} [matched by order]",
+    "Wrote 3 of 3 pages.",
+    "Check pages 2-3: {source} has a picture whose name may be for another page.",
+  ])
+}
+
+test "made-up names don't swap two pasted pages, and names for both are believed" with scenarios {
+  screenshot = "Screenshot from 2027-01-01 10-15"
+  (first, second, doubted): (Text, Text, Int) =
+    each(("{screenshot}-02.png", "{screenshot}-40.png", 1), ("mceclip0.png", "mceclip1.png", 2))
+
+  entries = [
+    shown_in_order(1, "pages 1-2", [first, second]),
+    shown_in_order(2, "pages 3-4", ["NJ_04.png", "NJ_03.png"]),
+  ]
+
+  expect_decided(entries, [], 4, 1, [
+    "page-01.png  inline {first} in {label(1, "pages 1-2")} [matched by order]",
+    "page-02.png  inline {second} in {label(1, "pages 1-2")} [matched by order]",
+    "page-03.png  inline NJ_03.png in {label(2, "pages 3-4")}",
+    "page-04.png  inline NJ_04.png in {label(2, "pages 3-4")}",
+    "Wrote 4 of 4 pages.",
+    "Check page {doubted}: {label(1, "pages 1-2")} has a picture whose name may be for another page.",
+  ])
+}
