@@ -110,7 +110,7 @@ fn match_by_name(
 
   claim if are_possible(old files) { are_possible(files) }
   claim rules.only_matches(old files, files, placement)
-  claim rules.right_names_are_believed(files, placement, spans)
+  claim rules.right_names_are_believed(files, placement, spans, page_count)
   claim rules.names_decide(files, placement, page_count)
   claim every file in files {
     if file.placement == placement { file.basis is :file_name or rules.is_unmatched(file) }

@@ -50,12 +50,12 @@ proof fn names_are_unchanged(
       or not (rules.goes_by_name(file, placement) or rules.goes_by_name(before[index], placement))
   }
 
-  require rules.right_names_are_believed(before, placement, spans)
+  require rules.right_names_are_believed(before, placement, spans, page_count)
   require rules.names_decide(before, placement, page_count)
   claim rules.left_over(after, placement) == rules.left_over(before, placement)
   claim rules.open_pages(after, placement, spans) == rules.open_pages(before, placement, spans)
   claim rules.has_one_attachment(after) == rules.has_one_attachment(before)
-  claim rules.right_names_are_believed(after, placement, spans)
+  claim rules.right_names_are_believed(after, placement, spans, page_count)
   claim rules.names_decide(after, placement, page_count)
 
   prove every page: Int {

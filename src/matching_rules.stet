@@ -39,16 +39,39 @@ pub spec fn may_count_files(files: [File], placement: Placement, subject: [Span]
   }
 }
 
-// A name like p04.tif is believed, and so is NJ_04.tif if the subject agrees. No other name is.
-pub spec fn right_names_are_believed(files: [File], placement: Placement, subject: [Span]) -> Bool {
+pub spec fn gives(file: File, page: Int, subject: [Span], page_count: PageCount) -> Bool {
+  is_named_for(file, page, page_count)
+    and (not label(file.name).is_empty() or number_fits(file.name, subject))
+}
+
+// The files are all inline, one for each page, and there's a page that none of their names gives.
+pub spec fn may_be_made_up(files: [File], subject: [Span], page_count: PageCount) -> Bool {
+  files.size == written(subject).size
+    and (every file in files { file.placement is :pasted })
+    and any page in written(subject) {
+      every file in files { not gives(file, page, subject, page_count) }
+    }
+}
+
+// A name like p04.tif is believed, and so is NJ_04.tif if the subject agrees and a mail program
+// isn't likely to have made it up. No other name is.
+pub spec fn right_names_are_believed(
+  files: [File],
+  placement: Placement,
+  subject: [Span],
+  page_count: PageCount,
+) -> Bool {
+  is_made_up = may_be_made_up(files, subject, page_count)
   every file in files {
     if file.placement != placement {
       true
     } else if file.basis is :file_name {
-      not label(file.name).is_empty() or number_fits(file.name, subject)
+      not label(file.name).is_empty() or (number_fits(file.name, subject) and not is_made_up)
     } else {
       label(file.name).is_empty()
-        and (not number_fits(file.name, subject) or may_count_files(files, placement, subject))
+        and (not number_fits(file.name, subject)
+          or is_made_up
+          or may_count_files(files, placement, subject))
     }
   }
 }
@@ -170,7 +193,7 @@ pub spec fn are_matched(
 ) -> Bool {
   rest = left_over(files, placement)
   open = open_pages(files, placement, subject)
-  right_names_are_believed(files, placement, subject)
+  right_names_are_believed(files, placement, subject, page_count)
     and names_decide(files, placement, page_count)
     and order_decides(files, rest, open, page_count)
     and misfits_are_handled(files, rest, open, subject, page_count)

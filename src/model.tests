@@ -160,26 +160,39 @@ fn Sent.written(self) -> List<Int> {
 fn in_issue(pages: [Int]) -> List<Int> { pages.filter(page => 1 <= page <= page_count) }
 
 // Returns the pages that each file's name gives, or none if its name doesn't help.
-fn pages_by_name(group: [SentFile], written: [Int]) -> List<List<Int>?> {
+fn pages_by_name(group: [SentFile], written: [Int], is_all_inline: Bool) -> List<List<Int>?> {
   numbers_count_files = not written.has(1)
     and written.size == group.size
     and group.any(file => file.bare_numbers() == [1])
 
-  group.map(file => {
-    if file.name is :labeled(item) {
-      is_resolution = file.form is not :pdf and item.pages().any(page => page > page_count)
-      return in_issue(if is_resolution { [item.first] } else { item.pages() })
-    }
+  given = group.flat_map(file => file.pages_in_name(written) else [])
+  numbers_are_made_up =
+    is_all_inline and written.size == group.size and not written.all(page => given.has(page))
 
-    numbers = file.bare_numbers()
-    is_believed = not numbers.is_empty() and numbers.all(number => written.has(number))
-    if is_believed and not numbers_count_files { in_issue(numbers) } else { none }
+  group.map(file => {
+    if file.name is not :labeled(_) and (numbers_count_files or numbers_are_made_up) { return none }
+    in_issue(try file.pages_in_name(written))
   })
 }
 
+fn SentFile.pages_in_name(self, written: [Int]) -> List<Int>? {
+  if @name is :labeled(item) {
+    is_resolution = @form is not :pdf and item.pages().any(page => page > page_count)
+    return if is_resolution { [item.first] } else { item.pages() }
+  }
+
+  numbers = @bare_numbers()
+  if not numbers.is_empty() and numbers.all(number => written.has(number)) { numbers } else { none }
+}
+
 // Returns the pages of each of a message's attachments, or each of its inline images.
-fn pages_of_each(group: [SentFile], written: [Int], attached: [Int]) -> List<List<Int>> {
-  named = pages_by_name(group, written)
+fn pages_of_each(
+  group: [SentFile],
+  written: [Int],
+  attached: [Int],
+  is_all_inline: Bool,
+) -> List<List<Int>> {
+  named = pages_by_name(group, written, is_all_inline)
   widths = named.filter_map(pages => pages)
   var matched = List<List<Int>>(), rest = List<Int>()
   for index, by_name in named {
@@ -213,6 +226,7 @@ pub fn Sent.file_for(self, page: Int) -> Int? {
   written = @written()
   if not written.has(page) { return none }
 
+  is_all_inline = @files.all(file => file.form is :inline_png or not file.may_be_page())
   var attached = List<Int>()
   for is_inline in [false, true] {
     var group = List<Int>()
@@ -220,7 +234,7 @@ pub fn Sent.file_for(self, page: Int) -> Int? {
       if file.may_be_page() and (file.form is :inline_png) == is_inline { group.push(index) }
     }
 
-    matched = pages_of_each(group.map(index => @files[index]), written, attached)
+    matched = pages_of_each(group.map(index => @files[index]), written, attached, is_all_inline)
     for position, index in group {
       if matched[position].has(page) and @files[index].damage is none { return index }
     }
