@@ -49,6 +49,7 @@ Files
 - Text, Word and spreadsheet files, contact cards, invitations, digital signatures, encrypted mail and Outlook's .msg and .dat files aren't pages. They're known by their extension, or by their type unless the extension is a usual one for art.
 - Files in a forwarded message or an attached .eml file count as the forwarding message's own, unless the forwarded subject names different pages of the issue, or only pages outside it. Under a `pages` decision they all count, at any depth that's opened.
 - A bare number in a file's name only matches it to a page if the subject names that page. Only the last number is read, or the last two of a spread like NJ_04-05.tif, and a name like image004.png or art_v4.tif has none. Nor has one that ends in a UUID.
+- To tell whether inline images' names give all their subject's pages, those are counted as written, including any outside the issue. A name like p04.png gives its page too, and a bare spread gives none unless the subject names both.
 - A bare spread is only believed if the subject names both pages, even if it ends past the issue. So in a 22-page issue, NJ_22-23.tif alone under "pp. 21-22" is written as those two, with a Check line.
 - A name like p11.tif is always believed, unless it starts with "Outlook-". Under "p12 rev" that file is used for neither page, and the message is pointed out. It isn't if another file is named for page 12, and page 11 comes from a later message.
 - If the number of files doesn't fit the subject's pages, nothing is guessed: the pages keep their earlier versions, and the message is pointed out.

@@ -71,6 +71,7 @@ A decision that fits no message, or a drop that fits no file that may be a page,
 - A subject names pages after `p`, `pg`, `page` or their plurals: "pages 4-7 revised", "p12 rev", "pp. 3, 9", "pgs 4 to 6 & 9".
 - Each page comes from the latest message that names it and has a file for it. Within that message, an attached file beats an inline image. A later inline image beats an older attachment, and then gets a `Check` line.
 - A file's name says which page it is, as in `p04.tif` or `Nightjar_04.tif`. Other files follow the subject's order, if there are as many files as pages. A lone PDF or archive is used whole for each page. The report marks those two guesses in brackets.
+- If a message's page files are all inline, one for each page that its subject names, and their names give only some of those pages, the bare numbers are ignored and they go by order. So `mceclip0.png` and `mceclip1.png` under "pages 1-2" are pages 1 and 2. Names like `p04.png` are still believed.
 - In a picture's name, a range that ends past the issue's last page gives only its first page, so `p02-600.tif` is page 2.
 - A lone picture whose name doesn't give its pages isn't used for several. The exception is a subject that names exactly two neighboring pages: the picture is then used for both as a spread, with a `Check` line. A picture is a file that's sent as an image, or whose name ends in .tif, .tiff, .png, .jpg, .jpeg or .psd.
 - If a picture was matched by something other than its name, and the name has the bare number of a different page, as with NJ_01.tif under "p2 rev", it's still used. The number might be the issue's, so it gets a `Check` line.
@@ -90,6 +91,7 @@ Each of these can give you old or wrong art with no `Check` line:
 - Dates are believed, so a message that's dated 2037 beats every revision. An unreadable date gives way to the mailbox's own, which may be the day of the export. In a tie, the message that's further on in the mailbox wins.
 - "p4 - 12 Jan" is the range 4-12. A lone PDF under it becomes all nine pages, and only gets a `Check` line for those where it replaces a picture.
 - Names like `scan_05.tif` and `scan_04.tif` have no page numbers, so they go by order, and may be swapped.
+- Made-up numbers are believed if they give all the pages. Under "pages 1-2", a pasted `mceclip2.png` and then `mceclip1.png` are pages 2 and 1.
 - A forward's files follow the order of the forwarded subject, and not of the one that it was forwarded under.
 - An inline signature may replace inline art. An attached one may replace any art, unless it's known by its name.
 - An attached `logo_2027.png` or `logo@2x.png` can still become a page, since its name has a bare number. You can `drop` it.
@@ -123,13 +125,14 @@ Only tested: that those three give no other pages, other wordings, and telling d
 
 ### Matching files to pages
 A message's attachments and its inline images are matched separately. Proved of each:
-- A file like p04.tif goes by its name. So does NJ_04.tif if the subject names page 4. The exception is when the numbers may just count the files: one has a bare 1, like art1.tif, and the subject doesn't name page 1.
+- A file like p04.tif goes by its name. So does NJ_04.tif if the subject names page 4. One exception is when the numbers may just count the files: one has a bare 1, like art1.tif, and the subject doesn't name page 1.
+- The other is when the message's files are all inline, one for each page, and their names leave a page out. Then no file goes by its bare number.
 - A file that goes by its name gets no other page. Each page of the issue in its name gets that file, or another that's named for it. In a picture's name, a range that ends past the issue counts as its first page.
 - The other files only get pages that the subject names and no name has taken. If there's one file for each, they follow the subject's order. If the subject names only one page, and no name has taken it, they're all matched to it.
 - A lone attachment that isn't a picture, and doesn't go by its name, gets all the subject's pages. If several attachments don't fit several pages, none is guessed at.
 - A picture is never matched to more than two pages, or to two that aren't neighbors, unless its own name gives them.
 
-Only tested: what happens in that exception, which of two named files wins, that a spread is accepted, and inline images that only show the pages that aren't attached.
+Only tested: what happens in the first exception, which of two named files wins, that a spread is accepted, and inline images that only show the pages that aren't attached.
 
 ### The files that are saved
 Proved of each page that's saved:

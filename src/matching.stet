@@ -117,18 +117,42 @@ fn match_by_name(
   }
 
   numbers_are_pages = not numbers_count_files(files, placement, spans)
+    and not numbers_are_made_up(files, spans, page_count)
   for edit file in files {
     if file.placement != placement { continue }
-    stem = file_names.stem(file.name)
-    var named = file_names.label(file, page_count)
-    if named.is_empty() and numbers_are_pages and file_names.last_number(stem) is some(number) {
-      if covers(spans, number.first) and covers(spans, number.last) { named.push(number) }
+    named = if numbers_are_pages {
+      given_by_name(file, spans, page_count)
+    } else {
+      file_names.label(file, page_count)
     }
 
     if named.is_empty() { continue }
     file.pages = pages.in_issue(named, page_count)
     file.basis = :file_name
   }
+}
+
+// Returns the pages in a file's label, or else its bare number if the subject agrees.
+fn given_by_name(file: File, spans: [Span], page_count: PageCount) -> List<Span> {
+  claim every page: Int {
+    pages.covers(result, page) == rules.gives(file, page, spans, page_count)
+  }
+
+  label = file_names.label(file, page_count)
+  if not label.is_empty() { return label }
+  number = file_names.last_number(file_names.stem(file.name)) else return []
+  if covers(spans, number.first) and covers(spans, number.last) { [number] } else { [] }
+}
+
+// In "pages 1-2" with only mceclip0.png and mceclip1.png pasted in, the 1 isn't page 1.
+fn numbers_are_made_up(files: [File], spans: [Span], page_count: PageCount) -> Bool {
+  claim result == rules.may_be_made_up(files, spans, page_count)
+
+  if files.any(file => file.placement is :attached) { return false }
+  written = as_written(spans, Set(), files.size + 1)
+  if written.size != files.size { return false }
+  given = files.flat_map(file => given_by_name(file, spans, page_count))
+  written.any(page => not covers(given, page))
 }
 
 // In "pages 2-3" with art1.tif and art2.tif, the 2 isn't page 2.

@@ -55,6 +55,18 @@ test "a name that a phone made up doesn't swap two pages" {
   expect matched("pages 4-5", names) == [[4], [5]]
 }
 
+test "bare numbers are only ignored if every file is inline, and there's one for each page" {
+  expect matched("pages 4-6", "", "a.png b5.png c4.png") == [[4], [5], [6]]
+  expect matched("pages 4-6", "", "p6.png a5.png b.png") == [[6], [4], [5]]
+  expect matched("pages 4-5", "", "a5.png b5.png") == [[4], [5]]
+  expect matched("pages 4-6", "", "p6.png a5.png b4.png") == [[6], [5], [4]]
+  expect matched("pages 22-23", "", "NJ_23.png NJ_22.png") == [[], [22]]
+  expect matched("pages 4-6", "", "a5.png b4.png") == [[5], [4]]
+  expect matched("pages 4-5", "", "a.png b5.png c4.png") == [[], [5], [4]]
+  expect matched("pages 4-5", "a.tif b4.tif") == [[5], [4]]
+  expect matched("pages 4-5", "p5.tif", "a.png b4.png") == [[5], [5], [4]]
+}
+
 test "inline images may repeat the attached pages, or add to them" {
   expect matched("pages 4-5", "a.tif b.tif", "c.png d.png") == [[4], [5], [4], [5]]
   expect matched("pages 4-6", "p5.tif", "a.png b.png") == [[5], [4], [6]]

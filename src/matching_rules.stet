@@ -46,6 +46,7 @@ pub spec fn gives(file: File, page: Int, subject: [Span], page_count: PageCount)
 
 // The files are all inline, one for each page, and there's a page that none of their names gives.
 pub spec fn may_be_made_up(files: [File], subject: [Span], page_count: PageCount) -> Bool {
+  opaque
   files.size == written(subject).size
     and (every file in files { file.placement is :pasted })
     and any page in written(subject) {
