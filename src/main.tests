@@ -1422,3 +1422,23 @@ test "made-up names don't swap two pasted pages, and names for both are believed
     "Check page {doubted}: {label(1, "pages 1-2")} has a picture whose name may be for another page.",
   ])
 }
+
+const cut_line = "Check: the mailbox was cut off, so later mail may be missing."
+
+test "a mailbox that's cut in a message that gives no page doesn't pass as whole" with scenarios {
+  notes = entry(3, "Script notes", [attached("notes.docx", "notesnotes", "application/msword")])
+  cut = each(
+    notes.cut_text("bm90ZXNub3").0 + "bm90",
+    art(3, "p1 rev", ["NJ_01.tif"]).cut_text("1 rev").0,
+    art(1, "p1", ["NJ_01.tif"])
+      .replace("1 Jan 2027 12", "1 Jan 2027 11")
+      .trim_suffix("--outer--\n\n"),
+  )
+
+  expect_decided([old_pages(), cut], [], 2, 1, [
+    "page-01.tif  attached NJ_01.tif in {label(1, "pages 1-2")}",
+    "page-02.tif  attached NJ_02.tif in {label(1, "pages 1-2")}",
+    "Wrote 2 of 2 pages.",
+    cut_line,
+  ])
+}
