@@ -1442,3 +1442,65 @@ test "a mailbox that's cut in a message that gives no page doesn't pass as whole
     cut_line,
   ])
 }
+
+// Runs the tool on the first `size` bytes of a mailbox whose messages all end in --outer--. Unless
+// that's between two messages, it has to say that the mailbox was cut off.
+fn expect_cut_noticed(whole: Str, size: Int, options: Str) {
+  text = whole.bytes[..size]
+  write_file("cut", text)
+  outcome = run_command("cut -o art{size} {options}")
+  is_between = text.is_empty() or (text.ends_with("\n") and text.trim_end().ends_with("--outer--"))
+  if 0 < size < "From ".size {
+    expect outcome.exit_code == 2 and outcome.stderr.contains("isn't in mbox format")
+  } else if is_between {
+    expect outcome.stderr == "" and not outcome.stdout.contains(cut_line)
+  } else {
+    expect outcome.exit_code == 1 and outcome.stdout.ends_with("\n{cut_line}\n")
+  }
+}
+
+test "a cut is noticed at each byte of the last message, even if that's skipped" with scenarios {
+  set_time_limit(120s)
+  newline = each("\n", "\r\n")
+  first = art(2, "p1", ["a.tif"]).replace("\n", newline)
+  whole =
+    first + entry(1, "p1", [forward_of("p2", ["b.tif"])], "bo@example.com").replace("\n", newline)
+  decided = each("", "skip from bo@example.com")
+  with_mailbox([], () => {
+    write_file("decisions", decided)
+    for size in first.size..=whole.size {
+      expect_cut_noticed(whole, size, "-p 1 --decisions decisions")
+    }
+  })
+}
+
+test "a cut anywhere in drawn mail is noticed, whatever was decided" (
+  sent: List<model.Sent>,
+  drawn: List<model.Drawn>,
+  position: u16,
+) with scenarios {
+  var whole = ""
+  for index, message in sent { whole += message.entry(index) }
+  size = whole.size - Int(position) % (whole.size + 1)
+  with_mailbox([], () => {
+    write_file("decisions", model.decisions_for(sent, drawn).map(each => each.line()).join("\n"))
+    expect_cut_noticed(whole, size, "-p {model.page_count} --decisions decisions")
+  })
+}
+
+test "a whole mailbox isn't called cut off, whatever is wrong inside it" with scenarios {
+  unclosed = samples.multipart("Subject: notes", [], "inner").replace("--inner--\n", "")
+  rest = each(
+    entry(2, "notes", [each(unclosed, "Content-Type: message/rfc822\n\n{unclosed}")]),
+    entry(2, "notes", ["Content-Type: multipart/mixed; boundary=absent\n\n"]),
+    "From ann@example.com\n{unclosed}\n" + entry(3, "notes", []),
+    "From ann@example.com\nSubject: notes\n\n{each("", "Hello.\n", "Hello.\n\n")}",
+    "From ann@example.com\nContent-Length: 6\n\nHello.\n",
+  )
+
+  newline = each("\n", "\r\n")
+  expect_decided([art(1, "p1", ["a.tif"]), rest.replace("\n", newline)], [], 1, 0, [
+    "page-01.tif  attached a.tif in {label(1, "p1")}",
+    "Wrote 1 of 1 page.",
+  ])
+}
