@@ -2,6 +2,7 @@
 
 ## Open questions about the spec
 - **Does art in a forward that's about other pages count for rule 17?** The ticket doesn't mention forwards, but says "always", so it does, as it does for rule 11. If "p1 rev" forwards a "p2 rev" that attaches NJ_02.tif or p2.tif, it gets a Check line while page 2 is older, even if the forward is old mail.
+- **Is a mailbox cut off if it ends exactly at the end of a header line?** That has neither of the ticket's two signs, but the ticket also names a cut in the headers. So it is, unless the blank line that ends the headers is there.
 
 ## Rules that must always hold
 Rules 1 to 12 and 17 hold of the mail as I've decided it: without the messages that I skipped and the files that I dropped, and with the pages that I gave in place of a subject's. A Check line that they call for is counted and not printed if I checked its message.
@@ -23,6 +24,7 @@ Rules 1 to 12 and 17 hold of the mail as I've decided it: without the messages t
 15. No decision is silently ignored: it matches, gets a Check line, or stops the run.
 16. `--keep-names` never changes which of the editors' files is chosen for a page.
 17. Attached art that's numbered for a missing or older page is always pointed out.
+18. A mailbox that's plainly cut short never gives exit code 0, whatever I've decided.
 
 ## Other rules
 Subjects
@@ -57,6 +59,7 @@ Files
 - If two files are named for a page, the one that covers fewer of the issue's pages wins, even if it's damaged, and the page then isn't taken from the wider file. Of two that cover as many, the first undamaged one wins.
 - A file that's empty, can't be decoded, was detached by Thunderbird or ends a message that was cut off is damaged, and is never used. That includes a forwarded message. A cut is known by a missing closing boundary, or by a mailbox that ends in the middle of a line, even straight after a closing boundary.
 - A message also counts as cut off if a part of it lacks its closing boundary, or a forward whose files count as its own does. A cut in a forward that's about other pages doesn't count.
+- The mailbox doesn't count as cut off if its last message is closed, and only a part or a forward inside it isn't. It does if that message's boundary never appears, or if the message is nothing but a forward that isn't closed.
 - Archives and PDFs aren't opened, links aren't followed, and a picture that's written into the HTML itself, as a data: URL, isn't found.
 
 Decisions

@@ -20,6 +20,10 @@ Export one issue's mail at a time, since the tool can't tell one issue's page 4 
 
 It exits with 0 if every page was written and there's nothing to check, with 1 if a page is missing or a `Check` line is printed, and with 2 if it couldn't finish. After a 2, the folder may hold only some of the pages.
 
+If the mailbox ends in the middle of a line or of a message's headers, or its last message lacks its own closing boundary, export it again. The pages are still saved, but the run exits with 1, and no decision hides the report's last line:
+
+    Check: the mailbox was cut off, so later mail may be missing.
+
 ## Keeping the editors' names
 Add `--keep-names` to save each page under the name that the editor gave its file. The same files are chosen, and it works together with `--decisions`. Each line then starts with the page's number and the name that it was saved under:
 
@@ -95,7 +99,7 @@ Each of these can give you old or wrong art with no `Check` line:
 - A forward's files follow the order of the forwarded subject, and not of the one that it was forwarded under.
 - An inline signature may replace inline art. An attached one may replace any art, unless it's known by its name.
 - An attached `logo_2027.png` or `logo@2x.png` can still become a page, since its name has a bare number. You can `drop` it.
-- A single-part message that's cut exactly at a line's end may go unnoticed, and give half a page.
+- A mailbox that's cut exactly between two messages passes as whole. So does one that's cut at a line's end in the body of a single-part message, which may give half a page.
 
 These could be read either way:
 - `NJ_04-05.tif` under "p4" is used for page 4, with a `Check` line, since it's probably a spread.
@@ -164,6 +168,8 @@ It's proved that a message gets a `Check` line in each of these cases, unless yo
 
 It's also proved that a run only exits with 0 if every page was saved from the very latest message that names it, apart from messages that you've checked. That doesn't prove that the file is the right art: see "Limits".
 
+It's proved that a run never exits with 0 if the mailbox was found to be cut off. Finding that is only tested.
+
 Only tested: the other `Check` lines, and which reason a line gives.
 
 ### Decisions
@@ -179,4 +185,4 @@ Proved from the decisions as they were read:
 Only tested: reading a line's words and its list, that good lines are accepted, which error is given, that the folder is then left alone, how MESSAGE is spelled, finding a From address, which files a drop takes out, and taking every forward under a `pages` line.
 
 ### The tests
-They compare the whole program with a model, on drawn mail that has ranges, eight kinds of file name, damaged files, forwards, time zones and missing dates, with and without drawn decisions and `--keep-names`. They also try every small batch of up to three files, a message that's cut off at each byte, the ways of labeling a file and of wrapping a forward, failing disks, a disk that ignores case, two runs at once, and mail that Python's library wrote.
+They compare the whole program with a model, on drawn mail that has ranges, eight kinds of file name, damaged files, forwards, time zones and missing dates, with and without drawn decisions and `--keep-names`. They also try every small batch of up to three files, a message and a mailbox that are cut off at each byte, the ways of labeling a file and of wrapping a forward, failing disks, a disk that ignores case, two runs at once, and mail that Python's library wrote.

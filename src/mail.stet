@@ -15,7 +15,12 @@ import ./tokens
 const limits = mime.Limits {}
 
 // `contents` has the decoded bytes of each of the message's files.
-pub data Mail { message: Message, contents: List<List<u8>> }
+pub data Mail {
+  message: Message,
+  contents: List<List<u8>>,
+  lacks_boundary: Bool,  // its own closing boundary is missing, and not just that of a part inside
+  has_body: Bool,
+}
 
 // A message's files with their bytes, and whether a cut may have hidden others.
 data Found { files: List<(File, List<u8>)> = [], is_cut_off: Bool = false }
@@ -68,7 +73,7 @@ pub fn read(raw: mbox.Message, page_count: PageCount, decided: Decisions = Decis
   claim is_sound(result.message, page_count)
   claim are_contents(result.message.files, result.contents)
 
-  (root, _) = mime.parse(raw.bytes, limits)
+  (root, problems) = mime.parse(raw.bytes, limits)
   subject = root.headers.get_text("subject") else ""
   var message = Message {
     subject,
@@ -103,7 +108,9 @@ pub fn read(raw: mbox.Message, page_count: PageCount, decided: Decisions = Decis
   message.is_cut_off = found.is_cut_off
   message.forwarded = forwarded_attachments(root, ruling, 0)
   if not ruling.drops.is_empty() { message.dropped = dropped_names(root, ruling, 0) }
-  Mail { message, contents }
+  lacks_boundary =
+    problems.has(:missing_final_boundary) or (root.parts.is_empty() and is_unclosed(root))
+  Mail { message, contents, lacks_boundary, has_body: not root.body.is_empty() }
 }
 
 // The header isn't decoded first, or a sender's name could pass for an address.

@@ -71,14 +71,14 @@ claim before folder.save_page(_, _, _, bytes, naming) {
 }
 
 // The report has the name that each page was saved under.
-claim before report.text(_, plan, saved, _, _, _) {
+claim before report.text(_, plan, saved, _, _, _, _) {
   every choice in plan.chosen {
     saved.names.get(choice.page) is some(name) and folder.is_saved_as(choice.page, name)
   }
 }
 
 // The report is about the whole mailbox, and doesn't call a page missing if any message has it.
-claim before report.text(messages, plan, _, _, _, page_count) {
+claim before report.text(messages, plan, _, _, _, page_count, _) {
   (any mailbox.open(_, _, _) returned opened {
     opened.messages == messages and opened.page_count == page_count
   })
@@ -90,14 +90,14 @@ claim before report.text(messages, plan, _, _, _, page_count) {
 }
 
 // It lists a page as never received exactly if it wasn't saved.
-claim before report.text(_, plan, _, _, _, page_count) {
+claim before report.text(_, plan, _, _, _, page_count, _) {
   every page in 1..=page_count { pages.covers(plan.missing, page) != folder.is_saved(page) }
 }
 
 // It has every message that may hold a newer version, by its subject or by an attachment's name,
 // every one that has attached art and names no page, and every chosen file that may hide the art.
 // Only those that were checked are left out.
-claim before report.text(messages, plan, _, to_check, overruled, page_count) {
+claim before report.text(messages, plan, _, to_check, overruled, page_count, _) {
   any read_decisions(_) returned decided {
     any doubts.find(_, _, _) returned found {
       doubts.are_complete(found, messages, plan.chosen)
@@ -109,7 +109,7 @@ claim before report.text(messages, plan, _, to_check, overruled, page_count) {
 }
 
 // It has each decision that fits no message, and no other.
-claim before report.text(_, _, _, _, overruled, _) {
+claim before report.text(_, _, _, _, overruled, _, _) {
   any read_decisions(_) returned decided {
     any mailbox.open(_, _, _) returned source {
       decision_rules.are_unmatched(
@@ -117,6 +117,11 @@ claim before report.text(_, _, _, _, overruled, _) {
       ) and overruled.skipped == source.skipped.size
     }
   }
+}
+
+// It's told of a cut in the mailbox, whatever was decided.
+claim before report.text(_, _, _, _, _, _, is_cut_off) {
+  any mailbox.open(_, _, _) returned source { is_cut_off == source.is_cut_off }
 }
 
 // Writes out the latest version of each comic page in a mailbox, and lists the missing pages.
@@ -163,7 +168,12 @@ fn run(options: Options) -> Bool {
 
   // Every decision matched, too.
   claim if succeeds and result {
-    any report.text(_, _, _, _, overruled, _) returned _ { overruled.unmatched_lines.is_empty() }
+    any report.text(_, _, _, _, overruled, _, _) returned _ { overruled.unmatched_lines.is_empty() }
+  }
+
+  // And the mailbox wasn't found to be cut off.
+  claim if succeeds and result {
+    every mailbox.open(_, _, _) returned source { not source.is_cut_off }
   }
 
   decided = read_decisions(options)
@@ -184,8 +194,13 @@ fn run(options: Options) -> Bool {
     unmatched_lines: decided.unmatched_lines(source.messages, source.skipped),
   }
 
-  io.write_stdout(report.text(source.messages, plan, saved, to_check, overruled, options.pages))
-  plan.missing.is_empty() and to_check.is_empty() and overruled.unmatched_lines.is_empty()
+  io.write_stdout(
+    report.text(source.messages, plan, saved, to_check, overruled, options.pages, source.is_cut_off)
+  )
+  plan.missing.is_empty()
+    and to_check.is_empty()
+    and overruled.unmatched_lines.is_empty()
+    and not source.is_cut_off
 }
 
 fn main() -> u8 {

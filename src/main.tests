@@ -372,12 +372,15 @@ test "pasted pages are taken in the order that the editor saw them" with scenari
   })
 }
 
+const cut_line = "Check: the mailbox was cut off, so later mail may be missing."
+
 test "half a file isn't saved from a mailbox that was cut off" with scenarios {
   whole = "From ann@example.com\nDate: 1 Jan 2027 12:00\nSubject: p1\n{attached("a.tif", "artart")}"
   expect_report([whole.trim_suffix("YXJ0\n")], 1, 1, [
     "Wrote 0 of 1 page.",
     "Never received: 1",
     `Check page 1: "p1" (ann@example.com, 2027-01-01 12:00 UTC) has a damaged file, which wasn't used.`,
+    cut_line,
   ])
 }
 
@@ -529,6 +532,7 @@ test "a preview from a message that was cut off is pointed out" with scenarios {
     `page-01.png  inline image001.png in "p1" (Ann, 2027-01-01 12:00 UTC)`,
     "Wrote 1 of 1 page.",
     `Check page 1: "p1" (Ann, 2027-01-01 12:00 UTC) was cut off, so a file may be missing.`,
+    cut_line,
   ])
 }
 
@@ -1422,8 +1426,6 @@ test "made-up names don't swap two pasted pages, and names for both are believed
     "Check page {doubted}: {label(1, "pages 1-2")} has a picture whose name may be for another page.",
   ])
 }
-
-const cut_line = "Check: the mailbox was cut off, so later mail may be missing."
 
 test "a mailbox that's cut in a message that gives no page doesn't pass as whole" with scenarios {
   notes = entry(3, "Script notes", [attached("notes.docx", "notesnotes", "application/msword")])

@@ -16,6 +16,7 @@ pub fn text(
   to_check: [Doubt],
   overruled: Overruled,
   page_count: PageCount,
+  is_cut_off: Bool,
 ) -> Text {
   var lines = plan.chosen.map(choice => source_line(mailbox, choice, saved))
   lines.push("Wrote {plan.chosen.size} of {page_count.with_noun("page", "pages")}.")
@@ -29,6 +30,10 @@ pub fn text(
   for doubt in to_check { lines.push(doubt_line(mailbox, doubt)) }
   for line in overruled.unmatched_lines {
     lines.push("Check: line {line} of the decisions matches nothing.")
+  }
+
+  if is_cut_off {
+    lines.push("Check: the mailbox was cut off, so later mail may be missing.")
   }
 
   // Subjects and names are whatever their senders chose, which may include terminal escapes.
