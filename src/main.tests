@@ -1506,3 +1506,26 @@ test "a whole mailbox isn't called cut off, whatever is wrong inside it" with sc
     "Wrote 1 of 1 page.",
   ])
 }
+
+test "an attachment that's only linked to or mentioned is still attached" with scenarios {
+  preview = "Content-ID: <b>\n" + pasted_as("p1.png", "p1.png")
+  page = samples.part(
+    "Content-Type: text/html",
+    `<img src="cid:b"> Full size: <a href="cid:a">art.tif</a>`,
+  )
+  text = each(
+    samples.part("Content-Type: text/plain", "NJ_01.tif<cid:a>"),
+    samples.part("Content-Type: text/html", `<a href="cid:a">NJ_01.tif</a>`),
+  )
+
+  entries = [
+    entry(1, "p1", [page, "Content-ID: <a>\n" + attached("art.tif", "art.tif"), preview]),
+    entry(2, "new art", [text, "Content-ID: <a>\n" + attached("NJ_01.tif", "new")]),
+  ]
+
+  expect_decided(entries, [], 1, 1, [
+    "page-01.tif  attached art.tif in {label(1, "p1")}",
+    "Wrote 1 of 1 page.",
+    "Check: {label(2, "new art")} has an attached file, but its subject names no page.",
+  ])
+}
