@@ -64,6 +64,59 @@ test "each pasted image gets the page of its place in the text, however they're 
   }
 }
 
+// The ways for a message's text to refer to a part, whose URL goes in place of URL.
+table Reference   | is_shown: Bool | text: Str {
+  image           | true           | `<img src="URL">`
+  unquoted        | true           | `<IMG alt='a > b' SRC=URL >`
+  linked_image    | true           | `<a href="https://example.com"><img src='URL'></a>`
+  source_set      | true           | `<img srcset="URL 2x">`
+  object          | true           | `<object data="URL"></object>`
+  background      | true           | `<td background="URL">`
+  style           | true           | `<p style="background: url('URL')">`
+  style_sheet     | true           | `<style>p { background: url(URL) }</style>`
+  drawing         | true           | `<svg><image xlink:href="URL"/></svg>`
+  for_outlook     | true           | `<!--[if gte vml 1]><v:imagedata src="URL"/><![endif]-->`
+  link            | false          | `<a href="URL">art</a>`
+  link_on_preview | false          | `<A HREF=URL><img src="https://example.com/a.png"></A>`
+  image_map       | false          | `<map><area href="URL"></map>`
+  description     | false          | `<img src="https://example.com/a.png" alt="URL" title="URL">`
+  mention         | false          | `See art.png&lt;URL &gt; or url(URL) below.`
+  quoted_tag      | false          | `&lt;img src="URL"&gt;`
+  comment         | false          | `<!-- <img src="URL"> -->`
+}
+
+type ImageId = Int where 0 <= it < 3
+
+test "only the attachments that HTML shows are inline, in the order that it shows them" (
+  references: List<(Reference, ImageId)>,
+  is_html: Bool,
+) {
+  text = references.map(((way, id)) => way.text.replace("URL", "cid:{id}@example.com")).join("\n")
+  body = part(if is_html { "Content-Type: text/html" } else { "Content-Type: text/plain" }, text)
+  images = [0, 1, 2].map(id => "Content-ID: <{id}@example.com>\n" + attached("{id}.png", "art"))
+
+  var expected = List<(Text, Placement)>()
+  for (way, id) in references {
+    if is_html and way.is_shown { _ = expected.push_unique(("{id}.png", :pasted)) }
+  }
+
+  for id in 0..3 {
+    if not expected.has(("{id}.png", :pasted)) { expected.push(("{id}.png", :attached)) }
+  }
+
+  expect files_of([body] + images).map(file => (file.name, file.placement)) == expected
+}
+
+test "each way to refer to a picture is known, in a forward too" {
+  way = each(Reference.all)
+  body = part("Content-Type: text/html", way.text.replace("URL", "cid:a"))
+  parts = [body, "Content-ID: <a>\n" + attached("a.png", "art")]
+  expect files_of(parts).map(file => file.placement is :pasted) == [way.is_shown]
+
+  message = read_text(multipart("Subject: see below", [forwarded("Subject: p4", parts)])).message
+  expect message.forwarded.is_empty() == way.is_shown
+}
+
 test "a picture is known by its type or by its name" {
   (name, kind, expected) = each(
     ("art", "IMAGE/webp", true),
