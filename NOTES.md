@@ -47,6 +47,7 @@ Dates
 
 Files
 - Only a picture can be inline. It is if the message's HTML shows it, if it's marked inline, or if it's unmarked and has a Content-ID or no name.
+- HTML shows a picture as an image, an object or a background, even in one of Outlook's conditional comments. A link, a mention, an `alt` text or another comment doesn't show it, and nor does plain text. Such a picture goes by how it's marked.
 - Inline images are in the order that the message's HTML shows them, and any that it doesn't show come last.
 - Text, Word and spreadsheet files, contact cards, invitations, digital signatures, encrypted mail and Outlook's .msg and .dat files aren't pages. They're known by their extension, or by their type unless the extension is a usual one for art.
 - Files in a forwarded message or an attached .eml file count as the forwarding message's own, unless the forwarded subject names different pages of the issue, or only pages outside it. Under a `pages` decision they all count, at any depth that's opened.

@@ -73,7 +73,7 @@ A decision that fits no message, or a drop that fits no file that may be a page,
 
 ## How a page is chosen
 - A subject names pages after `p`, `pg`, `page` or their plurals: "pages 4-7 revised", "p12 rev", "pp. 3, 9", "pgs 4 to 6 & 9".
-- Each page comes from the latest message that names it and has a file for it. Within that message, an attached file beats an inline image. A later inline image beats an older attachment, and then gets a `Check` line.
+- Each page comes from the latest message that names it and has a file for it. Within that message, an attached file beats an inline image, even if the text links to the file or mentions it. A later inline image beats an older attachment, and then gets a `Check` line.
 - A file's name says which page it is, as in `p04.tif` or `Nightjar_04.tif`. Other files follow the subject's order, if there are as many files as pages. A lone PDF or archive is used whole for each page. The report marks those two guesses in brackets.
 - If a message's page files are all inline, one for each page that its subject names, and their names give only some of those pages, the bare numbers are ignored and they go by order. So `mceclip0.png` and `mceclip1.png` under "pages 1-2" are pages 1 and 2. Names like `p04.png` are still believed.
 - In a picture's name, a range that ends past the issue's last page gives only its first page, so `p02-600.tif` is page 2.
@@ -185,4 +185,4 @@ Proved from the decisions as they were read:
 Only tested: reading a line's words and its list, that good lines are accepted, which error is given, that the folder is then left alone, how MESSAGE is spelled, finding a From address, which files a drop takes out, and taking every forward under a `pages` line.
 
 ### The tests
-They compare the whole program with a model, on drawn mail that has ranges, eight kinds of file name, damaged files, forwards, time zones and missing dates, with and without drawn decisions and `--keep-names`. They also try every small batch of up to three files, a message and a mailbox that are cut off at each byte, the ways of labeling a file and of wrapping a forward, failing disks, a disk that ignores case, two runs at once, and mail that Python's library wrote.
+They compare the whole program with a model, on drawn mail that has ranges, eight kinds of file name, damaged files, forwards, time zones and missing dates, with and without drawn decisions and `--keep-names`. They also try every small batch of up to three files, a message and a mailbox that are cut off at each byte, the ways of labeling a file, of showing or linking to a picture and of wrapping a forward, failing disks, a disk that ignores case, two runs at once, and mail that Python's library wrote.

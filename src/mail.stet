@@ -1,4 +1,5 @@
 // Reads one message: its subject, its date and the files that may be pages.
+import html
 import zone
 import extra/mbox
 import extra/mime
@@ -255,10 +256,41 @@ fn is_unclosed(part: mime.Part) -> Bool {
 
 const url_ends = ascii_set("\"'<>) \t\r\n")
 
-// Returns the Content-IDs that the message's HTML refers to, in the order that it shows them.
+// Returns the Content-IDs of the parts that the message's HTML shows, in order.
 fn shown_ids(message: mime.Part) -> List<Text> {
-  html = message.body_parts("text/html").map(part => part.text_lossy()).join("\n")
-  html.split_text("cid:")[1..].map(rest => {
+  message.body_parts("text/html")
+    .filter(part => part.headers.content_type() == "text/html")
+    .flat_map(part => shown_in(part.text_lossy()))
+}
+
+// A link, a mention or a comment shows nothing, apart from the comments that Outlook reads as HTML.
+fn shown_in(page: Str) -> List<Text> {
+  if not page.contains("cid:") { return [] }
+  source = page.replace("<!--[if", "<![if")
+  var ids = List<Text>(), is_style_sheet = false
+  for token in html.tokenizer(source) {
+    match token {
+      :start(tag) => {
+        is_style_sheet = tag.name == "style"
+        for (name, value) in tag.attributes {
+          if shows_its_url(tag.name, name) { ids.append(ids_in(value)) }
+        }
+      }
+      :text(text) => if is_style_sheet { ids.append(ids_in(text)) }
+      :end(_) | :comment(_) => is_style_sheet = false
+    }
+  }
+
+  ids
+}
+
+fn shows_its_url(tag: Str, attribute: Str) -> Bool {
+  attribute is "src" | "srcset" | "data" | "poster" | "background" | "style"
+    or (tag == "image" and attribute is "href" | "xlink:href")
+}
+
+fn ids_in(text: Str) -> List<Text> {
+  text.split_text("cid:")[1..].map(rest => {
     id = rest[..rest.find_in(url_ends) else rest.size]
     id.percent_decode() else id
   })
