@@ -1529,3 +1529,29 @@ test "an attachment that's only linked to or mentioned is still attached" with s
     "Check: {label(2, "new art")} has an attached file, but its subject names no page.",
   ])
 }
+
+fn with_my_proof() -> List<Text> {
+  [old_pages(), entry(2, "Re: p1", [attached("NJ_01.tif", "proof")], "Me <me@example.com>")]
+}
+
+test "a second --decisions stops the run before the folder is touched" with scenarios {
+  with_mailbox(with_my_proof(), () => {
+    write_file("mine.txt", "skip from me@example.com\n")
+    write_file("issue.txt", "# Nothing yet.\n")
+    outcome = run_command("mail --pages 2 --out art --decisions mine.txt --decisions issue.txt")
+    expect outcome.exit_code == 2
+      and outcome.stdout == ""
+      and outcome.stderr.contains("--decisions")
+    expect files_in("art") == []
+  })
+}
+
+test "a decision isn't lost after a comment that ends in CR or U+2028" with scenarios {
+  ending = each("\r", "\u{2028}")
+  expect_decided(with_my_proof(), ["# mine{ending}skip from me@example.com{ending}"], 2, 0, [
+    "page-01.tif  attached NJ_01.tif in {label(1, "pages 1-2")}",
+    "page-02.tif  attached NJ_02.tif in {label(1, "pages 1-2")}",
+    "Wrote 2 of 2 pages.",
+    "Skipped 1 message.",
+  ])
+}
