@@ -92,3 +92,45 @@ test "each line is a decision, a comment or blank, or stops the run" (drawn: Lis
   expect decided.unmatched_lines([], []).map(line => lines[line - 1])
     == lines.filter(line => line != "" and not line.starts_with("#"))
 }
+
+table LineEnd         | text: Str  | is_for_any_line: Bool {
+  unix                | "\n"       | true
+  windows             | "\r\n"     | true
+  old_mac             | "\r"       | true
+  line_separator      | "\u{2028}" | false
+  paragraph_separator | "\u{2029}" | false
+  next_line           | "\u{85}"   | false
+  vertical_tab        | "\u{b}"    | false
+  form_feed           | "\u{c}"    | false
+}
+
+type Written = blank | comment | decision
+
+test "each decision is read, and its line is counted, however the lines end" (
+  drawn: List<(Written, LineEnd)>,
+) {
+  var text = "", line = 1, expected = List<Decision>()
+  for index, (written, end) in drawn {
+    text += match written {
+      :blank => " "
+      :comment => " # skip from {index}"
+      :decision => "skip from {index}"
+    }
+
+    if written is :decision {
+      expected.push(Decision { line, target: :sender("{index}"), action: :skip })
+    }
+
+    text += end.text
+    if written is :decision and not end.is_for_any_line { text += "\n" }
+    if written is :decision or end.is_for_any_line { line += 1 }
+  }
+
+  expect parse(text, 22).all == expected
+}
+
+test "a separator inside a decision is a part of it" {
+  name = "a\u{2028}# b.tif"
+  expect parse("{each("", "# c\u{2028}")}drop {name} in {label}", 22).all
+    == [Decision { line: 1, target: :message(label), action: :drop(name) }]
+}

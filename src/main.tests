@@ -1555,3 +1555,30 @@ test "a decision isn't lost after a comment that ends in CR or U+2028" with scen
     "Skipped 1 message.",
   ])
 }
+
+type DecisionsOption = spaced | joined | absent
+
+test "each file of decisions on the command line applies, or the run stops" (
+  options: [DecisionsOption; 3],
+) with scenarios {
+  words = options.map(option => match option {
+    :spaced => "--decisions mine.txt "
+    :joined => "--decisions=mine.txt "
+    :absent => ""
+  })
+
+  with_mailbox(with_my_proof(), () => {
+    write_file("mine.txt", "skip from me@example.com\n")
+
+    // The other options may still be repeated, and the last one counts.
+    outcome = run_command("{words[0]}mail -p 9 {words[1]}-p 2 {words[2]}-o art")
+    given = options.count(option => option is not :absent)
+    if given > 1 {
+      expect outcome.exit_code == 2 and outcome.stderr.contains("--decisions")
+      expect files_in("art") == []
+    } else {
+      expect outcome.exit_code == 0
+      expect read_file("art/page-01.tif") == if given == 1 { "NJ_01.tif" } else { "proof" }
+    }
+  })
+}
