@@ -65,6 +65,7 @@ Files
 
 Decisions
 - The file has to be in UTF-8, or it can't be read. A decision's words are in lower case, with one space after each.
+- U+2029, U+0085, a vertical tab and a form feed end a comment, as U+2028 does. None of the five ends a decision, or counts toward the line numbers that are reported.
 - A MESSAGE has to look like `"…" (…)`, with nothing after it, or its line has none of the five forms.
 - In a LIST, spaces around a number don't matter, a page that's repeated keeps its first place, and 3-3 isn't a rising range.
 - A second `pages` line for a MESSAGE stops the run even if it gives the same pages, or fits no message.

@@ -55,7 +55,7 @@ Add `--decisions FILE` to give it a text file of your own decisions, which you c
     Never received: 4-6
     Hid 1 Check line.
 
-The file has one decision on each line, in any order. Blank lines, lines that start with #, spaces at either end, Windows line endings and a byte order mark are ignored. MESSAGE means every message that the report would print exactly so, and a message may have several decisions.
+The file has one decision on each line, in any order. A line may end in LF, CR LF or a lone CR. Blank lines, comments, spaces at either end and a byte order mark are ignored. A comment is a line that starts with #, and it also ends at U+2028. MESSAGE means every message that the report would print exactly so, and a message may have several decisions.
 
 | Decision | What it does |
 |-|-|
@@ -174,7 +174,7 @@ Only tested: the other `Check` lines, and which reason a line gives.
 
 ### Decisions
 Proved of the file:
-- If it's accepted, each line that isn't blank or a comment gave a decision, each LIST is inside the issue, and no MESSAGE has two LISTs.
+- If it's accepted, each line that isn't blank and doesn't start with # gave a decision, each LIST is inside the issue, and no MESSAGE has two LISTs.
 
 Proved from the decisions as they were read:
 - A message is left out exactly if a skip names it or its address. Its subject is overruled exactly if a `pages` line names it, and then by that line's list.
@@ -182,7 +182,7 @@ Proved from the decisions as they were read:
 - The `checked` lines play no part in reading the mail or choosing the files.
 - A decision is listed as matching nothing exactly if it names no message, not even a skipped one, or is a drop that found no file. A run that lists one doesn't exit with 0.
 
-Only tested: reading a line's words and its list, that good lines are accepted, which error is given, that the folder is then left alone, how MESSAGE is spelled, finding a From address, which files a drop takes out, and taking every forward under a `pages` line.
+Only tested: finding a decision after a comment that ends in U+2028, reading a line's words and its list, that good lines are accepted, which error is given, that the folder is then left alone, how MESSAGE is spelled, finding a From address, which files a drop takes out, and taking every forward under a `pages` line.
 
 ### The tests
 They compare the whole program with a model, on drawn mail that has ranges, eight kinds of file name, damaged files, forwards, time zones and missing dates, with and without drawn decisions and `--keep-names`. They also try every small batch of up to three files, a message and a mailbox that are cut off at each byte, the ways of labeling a file, of showing or linking to a picture and of wrapping a forward, failing disks, a disk that ignores case, two runs at once, and mail that Python's library wrote.

@@ -62,7 +62,10 @@ pub spec fn are_unmatched(
   }
 }
 
-// No line is passed over, unless it's blank or a comment.
+// A line ends in LF, CR LF or a lone CR.
+pub spec fn lines_of(text: Str) -> [Str] { text.replace("\r\n", "\n").replace("\r", "\n").lines() }
+
+// No line is passed over, unless it's blank or starts with a comment.
 pub spec fn has_every_line(all: [Decision], lines: [Str]) -> Bool {
   every index, written in lines {
     unicode.trim(written).is_empty()

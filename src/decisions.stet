@@ -130,15 +130,16 @@ fn has_effect(action: Action, message: Message) -> Bool {
 
 // Fails at the first line that's wrong.
 pub fn parse(text: Str, page_count: PageCount) -> Decisions {
-  claim if succeeds { rules.has_every_line(result.all, text.lines()) }
+  claim if succeeds { rules.has_every_line(result.all, rules.lines_of(text)) }
   claim if succeeds { rules.are_lists_usable(result.all, page_count) }
 
   var all = List<Decision>(), given_pages = Set<Target>()
-  lines = text.lines()
+  unified = text.replace("\r\n", "\n").replace("\r", "\n")
+  lines = unified.lines()
   for index, written in lines {
     line = index + 1
-    words = unicode.trim(written)
-    if words.is_empty() or words.starts_with("#") { continue }
+    words = after_comments(written)
+    if words.is_empty() { continue }
     readings = parse_line(words)
     if readings.is_empty() { fail BadLine { line, problem: :no_form } }
     for at, (target, action) in readings {
@@ -161,6 +162,21 @@ pub fn parse(text: Str, page_count: PageCount) -> Decisions {
 
   Decisions.new(all)
 }
+
+// A comment also ends at any of Unicode's other line breaks. A decision doesn't, since a file's
+// name may have one.
+fn after_comments(line: Str) -> Str {
+  claim unicode.trim(line).starts_with("#") or result == unicode.trim(line)
+
+  var rest = unicode.trim(line)
+  while rest.starts_with("#") {
+    rest = unicode.trim(unicode.split_prefix_where(rest, c => not is_line_break(c)).1)
+  }
+
+  rest
+}
+
+fn is_line_break(c: Char) -> Bool { c is '\u{b}' | '\u{c}' | '\u{85}' | '\u{2028}' | '\u{2029}' }
 
 // Returns each way to read the line. Only a drop can have more than one.
 fn parse_line(words: Str) -> List<(Target, Action)> {
