@@ -64,6 +64,7 @@ Files
 - Archives and PDFs aren't opened, links aren't followed, and a picture that's written into the HTML itself, as a data: URL, isn't found.
 
 Decisions
+- Only `--decisions` can't be repeated. If another option is, its last value counts.
 - The file has to be in UTF-8, or it can't be read. A decision's words are in lower case, with one space after each.
 - U+2029, U+0085, a vertical tab and a form feed end a comment, as U+2028 does. None of the five ends a decision, or counts toward the line numbers that are reported.
 - A MESSAGE has to look like `"…" (…)`, with nothing after it, or its line has none of the five forms.

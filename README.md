@@ -69,7 +69,7 @@ All the rules below hold of the mail as you've decided it. So a later revision s
 
 A file with no name can't be dropped, although the report calls it "file". You can only skip its message.
 
-A decision that fits no message, or a drop that fits no file that may be a page, gets a line such as `Check: line 4 of the decisions matches nothing.` The run stops with 2, before it touches the folder, if the file can't be read, a line has none of the five forms, a LIST has a page outside the issue, or a MESSAGE has a second `pages` line.
+A decision that fits no message, or a drop that fits no file that may be a page, gets a line such as `Check: line 4 of the decisions matches nothing.` The run stops with 2, before it touches the folder, if `--decisions` is given more than once, the file can't be read, a line has none of the five forms, a LIST has a page outside the issue, or a MESSAGE has a second `pages` line.
 
 ## How a page is chosen
 - A subject names pages after `p`, `pg`, `page` or their plurals: "pages 4-7 revised", "p12 rev", "pp. 3, 9", "pgs 4 to 6 & 9".
@@ -182,7 +182,7 @@ Proved from the decisions as they were read:
 - The `checked` lines play no part in reading the mail or choosing the files.
 - A decision is listed as matching nothing exactly if it names no message, not even a skipped one, or is a drop that found no file. A run that lists one doesn't exit with 0.
 
-Only tested: finding a decision after a comment that ends in U+2028, reading a line's words and its list, that good lines are accepted, which error is given, that the folder is then left alone, how MESSAGE is spelled, finding a From address, which files a drop takes out, and taking every forward under a `pages` line.
+Only tested: finding a decision after a comment that ends in U+2028, reading a line's words and its list, that good lines are accepted, which error is given, refusing a second `--decisions`, that the folder is then left alone, how MESSAGE is spelled, finding a From address, which files a drop takes out, and taking every forward under a `pages` line.
 
 ### The tests
 They compare the whole program with a model, on drawn mail that has ranges, eight kinds of file name, damaged files, forwards, time zones and missing dates, with and without drawn decisions and `--keep-names`. They also try every small batch of up to three files, a message and a mailbox that are cut off at each byte, the ways of labeling a file, of showing or linking to a picture and of wrapping a forward, failing disks, a disk that ignores case, two runs at once, and mail that Python's library wrote.

@@ -188,6 +188,18 @@ fn run(options: Options) -> Bool {
     doubts.latest_if_no_doubt(source.messages, plan.chosen, found, decided.all, options.pages)
   }
 
+  prove if plan.missing.is_empty() {
+    every page in 1..=options.pages { plan.chosen.any(choice => choice.page == page) }
+  }
+
+  prove if plan.missing.is_empty() and to_check.is_empty() {
+    every page in 1..=options.pages {
+      any folder.save_page(_, from, choice, _, _) returned _ {
+        choice.page == page and doubts.is_latest(from.messages, choice, decided.all)
+      }
+    }
+  }
+
   overruled = report.Overruled {
     skipped: source.skipped.size,
     hidden: found.size - to_check.size,
@@ -203,11 +215,21 @@ fn run(options: Options) -> Bool {
     and not source.is_cut_off
 }
 
+// cli keeps an option's last value, and can only refuse repeats of every option or of none.
+fn times_given(option: Str) -> Int {
+  words = Env.args().map(word => "{word}")
+  words[..words.find("--") else words.size].count(word => word.cut('=').0 == option)
+}
+
 fn main() -> u8 {
   // Apart from asking for help, only an issue that's ready exits with 0.
   claim result != 0 or cli.read<Options> failed _ or run returned true
 
   options = cli.read<Options>("latest-pages") catch e { return cli.report(e) }
+  if times_given("--decisions") > 1 {
+    return io.report(2, "latest-pages: --decisions can only be given once")
+  }
+
   is_ready = run(options) catch e {
     return match e {
       io.Error(problem) => io.report(2, "latest-pages: {problem}")
