@@ -100,6 +100,22 @@ done = subprocess.run(
 assert done.returncode == 2 and done.stdout == "" and "line 2 " in done.stderr, done
 assert not Path("wrong").exists()
 
+# So does a second file of decisions.
+Path("empty.txt").write_text("")
+done = subprocess.run(
+    [os.environ["PROGRAM"], "small.mbox", "-p", "10", "-o", "twice"] + ["--decisions=empty.txt"] * 2,
+    capture_output=True, text=True)
+assert done.returncode == 2 and done.stdout == "" and "--decisions" in done.stderr, done
+assert not Path("twice").exists()
+
+# The novel's export stops just before its last closing boundary.
+whole = Path("large.mbox").read_bytes()
+Path("cut.mbox").write_bytes(whole[:whole.rindex(b"\n--") + 1])
+done = subprocess.run(
+    [os.environ["PROGRAM"], "cut.mbox", "-p", "200", "-o", "cut"], capture_output=True, text=True)
+assert done.returncode == 1 and len(list(Path("cut").iterdir())) == 200
+assert done.stdout.endswith("\nCheck: the mailbox was cut off, so later mail may be missing.\n")
+
 # 1,000 Check lines, each settled by decisions that are pasted from the report.
 vague = [
     message("new art", hour, attached=[("art.tif", b"%d" % hour), ("réf 2.tif", b"reference")])
