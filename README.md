@@ -88,18 +88,46 @@ A decision that fits no message, or a drop that fits no file that may be a page,
 NOTES.md has the finer rules.
 
 ## Limits
-Each of these can give you old or wrong art with no `Check` line:
-- Pasted art under a subject with no page can still be passed over.
+Each of these can give you old or wrong art with no `Check` line.
+
+Subjects and dates:
 - A subject may be read only in part. "pages 4 5 6" names just page 4, so a lone PDF under it doesn't replace pages 5 and 6.
-- Deleted mail, drafts and your own replies count. A proof that you send back under "Re: p4" becomes page 4, unless you `skip from` your own address.
-- Dates are believed, so a message that's dated 2037 beats every revision. An unreadable date gives way to the mailbox's own, which may be the day of the export. In a tie, the message that's further on in the mailbox wins.
 - "p4 - 12 Jan" is the range 4-12. A lone PDF under it becomes all nine pages, and only gets a `Check` line for those where it replaces a picture.
-- Names like `scan_05.tif` and `scan_04.tif` have no page numbers, so they go by order, and may be swapped.
-- Made-up numbers are believed if they give all the pages. Under "pages 1-2", a pasted `mceclip2.png` and then `mceclip1.png` are pages 2 and 1.
-- A forward's files follow the order of the forwarded subject, and not of the one that it was forwarded under.
-- An inline signature may replace inline art. An attached one may replace any art, unless it's known by its name.
-- An attached `logo_2027.png` or `logo@2x.png` can still become a page, since its name has a bare number. You can `drop` it.
+- A count or a date after "page" is a page, as in "Revised pages (1)" or "Revised page - 2 Jan".
+- Dates are believed, so a message that's dated 2037 beats every revision. An unreadable date gives way to the mailbox's own, which may be the day of the export. In a tie, the message that's further on in the mailbox wins.
+
+Mail that shouldn't count, or isn't seen:
+- Deleted mail, drafts and your own replies count. A proof that you send back under "Re: p4" becomes page 4, unless you `skip from` your own address.
+- Old art wins if it comes round again: in a forward, in a bounce, or quoted inline under "AW: p1" when the revision was inline too.
+- A `skip` also skips a correction that was sent in the same minute under the same subject. The only sign is the count of skipped messages.
+- Pasted art is passed over under a subject with no page, or if it's an extra like `NJ_02.png` under "p1 rev". An attached picture that's marked inline, as Apple Mail marks them, counts as pasted.
+- Art in a .msg file or a winmail.dat isn't seen, and a preview beats an .eml file that can't be decoded.
+- Broken mail under a subject with no page is passed over: a boundary that never appears, a file after the closing boundary, or a piece of a split message.
 - A mailbox that's cut exactly between two messages passes as whole. So does one that's cut at a line's end in the body of a single-part message, which may give half a page.
+- Where two exports are joined, the second's first message is lost if the first ends in mid-line or the second starts with a byte order mark. So is any message whose separator is just `From MAILER-DAEMON`.
+
+Forwards:
+- A forward's files follow the order of the forwarded subject, and not of the one that it was forwarded under.
+- A forward that names other pages, or more of them, isn't used. Its art is only pointed out if it's attached and numbered, and the forwarder's signature may become the page.
+- Old art in a forward beats new art beside it that's pasted, or that's a spread.
+
+Names:
+- Names like `scan_05.tif`, `NJ_rev_02.tif` and `NJ (02).tif` have no page numbers, so they go by the subject and its order. They may be swapped, or replace another page.
+- Only a name's last number is read. `NJ_02_600.tif` goes by order, and `NJ_01_fix2.tif` is page 2 under "pages 1-2".
+- Made-up numbers are believed if they give all the pages. Under "pages 1-2", a pasted `mceclip2.png` and then `mceclip1.png` are pages 2 and 1.
+- Beside the spread `NJ_01-02.tif`, a close-up called `panel_2.jpg` becomes page 2.
+- Art that's called `title_with_logo.tif` is taken for a logo, and isn't used.
+- With `--keep-names`, an older `all.pdf` may keep that name, while its revision is `page-02.pdf`.
+
+Files that aren't the art:
+- An inline signature may replace inline art, or fill a page that never came. An attached one may replace any art, unless it's known by its name.
+- An attached `logo_2027.png` or `logo@2x.png` can still become a page, since its name has a bare number. You can `drop` it.
+- The HTML isn't known to show a picture if its Content-ID has no angle brackets, or it's referred to by `CID:` or Content-Location. A signature may then count as attached, and pasted pages may be swapped.
+- An attached script, or Outlook's `oledata.mso` or `image001.wmz`, beats the pasted art beside it. It's only pointed out if an older message has a picture for the page.
+- A script that's a PDF replaces art that was sent as PDFs, and so may a PDF that's numbered for another page. A lone `fixed.psb` with no image type becomes all its subject's pages.
+- A stand-in counts as art, such as a `Dropbox.url`, or an `NJ_01.tif` that only says that the attachment was removed.
+
+This one does get a `Check` line: a lone `NJ_01-03.pdf` under "pages 1-3" is only page 3.
 
 These could be read either way:
 - `NJ_04-05.tif` under "p4" is used for page 4, with a `Check` line, since it's probably a spread.
