@@ -152,6 +152,11 @@ fn numbers_are_made_up(files: [File], spans: [Span], page_count: PageCount) -> B
   written = as_written(spans, Set(), files.size + 1)
   if written.size != files.size { return false }
   given = files.flat_map(file => given_by_name(file, spans, page_count))
+  prove written == rules.written(spans)
+  prove every page: Int {
+    pages.covers(given, page) == any file in files { rules.gives(file, page, spans, page_count) }
+  }
+
   written.any(page => not covers(given, page))
 }
 
