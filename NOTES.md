@@ -60,7 +60,7 @@ Files
 - If two files are named for a page, the one that covers fewer of the issue's pages wins, even if it's damaged, and the page then isn't taken from the wider file. Of two that cover as many, the first undamaged one wins.
 - A file that's empty, can't be decoded, was detached by Thunderbird or ends a message that was cut off is damaged, and is never used. That includes a forwarded message. A cut is known by a missing closing boundary, or by a mailbox that ends in the middle of a line, even straight after a closing boundary.
 - A message also counts as cut off if a part of it lacks its closing boundary, or a forward whose files count as its own does. A cut in a forward that's about other pages doesn't count.
-- The mailbox doesn't count as cut off if its last message is closed, and only a part or a forward inside it isn't. It does if that message's boundary never appears, or if the message is nothing but a forward that isn't closed.
+- The mailbox doesn't count as cut off if its last message is closed, and only a part or a forward inside it isn't. It does if that message's boundary never appears, or if the message is nothing but a forward that isn't closed. A file that's cut in its very first line may be refused with 2, as not being in mbox format.
 - Archives and PDFs aren't opened, links aren't followed, and a picture that's written into the HTML itself, as a data: URL, isn't found.
 
 Decisions

@@ -1,5 +1,6 @@
 // These tests run the real main on a simulated machine.
 import sim
+import extra/mbox
 import server/scenarios { CommandResult, check_concurrent, read_file, run_command, write_file }
 import ./model
 import ./samples { attached, entry, pasted, pasted_as }
@@ -1445,6 +1446,12 @@ test "a mailbox that's cut in a message that gives no page doesn't pass as whole
   ])
 }
 
+// A part of the first line, such as "From ann", may not be enough to make a file a mailbox.
+fn is_mailbox(text: [u8]) -> Bool {
+  _ = mbox.parse(text) catch mbox.FormatError(_) { return false }
+  true
+}
+
 // Runs the tool on the first `size` bytes of a mailbox whose messages all end in --outer--. Unless
 // that's between two messages, it has to say that the mailbox was cut off.
 fn expect_cut_noticed(whole: Str, size: Int, options: Str) {
@@ -1452,7 +1459,7 @@ fn expect_cut_noticed(whole: Str, size: Int, options: Str) {
   write_file("cut", text)
   outcome = run_command("cut -o art{size} {options}")
   is_between = text.is_empty() or (text.ends_with("\n") and text.trim_end().ends_with("--outer--"))
-  if 0 < size < "From ".size {
+  if not text.has('\n') and not is_mailbox(text) {
     expect outcome.exit_code == 2 and outcome.stderr.contains("isn't in mbox format")
   } else if is_between {
     expect outcome.stderr == "" and not outcome.stdout.contains(cut_line)
@@ -1473,6 +1480,13 @@ test "a cut is noticed at each byte of the last message, even if that's skipped"
     for size in first.size..=whole.size {
       expect_cut_noticed(whole, size, "-p 1 --decisions decisions")
     }
+  })
+}
+
+test "a cut in the very first line is noticed, or the file is refused" with scenarios {
+  whole = art(1, "p1", ["a.tif"])
+  with_mailbox([], () => {
+    for size in 0..=whole.lines()[0].size + 1 { expect_cut_noticed(whole, size, "-p 1") }
   })
 }
 
