@@ -108,7 +108,7 @@ Mail that shouldn't count, or isn't seen:
 
 Forwards:
 - A forward's files follow the order of the forwarded subject, and not of the one that it was forwarded under.
-- A forward that names other pages, or more of them, isn't used. Its art is only pointed out if it's attached and numbered, and the forwarder's signature may become the page.
+- A forward that names other pages, or more of them, isn't used. Its art may go unnoticed unless it's attached and numbered, and the forwarder's signature may become the page.
 - Old art in a forward beats new art beside it that's pasted, or that's a spread.
 
 Names:
