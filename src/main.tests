@@ -3,11 +3,62 @@ import sim
 import extra/mbox
 import server/scenarios { CommandResult, check_concurrent, read_file, run_command, write_file }
 import ./model
-import ./samples { attached, entry, pasted, pasted_as }
+import ./samples {
+  art, attached, entry, forward_of, image, images, label, old_pages, pasted, pasted_as, pdf,
+  shown_in_order, tiff,
+}
 
 fn with_mailbox(entries: [Text], scene: fn()) {
   text = entries.join("")
   scenarios.run(main, autostart: false, files: [("mail", text.bytes)], scene)
+}
+
+// Returns the name and contents of each file in a folder, in order of name.
+fn files_in(out: Str) -> List<(Text, Text)> {
+  var files = List<(Text, Text)>()
+  scenarios.main_host().edit_disk(disk => {
+    for path, bytes in disk.files {
+      if path.strip_prefix("{out}/") is some(name) { files.push((name, bytes.utf8_lossy())) }
+    }
+  })
+
+  files.sorted()
+}
+
+fn reported(exit_code: u8, lines: [Text]) -> CommandResult {
+  CommandResult { exit_code, stdout: lines.join("\n") + "\n" }
+}
+
+// What the tool is given. `entries` make up the mailbox, and `decided` the file of decisions.
+data Run { entries: [Text], page_count: Int, decided: List<Text> = [], keeps_names: Bool = false }
+
+// Runs the tool, and compares its exit code, its report and its whole folder. Unless `files` gives
+// the folder, each page has to hold the name of the file that its line gives, as a `tiff` does.
+fn expect_report(given: Run, exit_code: u8, lines: [Text], files: List<(Text, Text)>? = none) {
+  with_mailbox(given.entries, () => {
+    var command = "mail -p {given.page_count} -o art"
+    if given.keeps_names { command += " --keep-names" }
+    if not given.decided.is_empty() {
+      write_file("decisions", given.decided.join("\n"))
+      command += " --decisions decisions"
+    }
+
+    expect run_command(command) == reported(exit_code, lines)
+    expect files_in("art") == (files else files_named_in(lines)).sorted()
+  })
+}
+
+// Returns the name that each of a report's files was saved under, and the one that it was sent as.
+fn files_named_in(lines: [Text]) -> List<(Text, Text)> {
+  var files = List<(Text, Text)>()
+  for line in lines {
+    (start, some(source)) = line.cut_text("  ") else continue
+    saved = start.cut_text(": ").1 else start
+    sent = source.cut_text(" in \"").0.trim_prefix("attached ").trim_prefix("inline ")
+    _ = files.push_unique((saved, sent))
+  }
+
+  files
 }
 
 fn weeks_of_mail() -> List<Text> {
@@ -98,118 +149,110 @@ test "a complete issue that has something to check exits with 1" with scenarios 
     outcome = run_command("mail -p 4 -o art")
     expect outcome.exit_code == 1
     expect outcome.stdout.lines().last_items(4) == [
-      `page-04.pdf  attached all.pdf in "pages 1-5" (Ann, 2027-01-01 12:00 UTC) [one file for several pages]`,
+      "page-04.pdf  attached all.pdf in {label(1, "pages 1-5")} [one file for several pages]",
       "Wrote 4 of 4 pages.",
-      `Check: "pages 1-5" (Ann, 2027-01-01 12:00 UTC) names a page that's outside the issue.`,
-      `Check pages 1-2, 4: "Re: pp. 1-2, 4" (Ann, 2027-01-02 12:00 UTC) has no page files.`,
+      "Check: {label(1, "pages 1-5")} names a page that's outside the issue.",
+      "Check pages 1-2, 4: {label(2, "Re: pp. 1-2, 4")} has no page files.",
     ]
   })
-}
-
-// Runs the tool on this mail, and compares its exit code and its whole report.
-fn expect_report(entries: [Text], page_count: Int, exit_code: u8, lines: [Str]) {
-  with_mailbox(entries, () => {
-    expect run_command("mail -p {page_count} -o art")
-      == CommandResult { exit_code, stdout: lines.join("\n") + "\n" }
-  })
-}
-
-// Returns a message that attaches these TIFF files.
-fn art(day: Int, subject: Str, names: [Str]) -> Text {
-  entry(day, subject, names.map(name => attached(name, name)))
 }
 
 test "one picture doesn't replace a batch" with scenarios {
   fix = each(attached("fixed.tif", "fix"), attached("NJ_05.tif", "fix"), pasted("fix"))
   batch = art(1, "pages 1-3", ["NJ_01.tif", "NJ_02.tif", "NJ_03.tif"])
-  expect_report([batch, entry(2, "Re: pages 1-3", [fix])], 3, 1, [
-    `page-01.tif  attached NJ_01.tif in "pages 1-3" (Ann, 2027-01-01 12:00 UTC)`,
-    `page-02.tif  attached NJ_02.tif in "pages 1-3" (Ann, 2027-01-01 12:00 UTC)`,
-    `page-03.tif  attached NJ_03.tif in "pages 1-3" (Ann, 2027-01-01 12:00 UTC)`,
+  entries = [batch, entry(2, "Re: pages 1-3", [fix])]
+  expect_report(Run { entries, page_count: 3 }, 1, [
+    "page-01.tif  attached NJ_01.tif in {label(1, "pages 1-3")}",
+    "page-02.tif  attached NJ_02.tif in {label(1, "pages 1-3")}",
+    "page-03.tif  attached NJ_03.tif in {label(1, "pages 1-3")}",
     "Wrote 3 of 3 pages.",
-    `Check pages 1-3: "Re: pages 1-3" (Ann, 2027-01-02 12:00 UTC) has files, but none could be matched to the page.`,
+    "Check pages 1-3: {label(2, "Re: pages 1-3")} has files, but none could be matched to the page.",
   ])
 }
 
 test "one picture isn't two pages that are apart" with scenarios {
   picture = attached("Art.TIFF", "art", "application/octet-stream")
-  expect_report([entry(1, "pp. 1, 3", [picture])], 3, 1, [
+  entries = [entry(1, "pp. 1, 3", [picture])]
+  expect_report(Run { entries, page_count: 3 }, 1, [
     "Wrote 0 of 3 pages.",
     "Never received: 1-3",
-    `Check pages 1, 3: "pp. 1, 3" (Ann, 2027-01-01 12:00 UTC) has files, but none could be matched to the page.`,
+    "Check pages 1, 3: {label(1, "pp. 1, 3")} has files, but none could be matched to the page.",
   ])
 }
 
 test "one picture for two neighboring pages is pointed out as a spread" with scenarios {
-  expect_report([art(1, "pp. 1-2 spread", ["spread.tif"])], 2, 1, [
-    `page-01.tif  attached spread.tif in "pp. 1-2 spread" (Ann, 2027-01-01 12:00 UTC) [one file for several pages]`,
-    `page-02.tif  attached spread.tif in "pp. 1-2 spread" (Ann, 2027-01-01 12:00 UTC) [one file for several pages]`,
+  entries = [art(1, "pp. 1-2 spread", ["spread.tif"])]
+  expect_report(Run { entries, page_count: 2 }, 1, [
+    "page-01.tif  attached spread.tif in {label(1, "pp. 1-2 spread")} [one file for several pages]",
+    "page-02.tif  attached spread.tif in {label(1, "pp. 1-2 spread")} [one file for several pages]",
     "Wrote 2 of 2 pages.",
-    `Check pages 1-2: "pp. 1-2 spread" (Ann, 2027-01-01 12:00 UTC) has one picture for two pages, so it was taken as a spread.`,
+    "Check pages 1-2: {label(1, "pp. 1-2 spread")} has one picture for two pages, so it was taken as a spread.",
   ])
 }
 
 test "a lone PDF, or a picture that's named for its pages, leaves no doubt" with scenarios {
-  batch = entry(1, "pages 1-3", [attached("batch.pdf", "art", "application/pdf")])
-  expect_report([batch, art(2, "pp. 4-5", ["NJ_04-05.tif"])], 5, 0, [
-    `page-01.pdf  attached batch.pdf in "pages 1-3" (Ann, 2027-01-01 12:00 UTC) [one file for several pages]`,
-    `page-02.pdf  attached batch.pdf in "pages 1-3" (Ann, 2027-01-01 12:00 UTC) [one file for several pages]`,
-    `page-03.pdf  attached batch.pdf in "pages 1-3" (Ann, 2027-01-01 12:00 UTC) [one file for several pages]`,
-    `page-04.tif  attached NJ_04-05.tif in "pp. 4-5" (Ann, 2027-01-02 12:00 UTC)`,
-    `page-05.tif  attached NJ_04-05.tif in "pp. 4-5" (Ann, 2027-01-02 12:00 UTC)`,
+  batch = entry(1, "pages 1-3", [pdf("batch.pdf")])
+  entries = [batch, art(2, "pp. 4-5", ["NJ_04-05.tif"])]
+  expect_report(Run { entries, page_count: 5 }, 0, [
+    "page-01.pdf  attached batch.pdf in {label(1, "pages 1-3")} [one file for several pages]",
+    "page-02.pdf  attached batch.pdf in {label(1, "pages 1-3")} [one file for several pages]",
+    "page-03.pdf  attached batch.pdf in {label(1, "pages 1-3")} [one file for several pages]",
+    "page-04.tif  attached NJ_04-05.tif in {label(2, "pp. 4-5")}",
+    "page-05.tif  attached NJ_04-05.tif in {label(2, "pp. 4-5")}",
     "Wrote 5 of 5 pages.",
   ])
 }
 
 test "a signature that replaces the art is pointed out, whatever its subject" with scenarios {
   subject = each("[EXT] RE: p1", "p1 rev")
-  thanks = entry(2, subject, [pasted_as("image001.png", "signature")])
-  expect_report([art(1, "p1", ["NJ_01.tif"]), thanks], 1, 1, [
-    "page-01.png  inline image001.png in \"{subject}\" (Ann, 2027-01-02 12:00 UTC)",
+  thanks = entry(2, subject, [image("image001.png")])
+  entries = [art(1, "p1", ["NJ_01.tif"]), thanks]
+  expect_report(Run { entries, page_count: 1 }, 1, [
+    "page-01.png  inline image001.png in {label(2, subject)}",
     "Wrote 1 of 1 page.",
-    "Check page 1: \"{subject}\" (Ann, 2027-01-02 12:00 UTC) has an inline image that replaced an attached file.",
+    "Check page 1: {label(2, subject)} has an inline image that replaced an attached file.",
   ])
 }
 
 test "a replaced attachment gets one line, even after another inline image" with scenarios {
   entries = [
-    art(1, "pages 1-2", ["NJ_01.tif", "NJ_02.tif"]),
-    entry(2, "Re: p1", [pasted_as("image001.png", "1")]),
-    entry(3, "p2", [pasted_as("image001.png", "2")]),
-    entry(4, "p2 rev", [pasted_as("image002.png", "2 new")]),
+    old_pages(),
+    entry(2, "Re: p1", [image("image001.png")]),
+    entry(3, "p2", [image("image001.png")]),
+    entry(4, "p2 rev", [image("image002.png")]),
   ]
 
-  expect_report(entries, 2, 1, [
-    `page-01.png  inline image001.png in "Re: p1" (Ann, 2027-01-02 12:00 UTC)`,
-    `page-02.png  inline image002.png in "p2 rev" (Ann, 2027-01-04 12:00 UTC)`,
+  expect_report(Run { entries, page_count: 2 }, 1, [
+    "page-01.png  inline image001.png in {label(2, "Re: p1")}",
+    "page-02.png  inline image002.png in {label(4, "p2 rev")}",
     "Wrote 2 of 2 pages.",
-    `Check page 1: "Re: p1" (Ann, 2027-01-02 12:00 UTC) is a reply, so its inline image may be a signature or an old version.`,
-    `Check page 2: "p2 rev" (Ann, 2027-01-04 12:00 UTC) has an inline image that replaced an attached file.`,
+    "Check page 1: {label(2, "Re: p1")} is a reply, so its inline image may be a signature or an old version.",
+    "Check page 2: {label(4, "p2 rev")} has an inline image that replaced an attached file.",
   ])
 }
 
 test "a picture with another page's number is used, and pointed out" with scenarios {
-  entries = [art(1, "pages 1-2", ["NJ_01.tif", "NJ_02.tif"]), art(2, "p2 rev", ["NJ_01.tif"])]
-  expect_report(entries, 2, 1, [
-    `page-01.tif  attached NJ_01.tif in "pages 1-2" (Ann, 2027-01-01 12:00 UTC)`,
-    `page-02.tif  attached NJ_01.tif in "p2 rev" (Ann, 2027-01-02 12:00 UTC)`,
+  entries = [old_pages(), art(2, "p2 rev", ["NJ_01.tif"])]
+  expect_report(Run { entries, page_count: 2 }, 1, [
+    "page-01.tif  attached NJ_01.tif in {label(1, "pages 1-2")}",
+    "page-02.tif  attached NJ_01.tif in {label(2, "p2 rev")}",
     "Wrote 2 of 2 pages.",
-    `Check page 2: "p2 rev" (Ann, 2027-01-02 12:00 UTC) has a picture whose name may be for another page.`,
+    "Check page 2: {label(2, "p2 rev")} has a picture whose name may be for another page.",
   ])
 }
 
 test "counters and numbers outside the issue leave no doubt" with scenarios {
   entries = [
-    entry(1, "p1", [pasted_as("image001.png", "1")]),
-    entry(2, "p1 rev", [pasted_as("image002.png", "1 new")]),
+    entry(1, "p1", [image("image001.png")]),
+    entry(2, "p1 rev", [image("image002.png")]),
     art(3, "p2", ["art_v1.tif"]),
     art(4, "p3", ["NJ_2027.tif"]),
   ]
 
-  expect_report(entries, 3, 0, [
-    `page-01.png  inline image002.png in "p1 rev" (Ann, 2027-01-02 12:00 UTC)`,
-    `page-02.tif  attached art_v1.tif in "p2" (Ann, 2027-01-03 12:00 UTC)`,
-    `page-03.tif  attached NJ_2027.tif in "p3" (Ann, 2027-01-04 12:00 UTC)`,
+  expect_report(Run { entries, page_count: 3 }, 0, [
+    "page-01.png  inline image002.png in {label(2, "p1 rev")}",
+    "page-02.tif  attached art_v1.tif in {label(3, "p2")}",
+    "page-03.tif  attached NJ_2027.tif in {label(4, "p3")}",
     "Wrote 3 of 3 pages.",
   ])
 }
@@ -337,7 +380,8 @@ test "the pages survive a power cut just after the report" with scenarios {
 }
 
 test "a message with no date is used, and pointed out" with scenarios {
-  expect_report(["From ann@example.com\nSubject: p1\n{pasted("1")}"], 1, 1, [
+  entries = ["From ann@example.com\nSubject: p1\n{pasted("file")}"]
+  expect_report(Run { entries, page_count: 1 }, 1, [
     `page-01.png  inline file in "p1" (ann@example.com, no date)`,
     "Wrote 1 of 1 page.",
     `Check: "p1" (ann@example.com, no date) has no date, so it counts as the oldest.`,
@@ -346,10 +390,11 @@ test "a message with no date is used, and pointed out" with scenarios {
 
 test "an editor's notes don't replace the art" with scenarios {
   notes = entry(2, "Re: p1", [attached("notes.md", "Fix the sky.", "text/markdown")])
-  expect_report([art(1, "p1", ["a.tif"]), notes], 1, 1, [
-    `page-01.tif  attached a.tif in "p1" (Ann, 2027-01-01 12:00 UTC)`,
+  entries = [art(1, "p1", ["a.tif"]), notes]
+  expect_report(Run { entries, page_count: 1 }, 1, [
+    "page-01.tif  attached a.tif in {label(1, "p1")}",
     "Wrote 1 of 1 page.",
-    `Check page 1: "Re: p1" (Ann, 2027-01-02 12:00 UTC) has no page files.`,
+    "Check page 1: {label(2, "Re: p1")} has no page files.",
   ])
 }
 
@@ -359,8 +404,9 @@ test "an inline image with no image type doesn't beat the attached art" with sce
     "preview",
   )
 
-  expect_report([entry(1, "p1", [preview, attached("a.tif", "art")])], 1, 0, [
-    `page-01.tif  attached a.tif in "p1" (Ann, 2027-01-01 12:00 UTC)`,
+  entries = [entry(1, "p1", [preview, tiff("a.tif")])]
+  expect_report(Run { entries, page_count: 1 }, 0, [
+    "page-01.tif  attached a.tif in {label(1, "p1")}",
     "Wrote 1 of 1 page.",
   ])
 }
@@ -377,7 +423,8 @@ const cut_line = "Check: the mailbox was cut off, so later mail may be missing."
 
 test "half a file isn't saved from a mailbox that was cut off" with scenarios {
   whole = "From ann@example.com\nDate: 1 Jan 2027 12:00\nSubject: p1\n{attached("a.tif", "artart")}"
-  expect_report([whole.trim_suffix("YXJ0\n")], 1, 1, [
+  entries: List<Text> = [whole.trim_suffix("YXJ0\n")]
+  expect_report(Run { entries, page_count: 1 }, 1, [
     "Wrote 0 of 1 page.",
     "Never received: 1",
     `Check page 1: "p1" (ann@example.com, 2027-01-01 12:00 UTC) has a damaged file, which wasn't used.`,
@@ -394,9 +441,10 @@ test "a forward that lists its pages in another order doesn't swap them" with sc
 }
 
 test "the pages in an attached .eml file are found" with scenarios {
-  original = samples.multipart("Subject: p1", [attached("a.tif", "art")], "inner")
-  expect_report([entry(1, "Fwd: p1", [attached("p1.eml", original, "message/rfc822")])], 1, 0, [
-    `page-01.tif  attached a.tif in "Fwd: p1" (Ann, 2027-01-01 12:00 UTC)`,
+  original = samples.multipart("Subject: p1", [tiff("a.tif")], "inner")
+  entries = [entry(1, "Fwd: p1", [attached("p1.eml", original, "message/rfc822")])]
+  expect_report(Run { entries, page_count: 1 }, 0, [
+    "page-01.tif  attached a.tif in {label(1, "Fwd: p1")}",
     "Wrote 1 of 1 page.",
   ])
 }
@@ -414,28 +462,29 @@ test "an odd extension doesn't stop the run or lose the file's format" with scen
 }
 
 test "a signature doesn't stand in unnoticed for an attachment that was set aside" with scenarios {
-  parts = [attached("P1010004.JPG", "art"), pasted_as("image001.png", "signature")]
-  expect_report([entry(1, "p1", parts)], 1, 1, [
-    `page-01.png  inline image001.png in "p1" (Ann, 2027-01-01 12:00 UTC)`,
+  parts = [attached("P1010004.JPG", "art"), image("image001.png")]
+  entries = [entry(1, "p1", parts)]
+  expect_report(Run { entries, page_count: 1 }, 1, [
+    "page-01.png  inline image001.png in {label(1, "p1")}",
     "Wrote 1 of 1 page.",
-    `Check page 1: "p1" (Ann, 2027-01-01 12:00 UTC) has an attachment that couldn't be matched to any page.`,
+    "Check page 1: {label(1, "p1")} has an attachment that couldn't be matched to any page.",
   ])
 }
 
 test "art under a subject that names no page is pointed out, and isn't used" with scenarios {
   forward = samples.forwarded("Subject: p1 rev", [attached("NJ_01.tif", "newer")])
   entries = [
-    art(1, "pages 1-2", ["NJ_01.tif", "NJ_02.tif"]),
+    old_pages(),
     art(2, "pages revised: 1-2", ["NJ_01.tif", "NJ_02.tif"]),
     entry(4, "see below", [forward]),
   ]
 
-  expect_report(entries, 2, 1, [
-    `page-01.tif  attached NJ_01.tif in "pages 1-2" (Ann, 2027-01-01 12:00 UTC)`,
-    `page-02.tif  attached NJ_02.tif in "pages 1-2" (Ann, 2027-01-01 12:00 UTC)`,
+  expect_report(Run { entries, page_count: 2 }, 1, [
+    "page-01.tif  attached NJ_01.tif in {label(1, "pages 1-2")}",
+    "page-02.tif  attached NJ_02.tif in {label(1, "pages 1-2")}",
     "Wrote 2 of 2 pages.",
-    `Check: "pages revised: 1-2" (Ann, 2027-01-02 12:00 UTC) has an attached file, but its subject names no page.`,
-    `Check: "see below" (Ann, 2027-01-04 12:00 UTC) has an attached file, but its subject names no page.`,
+    "Check: {label(2, "pages revised: 1-2")} has an attached file, but its subject names no page.",
+    "Check: {label(4, "see below")} has an attached file, but its subject names no page.",
   ])
 }
 
@@ -448,34 +497,32 @@ test "a subject with no page gets its line whatever its date, unless it has anot
     art(4, "p9", ["art.tif"]),
   ]
 
-  expect_report(entries, 2, 1, [
-    `page-01.tif  attached NJ_01.tif in "pages 1-2" (Ann, 2027-01-02 12:00 UTC)`,
-    `page-02.tif  attached NJ_02.tif in "pages 1-2" (Ann, 2027-01-02 12:00 UTC)`,
+  expect_report(Run { entries, page_count: 2 }, 1, [
+    "page-01.tif  attached NJ_01.tif in {label(2, "pages 1-2")}",
+    "page-02.tif  attached NJ_02.tif in {label(2, "pages 1-2")}",
     "Wrote 2 of 2 pages.",
-    `Check: "first look" (Ann, 2027-01-01 12:00 UTC) has an attached file, but its subject names no page.`,
-    `Check page 2: "fixes" (Ann, 2027-01-03 12:00 UTC) has a file named for the page, but its subject doesn't name it.`,
-    `Check: "p9" (Ann, 2027-01-04 12:00 UTC) names a page that's outside the issue.`,
+    "Check: {label(1, "first look")} has an attached file, but its subject names no page.",
+    "Check page 2: {label(3, "fixes")} has a file named for the page, but its subject doesn't name it.",
+    "Check: {label(4, "p9")} names a page that's outside the issue.",
   ])
 }
 
-fn pdf(name: Str) -> Text { attached(name, name, "application/pdf") }
-
 test "a PDF that replaces a picture is used, and pointed out" with scenarios {
   entries = [
-    art(1, "pages 1-2", ["NJ_01.tif", "NJ_02.tif"]),
-    entry(2, "p3", [pasted_as("image001.png", "3")]),
+    old_pages(),
+    entry(2, "p3", [image("image001.png")]),
     entry(3, "Re: p1", [pdf("script.pdf")]),
     entry(4, "p2 - 4 Jan", [pdf("fix.pdf")]),
   ]
 
-  expect_report(entries, 4, 1, [
-    `page-01.pdf  attached script.pdf in "Re: p1" (Ann, 2027-01-03 12:00 UTC)`,
-    `page-02.pdf  attached fix.pdf in "p2 - 4 Jan" (Ann, 2027-01-04 12:00 UTC) [one file for several pages]`,
-    `page-03.pdf  attached fix.pdf in "p2 - 4 Jan" (Ann, 2027-01-04 12:00 UTC) [one file for several pages]`,
-    `page-04.pdf  attached fix.pdf in "p2 - 4 Jan" (Ann, 2027-01-04 12:00 UTC) [one file for several pages]`,
+  expect_report(Run { entries, page_count: 4 }, 1, [
+    "page-01.pdf  attached script.pdf in {label(3, "Re: p1")}",
+    "page-02.pdf  attached fix.pdf in {label(4, "p2 - 4 Jan")} [one file for several pages]",
+    "page-03.pdf  attached fix.pdf in {label(4, "p2 - 4 Jan")} [one file for several pages]",
+    "page-04.pdf  attached fix.pdf in {label(4, "p2 - 4 Jan")} [one file for several pages]",
     "Wrote 4 of 4 pages.",
-    `Check page 1: "Re: p1" (Ann, 2027-01-03 12:00 UTC) has a file that isn't a picture, and it replaced a picture.`,
-    `Check pages 2-3: "p2 - 4 Jan" (Ann, 2027-01-04 12:00 UTC) has a file that isn't a picture, and it replaced a picture.`,
+    "Check page 1: {label(3, "Re: p1")} has a file that isn't a picture, and it replaced a picture.",
+    "Check pages 2-3: {label(4, "p2 - 4 Jan")} has a file that isn't a picture, and it replaced a picture.",
   ])
 }
 
@@ -483,17 +530,14 @@ test "an attached logo doesn't replace the art" with scenarios {
   entries = [
     art(1, "p1", ["NJ_01.tif"]),
     entry(2, "Re: p1", [attached("logo.png", "logo", "image/png")]),
-    entry(3, "p2", [
-      pasted_as("image001.png", "2"),
-      attached("Studio-Logo.png", "logo", "image/png"),
-    ]),
+    entry(3, "p2", [image("image001.png"), attached("Studio-Logo.png", "logo", "image/png")]),
   ]
 
-  expect_report(entries, 2, 1, [
-    `page-01.tif  attached NJ_01.tif in "p1" (Ann, 2027-01-01 12:00 UTC)`,
-    `page-02.png  inline image001.png in "p2" (Ann, 2027-01-03 12:00 UTC)`,
+  expect_report(Run { entries, page_count: 2 }, 1, [
+    "page-01.tif  attached NJ_01.tif in {label(1, "p1")}",
+    "page-02.png  inline image001.png in {label(3, "p2")}",
     "Wrote 2 of 2 pages.",
-    `Check page 1: "Re: p1" (Ann, 2027-01-02 12:00 UTC) has no page files.`,
+    "Check page 1: {label(2, "Re: p1")} has no page files.",
   ])
 }
 
@@ -503,70 +547,52 @@ test "a revised PDF, a numbered icon and mail with no art leave no doubt" with s
     entry(1, "p1", [pdf("first.pdf")]),
     entry(2, "p1 rev", [pdf("second.pdf")]),
     art(3, "p2", ["Icon_02.tif"]),
-    entry(4, "lunch?", [pasted_as("image001.png", "menu")]),
+    entry(4, "lunch?", [image("image001.png")]),
     entry(5, "script", [script, attached("logo.png", "logo", "image/png")]),
   ]
 
-  expect_report(entries, 2, 0, [
-    `page-01.pdf  attached second.pdf in "p1 rev" (Ann, 2027-01-02 12:00 UTC)`,
-    `page-02.tif  attached Icon_02.tif in "p2" (Ann, 2027-01-03 12:00 UTC)`,
+  expect_report(Run { entries, page_count: 2 }, 0, [
+    "page-01.pdf  attached second.pdf in {label(2, "p1 rev")}",
+    "page-02.tif  attached Icon_02.tif in {label(3, "p2")}",
     "Wrote 2 of 2 pages.",
   ])
 }
 
 test "a name that Outlook made up doesn't beat the pasted art" with scenarios {
-  parts = [pasted_as("image001.png", "art"), pasted_as("Outlook-ab4cd.png", "signature")]
+  parts = [image("image001.png"), pasted_as("Outlook-ab4cd.png", "signature")]
   entries = [art(1, "pages 1-3", ["NJ_01.tif", "NJ_02.tif", "NJ_03.tif"]), entry(2, "p4", parts)]
-  expect_report(entries, 4, 1, [
-    `page-01.tif  attached NJ_01.tif in "pages 1-3" (Ann, 2027-01-01 12:00 UTC)`,
-    `page-02.tif  attached NJ_02.tif in "pages 1-3" (Ann, 2027-01-01 12:00 UTC)`,
-    `page-03.tif  attached NJ_03.tif in "pages 1-3" (Ann, 2027-01-01 12:00 UTC)`,
-    `page-04.png  inline image001.png in "p4" (Ann, 2027-01-02 12:00 UTC)`,
+  expect_report(Run { entries, page_count: 4 }, 1, [
+    "page-01.tif  attached NJ_01.tif in {label(1, "pages 1-3")}",
+    "page-02.tif  attached NJ_02.tif in {label(1, "pages 1-3")}",
+    "page-03.tif  attached NJ_03.tif in {label(1, "pages 1-3")}",
+    "page-04.png  inline image001.png in {label(2, "p4")}",
     "Wrote 4 of 4 pages.",
-    `Check page 4: "p4" (Ann, 2027-01-02 12:00 UTC) has several files for the page, and the first was used.`,
+    "Check page 4: {label(2, "p4")} has several files for the page, and the first was used.",
   ])
 }
 
 test "a preview from a message that was cut off is pointed out" with scenarios {
-  whole = entry(1, "p1", [pasted_as("image001.png", "preview"), attached("a.tif", "art")])
-  expect_report([whole.cut_text("Content-Type: image/tiff").0], 1, 1, [
-    `page-01.png  inline image001.png in "p1" (Ann, 2027-01-01 12:00 UTC)`,
+  whole = entry(1, "p1", [image("image001.png"), attached("a.tif", "art")])
+  entries: List<Text> = [whole.cut_text("Content-Type: image/tiff").0]
+  expect_report(Run { entries, page_count: 1 }, 1, [
+    "page-01.png  inline image001.png in {label(1, "p1")}",
     "Wrote 1 of 1 page.",
-    `Check page 1: "p1" (Ann, 2027-01-01 12:00 UTC) was cut off, so a file may be missing.`,
+    "Check page 1: {label(1, "p1")} was cut off, so a file may be missing.",
     cut_line,
   ])
 }
 
 test "a resolution in a picture's name isn't the end of a range" with scenarios {
   batch = art(1, "pages 1-4", ["NJ_01.tif", "NJ_02.tif", "NJ_03.tif", "NJ_04.tif"])
-  expect_report([batch, art(2, "Re: pages 1-4", ["p02-600.tif"])], 4, 1, [
-    `page-01.tif  attached NJ_01.tif in "pages 1-4" (Ann, 2027-01-01 12:00 UTC)`,
-    `page-02.tif  attached p02-600.tif in "Re: pages 1-4" (Ann, 2027-01-02 12:00 UTC)`,
-    `page-03.tif  attached NJ_03.tif in "pages 1-4" (Ann, 2027-01-01 12:00 UTC)`,
-    `page-04.tif  attached NJ_04.tif in "pages 1-4" (Ann, 2027-01-01 12:00 UTC)`,
+  entries = [batch, art(2, "Re: pages 1-4", ["p02-600.tif"])]
+  expect_report(Run { entries, page_count: 4 }, 1, [
+    "page-01.tif  attached NJ_01.tif in {label(1, "pages 1-4")}",
+    "page-02.tif  attached p02-600.tif in {label(2, "Re: pages 1-4")}",
+    "page-03.tif  attached NJ_03.tif in {label(1, "pages 1-4")}",
+    "page-04.tif  attached NJ_04.tif in {label(1, "pages 1-4")}",
     "Wrote 4 of 4 pages.",
-    `Check pages 1, 3-4: "Re: pages 1-4" (Ann, 2027-01-02 12:00 UTC) has files, but none could be matched to the page.`,
+    "Check pages 1, 3-4: {label(2, "Re: pages 1-4")} has files, but none could be matched to the page.",
   ])
-}
-
-// Returns how the report prints the message that `entry` makes.
-fn label(day: Int, subject: Str, from: Str = "Ann") -> Text {
-  "\"{subject}\" ({from}, 2027-01-{day.zero_pad(2)} 12:00 UTC)"
-}
-
-// Like `expect_report`, with a file that has these decisions. Each page has to hold the name of the
-// file that its line gives, as those from `art` do.
-fn expect_decided(entries: [Text], decided: [Text], page_count: Int, exit_code: u8, lines: [Text]) {
-  with_mailbox(entries, () => {
-    write_file("decisions", decided.join("\n"))
-    expect run_command("mail -p {page_count} -o art --decisions decisions")
-      == CommandResult { exit_code, stdout: lines.join("\n") + "\n" }
-
-    for line in lines {
-      (page, some(source)) = line.cut_text("  ") else continue
-      expect read_file("art/{page}") is some(name) and source.contains(" {name} in \"")
-    }
-  })
 }
 
 test "a skip leaves out each message that's printed so, and no other" with scenarios {
@@ -577,7 +603,8 @@ test "a skip leaves out each message that's printed so, and no other" with scena
     art(2, "p2 rev", ["b.tif"]),
   ]
 
-  expect_decided(entries, ["skip {label(2, "p1 rev")}"], 2, 0, [
+  decided: List<Text> = ["skip {label(2, "p1 rev")}"]
+  expect_report(Run { entries, page_count: 2, decided }, 0, [
     "page-01.tif  attached a.tif in {label(1, "p1")}",
     "page-02.tif  attached b.tif in {label(2, "p2 rev")}",
     "Wrote 2 of 2 pages.",
@@ -597,7 +624,8 @@ test "any message can be named by pasting it from the report" with scenarios {
     expect run_command("mail -p 1 -o art").stdout.contains(printed)
   })
 
-  expect_decided(entries, ["skip {printed}"], 1, 1, [
+  decided: List<Text> = ["skip {printed}"]
+  expect_report(Run { entries, page_count: 1, decided }, 1, [
     "Wrote 0 of 1 page.",
     "Never received: 1",
     "Skipped 1 message.",
@@ -640,7 +668,7 @@ test "a decision that fits no message gets a line, after the others" with scenar
     "skip {label(4, "Re: p1")}",
   ]
 
-  expect_decided(entries, decided, 1, 1, [
+  expect_report(Run { entries, page_count: 1, decided }, 1, [
     "page-01.tif  attached a.tif in {label(1, "p1")}",
     "Wrote 1 of 1 page.",
     "Skipped 1 message.",
@@ -651,7 +679,9 @@ test "a decision that fits no message gets a line, after the others" with scenar
 }
 
 test "a decision that fits no message is enough for exit code 1" with scenarios {
-  expect_decided([art(1, "p1", ["a.tif"])], ["skip {label(1, "p1", "Bo")}"], 1, 1, [
+  entries = [art(1, "p1", ["a.tif"])]
+  decided: List<Text> = ["skip {label(1, "p1", "Bo")}"]
+  expect_report(Run { entries, page_count: 1, decided }, 1, [
     "page-01.tif  attached a.tif in {label(1, "p1")}",
     "Wrote 1 of 1 page.",
     "Check: line 1 of the decisions matches nothing.",
@@ -661,13 +691,14 @@ test "a decision that fits no message is enough for exit code 1" with scenarios 
 test "skip from leaves out all my own mail" with scenarios {
   homer = "Homer <home@example.com>"
   entries = [
-    art(1, "pages 1-2", ["NJ_01.tif", "NJ_02.tif"]),
+    old_pages(),
     entry(2, "Re: p1", [pdf("lettered.pdf")], "Me <Me@Example.com>"),
-    entry(3, "p2 rev", [attached("NJ_02 new.tif", "NJ_02 new.tif")], homer),
+    entry(3, "p2 rev", [tiff("NJ_02 new.tif")], homer),
     entry(4, "invoice", [pdf("invoice.pdf")], "me@example.com"),
   ]
 
-  expect_decided(entries, ["skip from me@example.com"], 2, 0, [
+  decided: List<Text> = ["skip from me@example.com"]
+  expect_report(Run { entries, page_count: 2, decided }, 0, [
     "page-01.tif  attached NJ_01.tif in {label(1, "pages 1-2")}",
     "page-02.tif  attached NJ_02 new.tif in {label(3, "p2 rev", homer)}",
     "Wrote 2 of 2 pages.",
@@ -702,7 +733,8 @@ test "skip from goes by the whole From address, and by whoever forwarded" with s
 
 test "with no From header, skip from goes by the sender that's printed" with scenarios {
   entries = ["From ann@example.com\nSubject: p1\n{pasted("1")}"]
-  expect_decided(entries, ["skip from ann@example.com"], 1, 1, [
+  decided: List<Text> = ["skip from ann@example.com"]
+  expect_report(Run { entries, page_count: 1, decided }, 1, [
     "Wrote 0 of 1 page.",
     "Never received: 1",
     "Skipped 1 message.",
@@ -710,11 +742,7 @@ test "with no From header, skip from goes by the sender that's printed" with sce
 }
 
 test "the lines of a message that I've checked are only counted" with scenarios {
-  entries = [
-    art(1, "pages 1-2", ["NJ_01.tif", "NJ_02.tif"]),
-    entry(2, "p1 rev", [pasted_as("image001.png", "image001.png")]),
-    art(3, "Re: pages 2-3", []),
-  ]
+  entries = [old_pages(), entry(2, "p1 rev", [image("image001.png")]), art(3, "Re: pages 2-3", [])]
 
   decided: List<Text> = [
     "\u{feff}# read on Friday\r",
@@ -723,7 +751,7 @@ test "the lines of a message that I've checked are only counted" with scenarios 
     "checked {label(3, "Re: pages 2-3")}",
   ]
 
-  expect_decided(entries, decided, 2, 0, [
+  expect_report(Run { entries, page_count: 2, decided }, 0, [
     "page-01.png  inline image001.png in {label(2, "p1 rev")}",
     "page-02.tif  attached NJ_02.tif in {label(1, "pages 1-2")}",
     "Wrote 2 of 2 pages.",
@@ -740,7 +768,7 @@ test "a skip outweighs checked, and a missing page still gives exit code 1" with
     "checked {label(3, "Re: p1")}",
   ]
 
-  expect_decided(entries, decided, 2, 1, [
+  expect_report(Run { entries, page_count: 2, decided }, 1, [
     "page-01.tif  attached NJ_01.tif in {label(1, "p1")}",
     "Wrote 1 of 2 pages.",
     "Never received: 2",
@@ -751,16 +779,14 @@ test "a skip outweighs checked, and a missing page still gives exit code 1" with
 
 test "checking a message doesn't hide a later one's line about the same page" with scenarios {
   entries = [art(1, "p1", ["a.tif"]), art(2, "Re: p1", []), art(3, "Re: p1", [])]
-  expect_decided(entries, ["checked {label(1, "p1")}", "checked {label(2, "Re: p1")}"], 1, 1, [
+  decided: List<Text> = ["checked {label(1, "p1")}", "checked {label(2, "Re: p1")}"]
+  expect_report(Run { entries, page_count: 1, decided }, 1, [
     "page-01.tif  attached a.tif in {label(1, "p1")}",
     "Wrote 1 of 1 page.",
     "Hid 1 Check line.",
     "Check page 1: {label(3, "Re: p1")} has no page files.",
   ])
 }
-
-// Returns inline images that hold their own names.
-fn images(names: [Str]) -> List<Text> { names.map(name => pasted_as(name, name)) }
 
 test "a drop takes a file out of its own message, whose others are matched afresh" with scenarios {
   entries = [
@@ -774,7 +800,7 @@ test "a drop takes a file out of its own message, whose others are matched afres
     "drop p3 in pencil.tif in {label(2, "p3")}",
   ]
 
-  expect_decided(entries, decided, 4, 0, [
+  expect_report(Run { entries, page_count: 4, decided }, 0, [
     "page-01.png  inline image001.png in {label(1, "pages 1-2")} [matched by order]",
     "page-02.png  inline image002.png in {label(1, "pages 1-2")} [matched by order]",
     "page-03.tif  attached p3 inked.tif in {label(2, "p3")}",
@@ -794,7 +820,7 @@ test "a near miss matches nothing, and changes nothing" with scenarios {
     "skip from example.com",
   ]
 
-  expect_decided(entries, decided, 1, 1, [
+  expect_report(Run { entries, page_count: 1, decided }, 1, [
     "page-01.tif  attached NJ_01.tif in {label(1, "p1")}",
     "Wrote 1 of 1 page.",
     "Hid 1 Check line.",
@@ -816,7 +842,8 @@ test "a drop's name and its subject may each have the word in, and quotes" with 
     "drop {name} in {label(1, subject)}",
     "drop {name}x in {label(1, subject)}",
   ]
-  expect_decided([art(1, subject, [sent, "a.tif", sent])], decided, 1, 1, [
+  entries = [art(1, subject, [sent, "a.tif", sent])]
+  expect_report(Run { entries, page_count: 1, decided }, 1, [
     "page-01.tif  attached a.tif in {label(1, subject)}",
     "Wrote 1 of 1 page.",
     "Check: line 2 of the decisions matches nothing.",
@@ -835,7 +862,8 @@ test "a drop only matches a file that may be a page, even in a skipped message" 
 
   names: List<Str> = ["a.tif", "b.png", "logo.png", "notes.txt", "c.eml", "file"]
   decided = names.map(name => "drop {name} in {label(1, "p1")}") + ["skip {label(1, "p1")}"]
-  expect_decided([entry(1, "p1", parts), art(1, "p1", [])], decided, 1, 1, [
+  entries = [entry(1, "p1", parts), art(1, "p1", [])]
+  expect_report(Run { entries, page_count: 1, decided }, 1, [
     "Wrote 0 of 1 page.",
     "Never received: 1",
     "Skipped 2 messages.",
@@ -849,15 +877,13 @@ test "a drop only matches a file that may be a page, even in a skipped message" 
 test "a file is dropped from a forward before the others are put in order" with scenarios {
   batch = samples.forwarded("Subject: pp. 2, 1", images(["a.png", "banner.png", "b.png"]))
   source = label(1, "Fwd: pp. 1, 2")
-  expect_decided([entry(1, "Fwd: pp. 1, 2", [batch])], ["drop banner.png in {source}"], 2, 0, [
+  entries = [entry(1, "Fwd: pp. 1, 2", [batch])]
+  decided: List<Text> = ["drop banner.png in {source}"]
+  expect_report(Run { entries, page_count: 2, decided }, 0, [
     "page-01.png  inline b.png in {source} [matched by order]",
     "page-02.png  inline a.png in {source} [matched by order]",
     "Wrote 2 of 2 pages.",
   ])
-}
-
-fn forward_of(subject: Str, names: [Str]) -> Text {
-  samples.forwarded("Subject: {subject}", names.map(name => attached(name, name)))
 }
 
 test "decided pages stand in for a subject's, and a later revision still wins" with scenarios {
@@ -875,7 +901,7 @@ test "decided pages stand in for a subject's, and a later revision still wins" w
     "page 2: {label(2, "Re: pages 1-4")}",
     "pages 3-4: {label(3, "see below")}",
   ]
-  expect_decided(entries, decided, 4, 0, [
+  expect_report(Run { entries, page_count: 4, decided }, 0, [
     "page-01.tif  attached NJ_01.tif in {label(1, "pages 1-4")}",
     "page-02.tif  attached fixed.tif in {label(2, "Re: pages 1-4")}",
     "page-03.tif  attached new_03.tif in {label(3, "see below")}",
@@ -898,7 +924,7 @@ test "the rules for order, replies and lone pictures hold of decided pages" with
     "pages 4-6: {label(3, "art")}",
   ]
 
-  expect_decided(entries, decided, 6, 1, [
+  expect_report(Run { entries, page_count: 6, decided }, 1, [
     "page-01.tif  attached first.tif in {label(1, "pages 1-2")} [matched by order]",
     "page-02.tif  attached second.tif in {label(1, "pages 1-2")} [matched by order]",
     "page-03.png  inline image001.png in {label(2, "Re: lunch")}",
@@ -911,7 +937,9 @@ test "the rules for order, replies and lone pictures hold of decided pages" with
 
 test "a name still outweighs a decided page, and the subject's own pages are gone" with scenarios {
   source = label(1, "pp. 1, 30")
-  expect_decided([art(1, "pp. 1, 30", ["p1.tif"])], ["page 2: {source}"], 2, 1, [
+  entries = [art(1, "pp. 1, 30", ["p1.tif"])]
+  decided: List<Text> = ["page 2: {source}"]
+  expect_report(Run { entries, page_count: 2, decided }, 1, [
     "Wrote 0 of 2 pages.",
     "Never received: 1-2",
     "Check page 1: {source} has a file named for the page, but its subject doesn't name it.",
@@ -921,15 +949,12 @@ test "a name still outweighs a decided page, and the subject's own pages are gon
 
 test "under decided pages, every forward's files count in the order they come" with scenarios {
   inner = forward_of(each("pp. 3, 2", "p30", "art"), ["b.tif", "c.tif"])
-  outer = samples.multipart(
-    "Subject: {each("pp. 3, 2, 1", "p9")}",
-    [attached("a.tif", "a.tif"), inner],
-    "fwd",
-  )
+  outer = samples.multipart("Subject: {each("pp. 3, 2, 1", "p9")}", [tiff("a.tif"), inner], "fwd")
   subject = each("pages 1-3", "see below")
   source = label(1, subject)
   entries = [entry(1, subject, [attached("art.eml", outer, "message/rfc822")])]
-  expect_decided(entries, ["pages 1-3: {source}"], 3, 0, [
+  decided: List<Text> = ["pages 1-3: {source}"]
+  expect_report(Run { entries, page_count: 3, decided }, 0, [
     "page-01.tif  attached a.tif in {source} [matched by order]",
     "page-02.tif  attached b.tif in {source} [matched by order]",
     "page-03.tif  attached c.tif in {source} [matched by order]",
@@ -1009,38 +1034,16 @@ test "checked only hides its own message's lines, and every decision is accounte
   })
 }
 
-// Returns the name and contents of each file in a folder, in order of name.
-fn files_in(out: Str) -> List<(Text, Text)> {
-  var files = List<(Text, Text)>()
-  scenarios.main_host().edit_disk(disk => {
-    for path, bytes in disk.files {
-      if path.strip_prefix("{out}/") is some(name) { files.push((name, bytes.utf8_lossy())) }
-    }
-  })
-
-  files.sorted()
-}
-
-// Runs the tool with --keep-names, and compares its exit code, its report and its whole folder.
-fn expect_kept(options: Str, exit_code: u8, lines: [Text], files: [(Text, Text)]) {
-  expect run_command("mail -o art --keep-names {options}")
-    == CommandResult { exit_code, stdout: lines.join("\n") + "\n" }
-  expect files_in("art") == files.sorted()
-}
-
 test "pages keep their editor's names, and the folder still has to be empty" with scenarios {
   parts = [attached("NJ_02.tif", "2"), attached("NJ_01.tif", "1")]
   with_mailbox([entry(1, "pages 1-2", parts)], () => {
-    expect_kept(
-      "-p 2",
-      0,
-      [
-        "Page 1: NJ_01.tif  attached NJ_01.tif in {label(1, "pages 1-2")}",
-        "Page 2: NJ_02.tif  attached NJ_02.tif in {label(1, "pages 1-2")}",
-        "Wrote 2 of 2 pages.",
-      ],
-      [("NJ_01.tif", "1"), ("NJ_02.tif", "2")],
-    )
+    expect run_command("mail -p 2 -o art --keep-names") == reported(0, [
+      "Page 1: NJ_01.tif  attached NJ_01.tif in {label(1, "pages 1-2")}",
+      "Page 2: NJ_02.tif  attached NJ_02.tif in {label(1, "pages 1-2")}",
+      "Wrote 2 of 2 pages.",
+    ])
+
+    expect files_in("art") == [("NJ_01.tif", "1"), ("NJ_02.tif", "2")]
 
     stderr = "latest-pages: --out must be a new or empty folder\n"
     expect run_command("mail -p 2 -o art --keep-names") == CommandResult { exit_code: 2, stderr }
@@ -1053,19 +1056,15 @@ test "a kept name has its spaces and capitals, and its page's number isn't padde
     entry(2, "p10 rev", [attached("Fixed Sky.PNG", "10 new", "application/octet-stream")]),
   ]
 
-  with_mailbox(entries, () => {
-    expect_kept(
-      "-p 12",
-      1,
-      [
-        "Page 9: NJ_09.tif  attached NJ_09.tif in {label(1, "pages 9-10")}",
-        "Page 10: Fixed Sky.PNG  attached Fixed Sky.PNG in {label(2, "p10 rev")}",
-        "Wrote 2 of 12 pages.",
-        "Never received: 1-8, 11-12",
-      ],
-      [("NJ_09.tif", "9"), ("Fixed Sky.PNG", "10 new")],
-    )
-  })
+  lines: List<Text> = [
+    "Page 9: NJ_09.tif  attached NJ_09.tif in {label(1, "pages 9-10")}",
+    "Page 10: Fixed Sky.PNG  attached Fixed Sky.PNG in {label(2, "p10 rev")}",
+    "Wrote 2 of 12 pages.",
+    "Never received: 1-8, 11-12",
+  ]
+
+  files: List<(Text, Text)> = [("NJ_09.tif", "9"), ("Fixed Sky.PNG", "10 new")]
+  expect_report(Run { entries, page_count: 12, keeps_names: true }, 1, lines, files)
 }
 
 test "an inline image keeps its name, and one with none is saved for each page" with scenarios {
@@ -1075,37 +1074,35 @@ test "an inline image keeps its name, and one with none is saved for each page" 
     entry(3, "pp. 3-4", [samples.part("Content-Type: application/pdf", "3-4")]),
   ]
 
-  with_mailbox(entries, () => {
-    expect_kept(
-      "-p 4",
-      0,
-      [
-        "Page 1: image001.png  inline image001.png in {label(1, "p1")}",
-        "Page 2: page-02.png  inline file in {label(2, "p2")}",
-        "Page 3: page-03.pdf  attached file in {label(3, "pp. 3-4")} [one file for several pages]",
-        "Page 4: page-04.pdf  attached file in {label(3, "pp. 3-4")} [one file for several pages]",
-        "Wrote 4 of 4 pages.",
-      ],
-      [("image001.png", "1"), ("page-02.png", "2"), ("page-03.pdf", "3-4"), ("page-04.pdf", "3-4")],
-    )
-  })
+  lines: List<Text> = [
+    "Page 1: image001.png  inline image001.png in {label(1, "p1")}",
+    "Page 2: page-02.png  inline file in {label(2, "p2")}",
+    "Page 3: page-03.pdf  attached file in {label(3, "pp. 3-4")} [one file for several pages]",
+    "Page 4: page-04.pdf  attached file in {label(3, "pp. 3-4")} [one file for several pages]",
+    "Wrote 4 of 4 pages.",
+  ]
+
+  files: List<(Text, Text)> = [
+    ("image001.png", "1"),
+    ("page-02.png", "2"),
+    ("page-03.pdf", "3-4"),
+    ("page-04.pdf", "3-4"),
+  ]
+  expect_report(Run { entries, page_count: 4, keeps_names: true }, 0, lines, files)
 }
 
 test "a named spread is saved once, and has a line for each page" with scenarios {
   parts = [attached("NJ_01.tif", "1"), attached("NJ_02-03.tif", "2-3")]
-  with_mailbox([entry(1, "pages 1-3", parts)], () => {
-    expect_kept(
-      "-p 3",
-      0,
-      [
-        "Page 1: NJ_01.tif  attached NJ_01.tif in {label(1, "pages 1-3")}",
-        "Page 2: NJ_02-03.tif  attached NJ_02-03.tif in {label(1, "pages 1-3")}",
-        "Page 3: NJ_02-03.tif  attached NJ_02-03.tif in {label(1, "pages 1-3")}",
-        "Wrote 3 of 3 pages.",
-      ],
-      [("NJ_01.tif", "1"), ("NJ_02-03.tif", "2-3")],
-    )
-  })
+  entries = [entry(1, "pages 1-3", parts)]
+  lines: List<Text> = [
+    "Page 1: NJ_01.tif  attached NJ_01.tif in {label(1, "pages 1-3")}",
+    "Page 2: NJ_02-03.tif  attached NJ_02-03.tif in {label(1, "pages 1-3")}",
+    "Page 3: NJ_02-03.tif  attached NJ_02-03.tif in {label(1, "pages 1-3")}",
+    "Wrote 3 of 3 pages.",
+  ]
+
+  files: List<(Text, Text)> = [("NJ_01.tif", "1"), ("NJ_02-03.tif", "2-3")]
+  expect_report(Run { entries, page_count: 3, keeps_names: true }, 0, lines, files)
 }
 
 test "a lone PDF is saved once, even if a revision comes between its pages" with scenarios {
@@ -1114,53 +1111,43 @@ test "a lone PDF is saved once, even if a revision comes between its pages" with
     entry(2, "p2 rev", [attached("NJ_02.tif", "2")]),
   ]
 
-  with_mailbox(entries, () => {
-    batch = "inks.pdf  attached inks.pdf in {label(1, "pages 1-3")} [one file for several pages]"
-    expect_kept(
-      "-p 3",
-      0,
-      [
-        "Page 1: {batch}",
-        "Page 2: NJ_02.tif  attached NJ_02.tif in {label(2, "p2 rev")}",
-        "Page 3: {batch}",
-        "Wrote 3 of 3 pages.",
-      ],
-      [("inks.pdf", "1-3"), ("NJ_02.tif", "2")],
-    )
-  })
+  batch = "inks.pdf  attached inks.pdf in {label(1, "pages 1-3")} [one file for several pages]"
+  lines: List<Text> = [
+    "Page 1: {batch}",
+    "Page 2: NJ_02.tif  attached NJ_02.tif in {label(2, "p2 rev")}",
+    "Page 3: {batch}",
+    "Wrote 3 of 3 pages.",
+  ]
+
+  files: List<(Text, Text)> = [("inks.pdf", "1-3"), ("NJ_02.tif", "2")]
+  expect_report(Run { entries, page_count: 3, keeps_names: true }, 0, lines, files)
 }
 
 test "a forwarded file keeps its name, with its accents" with scenarios {
   disposition = "Content-Disposition: attachment; filename*=utf-8''Caf%C3%A9%20p1.tif"
   file = samples.part("Content-Type: image/tiff\n{disposition}", "1")
-  with_mailbox([entry(2, "Fwd: p1", [samples.forwarded("Subject: p1", [file])], "Bob")], () => {
-    expect_kept(
-      "-p 1",
-      0,
-      [
-        "Page 1: Café p1.tif  attached Café p1.tif in {label(2, "Fwd: p1", "Bob")}",
-        "Wrote 1 of 1 page.",
-      ],
-      [("Café p1.tif", "1")],
-    )
-  })
+  entries = [entry(2, "Fwd: p1", [samples.forwarded("Subject: p1", [file])], "Bob")]
+  lines: List<Text> = [
+    "Page 1: Café p1.tif  attached Café p1.tif in {label(2, "Fwd: p1", "Bob")}",
+    "Wrote 1 of 1 page.",
+  ]
+
+  expect_report(Run { entries, page_count: 1, keeps_names: true }, 0, lines, [("Café p1.tif", "1")])
 }
 
 test "names are kept together with decisions" with scenarios {
   parts = [attached("p1_old.tif", "old"), attached("p1_new.tif", "new")]
-  with_mailbox([entry(1, "p1 rev", parts), entry(2, "Re: p1 rev", [])], () => {
-    write_file("decisions", "drop p1_old.tif in {label(1, "p1 rev")}\n")
-    expect_kept(
-      "-p 1 --decisions decisions",
-      1,
-      [
-        "Page 1: p1_new.tif  attached p1_new.tif in {label(1, "p1 rev")}",
-        "Wrote 1 of 1 page.",
-        "Check page 1: {label(2, "Re: p1 rev")} has no page files.",
-      ],
-      [("p1_new.tif", "new")],
-    )
-  })
+  entries = [entry(1, "p1 rev", parts), entry(2, "Re: p1 rev", [])]
+  decided: List<Text> = ["drop p1_old.tif in {label(1, "p1 rev")}\n"]
+  lines: List<Text> = [
+    "Page 1: p1_new.tif  attached p1_new.tif in {label(1, "p1 rev")}",
+    "Wrote 1 of 1 page.",
+    "Check page 1: {label(2, "Re: p1 rev")} has no page files.",
+  ]
+
+  expect_report(Run { entries, page_count: 1, decided, keeps_names: true }, 1, lines, [
+    ("p1_new.tif", "new"),
+  ])
 }
 
 test "a different file whose name is taken is saved under its page's number" with scenarios {
@@ -1184,7 +1171,7 @@ test "a different file whose name is taken is saved under its page's number" wit
     ("art.tif", "3"),
     ("page-04.tif", "4"),
   ]
-  with_mailbox(entries, () => expect_kept("-p 4", 0, lines, files))
+  expect_report(Run { entries, page_count: 4, keeps_names: true }, 0, lines, files)
 }
 
 test "a revised PDF of the same name is saved once, unless it's the same file" with scenarios {
@@ -1203,7 +1190,7 @@ test "a revised PDF of the same name is saved once, unless it's the same file" w
 
   var files: List<(Text, Text)> = [("inks.pdf", "old")]
   _ = files.push_unique((name, revision))
-  with_mailbox(entries, () => expect_kept("-p 3", 0, lines, files))
+  expect_report(Run { entries, page_count: 3, keeps_names: true }, 0, lines, files)
 }
 
 test "names that differ in case are both kept, unless the disk ignores case" with scenarios {
@@ -1216,7 +1203,8 @@ test "names that differ in case are both kept, unless the disk ignores case" wit
 
   with_mailbox([art(1, "p1", ["Art.TIF"]), art(2, "p2", ["art.tif"])], () => {
     scenarios.main_host().edit_disk(disk => { disk.ignores_case = ignores_case })
-    expect_kept("-p 2", 0, lines, [("Art.TIF", "Art.TIF"), (name, "art.tif")])
+    expect run_command("mail -p 2 -o art --keep-names") == reported(0, lines)
+    expect files_in("art") == [("Art.TIF", "Art.TIF"), (name, "art.tif")]
   })
 }
 
@@ -1230,7 +1218,7 @@ test "an editor's page-02.png can't take the name that page 2 needs" with scenar
     "Check page 1: {label(1, "p1")} has files, but none could be matched to the page.",
   ]
 
-  with_mailbox(entries, () => expect_kept("-p 2", 1, lines, [("page-02.png", "2")]))
+  expect_report(Run { entries, page_count: 2, keeps_names: true }, 1, lines, [("page-02.png", "2")])
 }
 
 test "a name that's hidden, unprintable or too long gives way to the page's number" with scenarios {
@@ -1246,9 +1234,10 @@ test "a name that's hidden, unprintable or too long gives way to the page's numb
     "Page 2: page-01.pdf  {source}",
     "Wrote 2 of 2 pages.",
   ]
-  with_mailbox([entry(1, "pp. 1-2", [pdf(sent)])], () => {
-    expect_kept("-p 2", 0, lines, [("page-01.pdf", sent)])
-  })
+  entries = [entry(1, "pp. 1-2", [pdf(sent)])]
+  expect_report(Run { entries, page_count: 2, keeps_names: true }, 0, lines, [
+    ("page-01.pdf", sent),
+  ])
 }
 
 test "an odd name is kept, but never leads out of the folder" with scenarios {
@@ -1262,7 +1251,8 @@ test "an odd name is kept, but never leads out of the folder" with scenarios {
   )
 
   lines: List<Text> = ["Page 1: {name}  attached {name} in {label(1, "p1")}", "Wrote 1 of 1 page."]
-  with_mailbox([art(1, "p1", [sent])], () => expect_kept("-p 1", 0, lines, [(name, sent)]))
+  entries = [art(1, "p1", [sent])]
+  expect_report(Run { entries, page_count: 1, keeps_names: true }, 0, lines, [(name, sent)])
 }
 
 test "an editor's name never replaces a hidden file of mine" with scenarios {
@@ -1272,7 +1262,8 @@ test "an editor's name never replaces a hidden file of mine" with scenarios {
   ]
   with_mailbox([art(1, "p1", [".a.tif"])], () => {
     write_file("art/.a.tif", "mine")
-    expect_kept("-p 1", 0, lines, [(".a.tif", "mine"), ("page-01.tif", ".a.tif")])
+    expect run_command("mail -p 1 -o art --keep-names") == reported(0, lines)
+    expect files_in("art") == [(".a.tif", "mine"), ("page-01.tif", ".a.tif")]
   })
 }
 
@@ -1353,8 +1344,6 @@ test "two runs that keep names never mix their pages in one folder" with scenari
   })
 }
 
-fn old_pages() -> Text { art(1, "pages 1-2", ["NJ_01.tif", "NJ_02.tif"]) }
-
 test "art for an old page is still pointed out once its message's own page is revised"
     with scenarios {
   entries = [
@@ -1363,7 +1352,7 @@ test "art for an old page is still pointed out once its message's own page is re
     art(3, "p1 rev", ["NJ_01.tif"]),
   ]
 
-  expect_decided(entries, [], 2, 1, [
+  expect_report(Run { entries, page_count: 2 }, 1, [
     "page-01.tif  attached NJ_01.tif in {label(3, "p1 rev")}",
     "page-02.tif  attached NJ_02.tif in {label(1, "pages 1-2")}",
     "Wrote 2 of 2 pages.",
@@ -1380,7 +1369,8 @@ test "a later page settles art that's numbered for it, and checked hides the lin
     art(5, "p1 final", ["NJ_01.tif"]),
   ]
 
-  expect_decided(entries, ["checked {label(4, "Re: p1")}"], 3, 0, [
+  decided: List<Text> = ["checked {label(4, "Re: p1")}"]
+  expect_report(Run { entries, page_count: 3, decided }, 0, [
     "page-01.tif  attached NJ_01.tif in {label(5, "p1 final")}",
     "page-02.tif  attached NJ_02.tif in {label(3, "p2 rev")}",
     "page-03.tif  attached NJ_03.tif in {label(1, "pages 1-3")}",
@@ -1389,17 +1379,11 @@ test "a later page settles art that's numbered for it, and checked hides the lin
   ])
 }
 
-// Returns a message whose HTML shows these images in order. Each holds its own name.
-fn shown_in_order(day: Int, subject: Str, names: [Str]) -> Text {
-  ids = List.filled_by(names.size, at => "i{at}")
-  parts = List.filled_by(names.size, at => "Content-ID: <{ids[at]}>\n" + images(names)[at])
-  entry(day, subject, [samples.showing(ids.map(id => id[..]), parts)])
-}
-
 test "pasted pages whose names give only some of the pages go by order" with scenarios {
   names: List<Str> = ["Pasted Graphic.png", "Pasted Graphic 1.png", "Pasted Graphic 2.png"]
   source = label(1, "pages 1-3")
-  expect_decided([shown_in_order(1, "pages 1-3", names)], [], 3, 1, [
+  entries = [shown_in_order(1, "pages 1-3", names)]
+  expect_report(Run { entries, page_count: 3 }, 1, [
     "page-01.png  inline Pasted Graphic.png in {source} [matched by order]",
     "page-02.png  inline Pasted Graphic 1.png in {source} [matched by order]",
     "page-03.png  inline Pasted Graphic 2.png in {source} [matched by order]",
@@ -1418,7 +1402,7 @@ test "made-up names don't swap two pasted pages, and names for both are believed
     shown_in_order(2, "pages 3-4", ["NJ_04.png", "NJ_03.png"]),
   ]
 
-  expect_decided(entries, [], 4, 1, [
+  expect_report(Run { entries, page_count: 4 }, 1, [
     "page-01.png  inline {first} in {label(1, "pages 1-2")} [matched by order]",
     "page-02.png  inline {second} in {label(1, "pages 1-2")} [matched by order]",
     "page-03.png  inline NJ_03.png in {label(2, "pages 3-4")}",
@@ -1438,7 +1422,8 @@ test "a mailbox that's cut in a message that gives no page doesn't pass as whole
       .trim_suffix("--outer--\n\n"),
   )
 
-  expect_decided([old_pages(), cut], [], 2, 1, [
+  entries = [old_pages(), cut]
+  expect_report(Run { entries, page_count: 2 }, 1, [
     "page-01.tif  attached NJ_01.tif in {label(1, "pages 1-2")}",
     "page-02.tif  attached NJ_02.tif in {label(1, "pages 1-2")}",
     "Wrote 2 of 2 pages.",
@@ -1515,14 +1500,15 @@ test "a whole mailbox isn't called cut off, whatever is wrong inside it" with sc
   )
 
   newline = each("\n", "\r\n")
-  expect_decided([art(1, "p1", ["a.tif"]), rest.replace("\n", newline)], [], 1, 0, [
+  entries = [art(1, "p1", ["a.tif"]), rest.replace("\n", newline)]
+  expect_report(Run { entries, page_count: 1 }, 0, [
     "page-01.tif  attached a.tif in {label(1, "p1")}",
     "Wrote 1 of 1 page.",
   ])
 }
 
 test "an attachment that's only linked to or mentioned is still attached" with scenarios {
-  preview = "Content-ID: <b>\n" + pasted_as("p1.png", "p1.png")
+  preview = "Content-ID: <b>\n" + image("p1.png")
   page = samples.part(
     "Content-Type: text/html",
     `<img src="cid:b"> Full size: <a href="cid:a">art.tif</a>`,
@@ -1533,11 +1519,11 @@ test "an attachment that's only linked to or mentioned is still attached" with s
   )
 
   entries = [
-    entry(1, "p1", [page, "Content-ID: <a>\n" + attached("art.tif", "art.tif"), preview]),
+    entry(1, "p1", [page, "Content-ID: <a>\n" + tiff("art.tif"), preview]),
     entry(2, "new art", [text, "Content-ID: <a>\n" + attached("NJ_01.tif", "new")]),
   ]
 
-  expect_decided(entries, [], 1, 1, [
+  expect_report(Run { entries, page_count: 1 }, 1, [
     "page-01.tif  attached art.tif in {label(1, "p1")}",
     "Wrote 1 of 1 page.",
     "Check: {label(2, "new art")} has an attached file, but its subject names no page.",
@@ -1562,7 +1548,9 @@ test "a second --decisions stops the run before the folder is touched" with scen
 
 test "a decision isn't lost after a comment that ends in CR or U+2028" with scenarios {
   ending = each("\r", "\u{2028}")
-  expect_decided(with_my_proof(), ["# mine{ending}skip from me@example.com{ending}"], 2, 0, [
+  entries = with_my_proof()
+  decided: List<Text> = ["# mine{ending}skip from me@example.com{ending}"]
+  expect_report(Run { entries, page_count: 2, decided }, 0, [
     "page-01.tif  attached NJ_01.tif in {label(1, "pages 1-2")}",
     "page-02.tif  attached NJ_02.tif in {label(1, "pages 1-2")}",
     "Wrote 2 of 2 pages.",

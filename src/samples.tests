@@ -53,3 +53,31 @@ pub fn entry(day: Int, subject: Str, parts: [Text], from: Str = "Ann") -> Text {
   headers = "From: {from}\nDate: {day} Jan 2027 12:00 +0000\nSubject: {subject}"
   "From ann@example.com Sun Jan 31 00:00:00 2027\n{multipart(headers, parts)}\n"
 }
+
+// Returns how the report prints the message that `entry` makes.
+pub fn label(day: Int, subject: Str, from: Str = "Ann") -> Text {
+  "\"{subject}\" ({from}, 2027-01-{day.zero_pad(2)} 12:00 UTC)"
+}
+
+// From here on, each file holds its own name, so a saved page shows which file it came from.
+pub fn tiff(name: Str) -> Text { attached(name, name) }
+pub fn pdf(name: Str) -> Text { attached(name, name, "application/pdf") }
+pub fn image(name: Str) -> Text { pasted_as(name, name) }
+pub fn images(names: [Str]) -> List<Text> { names.map(image) }
+
+// Returns a message that attaches these TIFF files.
+pub fn art(day: Int, subject: Str, names: [Str]) -> Text { entry(day, subject, names.map(tiff)) }
+
+pub fn old_pages() -> Text { art(1, "pages 1-2", ["NJ_01.tif", "NJ_02.tif"]) }
+
+// Returns a forward that attaches these TIFF files.
+pub fn forward_of(subject: Str, names: [Str]) -> Text {
+  forwarded("Subject: {subject}", names.map(tiff))
+}
+
+// Returns a message whose HTML shows these images in order.
+pub fn shown_in_order(day: Int, subject: Str, names: [Str]) -> Text {
+  ids = List.filled_by(names.size, at => "i{at}")
+  parts = List.filled_by(names.size, at => "Content-ID: <{ids[at]}>\n" + image(names[at]))
+  entry(day, subject, [showing(ids.map(id => id[..]), parts)])
+}
