@@ -59,6 +59,15 @@ pub fn label(day: Int, subject: Str, from: Str = "Ann") -> Text {
   "\"{subject}\" ({from}, 2027-01-{day.zero_pad(2)} 12:00 UTC)"
 }
 
+pub fn weeks_of_mail() -> List<Text> {
+  [
+    entry(9, "p5 rev", [pasted("5 preview"), attached("final.tif", "5 new")]),
+    entry(2, "pages 4-5", [pasted("4 old"), pasted("5 old")]),
+    entry(3, "Lunch?", [attached("menu.tif", "menu")]),
+    entry(4, "pp. 1, 9", [attached("NJ_09.tif", "9"), attached("NJ_01.tif", "1")]),
+  ]
+}
+
 // From here on, each file holds its own name, so a saved page shows which file it came from.
 pub fn tiff(name: Str) -> Text { attached(name, name) }
 pub fn pdf(name: Str) -> Text { attached(name, name, "application/pdf") }
