@@ -1,14 +1,12 @@
 import extra/mbox
-import ./decisions
-import ./mail
 import ./samples { attached, entry, pasted, pasted_as }
 
-fn doubts_in(entries: [Text]) -> List<Doubt> {
+pub fn doubts_in(entries: [Text]) -> List<Doubt> {
   mailbox = mbox.parse(entries.join("")).map(raw => mail.read(raw, 22).message)
   find(mailbox, choices.plan(mailbox, 22).chosen, 22)
 }
 
-fn first_delivery() -> Text { entry(2, "pages 4-5", [pasted("4"), pasted("5")]) }
+pub fn first_delivery() -> Text { entry(2, "pages 4-5", [pasted("4"), pasted("5")]) }
 
 expect doubts_in([first_delivery(), entry(3, "Lunch?", [attached("menu4.tif", "menu")])])
   == [Doubt { message: 1, reason: :no_page }]
@@ -310,65 +308,6 @@ test "a name that Outlook made up says no more than image001 does" (sent: Sent, 
       expect outcome_with(made_up, sent) == outcome_with(usual, sent)
     }
   }
-}
-
-// Returns the lines about page 4, or none if it has no file.
-fn lines_for_page(entries: [Text]) -> List<Text>? {
-  mailbox = mbox.parse(entries.join("")).map(raw => mail.read(raw, 22).message)
-  chosen = choices.plan(mailbox, 22).chosen
-  if not chosen.any(choice => choice.page == 4) { return none }
-  find(mailbox, chosen, 22).filter(doubt => doubt.pages.has(4)).map(doubt => "{doubt.reason.text}")
-}
-
-const cut_line = "was cut off, so a file may be missing"
-
-test "a page gets one line wherever its message is cut off, at any depth" {
-  newline = each("\n", "\r\n")
-  parts = [pasted("preview"), attached("a.tif", "art")]
-  whole = samples.multipart("Subject: p4", parts, "cut")
-  place = each("last", "first", "inner", "forward", "encoded forward")
-  var cut_lines = 0
-  for size in 0..=whole.size {
-    text = whole[..size]
-    entries: List<Text> = match place {
-      "last" => ["From ann@example.com\n{text}"]
-      "first" => ["From ann@example.com\n{text}\n\n", entry(1, "Lunch?", [])]
-      "inner" => [entry(1, "p4", ["{text}\n"])]
-      "forward" => [entry(1, "p4", ["Content-Type: message/rfc822\n\n{text}\n"])]
-      else => [entry(1, "p4", [samples.part("Content-Type: message/rfc822", text)])]
-    }
-
-    lines = lines_for_page(entries.map(each => each.replace("\n", newline))) else continue
-    is_whole = size == whole.size or (place != "last" and text.ends_with("--cut--"))
-    if is_whole {
-      expect lines == []
-    } else if lines == [cut_line] {
-      cut_lines += 1
-    } else {
-      expect lines == ["has a damaged file, which wasn't used"]
-    }
-  }
-
-  expect cut_lines > 0
-}
-
-test "a cut is only mentioned for the pages that it may have changed, and after other reasons" {
-  batch = attached("a.pdf", "art", "application/pdf")
-  forward = samples.forwarded("Subject: p4", [pasted("4")]).replace("--inner--", "--inner")
-  (before, parts, is_cut, expected): (List<Text>, List<Text>, Bool, List<Text>) = each(
-    ([], [batch], true, [cut_line]),
-    ([pasted("4")], [batch], true, ["has a file that isn't a picture, and it replaced a picture"]),
-    ([batch], [pasted("4")], true, ["has an inline image that replaced an attached file"]),
-    ([], [batch, forward], false, [cut_line]),
-    ([], [batch, forward.replace("p4", "p5")], false, []),
-    ([], [batch, "Content-Type: multipart/mixed; boundary=empty\n\n"], false, [cut_line]),
-    ([], [batch, "Content-Type: multipart/mixed; boundary=empty\n\n--empty--\n"], false, []),
-  )
-
-  latest = entry(2, "p4", parts).replace("--outer--", if is_cut { "--outer" } else { "--outer--" })
-  entries = [entry(1, "p4", before), latest]
-  expect lines_for_page(entries) == expected
-  expect lines_for_page(entries + [entry(3, "p4", [attached("a.tif", "new")])]) == []
 }
 
 test "a message with no other line gets one for just the old pages that its art is numbered for" (

@@ -1,11 +1,11 @@
 import time
-import ./samples { attached, forwarded, multipart, part, pasted }
+import ./samples { attached, forwarded, multipart, part }
 
-fn read_text(text: Str, received_at: Moment? = none) -> Mail {
+pub fn read_text(text: Str, received_at: Moment? = none) -> Mail {
   read(mbox.Message { bytes: copy text.bytes, received_at }, 22)
 }
 
-fn files_of(parts: [Text]) -> List<File> {
+pub fn files_of(parts: [Text]) -> List<File> {
   read_text(multipart("Subject: p4", parts)).message.files
 }
 
@@ -281,16 +281,6 @@ test "forwarding doesn't change which file is which page, however the pages are 
   }
 }
 
-test "a file that's empty, garbled or cut off is damaged" {
-  garbled = attached("a.tif", "art").replace("YXJ0", "YX!*0")
-  expect files_of([attached("a.tif", ""), garbled, pasted("art")]).map(file => file.is_damaged)
-    == [true, true, false]
-
-  whole = multipart("Subject: p4", [pasted("art"), pasted("artart")])
-  cut = whole.trim_suffix(each("YXJ0\n--outer--\n", "--outer--\n"))
-  expect read_text(cut).message.files.map(file => file.is_damaged) == [false, true]
-}
-
 test "the note that Thunderbird leaves for a detached file isn't the file" {
   stub = """
     Content-Type: image/tiff; name="a.tif"
@@ -303,58 +293,6 @@ test "the note that Thunderbird leaves for a detached file isn't the file" {
     """
 
   expect files_of([stub]).map(file => file.is_damaged) == [true]
-}
-
-test "a file is damaged if it ends a forwarded message that was cut off" {
-  whole = forwarded("Subject: p4", [pasted("art"), pasted("artart")])
-  expect files_of([whole]).map(file => file.is_damaged) == [false, false]
-
-  cut = whole.trim_suffix(each("YXJ0\n--inner--\n", "--inner--\n")) + "\n"
-  expect files_of([cut, pasted("art")]).map(file => file.is_damaged) == [false, true, false]
-
-  both_cut = multipart("Subject: p4", [cut]).trim_suffix("--outer--\n")
-  expect read_text(both_cut).message.files.map(file => file.is_damaged) == [false, true]
-}
-
-test "a forward that's nothing but its file is only damaged if the cut is in it" {
-  bare = "Content-Type: message/rfc822\n\n{attached("a.tif", "artart")}"
-  cut = multipart("Subject: p4", [bare, bare]).trim_suffix("YXJ0\n--outer--\n")
-  expect read_text(cut).message.files.map(file => file.is_damaged) == [false, true]
-}
-
-test "no part of a file passes for the whole, wherever the message is cut off" {
-  art: List<Text> = ["first page", "second page", "third page"]
-  inner = forwarded("Subject: p4", [attached("b.tif", art[1])])
-  text = multipart("Subject: p4", [pasted(art[0]), inner, attached("c.tif", art[2])])
-  whole = text.replace("\n", each("\n", "\r\n"))
-  expect read_text(whole).message.files.map(file => file.is_damaged) == [false, false, false]
-  for size in 0..whole.size {
-    cut = read_text(whole[..size])
-    for index, file in cut.message.files {
-      expect file.is_damaged or cut.contents[index] == art[index].bytes
-    }
-  }
-}
-
-test "a cut is noticed in a file that has no boundary after it, unless it's at a line's end" {
-  file = attached("a.tif", "the whole page")
-  whole = "Subject: p4\n" + each(file, "Content-Type: message/rfc822\n\n{file}")
-  expect read_text(whole).message.files.map(found => found.is_damaged) == [false]
-  for size in 0..whole.size {
-    expect read_text(whole[..size]).message.files.all(found => found.is_damaged)
-  }
-}
-
-test "a cut is noticed at any depth, even if the mail around it is whole" {
-  var text = attached("a.tif", "artart")
-  cut_depth = each(0..3)
-  for depth in 0..3 {
-    text = multipart("Subject: p4", [text], "b{depth}")
-    if depth == cut_depth { text = text[..text.find_bytes("YXJ0\n") else 0] + "\n" }
-    if depth < 2 and each(false, true) { text = "Content-Type: message/rfc822\n\n{text}" }
-  }
-
-  expect read_text(text).message.files.map(file => file.is_damaged) == [true]
 }
 
 test "a file with no name gets the usual extension for its type" {

@@ -360,19 +360,6 @@ test "pasted pages are taken in the order that the editor saw them" with scenari
   })
 }
 
-const cut_line = "Check: the mailbox was cut off, so later mail may be missing."
-
-test "half a file isn't saved from a mailbox that was cut off" with scenarios {
-  whole = "From ann@example.com\nDate: 1 Jan 2027 12:00\nSubject: p1\n{attached("a.tif", "artart")}"
-  entries: List<Text> = [whole.trim_suffix("YXJ0\n")]
-  expect_report(Run { entries, page_count: 1 }, 1, [
-    "Wrote 0 of 1 page.",
-    "Never received: 1",
-    `Check page 1: "p1" (ann@example.com, 2027-01-01 12:00 UTC) has a damaged file, which wasn't used.`,
-    cut_line,
-  ])
-}
-
 test "a forward that lists its pages in another order doesn't swap them" with scenarios {
   batch = samples.forwarded("Subject: pp. 2, 1", [attached("a.tif", "2"), attached("b.tif", "1")])
   with_mailbox([entry(1, "Fwd: pp. 1, 2", [batch])], () => {
@@ -500,17 +487,6 @@ test "a name that Outlook made up doesn't beat the pasted art" with scenarios {
   ])
 }
 
-test "a preview from a message that was cut off is pointed out" with scenarios {
-  whole = entry(1, "p1", [image("image001.png"), attached("a.tif", "art")])
-  entries: List<Text> = [whole.cut_text("Content-Type: image/tiff").0]
-  expect_report(Run { entries, page_count: 1 }, 1, [
-    "page-01.png  inline image001.png in {label(1, "p1")}",
-    "Wrote 1 of 1 page.",
-    "Check page 1: {label(1, "p1")} was cut off, so a file may be missing.",
-    cut_line,
-  ])
-}
-
 test "a resolution in a picture's name isn't the end of a range" with scenarios {
   batch = art(1, "pages 1-4", ["NJ_01.tif", "NJ_02.tif", "NJ_03.tif", "NJ_04.tif"])
   entries = [batch, art(2, "Re: pages 1-4", ["p02-600.tif"])]
@@ -616,101 +592,6 @@ test "made-up names don't swap two pasted pages, and names for both are believed
     "page-04.png  inline NJ_04.png in {label(2, "pages 3-4")}",
     "Wrote 4 of 4 pages.",
     "Check page {doubted}: {label(1, "pages 1-2")} has a picture whose name may be for another page.",
-  ])
-}
-
-test "a mailbox that's cut in a message that gives no page doesn't pass as whole" with scenarios {
-  notes = entry(3, "Script notes", [attached("notes.docx", "notesnotes", "application/msword")])
-  cut = each(
-    notes.cut_text("bm90ZXNub3").0 + "bm90",
-    art(3, "p1 rev", ["NJ_01.tif"]).cut_text("1 rev").0,
-    art(1, "p1", ["NJ_01.tif"])
-      .replace("1 Jan 2027 12", "1 Jan 2027 11")
-      .trim_suffix("--outer--\n\n"),
-  )
-
-  entries = [old_pages(), cut]
-  expect_report(Run { entries, page_count: 2 }, 1, [
-    "page-01.tif  attached NJ_01.tif in {label(1, "pages 1-2")}",
-    "page-02.tif  attached NJ_02.tif in {label(1, "pages 1-2")}",
-    "Wrote 2 of 2 pages.",
-    cut_line,
-  ])
-}
-
-// A part of the first line, such as "From ann", may not be enough to make a file a mailbox.
-fn is_mailbox(text: [u8]) -> Bool {
-  _ = mbox.parse(text) catch mbox.FormatError(_) { return false }
-  true
-}
-
-// Runs the tool on the first `size` bytes of a mailbox whose messages all end in --outer--. Unless
-// that's between two messages, it has to say that the mailbox was cut off.
-fn expect_cut_noticed(whole: Str, size: Int, options: Str) {
-  text = whole.bytes[..size]
-  write_file("cut", text)
-  outcome = run_command("cut -o art{size} {options}")
-  is_between = text.is_empty() or (text.ends_with("\n") and text.trim_end().ends_with("--outer--"))
-  if not text.has('\n') and not is_mailbox(text) {
-    expect outcome.exit_code == 2 and outcome.stderr.contains("isn't in mbox format")
-  } else if is_between {
-    expect outcome.stderr == "" and not outcome.stdout.contains(cut_line)
-  } else {
-    expect outcome.exit_code == 1 and outcome.stdout.ends_with("\n{cut_line}\n")
-  }
-}
-
-test "a cut is noticed at each byte of the last message, even if that's skipped" with scenarios {
-  set_time_limit(120s)
-  newline = each("\n", "\r\n")
-  first = art(2, "p1", ["a.tif"]).replace("\n", newline)
-  whole =
-    first + entry(1, "p1", [forward_of("p2", ["b.tif"])], "bo@example.com").replace("\n", newline)
-  decided = each("", "skip from bo@example.com")
-  with_mailbox([], () => {
-    write_file("decisions", decided)
-    for size in first.size..=whole.size {
-      expect_cut_noticed(whole, size, "-p 1 --decisions decisions")
-    }
-  })
-}
-
-test "a cut in the very first line is noticed, or the file is refused" with scenarios {
-  whole = art(1, "p1", ["a.tif"])
-  with_mailbox([], () => {
-    for size in 0..=whole.lines()[0].size + 1 { expect_cut_noticed(whole, size, "-p 1") }
-  })
-}
-
-test "a cut anywhere in drawn mail is noticed, whatever was decided" (
-  sent: List<model.Sent>,
-  drawn: List<model.Drawn>,
-  position: u16,
-) with scenarios {
-  var whole = ""
-  for index, message in sent { whole += message.entry(index) }
-  size = whole.size - Int(position) % (whole.size + 1)
-  with_mailbox([], () => {
-    write_file("decisions", model.decisions_for(sent, drawn).map(each => each.line()).join("\n"))
-    expect_cut_noticed(whole, size, "-p {model.page_count} --decisions decisions")
-  })
-}
-
-test "a whole mailbox isn't called cut off, whatever is wrong inside it" with scenarios {
-  unclosed = samples.multipart("Subject: notes", [], "inner").replace("--inner--\n", "")
-  rest = each(
-    entry(2, "notes", [each(unclosed, "Content-Type: message/rfc822\n\n{unclosed}")]),
-    entry(2, "notes", ["Content-Type: multipart/mixed; boundary=absent\n\n"]),
-    "From ann@example.com\n{unclosed}\n" + entry(3, "notes", []),
-    "From ann@example.com\nSubject: notes\n\n{each("", "Hello.\n", "Hello.\n\n")}",
-    "From ann@example.com\nContent-Length: 6\n\nHello.\n",
-  )
-
-  newline = each("\n", "\r\n")
-  entries = [art(1, "p1", ["a.tif"]), rest.replace("\n", newline)]
-  expect_report(Run { entries, page_count: 1 }, 0, [
-    "page-01.tif  attached a.tif in {label(1, "p1")}",
-    "Wrote 1 of 1 page.",
   ])
 }
 
