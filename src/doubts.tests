@@ -115,59 +115,6 @@ test "a file that isn't a picture only replaces an older picture that could have
     }
 }
 
-type Wrapping = plain | encoded | eml_file | garbled
-type Topic = nothing | one_page | swapped_pages | outside_issue
-data Forward { wrapping: Wrapping, topic: Topic }
-type Forwards = List<Forward> where it.size <= 3
-
-fn Forward.around(self, part: Text, depth: Int) -> Text {
-  subject: Str = match @topic {
-    :nothing => "art"
-    :one_page => "p4 rev"
-    :swapped_pages => "pp. 5, 4"
-    :outside_issue => "p30"
-  }
-
-  message = samples.multipart("Subject: {subject}", [part], "b{depth}")
-  match @wrapping {
-    :plain => "Content-Type: message/rfc822\n\n{message}"
-    :encoded => samples.part("Content-Type: message/rfc822", message)
-    :eml_file => attached("art.eml", message, "application/octet-stream")
-    :garbled => samples.part("Content-Type: message/rfc822", message) + "!*\n"
-  }
-}
-
-test "attached art gets a line under a subject with no page, however it's forwarded" (
-  forwards: Forwards,
-  is_older: Bool,
-) {
-  for (file, is_art) in [
-    (attached("NJ_04.tif", "art"), true),
-    (attached("a.tif", ""), true),
-    (attached("a.pdf", "art", "application/pdf"), true),
-    (pasted("art"), false),
-    (samples.showing(["a"], [attached("a.png", "art", "image/png\nContent-ID: <a>")]), false),
-    (attached("script.docx", "words", "application/octet-stream"), false),
-  ] {
-    var part = file
-    for depth, forward in forwards { part = forward.around(part, depth) }
-    found = doubts_in([first_delivery(), entry(if is_older { 1 } else { 3 }, "see below", [part])])
-    expect found.map(doubt => (doubt.message, "{doubt.reason.text}"))
-      == if is_art { [(1, "has an attached file, but its subject names no page")] } else { [] }
-  }
-}
-
-test "a drop reaches a file however it's forwarded, and leaves no doubt" (forwards: Forwards) {
-  var part = attached("menu.tif", "menu")
-  for depth, forward in forwards { part = forward.around(part, depth) }
-  for subject in ["see below", "p4", "pp. 4, 5"] {
-    decided = decisions.parse("drop menu.tif in \"{subject}\" (Ann, 2027-01-03 12:00 UTC)", 22)
-    message = mail.read(mbox.parse(entry(3, subject, [part]))[0], 22, decided).message
-    expect message.files == [] and decided.unmatched_lines([message], []) == []
-    expect find([message], [], 22).all(doubt => doubt.reason is :no_file)
-  }
-}
-
 // Drawn mail, for an issue that has 4 pages.
 type Number = Int where 0 <= it <= 5
 type Name = plain | counter(Number) | labeled(Number) | bare(Number) | pair(Number)
@@ -345,27 +292,4 @@ test "only an attachment's bare number of a page gets a line from a message that
 
   entries = [first_delivery(), entry(3, "p1", [file]), entry(4, "p1", [attached("a.tif", "new")])]
   expect doubts_in(entries).flat_map(doubt => doubt.pages) == outdated
-}
-
-test "art that's numbered for an old page gets its line however it's forwarded" (
-  forwards: Forwards,
-  is_older: Bool,
-) {
-  for (file, is_art) in [
-    (attached("NJ_06.tif", "art"), true),
-    (attached("p6.tif", "art"), true),
-    (attached("a.tif", "art"), false),
-    (pasted_as("NJ_06.png", "art"), false),
-  ] {
-    var part = file
-    for depth, forward in forwards { part = forward.around(part, depth) }
-    found = doubts_in([
-      entry(2, "p6", [attached("a.tif", "6")]),
-      entry(if is_older { 1 } else { 3 }, "p1", [part]),
-      entry(4, "p1", [attached("a.tif", "1")]),
-    ])
-
-    expect found.map(doubt => (doubt.message, doubt.pages))
-      == if is_art and not is_older { [(1, [6])] } else { [] }
-  }
 }

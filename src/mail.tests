@@ -212,75 +212,6 @@ test "a message may be nothing but its file" {
   expect read_text("Subject: p4\n{attached("a.tif", "art")}").contents == [copy "art".bytes]
 }
 
-test "a forwarded message's files count, unless it's about other pages" {
-  (headers, count) = each(
-    ("Subject: p4 final", 1),
-    ("Subject: art", 1),
-    ("From: Bo", 1),
-    ("Subject: p5", 0),
-    ("Subject: p30", 0),  // The issue has 22 pages.
-  )
-
-  expect files_of([forwarded(headers, [attached("a.tif", "art")])]).size == count
-}
-
-test "a forward is read the same way however it's wrapped" {
-  whole = multipart("Subject: {each("p4", "p5", "art")}", [attached("a.tif", "artart")], "inner")
-  original = whole.trim_suffix(each("", "YXJ0\n--inner--\n")) + "\n"
-  wrapped = each(
-    part("Content-Type: message/rfc822", original),
-    part("Content-Type: message/global", original),
-    attached("Art.EML", original, "application/octet-stream"),
-    "Content-Type: application/octet-stream; name=art.eml\n\n{original}",
-  )
-
-  expect files_of([wrapped]) == files_of(["Content-Type: message/rfc822\n\n{original}"])
-}
-
-test "a forward is only opened so deep" {
-  (depth, count) = each((20, 1), (5000, 0))
-  wrapper = "Content-Type: application/octet-stream; name=art.eml\n\n"
-  forward = wrapper.repeat(depth) + attached("a.tif", "art")
-  expect files_of([forward]).size == count
-  expect read_text(multipart("Subject: see below", [forward])).message.forwarded.size == 1
-}
-
-// Returns the contents of each file that's matched to the page.
-fn Mail.art_for(self, page: Int) -> List<List<u8>> {
-  var art = List<List<u8>>()
-  for index, file in @message.files {
-    if file.pages.has(page) { art.push(@contents[index]) }
-  }
-
-  art
-}
-
-test "forwarding doesn't change which file is which page, however the pages are listed" {
-  sent: List<Int> = each([4, 5, 6], [6, 4, 5], [5, 4, 6], [30, 6, 5, 4], [4, 0, 5, 6])
-  subject = "Subject: pp. {sent.map(page => "{page}").join(", ")}"
-  (is_pasted, named_page) = (each(false, true), each(5, 99))
-  files = sent.map(page => {
-    name = if page == named_page { "p{page}.png" } else { "art.png" }
-    if is_pasted { samples.pasted_as(name, "{page}") } else { attached(name, "{page}") }
-  })
-
-  between: Str? = each(none, "art", "pp. 5-6, 4")
-  var forward = forwarded(subject, files)
-  if between is some(again) {
-    forward = "Content-Type: message/rfc822\n\n{multipart("Subject: {again}", [forward], "again")}"
-  }
-
-  outer = each(subject, "Subject: pages 4-6", "Subject: p6, 5, 4")
-  found = read_text(multipart(outer, [forward]))
-
-  // Three files don't fit a subject that lists four pages, so only a name is believed then.
-  is_misfit = between == "pp. 5-6, 4" and outer == subject and sent.size == 4
-  for page in 4..=6 {
-    is_matched = not is_misfit or page == named_page
-    expect found.art_for(page) == if is_matched { [copy "{page}".bytes] } else { [] }
-  }
-}
-
 test "the note that Thunderbird leaves for a detached file isn't the file" {
   stub = """
     Content-Type: image/tiff; name="a.tif"

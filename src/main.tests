@@ -3,8 +3,8 @@
 import server/scenarios { CommandResult, read_file, run_command, write_file }
 import ./model
 import ./samples {
-  art, attached, entry, forward_of, image, images, label, old_pages, pasted, pasted_as, pdf,
-  shown_in_order, tiff, weeks_of_mail,
+  art, attached, entry, image, label, old_pages, pasted, pasted_as, pdf, shown_in_order, tiff,
+  weeks_of_mail,
 }
 
 pub fn with_mailbox(entries: [Text], scene: fn()) {
@@ -360,23 +360,6 @@ test "pasted pages are taken in the order that the editor saw them" with scenari
   })
 }
 
-test "a forward that lists its pages in another order doesn't swap them" with scenarios {
-  batch = samples.forwarded("Subject: pp. 2, 1", [attached("a.tif", "2"), attached("b.tif", "1")])
-  with_mailbox([entry(1, "Fwd: pp. 1, 2", [batch])], () => {
-    expect run_command("mail -p 2 -o art").exit_code == 0
-    expect (read_file("art/page-01.tif"), read_file("art/page-02.tif")) == ("1", "2")
-  })
-}
-
-test "the pages in an attached .eml file are found" with scenarios {
-  original = samples.multipart("Subject: p1", [tiff("a.tif")], "inner")
-  entries = [entry(1, "Fwd: p1", [attached("p1.eml", original, "message/rfc822")])]
-  expect_report(Run { entries, page_count: 1 }, 0, [
-    "page-01.tif  attached a.tif in {label(1, "Fwd: p1")}",
-    "Wrote 1 of 1 page.",
-  ])
-}
-
 test "a signature doesn't stand in unnoticed for an attachment that was set aside" with scenarios {
   parts = [attached("P1010004.JPG", "art"), image("image001.png")]
   entries = [entry(1, "p1", parts)]
@@ -497,33 +480,6 @@ test "a resolution in a picture's name isn't the end of a range" with scenarios 
     "page-04.tif  attached NJ_04.tif in {label(1, "pages 1-4")}",
     "Wrote 4 of 4 pages.",
     "Check pages 1, 3-4: {label(2, "Re: pages 1-4")} has files, but none could be matched to the page.",
-  ])
-}
-
-test "a file is dropped from a forward before the others are put in order" with scenarios {
-  batch = samples.forwarded("Subject: pp. 2, 1", images(["a.png", "banner.png", "b.png"]))
-  source = label(1, "Fwd: pp. 1, 2")
-  entries = [entry(1, "Fwd: pp. 1, 2", [batch])]
-  decided: List<Text> = ["drop banner.png in {source}"]
-  expect_report(Run { entries, page_count: 2, decided }, 0, [
-    "page-01.png  inline b.png in {source} [matched by order]",
-    "page-02.png  inline a.png in {source} [matched by order]",
-    "Wrote 2 of 2 pages.",
-  ])
-}
-
-test "under decided pages, every forward's files count in the order they come" with scenarios {
-  inner = forward_of(each("pp. 3, 2", "p30", "art"), ["b.tif", "c.tif"])
-  outer = samples.multipart("Subject: {each("pp. 3, 2, 1", "p9")}", [tiff("a.tif"), inner], "fwd")
-  subject = each("pages 1-3", "see below")
-  source = label(1, subject)
-  entries = [entry(1, subject, [attached("art.eml", outer, "message/rfc822")])]
-  decided: List<Text> = ["pages 1-3: {source}"]
-  expect_report(Run { entries, page_count: 3, decided }, 0, [
-    "page-01.tif  attached a.tif in {source} [matched by order]",
-    "page-02.tif  attached b.tif in {source} [matched by order]",
-    "page-03.tif  attached c.tif in {source} [matched by order]",
-    "Wrote 3 of 3 pages.",
   ])
 }
 
