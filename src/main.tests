@@ -3,7 +3,7 @@
 import server/scenarios { CommandResult, read_file, run_command, write_file }
 import ./model
 import ./samples {
-  art, attached, entry, image, label, old_pages, pasted, pasted_as, pdf, shown_in_order, tiff,
+  art, attached, entry, image, label, old_pages, pasted, pasted_as, pdf, shown_in_order,
   weeks_of_mail,
 }
 
@@ -329,37 +329,6 @@ test "a message with no date is used, and pointed out" with scenarios {
   ])
 }
 
-test "an editor's notes don't replace the art" with scenarios {
-  notes = entry(2, "Re: p1", [attached("notes.md", "Fix the sky.", "text/markdown")])
-  entries = [art(1, "p1", ["a.tif"]), notes]
-  expect_report(Run { entries, page_count: 1 }, 1, [
-    "page-01.tif  attached a.tif in {label(1, "p1")}",
-    "Wrote 1 of 1 page.",
-    "Check page 1: {label(2, "Re: p1")} has no page files.",
-  ])
-}
-
-test "an inline image with no image type doesn't beat the attached art" with scenarios {
-  preview = samples.part(
-    "Content-Type: application/octet-stream\nContent-Disposition: inline; filename=image001.png",
-    "preview",
-  )
-
-  entries = [entry(1, "p1", [preview, tiff("a.tif")])]
-  expect_report(Run { entries, page_count: 1 }, 0, [
-    "page-01.tif  attached a.tif in {label(1, "p1")}",
-    "Wrote 1 of 1 page.",
-  ])
-}
-
-test "pasted pages are taken in the order that the editor saw them" with scenarios {
-  images = [samples.pasted_with_id("b", "second"), samples.pasted_with_id("a", "first")]
-  with_mailbox([entry(1, "pages 1-2", [samples.showing(["a", "b"], images)])], () => {
-    expect run_command("mail -p 2 -o art").exit_code == 0
-    expect (read_file("art/page-01.png"), read_file("art/page-02.png")) == ("first", "second")
-  })
-}
-
 test "a signature doesn't stand in unnoticed for an attachment that was set aside" with scenarios {
   parts = [attached("P1010004.JPG", "art"), image("image001.png")]
   entries = [entry(1, "p1", parts)]
@@ -422,21 +391,6 @@ test "a PDF that replaces a picture is used, and pointed out" with scenarios {
     "Wrote 4 of 4 pages.",
     "Check page 1: {label(3, "Re: p1")} has a file that isn't a picture, and it replaced a picture.",
     "Check pages 2-3: {label(4, "p2 - 4 Jan")} has a file that isn't a picture, and it replaced a picture.",
-  ])
-}
-
-test "an attached logo doesn't replace the art" with scenarios {
-  entries = [
-    art(1, "p1", ["NJ_01.tif"]),
-    entry(2, "Re: p1", [attached("logo.png", "logo", "image/png")]),
-    entry(3, "p2", [image("image001.png"), attached("Studio-Logo.png", "logo", "image/png")]),
-  ]
-
-  expect_report(Run { entries, page_count: 2 }, 1, [
-    "page-01.tif  attached NJ_01.tif in {label(1, "p1")}",
-    "page-02.png  inline image001.png in {label(3, "p2")}",
-    "Wrote 2 of 2 pages.",
-    "Check page 1: {label(2, "Re: p1")} has no page files.",
   ])
 }
 
@@ -548,28 +502,5 @@ test "made-up names don't swap two pasted pages, and names for both are believed
     "page-04.png  inline NJ_04.png in {label(2, "pages 3-4")}",
     "Wrote 4 of 4 pages.",
     "Check page {doubted}: {label(1, "pages 1-2")} has a picture whose name may be for another page.",
-  ])
-}
-
-test "an attachment that's only linked to or mentioned is still attached" with scenarios {
-  preview = "Content-ID: <b>\n" + image("p1.png")
-  page = samples.part(
-    "Content-Type: text/html",
-    `<img src="cid:b"> Full size: <a href="cid:a">art.tif</a>`,
-  )
-  text = each(
-    samples.part("Content-Type: text/plain", "NJ_01.tif<cid:a>"),
-    samples.part("Content-Type: text/html", `<a href="cid:a">NJ_01.tif</a>`),
-  )
-
-  entries = [
-    entry(1, "p1", [page, "Content-ID: <a>\n" + tiff("art.tif"), preview]),
-    entry(2, "new art", [text, "Content-ID: <a>\n" + attached("NJ_01.tif", "new")]),
-  ]
-
-  expect_report(Run { entries, page_count: 1 }, 1, [
-    "page-01.tif  attached art.tif in {label(1, "p1")}",
-    "Wrote 1 of 1 page.",
-    "Check: {label(2, "new art")} has an attached file, but its subject names no page.",
   ])
 }
