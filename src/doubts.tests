@@ -1,5 +1,7 @@
 import extra/mbox
-import ./samples { attached, entry, pasted, pasted_as }
+import server/scenarios
+import ./main { Run, expect_report }
+import ./samples { art, attached, entry, image, label, old_pages, pasted, pasted_as, pdf }
 
 pub fn doubts_in(entries: [Text]) -> List<Doubt> {
   mailbox = mbox.parse(entries.join("")).map(raw => mail.read(raw, 22).message)
@@ -10,6 +12,42 @@ pub fn first_delivery() -> Text { entry(2, "pages 4-5", [pasted("4"), pasted("5"
 
 expect doubts_in([first_delivery(), entry(3, "Lunch?", [attached("menu4.tif", "menu")])])
   == [Doubt { message: 1, reason: :no_page }]
+
+test "art under a subject that names no page is pointed out, and isn't used" with scenarios {
+  forward = samples.forwarded("Subject: p1 rev", [attached("NJ_01.tif", "newer")])
+  entries = [
+    old_pages(),
+    art(2, "pages revised: 1-2", ["NJ_01.tif", "NJ_02.tif"]),
+    entry(4, "see below", [forward]),
+  ]
+
+  expect_report(Run { entries, page_count: 2 }, 1, [
+    "page-01.tif  attached NJ_01.tif in {label(1, "pages 1-2")}",
+    "page-02.tif  attached NJ_02.tif in {label(1, "pages 1-2")}",
+    "Wrote 2 of 2 pages.",
+    "Check: {label(2, "pages revised: 1-2")} has an attached file, but its subject names no page.",
+    "Check: {label(4, "see below")} has an attached file, but its subject names no page.",
+  ])
+}
+
+test "a subject with no page gets its line whatever its date, unless it has another"
+    with scenarios {
+  entries = [
+    art(1, "first look", ["p1.tif"]),
+    art(2, "pages 1-2", ["NJ_01.tif", "NJ_02.tif"]),
+    art(3, "fixes", ["p2.tif"]),
+    art(4, "p9", ["art.tif"]),
+  ]
+
+  expect_report(Run { entries, page_count: 2 }, 1, [
+    "page-01.tif  attached NJ_01.tif in {label(2, "pages 1-2")}",
+    "page-02.tif  attached NJ_02.tif in {label(2, "pages 1-2")}",
+    "Wrote 2 of 2 pages.",
+    "Check: {label(1, "first look")} has an attached file, but its subject names no page.",
+    "Check page 2: {label(3, "fixes")} has a file named for the page, but its subject doesn't name it.",
+    "Check: {label(4, "p9")} names a page that's outside the issue.",
+  ])
+}
 
 test "a message that's passed over is pointed out, unless a later one replaced it" {
   (subject, parts, reason, affected): (Str, List<Text>, Reason, List<Int>) = each(
@@ -65,6 +103,15 @@ expect doubts_in([entry(1, "pages 22-23", [pasted("art")])]) == [
 expect doubts_in(["From ann@example.com\nSubject: p4\n{pasted("4")}"])
   == [Doubt { message: 0, reason: :no_date }]
 
+test "a message with no date is used, and pointed out" with scenarios {
+  entries = ["From ann@example.com\nSubject: p1\n{pasted("file")}"]
+  expect_report(Run { entries, page_count: 1 }, 1, [
+    `page-01.png  inline file in "p1" (ann@example.com, no date)`,
+    "Wrote 1 of 1 page.",
+    `Check: "p1" (ann@example.com, no date) has no date, so it counts as the oldest.`,
+  ])
+}
+
 expect doubts_in([entry(1, "pages 4 5", [attached("NJ_04.tif", "4"), attached("NJ_05.tif", "5")])])
   == [Doubt { message: 0, reason: :unused_attachment, pages: [4] }]
 
@@ -90,6 +137,34 @@ test "an inline image only replaces an older attachment that could have been the
   expect doubts_in([older, entry(2, "p4 rev", [pasted("new")])]) == expected
 }
 
+test "a signature that replaces the art is pointed out, whatever its subject" with scenarios {
+  subject = each("[EXT] RE: p1", "p1 rev")
+  thanks = entry(2, subject, [image("image001.png")])
+  entries = [art(1, "p1", ["NJ_01.tif"]), thanks]
+  expect_report(Run { entries, page_count: 1 }, 1, [
+    "page-01.png  inline image001.png in {label(2, subject)}",
+    "Wrote 1 of 1 page.",
+    "Check page 1: {label(2, subject)} has an inline image that replaced an attached file.",
+  ])
+}
+
+test "a replaced attachment gets one line, even after another inline image" with scenarios {
+  entries = [
+    old_pages(),
+    entry(2, "Re: p1", [image("image001.png")]),
+    entry(3, "p2", [image("image001.png")]),
+    entry(4, "p2 rev", [image("image002.png")]),
+  ]
+
+  expect_report(Run { entries, page_count: 2 }, 1, [
+    "page-01.png  inline image001.png in {label(2, "Re: p1")}",
+    "page-02.png  inline image002.png in {label(4, "p2 rev")}",
+    "Wrote 2 of 2 pages.",
+    "Check page 1: {label(2, "Re: p1")} is a reply, so its inline image may be a signature or an old version.",
+    "Check page 2: {label(4, "p2 rev")} has an inline image that replaced an attached file.",
+  ])
+}
+
 test "a file that isn't a picture only replaces an older picture that could have been the page" {
   batch = attached("a.pdf", "art", "application/pdf")
   (subject, parts, is_replaced): (Str, List<Text>, Bool) = each(
@@ -113,6 +188,42 @@ test "a file that isn't a picture only replaces an older picture that could have
     } else {
       []
     }
+}
+
+test "a PDF that replaces a picture is used, and pointed out" with scenarios {
+  entries = [
+    old_pages(),
+    entry(2, "p3", [image("image001.png")]),
+    entry(3, "Re: p1", [pdf("script.pdf")]),
+    entry(4, "p2 - 4 Jan", [pdf("fix.pdf")]),
+  ]
+
+  expect_report(Run { entries, page_count: 4 }, 1, [
+    "page-01.pdf  attached script.pdf in {label(3, "Re: p1")}",
+    "page-02.pdf  attached fix.pdf in {label(4, "p2 - 4 Jan")} [one file for several pages]",
+    "page-03.pdf  attached fix.pdf in {label(4, "p2 - 4 Jan")} [one file for several pages]",
+    "page-04.pdf  attached fix.pdf in {label(4, "p2 - 4 Jan")} [one file for several pages]",
+    "Wrote 4 of 4 pages.",
+    "Check page 1: {label(3, "Re: p1")} has a file that isn't a picture, and it replaced a picture.",
+    "Check pages 2-3: {label(4, "p2 - 4 Jan")} has a file that isn't a picture, and it replaced a picture.",
+  ])
+}
+
+test "a revised PDF, a numbered icon and mail with no art leave no doubt" with scenarios {
+  script = attached("script.docx", "words", "application/msword")
+  entries = [
+    entry(1, "p1", [pdf("first.pdf")]),
+    entry(2, "p1 rev", [pdf("second.pdf")]),
+    art(3, "p2", ["Icon_02.tif"]),
+    entry(4, "lunch?", [image("image001.png")]),
+    entry(5, "script", [script, attached("logo.png", "logo", "image/png")]),
+  ]
+
+  expect_report(Run { entries, page_count: 2 }, 0, [
+    "page-01.pdf  attached second.pdf in {label(2, "p1 rev")}",
+    "page-02.tif  attached Icon_02.tif in {label(3, "p2")}",
+    "Wrote 2 of 2 pages.",
+  ])
 }
 
 // Drawn mail, for an issue that has 4 pages.
@@ -213,6 +324,32 @@ expect doubts_in([entry(1, each("p4", "p5"), [attached("NJ_04-05.tif", "art")])]
 expect doubts_in([entry(1, "pages 2-3", [attached("art1.tif", "2"), attached("art2.tif", "3")])])
   == [Doubt { message: 0, reason: :other_number, pages: [2, 3] }]
 
+test "a picture with another page's number is used, and pointed out" with scenarios {
+  entries = [old_pages(), art(2, "p2 rev", ["NJ_01.tif"])]
+  expect_report(Run { entries, page_count: 2 }, 1, [
+    "page-01.tif  attached NJ_01.tif in {label(1, "pages 1-2")}",
+    "page-02.tif  attached NJ_01.tif in {label(2, "p2 rev")}",
+    "Wrote 2 of 2 pages.",
+    "Check page 2: {label(2, "p2 rev")} has a picture whose name may be for another page.",
+  ])
+}
+
+test "counters and numbers outside the issue leave no doubt" with scenarios {
+  entries = [
+    entry(1, "p1", [image("image001.png")]),
+    entry(2, "p1 rev", [image("image002.png")]),
+    art(3, "p2", ["art_v1.tif"]),
+    art(4, "p3", ["NJ_2027.tif"]),
+  ]
+
+  expect_report(Run { entries, page_count: 3 }, 0, [
+    "page-01.png  inline image002.png in {label(2, "p1 rev")}",
+    "page-02.tif  attached art_v1.tif in {label(3, "p2")}",
+    "page-03.tif  attached NJ_2027.tif in {label(4, "p3")}",
+    "Wrote 3 of 3 pages.",
+  ])
+}
+
 test "a guess gets a line if the message attaches a file for a page that it doesn't name" {
   stray = attached("p{each("0", "3", "5", "23", "3-600")}.tif", "art")
   (other, is_guess) = each(
@@ -229,6 +366,16 @@ test "a guess gets a line if the message attaches a file for a page that it does
     } else {
       []
     }
+}
+
+test "a signature doesn't stand in unnoticed for an attachment that was set aside" with scenarios {
+  parts = [attached("P1010004.JPG", "art"), image("image001.png")]
+  entries = [entry(1, "p1", parts)]
+  expect_report(Run { entries, page_count: 1 }, 1, [
+    "page-01.png  inline image001.png in {label(1, "p1")}",
+    "Wrote 1 of 1 page.",
+    "Check page 1: {label(1, "p1")} has an attachment that couldn't be matched to any page.",
+  ])
 }
 
 // A wide file that narrower ones have replaced was still for the subject's pages.
@@ -292,4 +439,39 @@ test "only an attachment's bare number of a page gets a line from a message that
 
   entries = [first_delivery(), entry(3, "p1", [file]), entry(4, "p1", [attached("a.tif", "new")])]
   expect doubts_in(entries).flat_map(doubt => doubt.pages) == outdated
+}
+
+test "art for an old page is still pointed out once its message's own page is revised"
+    with scenarios {
+  entries = [
+    old_pages(),
+    art(2, "Re: p1", ["NJ_01.tif", "NJ_02.tif"]),
+    art(3, "p1 rev", ["NJ_01.tif"]),
+  ]
+
+  expect_report(Run { entries, page_count: 2 }, 1, [
+    "page-01.tif  attached NJ_01.tif in {label(3, "p1 rev")}",
+    "page-02.tif  attached NJ_02.tif in {label(1, "pages 1-2")}",
+    "Wrote 2 of 2 pages.",
+    "Check page 2: {label(2, "Re: p1")} has a file that may be for the page, but its subject doesn't name it.",
+  ])
+}
+
+test "a later page settles art that's numbered for it, and checked hides the line" with scenarios {
+  entries = [
+    art(1, "pages 1-3", ["NJ_01.tif", "NJ_02.tif", "NJ_03.tif"]),
+    art(2, "Re: p1", ["NJ_02.tif"]),
+    art(3, "p2 rev", ["NJ_02.tif"]),
+    entry(4, "Re: p1", [pdf("NJ_03.pdf")]),
+    art(5, "p1 final", ["NJ_01.tif"]),
+  ]
+
+  decided: List<Text> = ["checked {label(4, "Re: p1")}"]
+  expect_report(Run { entries, page_count: 3, decided }, 0, [
+    "page-01.tif  attached NJ_01.tif in {label(5, "p1 final")}",
+    "page-02.tif  attached NJ_02.tif in {label(3, "p2 rev")}",
+    "page-03.tif  attached NJ_03.tif in {label(1, "pages 1-3")}",
+    "Wrote 3 of 3 pages.",
+    "Hid 1 Check line.",
+  ])
 }

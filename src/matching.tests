@@ -1,7 +1,10 @@
 import extra/mbox
+import server/scenarios
 import ./choices
 import ./mail
+import ./main { Run, expect_report }
 import ./model { Item, Name, Sent, SentFile }
+import ./samples { art, attached, entry, image, label, pasted, pasted_as, pdf, shown_in_order }
 
 fn named_file(name: Str, placement: Placement) -> File {
   File { name, placement, is_picture: not name.ends_with(".pdf") }
@@ -37,6 +40,19 @@ test "a range that ends past the issue is one page in a picture's name, but not 
   expect matched("pages 20-22", "{name}.pdf") == [[20, 21, 22]]
 }
 
+test "a resolution in a picture's name isn't the end of a range" with scenarios {
+  batch = art(1, "pages 1-4", ["NJ_01.tif", "NJ_02.tif", "NJ_03.tif", "NJ_04.tif"])
+  entries = [batch, art(2, "Re: pages 1-4", ["p02-600.tif"])]
+  expect_report(Run { entries, page_count: 4 }, 1, [
+    "page-01.tif  attached NJ_01.tif in {label(1, "pages 1-4")}",
+    "page-02.tif  attached p02-600.tif in {label(2, "Re: pages 1-4")}",
+    "page-03.tif  attached NJ_03.tif in {label(1, "pages 1-4")}",
+    "page-04.tif  attached NJ_04.tif in {label(1, "pages 1-4")}",
+    "Wrote 4 of 4 pages.",
+    "Check pages 1, 3-4: {label(2, "Re: pages 1-4")} has files, but none could be matched to the page.",
+  ])
+}
+
 test "a file that's named for page 1 doesn't make the other names count files" {
   expect matched("pp. 2-3", "NJ_02-03.tif NJ_12_p1.tif") == [[2, 3], [1]]
   expect matched("pp. 2-3", "p1.tif NJ_03.tif") == [[1], [3]]
@@ -55,6 +71,19 @@ test "a name that a phone made up doesn't swap two pages" {
   expect matched("pages 4-5", names) == [[4], [5]]
 }
 
+test "a name that Outlook made up doesn't beat the pasted art" with scenarios {
+  parts = [image("image001.png"), pasted_as("Outlook-ab4cd.png", "signature")]
+  entries = [art(1, "pages 1-3", ["NJ_01.tif", "NJ_02.tif", "NJ_03.tif"]), entry(2, "p4", parts)]
+  expect_report(Run { entries, page_count: 4 }, 1, [
+    "page-01.tif  attached NJ_01.tif in {label(1, "pages 1-3")}",
+    "page-02.tif  attached NJ_02.tif in {label(1, "pages 1-3")}",
+    "page-03.tif  attached NJ_03.tif in {label(1, "pages 1-3")}",
+    "page-04.png  inline image001.png in {label(2, "p4")}",
+    "Wrote 4 of 4 pages.",
+    "Check page 4: {label(2, "p4")} has several files for the page, and the first was used.",
+  ])
+}
+
 test "bare numbers are only ignored if every file is inline, and there's one for each page" {
   expect matched("pages 4-6", "", "a.png b5.png c4.png") == [[4], [5], [6]]
   expect matched("pages 4-6", "", "p6.png a5.png b.png") == [[6], [4], [5]]
@@ -65,6 +94,39 @@ test "bare numbers are only ignored if every file is inline, and there's one for
   expect matched("pages 4-5", "", "a.png b5.png c4.png") == [[], [5], [4]]
   expect matched("pages 4-5", "a.tif b4.tif") == [[5], [4]]
   expect matched("pages 4-5", "p5.tif", "a.png b4.png") == [[5], [5], [4]]
+}
+
+test "pasted pages whose names give only some of the pages go by order" with scenarios {
+  names: List<Str> = ["Pasted Graphic.png", "Pasted Graphic 1.png", "Pasted Graphic 2.png"]
+  source = label(1, "pages 1-3")
+  entries = [shown_in_order(1, "pages 1-3", names)]
+  expect_report(Run { entries, page_count: 3 }, 1, [
+    "page-01.png  inline Pasted Graphic.png in {source} [matched by order]",
+    "page-02.png  inline Pasted Graphic 1.png in {source} [matched by order]",
+    "page-03.png  inline Pasted Graphic 2.png in {source} [matched by order]",
+    "Wrote 3 of 3 pages.",
+    "Check pages 2-3: {source} has a picture whose name may be for another page.",
+  ])
+}
+
+test "made-up names don't swap two pasted pages, and names for both are believed" with scenarios {
+  screenshot = "Screenshot from 2027-01-01 10-15"
+  (first, second, doubted): (Text, Text, Int) =
+    each(("{screenshot}-02.png", "{screenshot}-40.png", 1), ("mceclip0.png", "mceclip1.png", 2))
+
+  entries = [
+    shown_in_order(1, "pages 1-2", [first, second]),
+    shown_in_order(2, "pages 3-4", ["NJ_04.png", "NJ_03.png"]),
+  ]
+
+  expect_report(Run { entries, page_count: 4 }, 1, [
+    "page-01.png  inline {first} in {label(1, "pages 1-2")} [matched by order]",
+    "page-02.png  inline {second} in {label(1, "pages 1-2")} [matched by order]",
+    "page-03.png  inline NJ_03.png in {label(2, "pages 3-4")}",
+    "page-04.png  inline NJ_04.png in {label(2, "pages 3-4")}",
+    "Wrote 4 of 4 pages.",
+    "Check page {doubted}: {label(1, "pages 1-2")} has a picture whose name may be for another page.",
+  ])
 }
 
 test "inline images may repeat the attached pages, or add to them" {
@@ -92,6 +154,52 @@ test "a lone picture only stands for two neighbors, counted as they're written" 
 
   expect matched(subject, "art.tif") == [expected]
   expect matched(subject, "", "art.png") == [expected]
+}
+
+test "one picture doesn't replace a batch" with scenarios {
+  fix = each(attached("fixed.tif", "fix"), attached("NJ_05.tif", "fix"), pasted("fix"))
+  batch = art(1, "pages 1-3", ["NJ_01.tif", "NJ_02.tif", "NJ_03.tif"])
+  entries = [batch, entry(2, "Re: pages 1-3", [fix])]
+  expect_report(Run { entries, page_count: 3 }, 1, [
+    "page-01.tif  attached NJ_01.tif in {label(1, "pages 1-3")}",
+    "page-02.tif  attached NJ_02.tif in {label(1, "pages 1-3")}",
+    "page-03.tif  attached NJ_03.tif in {label(1, "pages 1-3")}",
+    "Wrote 3 of 3 pages.",
+    "Check pages 1-3: {label(2, "Re: pages 1-3")} has files, but none could be matched to the page.",
+  ])
+}
+
+test "one picture isn't two pages that are apart" with scenarios {
+  picture = attached("Art.TIFF", "art", "application/octet-stream")
+  entries = [entry(1, "pp. 1, 3", [picture])]
+  expect_report(Run { entries, page_count: 3 }, 1, [
+    "Wrote 0 of 3 pages.",
+    "Never received: 1-3",
+    "Check pages 1, 3: {label(1, "pp. 1, 3")} has files, but none could be matched to the page.",
+  ])
+}
+
+test "one picture for two neighboring pages is pointed out as a spread" with scenarios {
+  entries = [art(1, "pp. 1-2 spread", ["spread.tif"])]
+  expect_report(Run { entries, page_count: 2 }, 1, [
+    "page-01.tif  attached spread.tif in {label(1, "pp. 1-2 spread")} [one file for several pages]",
+    "page-02.tif  attached spread.tif in {label(1, "pp. 1-2 spread")} [one file for several pages]",
+    "Wrote 2 of 2 pages.",
+    "Check pages 1-2: {label(1, "pp. 1-2 spread")} has one picture for two pages, so it was taken as a spread.",
+  ])
+}
+
+test "a lone PDF, or a picture that's named for its pages, leaves no doubt" with scenarios {
+  batch = entry(1, "pages 1-3", [pdf("batch.pdf")])
+  entries = [batch, art(2, "pp. 4-5", ["NJ_04-05.tif"])]
+  expect_report(Run { entries, page_count: 5 }, 0, [
+    "page-01.pdf  attached batch.pdf in {label(1, "pages 1-3")} [one file for several pages]",
+    "page-02.pdf  attached batch.pdf in {label(1, "pages 1-3")} [one file for several pages]",
+    "page-03.pdf  attached batch.pdf in {label(1, "pages 1-3")} [one file for several pages]",
+    "page-04.tif  attached NJ_04-05.tif in {label(2, "pp. 4-5")}",
+    "page-05.tif  attached NJ_04-05.tif in {label(2, "pp. 4-5")}",
+    "Wrote 5 of 5 pages.",
+  ])
 }
 
 test "a lone page may be any of the files, unless one is named for it" {
