@@ -221,12 +221,11 @@ test "a cut in the very first line is noticed, or the file is refused" with scen
 }
 
 test "a cut anywhere in drawn mail is noticed, whatever was decided" (
-  sent: List<model.Sent>,
+  sent: List<model.SmallSent>,
   drawn: List<model.Drawn>,
   position: u16,
 ) with scenarios {
-  var whole = ""
-  for index, message in sent { whole += message.entry(index) }
+  whole = model.mailbox_text(sent)
   size = whole.size - Int(position) % (whole.size + 1)
   with_mailbox([], () => {
     write_file("decisions", model.decisions_for(sent, drawn).map(each => each.line()).join("\n"))

@@ -415,7 +415,7 @@ test "checking a message doesn't hide a later one's line about the same page" wi
 }
 
 test "checked only hides its own message's lines, and every decision is accounted for" (
-  sent: List<model.Sent>,
+  sent: List<model.SmallSent>,
   drawn: List<model.Drawn>,
 ) with scenarios {
   decided = model.decisions_for(sent, drawn)
@@ -585,7 +585,7 @@ fn lines_about_mail(stdout: Str) -> List<Text> {
 }
 
 test "decided mail gives the pages and the lines that it would if it were sent so" (
-  sent: List<model.Sent>,
+  sent: List<model.SmallSent>,
   drawn: List<model.Drawn>,
 ) with scenarios {
   decided = model.decisions_for(sent, drawn.filter(each => each.verdict is not :checked))

@@ -1,6 +1,7 @@
 import extra/mbox
 import server/scenarios
 import ./main { Run, expect_report }
+import ./model { Form, Name, Sent, SentFile, SmallSent }
 import ./samples { art, attached, entry, image, label, old_pages, pasted, pasted_as, pdf }
 
 pub fn doubts_in(entries: [Text]) -> List<Doubt> {
@@ -226,35 +227,15 @@ test "a revised PDF, a numbered icon and mail with no art leave no doubt" with s
   ])
 }
 
-// Drawn mail, for an issue that has 4 pages.
-type Number = Int where 0 <= it <= 5
-type Name = plain | counter(Number) | labeled(Number) | bare(Number) | pair(Number)
-type Form = tiff | pdf | inline_png
-data SentFile { name: Name, form: Form }
-data Sent { named: List<Number>, files: List<SentFile> } where named.size <= 3 and files.size <= 3
-
-fn SentFile.part(self) -> Text {
-  stem: Text = match @name {
-    :plain => "art"
-    :counter(number) => "art_v{number}"
-    :labeled(number) => "p{number}"
-    :bare(number) => "NJ_0{number}"
-    :pair(number) => "NJ_0{number}-0{number + 1}"
-  }
-
-  match @form {
-    :tiff => attached("{stem}.tif", "art")
-    :pdf => attached("{stem}.pdf", "art", "application/pdf")
-    :inline_png => pasted_as("{stem}.png", "art")
-  }
-}
-
-fn Name.bare_numbers(self) -> List<Int> {
-  match self {
-    :bare(number) => [number]
-    :pair(number) => [number, number + 1]
-    :plain | :counter(_) | :labeled(_) => []
-  }
+// Returns drawn mail with only undamaged art, and no replies or forwards. The messages all have one
+// date, so each is later than those before it.
+fn simplified(drawn: [Sent]) -> List<Sent> {
+  drawn.map(sent => Sent {
+    items: sent.items,
+    files: sent.files
+      .filter(file => file.may_be_page())
+      .map(file => SentFile { ..file, damage: none }),
+  })
 }
 
 // Returns what has to be said about the file that was chosen, going by how it was sent.
@@ -283,29 +264,27 @@ fn expected_lines(sent: SentFile, mailbox: [Message], choice: Choice) -> List<Te
     return ["has an inline image that replaced an attached file"]
   }
 
-  numbers = sent.name.bare_numbers()
+  numbers = sent.bare_numbers()
   is_by_name = basis is :file_name and numbers.has(choice.page)
-  if not is_by_name and numbers.any(number => 1 <= number <= 4 and number != choice.page) {
+  if not is_by_name
+      and numbers.any(number => 1 <= number <= model.page_count and number != choice.page) {
     return ["has a picture whose name may be for another page"]
   }
 
   []
 }
 
-// The messages all have one date, so each is later than those before it.
 fn read_drawn(sent: [Sent]) -> List<Message> {
-  text = sent.map(message => {
-    subject = "pp. {message.named.map(page => "{page}").join(", ")}"
-    entry(1, subject, message.files.map(file => file.part()))
-  })
-
-  mbox.parse(text.join("")).map(raw => mail.read(raw, 4).message)
+  mbox.parse(model.mailbox_text(sent)).map(raw => mail.read(raw, model.page_count).message)
 }
 
-test "a chosen file gets one line if it may be the wrong art, and none if not" (sent: List<Sent>) {
+test "a chosen file gets one line if it may be the wrong art, and none if not" (
+  drawn: List<SmallSent>,
+) {
+  sent = simplified(drawn)
   mailbox = read_drawn(sent)
-  chosen = choices.plan(mailbox, 4).chosen
-  doubts = find(mailbox, chosen, 4)
+  chosen = choices.plan(mailbox, model.page_count).chosen
+  doubts = find(mailbox, chosen, model.page_count)
   for choice in chosen {
     reasons = doubts
       .filter(doubt => doubt.message == choice.message and doubt.pages.has(choice.page))
@@ -389,27 +368,29 @@ expect doubts_in([
 
 // Returns each file's pages, and the doubts, for a message that has this file beside others.
 fn outcome_with(file: Text, sent: Sent) -> (List<List<Int>>, List<Doubt>) {
-  subject = "pp. {sent.named.map(page => "{page}").join(", ")}"
-  text = entry(1, subject, sent.files.map(other => other.part()) + [file])
+  text = entry(1, sent.subject(), sent.files.map(other => other.part("art")) + [file])
   (mail.read(mbox.parse(text)[0], 22).message.files.map(each => each.pages), doubts_in([text]))
 }
 
-test "a name that Outlook made up says no more than image001 does" (sent: Sent, name: Name) {
+test "a name that Outlook made up says no more than image001 does" (drawn: SmallSent, name: Name) {
+  if name is :logo | :icon(_) { return }  // A logo isn't a page, whoever named it.
+  sent = simplified([drawn])[0]
   for form in Form.all {
-    usual = SentFile { name: :plain, form }.part().replace("\"art.", "\"image001.")
+    usual = SentFile { name: :plain, form }.part("art").replace("\"art.", "\"image001.")
     for prefix in ["Outlook-", "OUTLOOK-ab1", "outlook-x"] {
-      made_up = SentFile { name, form }.part().replace("filename=\"", "filename=\"{prefix}")
+      made_up = SentFile { name, form }.part("art").replace("filename=\"", "filename=\"{prefix}")
       expect outcome_with(made_up, sent) == outcome_with(usual, sent)
     }
   }
 }
 
 test "a message with no other line gets one for just the old pages that its art is numbered for" (
-  sent: List<Sent>,
+  drawn: List<SmallSent>,
 ) {
+  sent = simplified(drawn)
   mailbox = read_drawn(sent)
-  chosen = choices.plan(mailbox, 4).chosen
-  doubts = find(mailbox, chosen, 4)
+  chosen = choices.plan(mailbox, model.page_count).chosen
+  doubts = find(mailbox, chosen, model.page_count)
   for index, message in sent {
     own = doubts.filter(doubt => doubt.message == index)
     if own.any(doubt => doubt.reason is not :other_page) {
@@ -417,9 +398,9 @@ test "a message with no other line gets one for just the old pages that its art 
       continue
     }
 
-    outdated = [1, 2, 3, 4].filter(page => {
-      message.files.any(file => file.form is not :inline_png and file.name.bare_numbers().has(page))
-        and not message.named.has(page)
+    outdated = List.filled_by(model.page_count, before => before + 1).filter(page => {
+      message.files.any(file => file.form is not :inline_png and file.bare_numbers().has(page))
+        and not message.written().has(page)
         and not chosen.any(choice => choice.page == page and choice.message > index)
     })
 

@@ -313,7 +313,7 @@ test "an editor's name never replaces a hidden file of mine" with scenarios {
 }
 
 test "keeping names changes only the names, and they match the model" (
-  sent: List<model.Sent>,
+  sent: List<model.SmallSent>,
   drawn: List<model.Drawn>,
 ) with scenarios {
   decided = model.decisions_for(sent, drawn)

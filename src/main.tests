@@ -1,8 +1,8 @@
 // Runs the real main on a simulated machine. The helpers for that come first, and are shared with
 // the tests of each topic. The tests here are about the command and the report as a whole.
 import server/scenarios { CommandResult, read_file, run_command, write_file }
-import ./model
-import ./samples { attached, entry, label, pasted, pasted_as, weeks_of_mail }
+import ./model { Form, Hours, Item, Number, Sent, SentFile, SmallSent }
+import ./samples { attached, entry, label, pasted, weeks_of_mail }
 
 pub fn with_mailbox(entries: [Text], scene: fn()) {
   text = entries.join("")
@@ -64,17 +64,15 @@ fn files_named_in(lines: [Text]) -> List<(Text, Text)> {
 
 // Returns the name and contents of each file in the folder that could be this page.
 pub fn saved_as(page: Int, out: Str = "art") -> List<(Text, Text)> {
-  model.Form.all.filter_map(form => {
+  Form.all.filter_map(form => {
     name = "page-0{page}.{form.extension}"
     (name, try read_file("{out}/{name}"))
   })
 }
 
 // Runs the tool on drawn mail, with the pages going to `out`.
-pub fn run_drawn(sent: [model.Sent], decided: [model.Decision], out: Str) -> CommandResult {
-  var text = ""
-  for position, message in sent { text += message.entry(position) }
-  write_file("{out}.mbox", text)
+pub fn run_drawn(sent: [Sent], decided: [model.Decision], out: Str) -> CommandResult {
+  write_file("{out}.mbox", model.mailbox_text(sent))
   write_file("{out}.txt", decided.map(decision => decision.line()).join("\n"))
   run_command("{out}.mbox -p {model.page_count} -o {out} --decisions {out}.txt")
 }
@@ -146,39 +144,45 @@ test "a complete issue that has something to check exits with 1" with scenarios 
   })
 }
 
-type Day = Int where 1 <= it <= 4
-type Page = Int where 1 <= it <= 7
-
-// A message for the model. The issue has 6 pages, and a file may be for a page that isn't named.
-data Sent { day: Day, named: List<Page>, attached: List<Page>, pasted: List<Page> }
-
-fn Sent.entry(self, index: Int) -> Text {
-  inline_parts = @pasted.map(page => pasted_as("p{page}.png", "{index}:{page}"))
-  attached_parts = @attached.map(page => attached("p{page}.tif", "{index}:{page}"))
-  subject = "pp. {@named.map(page => "{page}").join(", ")}"
-  entry(@day, subject, inline_parts + attached_parts)
+fn named_for(page: Number, form: Form) -> SentFile {
+  SentFile { name: :labeled(Item { first: page }), form }
 }
 
-// Goes through the mail in the order it was sent. Returns the page's .tif and its .png.
-fn expected_files(sent: [Sent], page: Page) -> (Text?, Text?) {
+// A model for files that are all named for their pages. It goes through the mail in the order that
+// it was sent, and returns the page's .tif and its .png.
+fn expected_files(sent: [Sent], page: Number) -> (Text?, Text?) {
   var files: (Text?, Text?) = (none, none)
-  for day in 1..=4 {
-    for index, message in sent {
-      if message.day != day or not message.named.has(page) or page > 6 { continue }
-      if message.pasted.has(page) { files = (none, "{index}:{page}") }
-      if message.attached.has(page) { files = ("{index}:{page}", none) }
+  if not 1 <= page <= model.page_count { return files }
+  for hours in 0..=3 {
+    for position, message in sent {
+      if message.hours != hours or not message.items.has(Item { first: page }) { continue }
+      if message.files.find(named_for(page, :inline_png)) is some(index) {
+        files = (none, model.art(position, index))
+      }
+
+      if message.files.find(named_for(page, :tiff)) is some(index) {
+        files = (model.art(position, index), none)
+      }
     }
   }
 
   files
 }
 
-test "the folder matches a simple model" (sent: List<Sent>) with scenarios {
-  var entries = List<Text>()
-  for index, message in sent { entries.push(message.entry(index)) }
-  with_mailbox(entries, () => {
-    expect run_command("mail -p 6 -o art").stderr == ""
-    for page in 1..=7 {
+// A message may have any number of pages and files, and files for pages that it doesn't name.
+test "the folder matches a simple model" (
+  drawn: List<(Hours, List<Number>, List<Number>, List<Number>)>,
+) with scenarios {
+  sent = drawn.map(((hours, named, pngs, tiffs)) => Sent {
+    items: named.map(first => Item { first }),
+    files: pngs.map(page => named_for(page, :inline_png))
+      + tiffs.map(page => named_for(page, :tiff)),
+    hours,
+  })
+
+  with_mailbox([model.mailbox_text(sent)], () => {
+    expect run_command("mail -p {model.page_count} -o art").stderr == ""
+    for page in 0..=7 {
       expect (read_file("art/page-0{page}.tif"), read_file("art/page-0{page}.png"))
         == expected_files(sent, page)
     }
@@ -196,11 +200,10 @@ fn listed_as_missing(stdout: Str) -> List<Int> {
 }
 
 test "the folder and the missing pages match a model of all the rules" (
-  sent: List<model.Sent>,
+  sent: List<SmallSent>,
   uses_crlf: Bool,
 ) with scenarios {
-  var text = ""
-  for position, message in sent { text += message.entry(position) }
+  text = model.mailbox_text(sent)
   with_mailbox([if uses_crlf { text.replace("\n", "\r\n") } else { text }], () => {
     outcome = run_command("mail -p {model.page_count} -o art")
     var missing = List<Int>()

@@ -248,7 +248,7 @@ test "every message with up to three files is matched as the model says" {
   written: List<Int> = each([2], [1, 2], [2, 3], [4, 2], [3, 2, 3], [2, 3, 4], [7, 6, 3], [6, 7])
   for files in small_batches() {
     sent = Sent { items: written.map(first => Item { first }), files }
-    message = mail.read(mbox.parse(sent.entry(0))[0], model.page_count).message
+    message = mail.read(mbox.parse(model.mailbox_text([sent]))[0], model.page_count).message
     chosen = choices.plan([message], model.page_count).chosen
     for page in 1..=model.page_count {
       expect chosen.first_where(choice => choice.page == page)?.file == sent.file_for(page)

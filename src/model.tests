@@ -58,7 +58,7 @@ fn SentFile.file_name(self) -> Text {
   "{stem}.{@form.extension}"
 }
 
-fn SentFile.part(self, contents: Str) -> Text {
+pub fn SentFile.part(self, contents: Str) -> Text {
   name = @file_name()
   body = if @damage == :empty { "" } else { contents }
   part = match @form {
@@ -70,7 +70,7 @@ fn SentFile.part(self, contents: Str) -> Text {
   if @damage == :garbled { part.replace("\n\n", "\n\n!*") } else { part }
 }
 
-fn SentFile.bare_numbers(self) -> List<Int> {
+pub fn SentFile.bare_numbers(self) -> List<Int> {
   match @name {
     :bare(number) | :icon(number) => [number]
     :pair(number) => [number, number + 1]
@@ -78,7 +78,7 @@ fn SentFile.bare_numbers(self) -> List<Int> {
   }
 }
 
-fn SentFile.may_be_page(self) -> Bool {
+pub fn SentFile.may_be_page(self) -> Bool {
   match @form {
     :tiff => @name is not :logo
     :inline_png => @name is not :logo | :icon(_)
@@ -99,12 +99,15 @@ pub data Sent {
   dating: Dating = :utc,
   is_forward: Bool = false,
   is_mine: Bool = false,
-} where items.size <= 3 and files.size <= 4
+}
+
+// In a small message, the files are likelier to fit the subject.
+pub type SmallSent = Sent where it.items.size <= 3 and it.files.size <= 4
 
 // The contents of a file say which it is.
-fn art(message: Int, file: Int) -> Text { "message {message}, file {file}" }
+pub fn art(message: Int, file: Int) -> Text { "message {message}, file {file}" }
 
-fn Sent.subject(self) -> Text {
+pub fn Sent.subject(self) -> Text {
   list = @items.map(item => item.text(@wording.link)).join(@wording.separator)
   "{@wording.before}{list}{@wording.after}"
 }
@@ -114,7 +117,7 @@ fn Sent.sender(self) -> Text {
 }
 
 // Returns the mailbox's entry for the message that's at this position.
-pub fn Sent.entry(self, position: Int) -> Text {
+fn Sent.entry(self, position: Int) -> Text {
   subject = "Subject: {@subject()}"
   var parts = List<Text>()
   for index, file in @files { parts.push(file.part(art(position, index))) }
@@ -129,6 +132,12 @@ pub fn Sent.entry(self, position: Int) -> Text {
 
   headers = "From: {@sender()}\n{@date_header()}\n{subject}"
   "From ann@example.com{received}\n{samples.multipart(headers, parts)}\n"
+}
+
+pub fn mailbox_text(mailbox: [Sent]) -> Text {
+  var text = ""
+  for position, message in mailbox { text += message.entry(position) }
+  text
 }
 
 fn Sent.local_time(self, offset: Int) -> (Int, Text) {
@@ -151,7 +160,7 @@ fn Sent.date_header(self) -> Text {
 }
 
 // The subject's pages in the order that they're written, including any outside the issue.
-fn Sent.written(self) -> List<Int> {
+pub fn Sent.written(self) -> List<Int> {
   var pages = List<Int>()
   for page in @items.flat_map(item => item.pages()) { _ = pages.push_unique(page) }
   pages
