@@ -1,4 +1,7 @@
+import server/scenarios
+import ./main { Run, expect_report }
 import ./messages { Placement }
+import ./samples { art, entry, image, old_pages, tiff }
 
 // A message from that day, with one file of each given placement for all of its pages.
 fn sent(day: Int?, named: List<Int>, placements: [Placement]) -> Message {
@@ -30,6 +33,21 @@ test "within a message, an attached file wins" {
 test "a tie goes to the message that's further on in the mailbox" {
   day: Int? = each(some(1), none)
   expect source([sent(day, [4], [:attached]), sent(day, [4], [:pasted])], 4) == (1, 0)
+}
+
+test "dates are compared in UTC, and a tie goes to the message that's further on" with scenarios {
+  noon = "1 Jan 2027 12:00 +0000"
+  entries = [
+    art(1, "p1 rev", ["new.tif"]).replace(noon, "Thu, 31 Dec 2026 19:00:00 -0800"),
+    old_pages().replace(noon, "Fri, 01 Jan 2027 10:00:00 +0900"),
+    entry(1, "p2 rev", [image("image001.png"), tiff("final.tif")]).replace("12:00", "01:00"),
+  ]
+
+  expect_report(Run { entries, page_count: 2 }, 0, [
+    `page-01.tif  attached new.tif in "p1 rev" (Ann, 2027-01-01 03:00 UTC)`,
+    `page-02.tif  attached final.tif in "p2 rev" (Ann, 2027-01-01 01:00 UTC)`,
+    "Wrote 2 of 2 pages.",
+  ])
 }
 
 test "a message with no date loses to any that has one" {

@@ -176,6 +176,16 @@ test "a mailbox that's cut in a message that gives no page doesn't pass as whole
   ])
 }
 
+test "a mailbox that ends with a whole line of a header is cut off" with scenarios {
+  entries = [old_pages(), "From ann@example.com Fri Jan  1 00:00:00 2027\nFrom: Ann\n"]
+  expect_report(Run { entries, page_count: 2 }, 1, [
+    "page-01.tif  attached NJ_01.tif in {label(1, "pages 1-2")}",
+    "page-02.tif  attached NJ_02.tif in {label(1, "pages 1-2")}",
+    "Wrote 2 of 2 pages.",
+    mailbox_cut,
+  ])
+}
+
 // A part of the first line, such as "From ann", may not be enough to make a file a mailbox.
 fn is_mailbox(text: [u8]) -> Bool {
   _ = mbox.parse(text) catch mbox.FormatError(_) { return false }

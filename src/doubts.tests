@@ -2,7 +2,7 @@ import extra/mbox
 import server/scenarios
 import ./main { Run, expect_report }
 import ./model { Form, Name, Sent, SentFile, SmallSent }
-import ./samples { art, attached, entry, image, label, old_pages, pasted, pasted_as, pdf }
+import ./samples { art, attached, entry, image, label, old_pages, pasted, pasted_as, pdf, tiff }
 
 pub fn doubts_in(entries: [Text]) -> List<Doubt> {
   mailbox = mbox.parse(entries.join("")).map(raw => mail.read(raw, 22).message)
@@ -110,6 +110,23 @@ test "a message with no date is used, and pointed out" with scenarios {
     `page-01.png  inline file in "p1" (ann@example.com, no date)`,
     "Wrote 1 of 1 page.",
     `Check: "p1" (ann@example.com, no date) has no date, so it counts as the oldest.`,
+  ])
+}
+
+test "an empty revision isn't used, and Check lines come in the mailbox's order" with scenarios {
+  entries = [
+    "From ann@example.com\n{samples.multipart("From: Ann\nSubject: p3", [tiff("NJ_03.tif")])}\n",
+    old_pages(),
+    entry(2, "p1 rev", [attached("NJ_01.tif", "")]),
+  ]
+
+  expect_report(Run { entries, page_count: 3 }, 1, [
+    "page-01.tif  attached NJ_01.tif in {label(1, "pages 1-2")}",
+    "page-02.tif  attached NJ_02.tif in {label(1, "pages 1-2")}",
+    `page-03.tif  attached NJ_03.tif in "p3" (Ann, no date)`,
+    "Wrote 3 of 3 pages.",
+    `Check: "p3" (Ann, no date) has no date, so it counts as the oldest.`,
+    "Check page 1: {label(2, "p1 rev")} has a damaged file, which wasn't used.",
   ])
 }
 
@@ -354,6 +371,22 @@ test "a signature doesn't stand in unnoticed for an attachment that was set asid
     "page-01.png  inline image001.png in {label(1, "p1")}",
     "Wrote 1 of 1 page.",
     "Check page 1: {label(1, "p1")} has an attachment that couldn't be matched to any page.",
+  ])
+}
+
+test "a spare attachment is pointed out, and so are names that count the files" with scenarios {
+  entries = [
+    entry(1, "p1", [tiff("NJ_01.tif"), attached("reference.jpg", "reference", "image/jpeg")]),
+    art(2, "pages 2-3", ["art1.tif", "art2.tif"]),
+  ]
+
+  expect_report(Run { entries, page_count: 3 }, 1, [
+    "page-01.tif  attached NJ_01.tif in {label(1, "p1")}",
+    "page-02.tif  attached art1.tif in {label(2, "pages 2-3")} [matched by order]",
+    "page-03.tif  attached art2.tif in {label(2, "pages 2-3")} [matched by order]",
+    "Wrote 3 of 3 pages.",
+    "Check page 1: {label(1, "p1")} has an attachment that couldn't be matched to any page.",
+    "Check pages 2-3: {label(2, "pages 2-3")} has a picture whose name may be for another page.",
   ])
 }
 

@@ -2,7 +2,7 @@
 import server/scenarios { CommandResult, check_concurrent, read_file, run_command, write_file }
 import ./main { Run, expect_report, files_in, reported, run_drawn, with_mailbox }
 import ./model
-import ./samples { art, attached, entry, label, pasted, pasted_as, pdf, weeks_of_mail }
+import ./samples { art, attached, entry, label, pasted, pasted_as, pdf, tiff, weeks_of_mail }
 
 test "a folder that's in use is left alone" with scenarios {
   with_mailbox(weeks_of_mail(), () => {
@@ -217,6 +217,30 @@ test "a different file whose name is taken is saved under its page's number" wit
     ("page-04.tif", "4"),
   ]
   expect_report(Run { entries, page_count: 4, keeps_names: true }, 0, lines, files)
+}
+
+test "the lower page keeps a name, and a PDF is saved once around a narrower file" with scenarios {
+  entries = [
+    entry(1, "pages 1-3", [pdf("pages1-3.pdf"), tiff("p2.tif")]),
+    entry(2, "p5", [pasted_as("image001.png", "5")]),
+    entry(3, "p4", [pasted_as("image001.png", "4")]),
+  ]
+
+  lines: List<Text> = [
+    "Page 1: pages1-3.pdf  attached pages1-3.pdf in {label(1, "pages 1-3")}",
+    "Page 2: p2.tif  attached p2.tif in {label(1, "pages 1-3")}",
+    "Page 3: pages1-3.pdf  attached pages1-3.pdf in {label(1, "pages 1-3")}",
+    "Page 4: image001.png  inline image001.png in {label(3, "p4")}",
+    "Page 5: page-05.png  inline image001.png in {label(2, "p5")}",
+    "Wrote 5 of 5 pages.",
+  ]
+
+  expect_report(Run { entries, page_count: 5, keeps_names: true }, 0, lines, [
+    ("pages1-3.pdf", "pages1-3.pdf"),
+    ("p2.tif", "p2.tif"),
+    ("image001.png", "4"),
+    ("page-05.png", "5"),
+  ])
 }
 
 test "a revised PDF of the same name is saved once, unless it's the same file" with scenarios {

@@ -7,7 +7,8 @@ import ./doubts { doubts_in, first_delivery }
 import ./mail { Mail, files_of, read_text }
 import ./main { Run, expect_report, with_mailbox }
 import ./samples {
-  attached, entry, forward_of, forwarded, images, label, multipart, part, pasted, pasted_as, tiff,
+  art, attached, eml_of, entry, forward_of, forwarded, images, label, multipart, old_pages, part,
+  pasted, pasted_as, tiff,
 }
 
 test "a forwarded message's files count, unless it's about other pages" {
@@ -96,6 +97,15 @@ test "a forward that lists its pages in another order doesn't swap them" with sc
   })
 }
 
+test "an attached .eml file's pages follow its own subject's order" with scenarios {
+  entries = [entry(1, "Fwd: pp. 1, 2", [eml_of("pp. 2, 1", ["a.tif", "b.tif"])])]
+  expect_report(Run { entries, page_count: 2 }, 0, [
+    "page-01.tif  attached b.tif in {label(1, "Fwd: pp. 1, 2")} [matched by order]",
+    "page-02.tif  attached a.tif in {label(1, "Fwd: pp. 1, 2")} [matched by order]",
+    "Wrote 2 of 2 pages.",
+  ])
+}
+
 type Wrapping = plain | encoded | eml_file | garbled
 type Topic = nothing | one_page | swapped_pages | outside_issue
 data Forward { wrapping: Wrapping, topic: Topic }
@@ -161,6 +171,23 @@ test "art that's numbered for an old page gets its line however it's forwarded" 
   }
 }
 
+test "the art in a forward that can't all be decoded isn't used, but is pointed out"
+    with scenarios {
+  entries = [
+    old_pages(),
+    entry(2, "Fwd: p1", [eml_of("p1", ["new.tif"]) + "!*\n"]),
+    entry(3, "see below", [eml_of("p2", ["new.tif"]) + "!*\n"]),
+  ]
+
+  expect_report(Run { entries, page_count: 2 }, 1, [
+    "page-01.tif  attached NJ_01.tif in {label(1, "pages 1-2")}",
+    "page-02.tif  attached NJ_02.tif in {label(1, "pages 1-2")}",
+    "Wrote 2 of 2 pages.",
+    "Check page 1: {label(2, "Fwd: p1")} has no page files.",
+    "Check: {label(3, "see below")} has an attached file, but its subject names no page.",
+  ])
+}
+
 test "a drop reaches a file however it's forwarded, and leaves no doubt" (forwards: Forwards) {
   var part = attached("menu.tif", "menu")
   for depth, forward in forwards { part = forward.around(part, depth) }
@@ -170,6 +197,23 @@ test "a drop reaches a file however it's forwarded, and leaves no doubt" (forwar
     expect message.files == [] and decided.unmatched_lines([message], []) == []
     expect doubts.find([message], [], 22).all(doubt => doubt.reason is :no_file)
   }
+}
+
+test "a drop in a forward about other pages leaves the rest of it pointed out" with scenarios {
+  forward = forward_of("pages 2-3 rev", ["NJ_02.tif", "NJ_03.tif"])
+  entries = [
+    art(1, "pages 1-3", ["p1.tif", "p2.tif", "p3.tif"]),
+    entry(2, "p1 rev", [tiff("NJ_01.tif"), forward]),
+  ]
+
+  decided: List<Text> = ["drop NJ_03.tif in {label(2, "p1 rev")}"]
+  expect_report(Run { entries, page_count: 3, decided }, 1, [
+    "page-01.tif  attached NJ_01.tif in {label(2, "p1 rev")}",
+    "page-02.tif  attached p2.tif in {label(1, "pages 1-3")}",
+    "page-03.tif  attached p3.tif in {label(1, "pages 1-3")}",
+    "Wrote 3 of 3 pages.",
+    "Check page 2: {label(2, "p1 rev")} has a file that may be for the page, but its subject doesn't name it.",
+  ])
 }
 
 test "a file is dropped from a forward before the others are put in order" with scenarios {

@@ -84,6 +84,12 @@ pub fn forward_of(subject: Str, names: [Str]) -> Text {
   forwarded("Subject: {subject}", names.map(tiff))
 }
 
+// Returns the same as an attached .eml file.
+pub fn eml_of(subject: Str, names: [Str]) -> Text {
+  message = multipart("Subject: {subject}", names.map(tiff), "inner")
+  attached("art.eml", message, "application/octet-stream")
+}
+
 // Returns a message whose HTML shows these images in order.
 pub fn shown_in_order(day: Int, subject: Str, names: [Str]) -> Text {
   ids = List.filled_by(names.size, at => "i{at}")
