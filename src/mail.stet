@@ -1,17 +1,16 @@
 // Reads one message: its subject, its date and the files that may be pages.
-import html
 import zone
 import extra/mbox
 import extra/mime
+import ./art_files
 import ./decision_rules
 import ./decisions { Decisions }
-import ./file_names
+import ./inline_images
 import ./matching
 import ./matching_rules
-import ./messages { File, Message, Placement }
+import ./messages { File, Message }
 import ./pages { PageCount }
 import ./subjects
-import ./tokens
 
 const limits = mime.Limits {}
 
@@ -142,8 +141,9 @@ fn page_files(
   var ends = multipart_ends(message)
   if is_cut_off { ends.push(message.end) }
 
-  shown = shown_ids(message)
-  parts = message.attachments().sorted_by(part => position_in(shown, part.headers) else shown.size)
+  shown = inline_images.shown_ids(message)
+  parts = message.attachments()
+    .sorted_by(part => inline_images.position_in(shown, part.headers) else shown.size)
   var found = Found { is_cut_off: is_cut_off or is_unclosed(message) }
   for part in parts {
     is_part_cut_off = ends.any(end => part.start <= end <= part.end)
@@ -154,9 +154,9 @@ fn page_files(
       (forwarded, _) = mime.parse(bytes, limits)
       found.add(forwarded_files(forwarded, is_part_cut_off, subject, ruling, page_count, depth + 1))
     } else {
-      placement = placement_of(part.headers, shown)
-      if may_be_page(part.headers, placement) and not ruling.is_dropped(part.headers) {
-        found.files.push(decode(part, placement, is_part_cut_off))
+      placement = inline_images.placement_of(part.headers, shown)
+      if art_files.may_be_page(part.headers, placement) and not ruling.is_dropped(part.headers) {
+        found.files.push(art_files.decode(part, placement, is_part_cut_off))
       }
     }
   }
@@ -205,22 +205,23 @@ fn forwarded_attachments(message: mime.Part, ruling: Ruling, depth: Int) -> List
 // A forward that's too deep to open is taken to have one file, with no name.
 fn attachments_in(forward: mime.Part, ruling: Ruling, depth: Int) -> List<File> {
   if depth > limits.max_depth { return [File { placement: :attached }] }
-  shown = shown_ids(forward)
+  shown = inline_images.shown_ids(forward)
   own = forward.attachments().filter(part => {
     not is_mail(part.headers)
-      and placement_of(part.headers, shown) is :attached
-      and may_be_page(part.headers, :attached)
+      and inline_images.placement_of(part.headers, shown) is :attached
+      and art_files.may_be_page(part.headers, :attached)
       and not ruling.is_dropped(part.headers)
   })
 
-  own.map(part => describe(part.headers, :attached)) + forwarded_attachments(forward, ruling, depth)
+  own.map(part => art_files.describe(part.headers, :attached))
+    + forwarded_attachments(forward, ruling, depth)
 }
 
 // Returns the name of each file that's dropped and might otherwise be a page. It looks in every
 // forward, whatever its subject and however damaged it is.
 fn dropped_names(message: mime.Part, ruling: Ruling, depth: Int) -> List<Text> {
   if depth > limits.max_depth { return [] }
-  shown = shown_ids(message)
+  shown = inline_images.shown_ids(message)
   var names = List<Text>()
   for part in message.attachments() {
     if part.parts is [forward] {
@@ -229,7 +230,9 @@ fn dropped_names(message: mime.Part, ruling: Ruling, depth: Int) -> List<Text> {
       bytes = part.decoded_body_lossy()
       names.append(dropped_names(mime.parse(bytes, limits).0, ruling, depth + 1))
     } else if ruling.is_dropped(part.headers) and part.headers.file_name() is some(name) {
-      if may_be_page(part.headers, placement_of(part.headers, shown)) { names.push(name) }
+      if art_files.may_be_page(part.headers, inline_images.placement_of(part.headers, shown)) {
+        names.push(name)
+      }
     }
   }
 
@@ -254,163 +257,7 @@ fn is_unclosed(part: mime.Part) -> Bool {
   last.end == part.end or part.parts.any(is_unclosed)
 }
 
-const url_ends = ascii_set("\"'<>) \t\r\n")
-
-// Returns the Content-IDs of the parts that the message's HTML shows, in order.
-fn shown_ids(message: mime.Part) -> List<Text> {
-  message.body_parts("text/html")
-    .filter(part => part.headers.content_type() == "text/html")
-    .flat_map(part => shown_in(part.text_lossy()))
-}
-
-// A link, a mention or a comment shows nothing, apart from the comments that Outlook reads as HTML.
-fn shown_in(page: Str) -> List<Text> {
-  if not page.contains("cid:") { return [] }
-  source = page.replace("<!--[if", "<![if")
-  var ids = List<Text>(), is_style_sheet = false
-  for token in html.tokenizer(source) {
-    match token {
-      :start(tag) => {
-        is_style_sheet = tag.name == "style"
-        for (name, value) in tag.attributes {
-          if shows_its_url(tag.name, name) { ids.append(ids_in(value)) }
-        }
-      }
-      :text(text) => if is_style_sheet { ids.append(ids_in(text)) }
-      :end(_) | :comment(_) => is_style_sheet = false
-    }
-  }
-
-  ids
-}
-
-fn shows_its_url(tag: Str, attribute: Str) -> Bool {
-  attribute is "src" | "srcset" | "data" | "poster" | "background" | "style"
-    or (tag == "image" and attribute is "href" | "xlink:href")
-}
-
-fn ids_in(text: Str) -> List<Text> {
-  text.split_text("cid:")[1..].map(rest => {
-    id = rest[..rest.find_in(url_ends) else rest.size]
-    id.percent_decode() else id
-  })
-}
-
-// Returns where the text shows this part, if it's a picture.
-fn position_in(shown: [Text], headers: mime.Headers) -> Int? {
-  if not is_picture(headers) { return none }
-  ids = mime.parse_message_ids(try headers.get("content-id"))
-  shown.find(try ids.first())
-}
-
-fn describe(headers: mime.Headers, placement: Placement) -> File {
-  File {
-    name: headers.file_name() else "",
-    extension: extension(headers),
-    placement,
-    is_picture: is_picture(headers),
-  }
-}
-
-fn decode(part: mime.Part, placement: Placement, is_cut_off: Bool) -> (File, List<u8>) {
-  var file = File { ..describe(part.headers, placement), is_damaged: true }
-
-  // Thunderbird leaves a note in place of a file that it has detached, under the same name.
-  if part.headers.get("x-mozilla-external-attachment-url") is not none { return (file, []) }
-
-  bytes = part.decoded_body_strict() catch _ { return (file, []) }
-  file.size = bytes.size
-  file.is_damaged = is_cut_off or bytes.is_empty()
-  (file, bytes)
-}
-
-// Art comes in too many formats to list, so these are the things that aren't art. The first ones
-// belong to the mail itself, and may bear the name of a page's file.
-const mail_types: List<Text> = [
-  "message/", "multipart/", "application/pgp-", "application/pkcs7-", "application/x-pkcs7-",
-  "application/applefile", "application/ms-tnef", "application/vnd.ms-tnef",
-  "application/vnd.ms-outlook", "text/x-moz-deleted",
-]
-
-const document_types: List<Text> = [
-  "text/", "application/rtf", "application/ics", "application/msword", "application/vnd.ms-word",
-  "application/vnd.ms-excel", "application/vnd.openxmlformats-officedocument.",
-  "application/vnd.oasis.opendocument.text", "application/vnd.oasis.opendocument.spreadsheet",
-  "application/x-iwork-",
-]
-
-const other_extensions: List<Text> = [
-  "txt", "md", "rtf", "doc", "docx", "docm", "odt", "pages", "xls", "xlsx", "xlsm", "ods",
-  "numbers", "csv", "htm", "html", "vcf", "ics", "asc", "sig", "p7s", "p7m", "msg", "dat",
-]
-
-// A mail program may label any file as a document, so these outweigh that.
-const art_extensions: List<Text> = [
-  "tif", "tiff", "png", "jpg", "jpeg", "psd", "psb", "pdf", "eps", "ai", "svg", "zip", "rar", "7z",
-]
-
-fn may_be_page(headers: mime.Headers, placement: Placement) -> Bool {
-  if has_type(headers, mail_types) { return false }
-  is_document = has_type(headers, document_types) and not art_extensions.has(extension(headers))
-  name = headers.file_name() else return not is_document
-
-  // A part that gives no type is said to be text/plain.
-  if is_document and headers.get("content-type") is not none { return false }
-
-  if is_picture(headers) and is_decoration(name, placement) { return false }
-  not other_extensions.has(extension(headers))
-}
-
-// A comic may have one of these words in its title, so an attached Icon_04.tif is art.
-fn is_decoration(name: Str, placement: Placement) -> Bool {
-  stem = file_names.stem(name)
-  tokens.split(name).any(token => token.kind is :word("logo" | "signature" | "icon"))
-    and subjects.spans(stem).is_empty()
-    and (placement is :pasted or file_names.last_number(stem) is none)
-}
-
 fn is_mail(headers: mime.Headers) -> Bool {
-  headers.content_type() is "message/rfc822" | "message/global" or extension(headers) == "eml"
-}
-
-fn has_type(headers: mime.Headers, prefixes: [Text]) -> Bool {
-  kind = headers.content_type()
-  prefixes.any(prefix => kind.starts_with(prefix))
-}
-
-// Only a picture can be pasted. Apple Mail marks an attached PDF as inline, for example.
-fn placement_of(headers: mime.Headers, shown: [Text]) -> Placement {
-  if not is_picture(headers) { return :attached }
-  if position_in(shown, headers) is not none { return :pasted }
-  disposition = headers.get("content-disposition") else {
-    is_plain_file = headers.get("content-id") is none and headers.file_name() is not none
-    return if is_plain_file { :attached } else { :pasted }
-  }
-
-  if disposition.cut(';').0.trim().equals_no_case_ascii("inline") { :pasted } else { :attached }
-}
-
-fn is_picture(headers: mime.Headers) -> Bool {
-  headers.content_type().starts_with("image/")
-    or extension(headers) is "tif" | "tiff" | "png" | "jpg" | "jpeg" | "psd"
-}
-
-fn extension(headers: mime.Headers) -> Text {
-  name = headers.file_name() else ""
-  file_names.split(name).1 else usual_extension(headers.content_type())
-}
-
-table usual_extension(content_type: Str) -> Str {
-  "image/png"                 => "png"
-  "image/jpeg"                => "jpg"
-  "image/tiff"                => "tif"
-  "image/gif"                 => "gif"
-  "image/webp"                => "webp"
-  "image/bmp"                 => "bmp"
-  "image/heic"                => "heic"
-  "image/svg+xml"             => "svg"
-  "image/vnd.adobe.photoshop" => "psd"
-  "application/pdf"           => "pdf"
-  "application/zip"           => "zip"
-  else                        => "bin"
+  headers.content_type() is "message/rfc822" | "message/global"
+    or art_files.extension(headers) == "eml"
 }
