@@ -89,6 +89,11 @@ pub fn describe(headers: mime.Headers, placement: Placement) -> File {
   }
 }
 
+// The bytes are of the file's own size, and aren't empty unless it's damaged.
+pub spec fn holds(file: File, bytes: [u8]) -> Bool {
+  bytes.size == file.size and (file.is_damaged or not bytes.is_empty())
+}
+
 pub fn decode(part: mime.Part, placement: Placement, is_cut_off: Bool) -> (File, List<u8>) {
   var file = File { ..describe(part.headers, placement), is_damaged: true }
 

@@ -46,8 +46,14 @@ fn ids_in(text: Str) -> List<Text> {
   })
 }
 
+// Puts the pictures that are shown first, in the order that they're shown.
+pub fn in_order(take parts: List<mime.Part>, shown: [Text]) -> List<mime.Part> {
+  if shown.is_empty() { return parts }
+  parts.sorted_by(part => position_in(shown, part.headers) else shown.size)
+}
+
 // Returns where the text shows this part, if it's a picture.
-pub fn position_in(shown: [Text], headers: mime.Headers) -> Int? {
+fn position_in(shown: [Text], headers: mime.Headers) -> Int? {
   if not art_files.is_picture(headers) { return none }
   ids = mime.parse_message_ids(try headers.get("content-id"))
   shown.find(try ids.first())
