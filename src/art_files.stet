@@ -94,7 +94,7 @@ pub spec fn holds(file: File, bytes: [u8]) -> Bool {
   bytes.size == file.size and (file.is_damaged or not bytes.is_empty())
 }
 
-pub fn decode(part: mime.Part, placement: Placement, is_cut_off: Bool) -> (File, List<u8>) {
+pub fn decode(part: mime.Part, placement: Placement, may_lack_bytes: Bool) -> (File, List<u8>) {
   var file = File { ..describe(part.headers, placement), is_damaged: true }
 
   // Thunderbird leaves a note in place of a file that it has detached, under the same name.
@@ -102,6 +102,6 @@ pub fn decode(part: mime.Part, placement: Placement, is_cut_off: Bool) -> (File,
 
   bytes = part.decoded_body_strict() catch _ { return (file, []) }
   file.size = bytes.size
-  file.is_damaged = is_cut_off or bytes.is_empty()
+  file.is_damaged = may_lack_bytes or bytes.is_empty()
   (file, bytes)
 }

@@ -55,7 +55,7 @@ spec fn hides_picture(mailbox: [Message], choice: Choice) -> Bool {
 spec fn may_hide_art(mailbox: [Message], choice: Choice) -> Bool {
   hides_attachment(mailbox, choice)
     or hides_picture(mailbox, choice)
-    or mailbox[choice.message].is_cut_off
+    or mailbox[choice.message].may_lack_files
 }
 
 // The message has attached art, but its subject doesn't say what to do with it.
@@ -354,7 +354,7 @@ fn doubt_about(choice: Choice, mailbox: [Message], page_count: PageCount) -> Rea
 
   if may_be_another_page(used, choice.page, page_count) { return :other_number }
   if replaces_picture(mailbox, choice) { return :replaced_picture }
-  if message.is_cut_off { :cut_off } else { none }
+  if message.may_lack_files { :cut_off } else { none }
 }
 
 fn replaces_picture(mailbox: [Message], choice: Choice) -> Bool {

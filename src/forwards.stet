@@ -30,11 +30,11 @@ pub data Found {
   files: List<(File, List<u8>)> = [],  // those that count as the message's own, with their bytes
   forwarded: List<File> = [],
   dropped: List<Text> = [],
-  is_cut_off: Bool = false,
+  may_lack_files: Bool = false,
 }
 
 fn Found.add(edit self, take other: Found) {
-  @is_cut_off = @is_cut_off or other.is_cut_off
+  @may_lack_files = @may_lack_files or other.may_lack_files
   @files.append(other.files)
   @forwarded.append(other.forwarded)
   @dropped.append(other.dropped)
@@ -49,9 +49,9 @@ spec fn are_fresh(files: [(File, List<u8>)]) -> Bool {
 
 // Where a message stands in the walk.
 pub data Place {
-  subject: Str?,  // the subject that its files go by, or none if they don't count
-  is_cut_off: Bool,
-  depth: Int = 0,  // how many forwards it's inside
+  subject: Str?,         // the subject that its files go by, or none if they don't count
+  may_lack_bytes: Bool,  // its own text may stop short
+  depth: Int = 0,        // how many forwards it's inside
 }
 
 pub fn search(message: mime.Part, place: Place, ruling: Ruling, page_count: PageCount) -> Found {
@@ -59,16 +59,16 @@ pub fn search(message: mime.Part, place: Place, ruling: Ruling, page_count: Page
 
   // A cut only matters where the files count.
   do_files_count = place.subject is not none
-  ends = if do_files_count { cuts.open_ends(message, place.is_cut_off) } else { [] }
+  ends = if do_files_count { cuts.open_ends(message, place.may_lack_bytes) } else { [] }
   var found = Found {
-    is_cut_off: do_files_count and (place.is_cut_off or cuts.is_unclosed(message)),
+    may_lack_files: do_files_count and (place.may_lack_bytes or cuts.is_unclosed(message)),
   }
 
   shown = inline_images.shown_ids(message)
   for part in inline_images.in_order(message.attachments(), shown) {
-    is_cut_off = ends.any(end => part.start <= end <= part.end)
+    may_lack_bytes = ends.any(end => part.start <= end <= part.end)
     if is_forward(part) {
-      inside = Place { subject: place.subject, is_cut_off, depth: place.depth + 1 }
+      inside = Place { subject: place.subject, may_lack_bytes, depth: place.depth + 1 }
       found.add(unwrap(part, inside, ruling, page_count))
       continue
     }
@@ -81,7 +81,7 @@ pub fn search(message: mime.Part, place: Place, ruling: Ruling, page_count: Page
     }
 
     if do_files_count {
-      found.files.push(art_files.decode(part, placement, is_cut_off))
+      found.files.push(art_files.decode(part, placement, may_lack_bytes))
     }
 
     if place.depth > 0 and placement is :attached {

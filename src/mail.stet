@@ -14,12 +14,7 @@ import ./pages { PageCount }
 import ./subjects
 
 // `contents` has the decoded bytes of each of the message's files.
-pub data Mail {
-  message: Message,
-  contents: List<List<u8>>,
-  lacks_boundary: Bool,  // its own closing boundary is missing, and not just that of a part inside
-  has_body: Bool,
-}
+pub data Mail { message: Message, contents: List<List<u8>>, ending: cuts.Ending }
 
 // A message's pages are the ones that it names, and its files are matched to them by the rules.
 pub spec fn is_sound(message: Message, page_count: PageCount) -> Bool {
@@ -70,7 +65,7 @@ pub fn read(raw: mbox.Message, page_count: PageCount, decided: Decisions = Decis
   }
 
   // A mailbox ends each of its messages with a line ending.
-  place = forwards.Place { subject, is_cut_off: not raw.bytes.ends_with("\n") }
+  place = forwards.Place { subject, may_lack_bytes: not raw.bytes.ends_with("\n") }
   found = forwards.search(root, place, ruling, page_count)
   var files = List<File>(), contents = List<List<u8>>()
   for (file, bytes) in take found.files {
@@ -80,12 +75,10 @@ pub fn read(raw: mbox.Message, page_count: PageCount, decided: Decisions = Decis
 
   matching.match_files(edit files, message.spans(), page_count)
   message.files = files
-  message.is_cut_off = found.is_cut_off
+  message.may_lack_files = found.may_lack_files
   message.forwarded = take found.forwarded
   message.dropped = take found.dropped
-  lacks_boundary =
-    problems.has(:missing_final_boundary) or (root.parts.is_empty() and cuts.is_unclosed(root))
-  Mail { message, contents, lacks_boundary, has_body: not root.body.is_empty() }
+  Mail { message, contents, ending: cuts.ending_of(root, problems) }
 }
 
 // The header isn't decoded first, or a sender's name could pass for an address.

@@ -3,6 +3,7 @@
 import io
 import system
 import extra/mbox
+import ./cuts
 import ./decision_rules
 import ./decisions { Decision, Decisions }
 import ./mail
@@ -13,7 +14,7 @@ pub type Mailbox {
   pub readonly messages: List<Message>,
   pub readonly skipped: List<Message>,  // these aren't in `messages`
   places: List<(Size, Size)>,           // where each of `messages` starts and ends in the file
-  pub readonly is_cut_off: Bool,        // the file stops short, so later mail may be missing
+  pub readonly may_lack_mail: Bool,     // the file was cut off
   file: io.File,
   pub readonly page_count: PageCount,
   pub readonly decided: Decisions,
@@ -50,13 +51,12 @@ pub fn open(path: Path, page_count: PageCount, take decided: Decisions = Decisio
   reader.max_message_bytes = system.no_limit
   var found = List<Message>(), skipped = List<Message>()
   var places = List<(Size, Size)>(), start: Size = 0
-  var lacks_boundary = false, has_body = true  // These are about the last message, skipped or not.
+  var ending = cuts.Ending.body  // This is about the last message, skipped or not.
   while reader.next(() => file.next_at(edit at)) is some(raw) {
     invariant found.size + skipped.size == mbox.Reader.next.calls.size
 
     latest = mail.read(raw, page_count, decided)
-    lacks_boundary = latest.lacks_boundary
-    has_body = latest.has_body
+    ending = latest.ending
     message = take latest.message
     if decided.skips(message) {
       skipped.push(message)
@@ -68,21 +68,8 @@ pub fn open(path: Path, page_count: PageCount, take decided: Decisions = Decisio
     start = reader.offset()
   }
 
-  is_cut_off = lacks_boundary or stops_in_line_or_header(file, at, has_body)
-  Mailbox { messages: found, skipped, places, is_cut_off, file, page_count, decided }
-}
-
-// A header ends with a blank line. If no body follows, only the file shows whether that's there,
-// since the reader drops a message's last blank line.
-fn stops_in_line_or_header(file: io.File, size: Size, has_body: Bool) -> Bool {
-  if size == 0 { return false }
-  count = min(size, "\n\r\n".size)
-  end = file.read_exact(size - count, count) else fail file.error(:changed)
-  if has_body {
-    not end.ends_with("\n")
-  } else {
-    not (end.ends_with("\n\n") or end == "\n\r\n".bytes)
-  }
+  may_lack_mail = cuts.may_lack_mail(file, at, ending)
+  Mailbox { messages: found, skipped, places, may_lack_mail, file, page_count, decided }
 }
 
 // Returns the bytes of each of a message's files. Fails if it's no longer the same message.

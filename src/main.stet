@@ -120,8 +120,8 @@ claim before report.text(_, _, _, _, overruled, _, _) {
 }
 
 // It's told of a cut in the mailbox, whatever was decided.
-claim before report.text(_, _, _, _, _, _, is_cut_off) {
-  any mailbox.open(_, _, _) returned source { is_cut_off == source.is_cut_off }
+claim before report.text(_, _, _, _, _, _, may_lack_mail) {
+  any mailbox.open(_, _, _) returned source { may_lack_mail == source.may_lack_mail }
 }
 
 // Writes out the latest version of each comic page in a mailbox, and lists the missing pages.
@@ -173,7 +173,7 @@ fn run(options: Options) -> Bool {
 
   // And the mailbox wasn't found to be cut off.
   claim if succeeds and result {
-    every mailbox.open(_, _, _) returned source { not source.is_cut_off }
+    every mailbox.open(_, _, _) returned source { not source.may_lack_mail }
   }
 
   decided = read_decisions(options)
@@ -207,12 +207,14 @@ fn run(options: Options) -> Bool {
   }
 
   io.write_stdout(
-    report.text(source.messages, plan, saved, to_check, overruled, options.pages, source.is_cut_off)
+    report.text(
+      source.messages, plan, saved, to_check, overruled, options.pages, source.may_lack_mail,
+    )
   )
   plan.missing.is_empty()
     and to_check.is_empty()
     and overruled.unmatched_lines.is_empty()
-    and not source.is_cut_off
+    and not source.may_lack_mail
 }
 
 // cli keeps an option's last value, and can only refuse repeats of every option or of none.

@@ -42,7 +42,7 @@ pub data Message {
   dropped: List<Text> = [],
   // the attached files in any forward, whether or not they're in `files`, but not read or matched
   forwarded: List<File> = [],
-  is_cut_off: Bool = false,  // it was, or a forward whose files count as its own was
+  may_lack_files: Bool = false,  // it was cut off, or a forward whose files count as its own was
 }
 
 // The pages and ranges that its subject names, or is taken to name, in order.

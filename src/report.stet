@@ -16,7 +16,7 @@ pub fn text(
   to_check: [Doubt],
   overruled: Overruled,
   page_count: PageCount,
-  is_cut_off: Bool,
+  may_lack_mail: Bool,
 ) -> Text {
   var lines = plan.chosen.map(choice => source_line(mailbox, choice, saved))
   lines.push("Wrote {plan.chosen.size} of {page_count.with_noun("page", "pages")}.")
@@ -32,7 +32,7 @@ pub fn text(
     lines.push("Check: line {line} of the decisions matches nothing.")
   }
 
-  if is_cut_off {
+  if may_lack_mail {
     lines.push("Check: the mailbox was cut off, so later mail may be missing.")
   }
 
