@@ -70,58 +70,62 @@ claim before folder.save_page(_, _, _, bytes, naming) {
   if naming is :shared(name) { folder.may_share(name, bytes) }
 }
 
-// The report has the name that each page was saved under.
-claim before report.text(_, plan, saved, _, _, _, _) {
-  every choice in plan.chosen {
-    saved.names.get(choice.page) is some(name) and folder.is_saved_as(choice.page, name)
+// The report is about the whole mailbox, and is told of a cut in it, whatever was decided.
+claim before report.text(source, _) {
+  any mailbox.open(_, _, _) returned opened {
+    source.messages == opened.messages
+      and source.skipped == opened.skipped
+      and source.page_count == opened.page_count
+      and source.may_lack_mail == opened.may_lack_mail
   }
 }
 
-// The report is about the whole mailbox, and doesn't call a page missing if any message has it.
-claim before report.text(messages, plan, _, _, _, page_count, _) {
-  (any mailbox.open(_, _, _) returned opened {
-    opened.messages == messages and opened.page_count == page_count
-  })
-    and every page in 1..=page_count {
-      every message in messages {
-        not (choices.delivers(message, page) and pages.covers(plan.missing, page))
-      }
+// It has the name that each page was saved under.
+claim before report.text(_, outcome) {
+  every choice in outcome.plan.chosen {
+    outcome.saved.names.get(choice.page) is some(name) and folder.is_saved_as(choice.page, name)
+  }
+}
+
+// It doesn't call a page missing if any message has it.
+claim before report.text(source, outcome) {
+  every page in 1..=source.page_count {
+    every message in source.messages {
+      not (choices.delivers(message, page) and pages.covers(outcome.plan.missing, page))
     }
+  }
 }
 
 // It lists a page as never received exactly if it wasn't saved.
-claim before report.text(_, plan, _, _, _, page_count, _) {
-  every page in 1..=page_count { pages.covers(plan.missing, page) != folder.is_saved(page) }
+claim before report.text(source, outcome) {
+  every page in 1..=source.page_count {
+    pages.covers(outcome.plan.missing, page) != folder.is_saved(page)
+  }
 }
 
 // It has every message that may hold a newer version, by its subject or by an attachment's name,
 // every one that has attached art and names no page, and every chosen file that may hide the art.
 // Only those that were checked are left out.
-claim before report.text(messages, plan, _, to_check, overruled, page_count, _) {
+claim before report.text(source, outcome) {
   any read_decisions(_) returned decided {
     any doubts.find(_, _, _) returned found {
-      doubts.are_complete(found, messages, plan.chosen)
-        and doubts.is_numbered_art_noticed(found, messages, plan.chosen, page_count)
-        and doubts.are_shown(to_check, found, messages, decided.all)
-        and overruled.hidden == found.size - to_check.size
+      doubts.are_complete(found, source.messages, outcome.plan.chosen)
+        and doubts.is_numbered_art_noticed(
+          found, source.messages, outcome.plan.chosen, source.page_count,
+        )
+        and doubts.are_shown(outcome.to_check, found, source.messages, decided.all)
+        and outcome.hidden == found.size - outcome.to_check.size
     }
   }
 }
 
 // It has each decision that fits no message, and no other.
-claim before report.text(_, _, _, _, overruled, _, _) {
+claim before report.text(source, outcome) {
   any read_decisions(_) returned decided {
-    any mailbox.open(_, _, _) returned source {
-      decision_rules.are_unmatched(
-        overruled.unmatched_lines, decided.all, source.messages, source.skipped,
-      ) and overruled.skipped == source.skipped.size
-    }
+    decision_rules.are_unmatched(
+      outcome.unmatched_lines, decided.all, source.messages, source.skipped,
+    )
   }
-}
-
-// It's told of a cut in the mailbox, whatever was decided.
-claim before report.text(_, _, _, _, _, _, may_lack_mail) {
-  any mailbox.open(_, _, _) returned source { may_lack_mail == source.may_lack_mail }
 }
 
 // Writes out the latest version of each comic page in a mailbox, and lists the missing pages.
@@ -168,7 +172,7 @@ fn run(options: Options) -> Bool {
 
   // Every decision matched, too.
   claim if succeeds and result {
-    any report.text(_, _, _, _, overruled, _, _) returned _ { overruled.unmatched_lines.is_empty() }
+    any report.text(_, outcome) returned _ { outcome.unmatched_lines.is_empty() }
   }
 
   // And the mailbox wasn't found to be cut off.
@@ -200,20 +204,13 @@ fn run(options: Options) -> Bool {
     }
   }
 
-  overruled = report.Overruled {
-    skipped: source.skipped.size,
-    hidden: found.size - to_check.size,
-    unmatched_lines: decided.unmatched_lines(source.messages, source.skipped),
-  }
-
-  io.write_stdout(
-    report.text(
-      source.messages, plan, saved, to_check, overruled, options.pages, source.may_lack_mail,
-    )
-  )
-  plan.missing.is_empty()
-    and to_check.is_empty()
-    and overruled.unmatched_lines.is_empty()
+  hidden = found.size - to_check.size
+  unmatched_lines = decided.unmatched_lines(source.messages, source.skipped)
+  outcome = report.Outcome { plan, saved, to_check, hidden, unmatched_lines }
+  io.write_stdout(report.text(source, outcome))
+  outcome.plan.missing.is_empty()
+    and outcome.to_check.is_empty()
+    and outcome.unmatched_lines.is_empty()
     and not source.may_lack_mail
 }
 

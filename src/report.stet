@@ -3,36 +3,36 @@ import printf
 import ./choices { Choice, Plan }
 import ./doubts { Doubt }
 import ./folder { Saved }
+import ./mailbox { Mailbox }
 import ./messages { File, Message }
-import ./pages { PageCount, Span }
+import ./pages { Span }
 
-// What the letterer's decisions came to.
-pub data Overruled { skipped: Size, hidden: Size, unmatched_lines: List<Int> }
-
-pub fn text(
-  mailbox: [Message],
+// What a run made of its mailbox.
+pub data Outcome {
   plan: Plan,
   saved: Saved,
-  to_check: [Doubt],
-  overruled: Overruled,
-  page_count: PageCount,
-  may_lack_mail: Bool,
-) -> Text {
-  var lines = plan.chosen.map(choice => source_line(mailbox, choice, saved))
-  lines.push("Wrote {plan.chosen.size} of {page_count.with_noun("page", "pages")}.")
+  to_check: List<Doubt>,
+  hidden: Size,  // how many other doubts there were, about messages that the letterer has checked
+  unmatched_lines: List<Int>,  // the decisions that fit no message
+}
+
+pub fn text(source: Mailbox, outcome: Outcome) -> Text {
+  plan = outcome.plan
+  var lines = plan.chosen.map(choice => source_line(source.messages, choice, outcome.saved))
+  lines.push("Wrote {plan.chosen.size} of {source.page_count.with_noun("page", "pages")}.")
   if not plan.missing.is_empty() { lines.push("Never received: {span_list(plan.missing)}") }
-  if overruled.skipped > 0 {
-    lines.push("Skipped {counted(overruled.skipped, "message")}.")
+  if not source.skipped.is_empty() {
+    lines.push("Skipped {counted(source.skipped.size, "message")}.")
   }
 
-  if overruled.hidden > 0 { lines.push("Hid {counted(overruled.hidden, "Check line")}.") }
+  if outcome.hidden > 0 { lines.push("Hid {counted(outcome.hidden, "Check line")}.") }
 
-  for doubt in to_check { lines.push(doubt_line(mailbox, doubt)) }
-  for line in overruled.unmatched_lines {
+  for doubt in outcome.to_check { lines.push(doubt_line(source.messages, doubt)) }
+  for line in outcome.unmatched_lines {
     lines.push("Check: line {line} of the decisions matches nothing.")
   }
 
-  if may_lack_mail {
+  if source.may_lack_mail {
     lines.push("Check: the mailbox was cut off, so later mail may be missing.")
   }
 
