@@ -1,9 +1,8 @@
 // Finds the messages that the letterer should look at before trusting the chosen pages.
 import ./choices { Choice }
-import ./decision_rules
-import ./decisions { Decision, Decisions }
+import ./decisions { Decisions }
+import ./doubt_rules as rules
 import ./file_names
-import ./mail
 import ./matching_rules
 import ./messages { File, Message }
 import ./pages { PageCount }
@@ -30,175 +29,41 @@ pub table Reason    | text: Str {
 // `pages` is empty if the doubt is about the whole message.
 pub data Doubt { message: Size, reason: Reason, pages: List<Int> = [] }
 
-spec fn points_out(doubts: [Doubt], message: Int, page: Int) -> Bool {
-  any doubt in doubts { doubt.message == message and doubt.pages.has(page) }
-}
-
-// An inline image was chosen, although the page was also delivered as an attachment.
-spec fn hides_attachment(mailbox: [Message], choice: Choice) -> Bool {
-  mailbox[choice.message].files[choice.file].placement is :pasted and any message in mailbox {
-    message.pages.has(choice.page) and any file in message.files {
-      file.placement is :attached and choices.shows(file, choice.page)
-    }
-  }
-}
-
-// The chosen file isn't a picture, although another message delivered the page as one.
-spec fn hides_picture(mailbox: [Message], choice: Choice) -> Bool {
-  not mailbox[choice.message].files[choice.file].is_picture and any index, message in mailbox {
-    index != choice.message
-      and message.pages.has(choice.page)
-      and any file in message.files { file.is_picture and choices.shows(file, choice.page) }
-  }
-}
-
-spec fn may_hide_art(mailbox: [Message], choice: Choice) -> Bool {
-  hides_attachment(mailbox, choice)
-    or hides_picture(mailbox, choice)
-    or mailbox[choice.message].may_lack_files
-}
-
-// The message has attached art, but its subject doesn't say what to do with it.
-spec fn has_stray_art(message: Message) -> Bool {
-  message.spans().is_empty()
-    and (not message.forwarded.is_empty()
-      or any file in message.files { file.placement is :attached })
-}
-
-// Whether a message that names a page has to be pointed out, given the page's chosen file.
-spec fn needs_check(mailbox: [Message], index: Int, current: Choice?) -> Bool {
-  choice = current else return true
-  if choice.message == index { return may_hide_art(mailbox, choice) }
-  not choices.is_no_older(mailbox, choice.message, index)
-}
-
-// No newer version goes unnoticed, however its files were matched: a message that names a page is
-// pointed out, unless the page comes from that message or a later one. So is a chosen file that
-// may hide the art, and a message that has attached art and names no page.
-pub spec fn are_complete(doubts: [Doubt], mailbox: [Message], chosen: [Choice]) -> Bool {
-  (every index, message in mailbox {
-    every page in message.pages {
-      points_out(doubts, index, page) or is_settled(mailbox, chosen, index, page)
-    }
-  })
-    and (every index, message in mailbox {
-      if has_stray_art(message) { doubts.any(doubt => doubt.message == index) }
-    })
-    and every choice in chosen {
-      if may_hide_art(mailbox, choice) { points_out(doubts, choice.message, choice.page) }
-    }
-}
-
-spec fn is_settled(mailbox: [Message], chosen: [Choice], index: Int, page: Int) -> Bool {
-  any choice in chosen {
-    choice.page == page and choices.is_no_older(mailbox, choice.message, index)
-  }
-}
-
-spec fn has_art_for(message: Message, page: Int, page_count: PageCount) -> Bool {
-  (any file in message.forwarded { matching_rules.is_named_for(file, page, page_count) })
-    or any file in message.files {
-      file.placement is :attached and matching_rules.is_named_for(file, page, page_count)
-    }
-}
-
-// A message is pointed out if it has attached art that's numbered for a missing or older page,
-// whatever its subject says and whatever the file was matched to.
-pub spec fn is_numbered_art_noticed(
-  doubts: [Doubt],
-  mailbox: [Message],
-  chosen: [Choice],
-  page_count: PageCount,
-) -> Bool {
-  every index, message in mailbox {
-    doubts.any(doubt => doubt.message == index) or every page in 1..=page_count {
-      if has_art_for(message, page, page_count) { is_settled(mailbox, chosen, index, page) }
-    }
-  }
-}
-
-// No later message's subject names the page, whether or not it has a file for it, unless the
-// letterer has checked that message.
-pub spec fn is_latest(mailbox: [Message], choice: Choice, decided: [Decision]) -> Bool {
-  choice.message < mailbox.size and every index, message in mailbox {
-    if pages.covers(message.spans(), choice.page) {
-      choices.is_no_older(mailbox, choice.message, index)
-        or decision_rules.is_checked(decided, message)
-    }
-  }
-}
-
-spec fn is_checked(doubt: Doubt, mailbox: [Message], decided: [Decision]) -> Bool {
-  mailbox.get(doubt.message) is some(message) and decision_rules.is_checked(decided, message)
-}
-
-// A doubt is shown exactly if its own message hasn't been checked.
-pub spec fn are_shown(
-  shown: [Doubt],
-  doubts: [Doubt],
-  mailbox: [Message],
-  decided: [Decision],
-) -> Bool {
-  every doubt in doubts { shown.has(doubt) != is_checked(doubt, mailbox, decided) }
-}
-
 pub fn unchecked(doubts: [Doubt], mailbox: [Message], decided: Decisions) -> List<Doubt> {
-  claim are_shown(result, doubts, mailbox, decided.all)
+  claim rules.are_shown(result, doubts, mailbox, decided.all)
 
   doubts.filter(doubt => not decided.has_checked(mailbox[doubt.message]))
-}
-
-pub proof fn latest_if_no_doubt(
-  mailbox: [Message],
-  chosen: [Choice],
-  doubts: [Doubt],
-  decided: [Decision],
-  page_count: PageCount,
-) {
-  require every message in mailbox { mail.is_sound(message, page_count) }
-  require pages.is_ascending(chosen.map(choice => choice.page))
-  require every choice in chosen {
-    1 <= choice.page <= page_count and choices.is_current(mailbox, choice)
-  }
-
-  require are_shown([], doubts, mailbox, decided) and are_complete(doubts, mailbox, chosen)
-  claim every choice in chosen { is_latest(mailbox, choice, decided) }
-
-  prove every message in mailbox {
-    every page in 1..=page_count {
-      message.pages.has(page) == pages.covers(message.spans(), page)
-    }
-  }
 }
 
 pub fn find(mailbox: [Message], chosen: [Choice], page_count: PageCount) -> List<Doubt> {
   proved require pages.is_ascending(chosen.map(choice => choice.page))
   proved require every choice in chosen { choices.is_current(mailbox, choice) }
-  claim are_complete(result, mailbox, chosen)
-  claim is_numbered_art_noticed(result, mailbox, chosen, page_count)
+  claim rules.are_complete(result, mailbox, chosen, page_count)
 
   by_page = Map.of(chosen, choice => (choice.page, choice))
   var doubts = List<Doubt>()
   for index in 0..mailbox.size {
     invariant every choice in chosen {
-      if choice.message < index and may_hide_art(mailbox, choice) {
-        points_out(doubts, choice.message, choice.page)
+      if choice.message < index and rules.may_hide_art(mailbox, choice) {
+        rules.points_out(doubts, choice.message, choice.page)
       }
     }
 
     invariant every done in 0..index {
       every page in mailbox[done].pages {
-        points_out(doubts, done, page) or is_settled(mailbox, chosen, done, page)
+        rules.points_out(doubts, done, page) or rules.is_settled(mailbox, chosen, done, page)
       }
     }
 
     invariant every done in 0..index {
-      if has_stray_art(mailbox[done]) { doubts.any(doubt => doubt.message == done) }
+      if rules.has_stray_art(mailbox[done]) { doubts.any(doubt => doubt.message == done) }
     }
 
     invariant every done in 0..index {
       doubts.any(doubt => doubt.message == done) or every page in 1..=page_count {
-        if has_art_for(mailbox[done], page, page_count) { is_settled(mailbox, chosen, done, page) }
+        if rules.has_art_for(mailbox[done], page, page_count) {
+          rules.is_settled(mailbox, chosen, done, page)
+        }
       }
     }
 
@@ -216,7 +81,7 @@ fn message_doubts(
 ) -> List<Doubt> {
   claim every doubt in result { doubt.message == index }
   claim not result.is_empty() or every page in 1..=page_count {
-    if has_art_for(mailbox[index], page, page_count) {
+    if rules.has_art_for(mailbox[index], page, page_count) {
       by_page.get(page) is some(choice) and choices.is_no_older(mailbox, choice.message, index)
     }
   }
@@ -270,14 +135,16 @@ fn page_doubts(
 ) -> List<Doubt> {
   claim every doubt in result { doubt.message == index }
   claim every page in mailbox[index].pages {
-    if needs_check(mailbox, index, by_page.get(page)) { points_out(result, index, page) }
+    if rules.needs_check(mailbox, index, by_page.get(page)) {
+      rules.points_out(result, index, page)
+    }
   }
 
   var pages_by_reason = Map<Reason, List<Int>>()
   mentioned = mentioned_pages(mailbox[index])
   for at, page in mentioned {
     invariant every done in mentioned[..at] {
-      if needs_check(mailbox, index, by_page.get(done)) {
+      if rules.needs_check(mailbox, index, by_page.get(done)) {
         any _, affected in pages_by_reason { affected.has(done) }
       }
     }
@@ -289,7 +156,7 @@ fn page_doubts(
   var doubts = List<Doubt>()
   for reason, affected in pages_by_reason {
     invariant every done, its_pages in pages_by_reason {
-      every page in its_pages { _rest.has(done) or points_out(doubts, index, page) }
+      every page in its_pages { _rest.has(done) or rules.points_out(doubts, index, page) }
     }
 
     doubts.push(Doubt { message: index, reason, pages: affected })
@@ -315,7 +182,7 @@ fn page_doubt(
   current: Choice?,
   page_count: PageCount,
 ) -> Reason? {
-  claim if needs_check(mailbox, index, current) { result is not none }
+  claim if rules.needs_check(mailbox, index, current) { result is not none }
 
   if current is some(choice) {
     if choice.message == index { return doubt_about(choice, mailbox, page_count) }
@@ -358,7 +225,7 @@ fn doubt_about(choice: Choice, mailbox: [Message], page_count: PageCount) -> Rea
 }
 
 fn replaces_picture(mailbox: [Message], choice: Choice) -> Bool {
-  claim result == hides_picture(mailbox, choice)
+  claim result == rules.hides_picture(mailbox, choice)
 
   if mailbox[choice.message].files[choice.file].is_picture { return false }
   for index, message in mailbox {

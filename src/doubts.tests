@@ -3,6 +3,7 @@ import server/scenarios
 import ./main { Run, expect_report }
 import ./model { Form, Name, Sent, SentFile, SmallSent }
 import ./samples { art, attached, entry, image, label, old_pages, pasted, pasted_as, pdf, tiff }
+import ./mail
 
 pub fn doubts_in(entries: [Text]) -> List<Doubt> {
   mailbox = mbox.parse(entries.join("")).map(raw => mail.read(raw, 22).message)

@@ -4,6 +4,7 @@ import extra/mbox
 import ./choices
 import ./decision_rules
 import ./decisions { Decisions }
+import ./doubt_rules
 import ./doubts
 import ./folder
 import ./mailbox
@@ -109,11 +110,8 @@ claim before report.text(source, outcome) {
 claim before report.text(source, outcome) {
   any read_decisions(_) returned decided {
     any doubts.find(_, _, _) returned found {
-      doubts.are_complete(found, source.messages, outcome.plan.chosen)
-        and doubts.is_numbered_art_noticed(
-          found, source.messages, outcome.plan.chosen, source.page_count,
-        )
-        and doubts.are_shown(outcome.to_check, found, source.messages, decided.all)
+      doubt_rules.are_complete(found, source.messages, outcome.plan.chosen, source.page_count)
+        and doubt_rules.are_shown(outcome.to_check, found, source.messages, decided.all)
         and outcome.hidden == found.size - outcome.to_check.size
     }
   }
@@ -164,7 +162,7 @@ fn run(options: Options) -> Bool {
     any read_decisions(_) returned decided {
       every page in 1..=options.pages {
         any folder.save_page(_, source, choice, _, _) returned _ {
-          choice.page == page and doubts.is_latest(source.messages, choice, decided.all)
+          choice.page == page and doubt_rules.is_latest(source.messages, choice, decided.all)
         }
       }
     }
@@ -187,9 +185,9 @@ fn run(options: Options) -> Bool {
   found = doubts.find(source.messages, plan.chosen, options.pages)
   to_check = doubts.unchecked(found, source.messages, decided)
   prove if to_check.is_empty() {
-    every choice in plan.chosen { doubts.is_latest(source.messages, choice, decided.all) }
+    every choice in plan.chosen { doubt_rules.is_latest(source.messages, choice, decided.all) }
   } by {
-    doubts.latest_if_no_doubt(source.messages, plan.chosen, found, decided.all, options.pages)
+    doubt_rules.latest_if_no_doubt(source.messages, plan.chosen, found, decided.all, options.pages)
   }
 
   prove if plan.missing.is_empty() {
@@ -199,7 +197,7 @@ fn run(options: Options) -> Bool {
   prove if plan.missing.is_empty() and to_check.is_empty() {
     every page in 1..=options.pages {
       any folder.save_page(_, from, choice, _, _) returned _ {
-        choice.page == page and doubts.is_latest(from.messages, choice, decided.all)
+        choice.page == page and doubt_rules.is_latest(from.messages, choice, decided.all)
       }
     }
   }
