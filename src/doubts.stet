@@ -7,23 +7,23 @@ import ./matching_rules
 import ./messages { File, Message }
 import ./pages { PageCount }
 
-pub table Reason    | text: Str {
-  no_file           | "has no page files"
-  unmatched         | "has files, but none could be matched to the page"
-  damaged           | "has a damaged file, which wasn't used"
-  not_in_subject    | "has a file named for the page, but its subject doesn't name it"
-  other_page        | "has a file that may be for the page, but its subject doesn't name it"
-  several_files     | "has several files for the page, and the first was used"
-  unused_attachment | "has an attachment that couldn't be matched to any page"
-  reply_image       | "is a reply, so its inline image may be a signature or an old version"
-  spread            | "has one picture for two pages, so it was taken as a spread"
-  replaced_file     | "has an inline image that replaced an attached file"
-  other_number      | "has a picture whose name may be for another page"
-  replaced_picture  | "has a file that isn't a picture, and it replaced a picture"
-  cut_off           | "was cut off, so a file may be missing"
-  no_date           | "has no date, so it counts as the oldest"
-  outside_issue     | "names a page that's outside the issue"
-  no_page           | "has an attached file, but its subject names no page"
+pub table Reason          | text: Str {
+  no_file                 | "has no page files"
+  unmatched               | "has files, but none could be matched to the page"
+  damaged                 | "has a damaged file, which wasn't used"
+  named_for_unlisted_page | "has a file named for the page, but its subject doesn't name it"
+  numbered_for_old_page   | "has a file that may be for the page, but its subject doesn't name it"
+  several_files           | "has several files for the page, and the first was used"
+  unused_attachment       | "has an attachment that couldn't be matched to any page"
+  reply_image             | "is a reply, so its inline image may be a signature or an old version"
+  spread                  | "has one picture for two pages, so it was taken as a spread"
+  replaced_file           | "has an inline image that replaced an attached file"
+  used_despite_number     | "has a picture whose name may be for another page"
+  replaced_picture        | "has a file that isn't a picture, and it replaced a picture"
+  cut_off                 | "was cut off, so a file may be missing"
+  no_date                 | "has no date, so it counts as the oldest"
+  outside_issue           | "names a page that's outside the issue"
+  no_page                 | "has an attached file, but its subject names no page"
 }
 
 // `pages` is empty if the doubt is about the whole message.
@@ -107,7 +107,7 @@ fn message_doubts(
   outdated = numbered_pages(attached, page_count)
     .filter(page => is_missing_or_older(mailbox, index, by_page.get(page)))
   if outdated.is_empty() { return [] }
-  [Doubt { message: index, reason: :other_page, pages: outdated }]
+  [Doubt { message: index, reason: :numbered_for_old_page, pages: outdated }]
 }
 
 // Returns the pages of the issue that these files' names give.
@@ -193,12 +193,14 @@ fn page_doubt(
 }
 
 fn why_passed_over(message: Message, page: Int) -> Reason {
-  if not message.pages.has(page) { return :not_in_subject }
+  if not message.pages.has(page) { return :named_for_unlisted_page }
   if message.files.is_empty() { return :no_file }
   if message.files.any(file => file.is_damaged and file.pages.has(page)) { return :damaged }
   :unmatched
 }
 
+// Returns the doubt about a page's own file. The order of these tests is a rule, which NOTES.md
+// gives: a page only gets one Check line from its message, for the first reason that applies.
 fn doubt_about(choice: Choice, mailbox: [Message], page_count: PageCount) -> Reason? {
   message = mailbox[choice.message]
   used = message.files[choice.file]
@@ -219,7 +221,7 @@ fn doubt_about(choice: Choice, mailbox: [Message], page_count: PageCount) -> Rea
     return :replaced_file
   }
 
-  if may_be_another_page(used, choice.page, page_count) { return :other_number }
+  if may_be_another_page(used, choice.page, page_count) { return :used_despite_number }
   if replaces_picture(mailbox, choice) { return :replaced_picture }
   if message.may_lack_files { :cut_off } else { none }
 }

@@ -56,7 +56,7 @@ test "a message that's passed over is pointed out, unless a later one replaced i
     ("Re: pages 4-5", [], :no_file, [4, 5]),
     ("pages 4-5", [attached("p4.tif", "4")], :unmatched, [5]),
     ("p5", [attached("a.tif", "")], :damaged, [5]),
-    ("New art", [attached("p5.tif", "5")], :not_in_subject, [5]),
+    ("New art", [attached("p5.tif", "5")], :named_for_unlisted_page, [5]),
   )
 
   expect doubts_in([first_delivery(), entry(3, subject, parts)])
@@ -65,7 +65,7 @@ test "a message that's passed over is pointed out, unless a later one replaced i
   // Only the second case delivers a page, whose attachment the inline image then replaces.
   expect doubts_in([first_delivery(), entry(1, subject, parts)]) == match reason {
     :unmatched => [Doubt { message: 0, reason: :replaced_file, pages: [4] }]
-    :not_in_subject => [Doubt { message: 1, reason: :no_page }]
+    :named_for_unlisted_page => [Doubt { message: 1, reason: :no_page }]
     else => []
   }
 }
@@ -92,6 +92,24 @@ test "a doubtful choice within a message is pointed out" {
 
   expect doubts_in([entry(1, "pages 4-5", parts)])
     == [Doubt { message: 0, reason, pages: affected }]
+}
+
+test "a chosen file gets the first reason that applies, though the next does too" {
+  (subject, parts, reason): (Str, List<Text>, Reason) = each(
+    ("p4", [attached("p4.tif", ""), tiff("p4 b.tif"), tiff("p4 c.tif")], :damaged),
+    ("p4", [tiff("p4 b.tif"), tiff("p4 c.tif"), tiff("a.tif")], :several_files),
+    ("Re: p4", [tiff("p30.tif"), image("a.png")], :unused_attachment),
+    ("Re: pp. 4-5", [image("a.png")], :reply_image),
+    ("pp. 4-5", [image("a.png")], :spread),
+    ("p4", [image("NJ_03.png")], :replaced_file),
+    ("p4", [tiff("NJ_03.tif")], :used_despite_number),
+    ("p4", [pdf("a.pdf")], :replaced_picture),
+    ("p4", [tiff("a.tif")], :cut_off),
+  )
+
+  unclosed = entry(2, subject, parts).replace("--outer--", "--outer")
+  found = doubts_in([art(1, "p4", ["old.tif"]), unclosed])
+  expect found.filter(doubt => doubt.pages.has(4)).map(doubt => doubt.reason) == [reason]
 }
 
 expect doubts_in([entry(1, "p0", [pasted("art")])])
@@ -316,10 +334,10 @@ test "a chosen file gets one line if it may be the wrong art, and none if not" (
 }
 
 expect doubts_in([entry(1, each("p4", "p5"), [attached("NJ_04-05.tif", "art")])])
-  is [Doubt { reason: :other_number, .. }]
+  is [Doubt { reason: :used_despite_number, .. }]
 
 expect doubts_in([entry(1, "pages 2-3", [attached("art1.tif", "2"), attached("art2.tif", "3")])])
-  == [Doubt { message: 0, reason: :other_number, pages: [2, 3] }]
+  == [Doubt { message: 0, reason: :used_despite_number, pages: [2, 3] }]
 
 test "a picture with another page's number is used, and pointed out" with scenarios {
   entries = [old_pages(), art(2, "p2 rev", ["NJ_01.tif"])]
@@ -427,8 +445,8 @@ test "a message with no other line gets one for just the old pages that its art 
   doubts = find(mailbox, chosen, model.page_count)
   for index, message in sent {
     own = doubts.filter(doubt => doubt.message == index)
-    if own.any(doubt => doubt.reason is not :other_page) {
-      expect own.all(doubt => doubt.reason is not :other_page)
+    if own.any(doubt => doubt.reason is not :numbered_for_old_page) {
+      expect own.all(doubt => doubt.reason is not :numbered_for_old_page)
       continue
     }
 
