@@ -2,8 +2,6 @@
 import extra/mime
 import ./file_names
 import ./messages { File, Placement }
-import ./subjects
-import ./tokens
 
 // Art comes in too many formats to list, so these are the things that aren't art. The first ones
 // belong to the mail itself, and may bear the name of a page's file.
@@ -38,16 +36,8 @@ pub fn may_be_page(headers: mime.Headers, placement: Placement) -> Bool {
   // A part that gives no type is said to be text/plain.
   if is_document and headers.get("content-type") is not none { return false }
 
-  if is_picture(headers) and is_decoration(name, placement) { return false }
+  if is_picture(headers) and file_names.is_decoration(name, placement) { return false }
   not other_extensions.has(extension(headers))
-}
-
-// A comic may have one of these words in its title, so an attached Icon_04.tif is art.
-fn is_decoration(name: Str, placement: Placement) -> Bool {
-  stem = file_names.stem(name)
-  tokens.split(name).any(token => token.kind is :word("logo" | "signature" | "icon"))
-    and subjects.spans(stem).is_empty()
-    and (placement is :pasted or file_names.last_number(stem) is none)
 }
 
 fn has_type(headers: mime.Headers, prefixes: [Text]) -> Bool {

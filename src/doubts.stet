@@ -118,7 +118,8 @@ fn numbered_pages(files: [File], page_count: PageCount) -> List<Int> {
     }
   }
 
-  pages.in_issue(files.flat_map(file => file_names.numbers(file, page_count)), page_count)
+  spans = files.flat_map(file => file_names.numbering(file, page_count).spans())
+  pages.in_issue(spans, page_count)
 }
 
 fn is_missing_or_older(mailbox: [Message], index: Size, current: Choice?) -> Bool {
@@ -242,15 +243,15 @@ fn replaces_picture(mailbox: [Message], choice: Choice) -> Bool {
 fn is_spare(file: File, used: File, message: Message, page_count: PageCount) -> Bool {
   if file.placement is :pasted { return false }
   if file.basis is :unmatched { return true }
-  label = file_names.label(file, page_count)
   used.basis is not :file_name
-    and not label.is_empty()
-    and not message.pages.any(page => label.any(span => span.has(page)))
+    and file.basis is :file_name
+    and file_names.numbering(file, page_count) is :explicit(spans)
+    and not message.pages.any(page => spans.any(span => span.has(page)))
 }
 
 // The number in a name like NJ_01.tif might be the issue's, so it doesn't stop a file being used.
 fn may_be_another_page(file: File, page: Int, page_count: PageCount) -> Bool {
   if not file.is_picture or file.basis is :file_name { return false }
-  number = file_names.last_number(file_names.stem(file.name)) else return false
+  :bare(number) = file_names.numbering(file, page_count) else return false
   pages.in_issue([number], page_count).any(other => other != page)
 }

@@ -1,7 +1,8 @@
-// Reads what a file's name says about it.
+// Reads what a file's name says about it. Other code asks for a name's Numbering. `stem` and
+// `last_number` are only public so that src/matching_rules.stet can say what that has to be.
 import uuid
 import ./matching_rules
-import ./messages { File }
+import ./messages { File, Placement }
 import ./pages { PageCount, Span }
 import ./subjects
 import ./tokens
@@ -27,23 +28,51 @@ pub fn stem(name: Str) -> Str {
   if name.lower_ascii().starts_with("outlook-") { "" } else { split(name).0 }
 }
 
-// Returns the pages in a name like p04.tif or pages4-7.pdf. A picture's range that ends past the
-// issue, as in p02-600.tif, is more likely a page and a resolution.
-pub fn label(file: File, page_count: PageCount) -> List<Span> {
-  subjects.spans(stem(file.name)).map(span => {
-    if file.is_picture and span.last > page_count { Span.single(span.first) } else { span }
-  })
-}
+// What a name says about pages.
+pub type Numbering =
+  | explicit(List<Span>)  // it has a word for "page", as p04.tif and pages4-7.pdf do
+  | bare(Span)            // it only has a number, as NJ_04.tif does, and that may not be a page
+  | unnumbered
 
-// Returns the pages that a file's name may give: its label, or else its bare number.
-pub fn numbers(file: File, page_count: PageCount) -> List<Span> {
+// A picture's range that ends past the issue, as in p02-600.tif, is more likely a page and a
+// resolution.
+pub fn numbering(file: File, page_count: PageCount) -> Numbering {
   claim every page: Int {
-    if matching_rules.is_named_for(file, page, page_count) { pages.covers(result, page) }
+    pages.covers(result.spans(), page) == matching_rules.is_named_for(file, page, page_count)
   }
 
-  labeled = label(file, page_count)
-  if labeled.is_empty() and last_number(stem(file.name)) is some(number) { return [number] }
-  labeled
+  written = numbering_as_written(file.name)
+  :explicit(spans) = written else return written
+  :explicit(spans.map(span => {
+    if file.is_picture and span.last > page_count { Span.single(span.first) } else { span }
+  }))
+}
+
+fn numbering_as_written(name: Str) -> Numbering {
+  text = stem(name)
+  spans = subjects.spans(text)
+  if not spans.is_empty() { return :explicit(spans) }
+  if last_number(text) is some(number) { :bare(number) } else { :unnumbered }
+}
+
+// Returns the pages that the name gives, if it's believed.
+pub fn Numbering.spans(self) -> List<Span> {
+  match self {
+    :explicit(spans) => spans
+    :bare(number) => [number]
+    :unnumbered => []
+  }
+}
+
+// Whether a picture's name says that it's a logo or the like. A comic may have one of these words
+// in its title, so an attached Icon_04.tif is art.
+pub fn is_decoration(name: Str, placement: Placement) -> Bool {
+  tokens.split(name).any(token => token.kind is :word("logo" | "signature" | "icon"))
+    and match numbering_as_written(name) {
+      :explicit(_) => false
+      :bare(_) => placement is :pasted
+      :unnumbered => true
+    }
 }
 
 // The number after one of these counts versions, issues or the images that a program has made.

@@ -3,7 +3,6 @@ import io
 import printf
 import ./choices { Choice }
 import ./mailbox { Mailbox }
-import ./matching
 import ./matching_rules
 import ./messages { File }
 import ./pages { PageCount }
@@ -95,10 +94,10 @@ pub fn write_pages(folder: Path, source: Mailbox, chosen: [Choice], keeps_names:
       }
 
       prove chosen.has(choice) and choices.is_current(source.messages, choice)
-      prove matching.are_possible(source.messages[choice.message].files)
+      prove matching_rules.are_possible(source.messages[choice.message].files)
       prove every other in chosen {
         if other.message == choice.message and other.file == choice.file {
-          matching.may_be_both(
+          matching_rules.may_be_both(
             source.messages[choice.message].files[choice.file],
             other.page,
             choice.page,
@@ -151,7 +150,7 @@ pub spec fn fits_earlier_pages(source: Mailbox, choice: Choice) -> Bool {
   source.messages.get(choice.message)?.files.get(choice.file) is some(file)
     and every save_page(_, _, earlier, _, _) returned _ {
       if earlier.message == choice.message and earlier.file == choice.file {
-        matching.may_be_both(file, earlier.page, choice.page)
+        matching_rules.may_be_both(file, earlier.page, choice.page)
       }
     }
 }

@@ -22,7 +22,7 @@ pub spec fn is_sound(message: Message, page_count: PageCount) -> Bool {
   (every page: Int {
     message.pages.has(page) == (1 <= page <= page_count and pages.covers(spans, page))
   })
-    and matching.are_possible(message.files)
+    and matching_rules.are_possible(message.files)
     and matching_rules.are_matched(message.files, :attached, spans, page_count)
     and matching_rules.are_matched(message.files, :pasted, spans, page_count)
 }

@@ -1,44 +1,17 @@
 // Works out which of a message's files is which page.
 part matching_lemmas
 
-import ./file_names
+import ./file_names { Numbering }
 import ./matching_rules as rules
 import ./messages { Basis, File, Placement }
 import ./pages { PageCount, Span }
 import ./subjects
 
-// Each picture is at most one page or two neighbors, unless its own name gives the pages.
-pub spec fn are_possible(files: [File]) -> Bool {
-  every file in files {
-    not file.is_picture
-      or are_neighbors(file.pages)
-      or every page in file.pages { name_gives(file.name, page) }
-  }
-}
-
-pub spec fn may_be_both(file: File, page: Int, other: Int) -> Bool {
-  not file.is_picture
-    or -1 <= page - other <= 1
-    or (name_gives(file.name, page) and name_gives(file.name, other))
-}
-
-spec fn are_neighbors(matched: [Int]) -> Bool {
-  every page in matched {
-    every other in matched { other - page <= 1 }
-  }
-}
-
-spec fn name_gives(name: Str, page: Int) -> Bool {
-  stem = file_names.stem(name)
-  subjects.spans(stem).any(span => span.has(page))
-    or (file_names.last_number(stem) is some(number) and number.has(page))
-}
-
 // Sets each file's `pages` and `basis`, in a message that names `spans`. Attached files and inline
 // images are matched separately, since a message may have a page in both forms.
 pub fn match_files(edit files: List<File>, spans: [Span], page_count: PageCount) {
   proved require every file in files { rules.is_unmatched(file) }
-  claim if are_possible(old files) { are_possible(files) }
+  claim if rules.are_possible(old files) { rules.are_possible(files) }
   claim rules.are_same_files(old files, files)
   claim rules.are_matched(files, :attached, spans, page_count)
   claim rules.are_matched(files, :pasted, spans, page_count)
@@ -85,7 +58,7 @@ fn match_placement(
     if file.placement is :pasted or placement is :attached { rules.is_unmatched(file) }
   }
 
-  claim if are_possible(old files) { are_possible(files) }
+  claim if rules.are_possible(old files) { rules.are_possible(files) }
   claim rules.only_matches(old files, files, placement)
   claim rules.are_matched(files, placement, spans, page_count)
 
@@ -108,7 +81,7 @@ fn match_by_name(
     if file.placement == placement { rules.is_unmatched(file) }
   }
 
-  claim if are_possible(old files) { are_possible(files) }
+  claim if rules.are_possible(old files) { rules.are_possible(files) }
   claim rules.only_matches(old files, files, placement)
   claim rules.right_names_are_believed(files, placement, spans, page_count)
   claim rules.names_decide(files, placement, page_count)
@@ -116,32 +89,25 @@ fn match_by_name(
     if file.placement == placement { file.basis is :file_name or rules.is_unmatched(file) }
   }
 
-  numbers_are_pages = not numbers_count_files(files, placement, spans)
+  numbers_are_pages = not numbers_count_files(files, placement, spans, page_count)
     and not numbers_are_made_up(files, spans, page_count)
   for edit file in files {
     if file.placement != placement { continue }
-    named = if numbers_are_pages {
-      given_by_name(file, spans, page_count)
-    } else {
-      file_names.label(file, page_count)
-    }
-
-    if named.is_empty() { continue }
-    file.pages = pages.in_issue(named, page_count)
+    numbering = file_names.numbering(file, page_count)
+    is_believed = if numbers_are_pages { fits(numbering, spans) } else { numbering is :explicit(_) }
+    if not is_believed { continue }
+    file.pages = pages.in_issue(numbering.spans(), page_count)
     file.basis = :file_name
   }
 }
 
-// Returns the pages in a file's label, or else its bare number if the subject agrees.
-fn given_by_name(file: File, spans: [Span], page_count: PageCount) -> List<Span> {
-  claim every page: Int {
-    pages.covers(result, page) == rules.gives(file, page, spans, page_count)
+// Whether a name gives pages under this subject. A bare number needs the subject to agree.
+fn fits(numbering: Numbering, spans: [Span]) -> Bool {
+  match numbering {
+    :explicit(_) => true
+    :bare(number) => covers(spans, number.first) and covers(spans, number.last)
+    :unnumbered => false
   }
-
-  label = file_names.label(file, page_count)
-  if not label.is_empty() { return label }
-  number = file_names.last_number(file_names.stem(file.name)) else return []
-  if covers(spans, number.first) and covers(spans, number.last) { [number] } else { [] }
 }
 
 // In "pages 1-2" with only mceclip0.png and mceclip1.png pasted in, the 1 isn't page 1.
@@ -151,7 +117,10 @@ fn numbers_are_made_up(files: [File], spans: [Span], page_count: PageCount) -> B
   if files.any(file => file.placement is :attached) { return false }
   written = as_written(spans, Set(), files.size + 1)
   if written.size != files.size { return false }
-  given = files.flat_map(file => given_by_name(file, spans, page_count))
+  given = files
+    .map(file => file_names.numbering(file, page_count))
+    .filter(numbering => fits(numbering, spans))
+    .flat_map(numbering => numbering.spans())
   prove written == rules.written(spans)
   prove every page: Int {
     pages.covers(given, page) == any file in files { rules.gives(file, page, spans, page_count) }
@@ -161,19 +130,21 @@ fn numbers_are_made_up(files: [File], spans: [Span], page_count: PageCount) -> B
 }
 
 // In "pages 2-3" with art1.tif and art2.tif, the 2 isn't page 2.
-fn numbers_count_files(files: [File], placement: Placement, spans: [Span]) -> Bool {
+fn numbers_count_files(
+  files: [File],
+  placement: Placement,
+  spans: [Span],
+  page_count: PageCount,
+) -> Bool {
   group = files.filter(file => file.placement == placement)
   not covers(spans, 1)
     and as_written(spans, Set(), group.size + 1).size == group.size
-    and group.any(file => {
-      stem = file_names.stem(file.name)
-      subjects.spans(stem).is_empty() and file_names.last_number(stem) == Span.single(1)
-    })
+    and group.any(file => file_names.numbering(file, page_count) == :bare(Span.single(1)))
 }
 
 // Beside pages4-7.pdf, p5.tif is the one for page 5.
 fn keep_narrowest(edit files: List<File>, placement: Placement) {
-  claim if are_possible(old files) { are_possible(files) }
+  claim if rules.are_possible(old files) { rules.are_possible(files) }
   claim rules.only_matches(old files, files, placement)
   claim every index, file in files {
     file.basis == (old files)[index].basis
@@ -242,7 +213,7 @@ fn match_rest(edit files: List<File>, placement: Placement, spans: [Span], page_
   proved require placement is :pasted
     or every file in files { file.placement is :attached or rules.is_unmatched(file) }
 
-  claim if are_possible(old files) { are_possible(files) }
+  claim if rules.are_possible(old files) { rules.are_possible(files) }
   claim rules.only_matches(old files, files, placement)
   claim every index, file in files {
     if file.basis is :file_name or (old files)[index].basis is :file_name {
@@ -300,14 +271,14 @@ fn match_rest(edit files: List<File>, placement: Placement, spans: [Span], page_
 
   if open.size == rest.size {
     assign_each(edit files, rest, open, :order, page_count)
-    prove every index in rest { are_neighbors(files[index].pages) }
+    prove every index in rest { rules.are_neighbors(files[index].pages) }
   } else if rest is [index] and files.count(file => file.placement == placement) == 1 {
     prove every other, file in files { other == index or file.placement != placement }
     prove rules.is_left_over(files[index], placement)
     prove every page: Int { not taken.has(page) }
     if files[index].is_picture and not is_spread(spans) { return }
     assign(edit files[index], spans, :only_file, page_count)
-    prove not files[index].is_picture or are_neighbors(files[index].pages)
+    prove not files[index].is_picture or rules.are_neighbors(files[index].pages)
     prove every page in files[index].pages { untaken.has(page) }
   }
 }

@@ -97,6 +97,32 @@ pub spec fn names_decide(files: [File], placement: Placement, page_count: PageCo
   }
 }
 
+// Each picture is at most one page or two neighbors, unless its own name gives the pages.
+pub spec fn are_possible(files: [File]) -> Bool {
+  every file in files {
+    not file.is_picture
+      or are_neighbors(file.pages)
+      or every page in file.pages { name_gives(file.name, page) }
+  }
+}
+
+pub spec fn may_be_both(file: File, page: Int, other: Int) -> Bool {
+  not file.is_picture
+    or -1 <= page - other <= 1
+    or (name_gives(file.name, page) and name_gives(file.name, other))
+}
+
+pub spec fn are_neighbors(matched: [Int]) -> Bool {
+  every page in matched {
+    every other in matched { other - page <= 1 }
+  }
+}
+
+spec fn name_gives(name: Str, page: Int) -> Bool {
+  label(name).any(span => span.has(page))
+    or (bare_number(name) is some(number) and number.has(page))
+}
+
 pub spec fn is_unmatched(file: File) -> Bool { file.pages.is_empty() and file.basis is :unmatched }
 
 // The files are the same ones in the same order, whatever they've been matched to.
