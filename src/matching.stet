@@ -89,57 +89,56 @@ fn match_by_name(
     if file.placement == placement { file.basis is :file_name or rules.is_unmatched(file) }
   }
 
-  numbers_are_pages = not numbers_count_files(files, placement, spans, page_count)
-    and not numbers_are_made_up(files, spans, page_count)
+  ignores_numbers = are_numbers_suspect(files, placement, spans, page_count)
   for edit file in files {
     if file.placement != placement { continue }
     numbering = file_names.numbering(file, page_count)
-    is_believed = if numbers_are_pages { fits(numbering, spans) } else { numbering is :explicit(_) }
-    if not is_believed { continue }
-    file.pages = pages.in_issue(numbering.spans(), page_count)
+    if ignores_numbers and numbering is :bare(_) { continue }
+    named = believed_pages(numbering, spans)
+    if named.is_empty() { continue }
+    file.pages = pages.in_issue(named, page_count)
     file.basis = :file_name
   }
 }
 
-// Whether a name gives pages under this subject. A bare number needs the subject to agree.
-fn fits(numbering: Numbering, spans: [Span]) -> Bool {
-  match numbering {
-    :explicit(_) => true
-    :bare(number) => covers(spans, number.first) and covers(spans, number.last)
-    :unnumbered => false
-  }
+// Returns the pages in a file's name. A bare number only counts if the subject names it too.
+fn believed_pages(numbering: Numbering, subject: [Span]) -> List<Span> {
+  is_contradicted = numbering is :bare(number)
+    and not (covers(subject, number.first) and covers(subject, number.last))
+  if is_contradicted { [] } else { numbering.spans() }
 }
 
-// In "pages 1-2" with only mceclip0.png and mceclip1.png pasted in, the 1 isn't page 1.
-fn numbers_are_made_up(files: [File], spans: [Span], page_count: PageCount) -> Bool {
-  claim result == rules.may_be_made_up(files, spans, page_count)
+// Whether the bare numbers in the names may not be pages. They're only doubted if there's one file
+// for each page, so that the files can go by order instead.
+fn are_numbers_suspect(
+  files: [File],
+  placement: Placement,
+  spans: [Span],
+  page_count: PageCount,
+) -> Bool {
+  claim result == rules.are_numbers_suspect(files, placement, spans, page_count)
 
+  count = files.count(file => file.placement == placement)
+  written = as_written(spans, Set(), count + 1)
+  if written.size != count { return false }
+
+  // They may count the files. In "pages 2-3" with art1.tif and art2.tif, the 2 isn't page 2.
+  counts_from_one = not covers(spans, 1) and files.any(file => {
+    file.placement == placement and file_names.numbering(file, page_count) == :bare(Span.single(1))
+  })
+
+  if counts_from_one { return true }
+
+  // Or a mail program may have made them up. In "pages 1-2" with only mceclip0.png and mceclip1.png
+  // pasted in, the 1 isn't page 1.
   if files.any(file => file.placement is :attached) { return false }
-  written = as_written(spans, Set(), files.size + 1)
-  if written.size != files.size { return false }
-  given = files
-    .map(file => file_names.numbering(file, page_count))
-    .filter(numbering => fits(numbering, spans))
-    .flat_map(numbering => numbering.spans())
+  given = files.flat_map(file => believed_pages(file_names.numbering(file, page_count), spans))
   prove written == rules.written(spans)
   prove every page: Int {
     pages.covers(given, page) == any file in files { rules.gives(file, page, spans, page_count) }
   }
 
   written.any(page => not covers(given, page))
-}
-
-// In "pages 2-3" with art1.tif and art2.tif, the 2 isn't page 2.
-fn numbers_count_files(
-  files: [File],
-  placement: Placement,
-  spans: [Span],
-  page_count: PageCount,
-) -> Bool {
-  group = files.filter(file => file.placement == placement)
-  not covers(spans, 1)
-    and as_written(spans, Set(), group.size + 1).size == group.size
-    and group.any(file => file_names.numbering(file, page_count) == :bare(Span.single(1)))
 }
 
 // Beside pages4-7.pdf, p5.tif is the one for page 5.

@@ -54,6 +54,18 @@ pub spec fn may_be_made_up(files: [File], subject: [Span], page_count: PageCount
     }
 }
 
+// The two ways in which bare numbers may not be pages. Each needs one file for each page.
+pub spec fn are_numbers_suspect(
+  files: [File],
+  placement: Placement,
+  subject: [Span],
+  page_count: PageCount,
+) -> Bool {
+  (placement is :pasted and may_be_made_up(files, subject, page_count))
+    or (may_count_files(files, placement, subject)
+      and files.count(file => file.placement == placement) == written(subject).size)
+}
+
 // A name like p04.tif is believed, and so is NJ_04.tif if the subject agrees and a mail program
 // isn't likely to have made it up. No other name is.
 pub spec fn right_names_are_believed(
