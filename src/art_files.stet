@@ -23,7 +23,7 @@ const other_extensions: List<Text> = [
   "numbers", "csv", "htm", "html", "vcf", "ics", "asc", "sig", "p7s", "p7m", "msg", "dat",
 ]
 
-// A mail program may label any file as a document, so these outweigh that.
+// A mail program may send any file as a document, so these outweigh that.
 const art_extensions: List<Text> = [
   "tif", "tiff", "png", "jpg", "jpeg", "psd", "psb", "pdf", "eps", "ai", "svg", "zip", "rar", "7z",
 ]

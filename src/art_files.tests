@@ -122,7 +122,7 @@ test "an editor's notes don't replace the art" with scenarios {
   ])
 }
 
-test "art is a page, even if it's labeled as a document" {
+test "art is a page, even if it's sent as a document" {
   name = "a.{each("tif", "psd", "psb", "pdf", "eps", "ai", "svg", "zip", "rar")}"
   kind = each("text/plain", "text/xml", "application/msword", "application/octet-stream")
   expect files_of([attached(name, "art", kind)]).map(file => file.name) == [name]

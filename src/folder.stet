@@ -137,7 +137,7 @@ pub spec fn is_whole(source: Mailbox, choice: Choice, bytes: [u8]) -> Bool {
 
 pub spec fn fits_its_name(source: Mailbox, choice: Choice) -> Bool {
   source.messages.get(choice.message)?.files.get(choice.file) is some(file)
-    and (matching_rules.label(file.name).is_empty()
+    and (matching_rules.explicit_pages(file.name).is_empty()
       or matching_rules.is_named_for(file, choice.page, source.page_count))
 }
 

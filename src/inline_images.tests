@@ -22,7 +22,7 @@ test "attached files are told from inline images" {
     == [(sample.placement, sample.extension)]
 }
 
-test "a picture is inline if it's marked so or the text shows it, however it's labeled" {
+test "a picture is inline if it's marked so or the text shows it, whatever its type" {
   kind = each("image/png", "application/octet-stream")
   disposition = each("inline", "attachment", "")
   shown = each("art@example.com", "art%40example.com", "art@example.com.au")

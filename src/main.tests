@@ -145,7 +145,7 @@ test "a complete issue that has something to check exits with 1" with scenarios 
 }
 
 fn named_for(page: Number, form: Form) -> SentFile {
-  SentFile { name: :labeled(Item { first: page }), form }
+  SentFile { name: :explicit(Item { first: page }), form }
 }
 
 // A model for files that are all named for their pages. It goes through the mail in the order that

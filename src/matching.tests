@@ -220,8 +220,8 @@ fn small_batches() -> List<List<SentFile>> {
     :bare(1),
     :bare(2),
     :pair(2),
-    :labeled(Item { first: 3 }),
-    :labeled(Item { first: 2, length: 3 }),
+    :explicit(Item { first: 3 }),
+    :explicit(Item { first: 2, length: 3 }),
   ]
 
   kinds = names.map(name => SentFile { name, form: :tiff })

@@ -7,7 +7,7 @@ import ./pages { PageCount, Span }
 import ./subjects
 
 // The pages in a name like p04.tif or pages4-7.pdf.
-pub spec fn label(name: Str) -> List<Span> { subjects.spans(file_names.stem(name)) }
+pub spec fn explicit_pages(name: Str) -> List<Span> { subjects.spans(file_names.stem(name)) }
 
 // The number in a name like NJ_04.tif.
 pub spec fn bare_number(name: Str) -> Span? { file_names.last_number(file_names.stem(name)) }
@@ -20,10 +20,10 @@ pub spec fn number_fits(name: Str, subject: [Span]) -> Bool {
 
 // A picture is only named for the rest of a range if that ends inside the issue.
 pub spec fn is_named_for(file: File, page: Int, page_count: PageCount) -> Bool {
-  if label(file.name).is_empty() {
+  if explicit_pages(file.name).is_empty() {
     bare_number(file.name) is some(number) and number.first <= page <= number.last
   } else {
-    any span in label(file.name) {
+    any span in explicit_pages(file.name) {
       page == span.first
         or (span.first < page <= span.last and (span.last <= page_count or not file.is_picture))
     }
@@ -34,14 +34,14 @@ pub spec fn is_named_for(file: File, page: Int, page_count: PageCount) -> Bool {
 pub spec fn may_count_files(files: [File], placement: Placement, subject: [Span]) -> Bool {
   not pages.covers(subject, 1) and any file in files {
     file.placement == placement
-      and label(file.name).is_empty()
+      and explicit_pages(file.name).is_empty()
       and bare_number(file.name) is some(Span { first: 1, last: 1 })
   }
 }
 
 pub spec fn gives(file: File, page: Int, subject: [Span], page_count: PageCount) -> Bool {
   is_named_for(file, page, page_count)
-    and (not label(file.name).is_empty() or number_fits(file.name, subject))
+    and (not explicit_pages(file.name).is_empty() or number_fits(file.name, subject))
 }
 
 // The files are all inline, one for each page, and there's a page that none of their names gives.
@@ -79,9 +79,10 @@ pub spec fn right_names_are_believed(
     if file.placement != placement {
       true
     } else if file.basis is :file_name {
-      not label(file.name).is_empty() or (number_fits(file.name, subject) and not is_made_up)
+      not explicit_pages(file.name).is_empty()
+        or (number_fits(file.name, subject) and not is_made_up)
     } else {
-      label(file.name).is_empty()
+      explicit_pages(file.name).is_empty()
         and (not number_fits(file.name, subject)
           or is_made_up
           or may_count_files(files, placement, subject))
@@ -131,7 +132,7 @@ pub spec fn are_neighbors(matched: [Int]) -> Bool {
 }
 
 spec fn name_gives(name: Str, page: Int) -> Bool {
-  label(name).any(span => span.has(page))
+  explicit_pages(name).any(span => span.has(page))
     or (bare_number(name) is some(number) and number.has(page))
 }
 

@@ -4,7 +4,7 @@ import zone
 import ./pages { Span }
 import ./subjects
 
-pub table Placement | label: Str {
+pub table Placement | word: Str {
   attached          | "attached"
   pasted            | "inline"
 }

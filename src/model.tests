@@ -28,7 +28,7 @@ pub type Name =
   | counter(Number)
   | bare(Number)
   | pair(Number)
-  | labeled(Item)
+  | explicit(Item)
   | from_outlook(Number)
   | logo
   | icon(Number)
@@ -49,7 +49,7 @@ fn SentFile.file_name(self) -> Text {
     :counter(number) => "art_v{number}"
     :bare(number) => "NJ_0{number}"
     :pair(number) => "NJ_0{number}-0{number + 1}"
-    :labeled(item) => "NJ_12_p{item.text("-")}"
+    :explicit(item) => "NJ_12_p{item.text("-")}"
     :from_outlook(number) => "Outlook-ab{number}cd"
     :logo => "Studio-Logo"
     :icon(number) => "Icon_0{number}"
@@ -74,7 +74,7 @@ pub fn SentFile.bare_numbers(self) -> List<Int> {
   match @name {
     :bare(number) | :icon(number) => [number]
     :pair(number) => [number, number + 1]
-    :plain | :counter(_) | :labeled(_) | :from_outlook(_) | :logo => []
+    :plain | :counter(_) | :explicit(_) | :from_outlook(_) | :logo => []
   }
 }
 
@@ -179,13 +179,16 @@ fn pages_by_name(group: [SentFile], written: [Int], is_all_inline: Bool) -> List
     is_all_inline and written.size == group.size and not written.all(page => given.has(page))
 
   group.map(file => {
-    if file.name is not :labeled(_) and (numbers_count_files or numbers_are_made_up) { return none }
+    if file.name is not :explicit(_) and (numbers_count_files or numbers_are_made_up) {
+      return none
+    }
+
     in_issue(try file.pages_in_name(written))
   })
 }
 
 fn SentFile.pages_in_name(self, written: [Int]) -> List<Int>? {
-  if @name is :labeled(item) {
+  if @name is :explicit(item) {
     is_resolution = @form is not :pdf and item.pages().any(page => page > page_count)
     return if is_resolution { [item.first] } else { item.pages() }
   }

@@ -63,7 +63,7 @@ fn doubt_line(mailbox: [Message], doubt: Doubt) -> Text {
 
 fn describe_file(file: File) -> Text {
   name = if file.name.is_empty() { "file" } else { file.name }
-  "{file.placement.label} {name}"
+  "{file.placement.word} {name}"
 }
 
 fn span_list(spans: [Span]) -> Text {
