@@ -203,15 +203,13 @@ spec fn are_widths(widths: Map<Int, Int>, files: [File], placement: Placement) -
   }
 }
 
-// Matches the files whose names don't help. If their number fits nothing, they stay unmatched.
+// Matches the files whose names don't help, by the first of three rules that applies:
+// 1. If the subject names only one page, they're all matched to it, unless a name has taken it.
+// 2. If there's one file for each page that's left, they follow the subject's order.
+// 3. A lone file stands for all the subject's pages. A picture only does if they're a spread.
+// If none applies, they stay unmatched.
 fn match_rest(edit files: List<File>, placement: Placement, spans: [Span], page_count: PageCount) {
-  proved require every file in files {
-    if rules.is_left_over(file, placement) { rules.is_unmatched(file) }
-  }
-
-  proved require placement is :pasted
-    or every file in files { file.placement is :attached or rules.is_unmatched(file) }
-
+  proved require rules.is_rest_unmatched(files, placement)
   claim if rules.are_possible(old files) { rules.are_possible(files) }
   claim rules.only_matches(old files, files, placement)
   claim every index, file in files {
@@ -226,68 +224,82 @@ fn match_rest(edit files: List<File>, placement: Placement, spans: [Span], page_
   claim rules.misfits_are_handled(files, left, untaken, spans, page_count)
 
   rest = unmatched(files, placement)
+  if names_one_page(spans) {
+    [page] = pages_left(files, placement, spans, 1) else return
+    assign_each(edit files, rest, List.filled(rest.size, page), :only_page, page_count)
+  } else if pages_for_order(files, placement, spans, rest.size) is some(open) {
+    assign_each(edit files, rest, open, :order, page_count)
+  } else if lone_file(files, placement, rest) is some(index) {
+    if files[index].is_picture and not is_spread(spans) { return }
+    assign(edit files[index], spans, :only_file, page_count)
+  }
+}
+
+fn names_one_page(spans: [Span]) -> Bool {
+  claim result == (rules.written(spans).size == 1)
+
+  prove kept(spans, Set()) == rules.written(spans)
+  as_written(spans, Set(), 2).size == 1
+}
+
+// Returns up to `limit` of the subject's pages that no name has taken, in its order.
+fn pages_left(files: [File], placement: Placement, spans: [Span], limit: Int) -> List<Int> {
+  proved require limit >= 0 and rules.is_rest_unmatched(files, placement)
+  spec untaken = rules.open_pages(files, placement, spans)
+  claim result == untaken[..min(limit, untaken.size)]
+
   taken = Set.of(files.filter(file => file.placement == placement).flat_map(file => file.pages))
   prove every page: Int { taken.has(page) == rules.is_taken(files, placement, page) }
   prove kept(spans, taken) == untaken
-  prove kept(spans, Set()) == rules.written(spans)
-  prove every page: Int {
-    untaken.has(page) == (pages.covers(spans, page) and not taken.has(page))
+  as_written(spans, taken, limit)
+}
+
+// Returns a page for each of `count` files, if there are just that many left.
+fn pages_for_order(files: [File], placement: Placement, spans: [Span], count: Size) -> List<Int>? {
+  proved require rules.is_rest_unmatched(files, placement)
+  spec untaken = rules.open_pages(files, placement, spans)
+  claim if count == untaken.size { result is some(open) and open == untaken }
+  claim if result is some(open) {
+    open.size == count
+      and (placement is :pasted or count == untaken.size)
+      and every page in open { untaken.has(page) }
   }
 
-  if as_written(spans, Set(), 2) is [page] {
-    prove rules.written(spans) == [page]
-    prove untaken == if taken.has(page) { [] } else { [page] }
-    if taken.has(page) { return }
-    assign_each(edit files, rest, List.filled(rest.size, page), :only_page, page_count)
-    return
-  }
-
-  prove rules.written(spans).size != 1
+  left = pages_left(files, placement, spans, count + 1)
+  if left.size == count { return left }
+  if placement is :attached { return none }
 
   // Inline images may show all the pages, or only those that aren't attached.
-  var open = as_written(spans, taken, rest.size + 1)
-  if open.size != rest.size {
-    matched = Set.of(files.flat_map(file => file.pages))
-    prove every page: Int { matched.has(page) == files.any(file => file.pages.has(page)) }
-    prove every page: Int {
-      if taken.has(page) { matched.has(page) }
-    }
+  matched = Set.of(files.flat_map(file => file.pages))
+  prove every page: Int { matched.has(page) == files.any(file => file.pages.has(page)) }
+  unattached = as_written(spans, matched, count + 1)
+  if unattached.size == count { unattached } else { none }
+}
 
-    prove if placement is :attached {
-      every page: Int { matched.has(page) == taken.has(page) }
-    }
-
-    prove if placement is :attached { kept(spans, matched) == untaken }
-    open = as_written(spans, matched, rest.size + 1)
+// Returns the position in `rest`, if its file is the only one that has this placement.
+fn lone_file(files: [File], placement: Placement, rest: [Int]) -> Int? {
+  proved require pages.is_ascending(rest)
+  proved require every index in rest {
+    0 <= index < files.size and files[index].placement == placement
   }
 
-  prove every page in open { untaken.has(page) }
-  prove if rest.size == untaken.size { open == untaken }
-  prove if placement is :attached { (open.size == rest.size) == (untaken.size == rest.size) }
+  claim (result is not none)
+    == (not rest.is_empty() and files.count(file => file.placement == placement) == 1)
+  claim if result is some(index) {
+    rest == [index] and every other, file in files { other == index or file.placement != placement }
+  }
+
   prove if rest.size > 1 { files.count(file => file.placement == placement) != 1 } by {
     count_of_two(files, placement, rest[0], rest[1])
   }
 
-  if open.size == rest.size {
-    assign_each(edit files, rest, open, :order, page_count)
-    prove every index in rest { rules.are_neighbors(files[index].pages) }
-  } else if rest is [index] and files.count(file => file.placement == placement) == 1 {
-    prove every other, file in files { other == index or file.placement != placement }
-    prove rules.is_left_over(files[index], placement)
-    prove every page: Int { not taken.has(page) }
-    if files[index].is_picture and not is_spread(spans) { return }
-    assign(edit files[index], spans, :only_file, page_count)
-    prove not files[index].is_picture or rules.are_neighbors(files[index].pages)
-    prove every page in files[index].pages { untaken.has(page) }
-  }
+  [index] = rest else return none
+  if files.count(file => file.placement == placement) == 1 { index } else { none }
 }
 
 // Returns the positions of the files that still have to be matched.
 fn unmatched(files: [File], placement: Placement) -> List<Int> {
-  proved require every file in files {
-    if rules.is_left_over(file, placement) { rules.is_unmatched(file) }
-  }
-
+  proved require rules.is_rest_unmatched(files, placement)
   claim result == rules.left_over(files, placement) and pages.is_ascending(result)
   claim every index in result {
     0 <= index < files.size and rules.is_left_over(files[index], placement)

@@ -173,6 +173,12 @@ pub spec fn is_left_over(file: File, placement: Placement) -> Bool {
   file.placement == placement and file.basis is not :file_name
 }
 
+pub spec fn is_rest_unmatched(files: [File], placement: Placement) -> Bool {
+  every file in files {
+    if is_left_over(file, placement) { is_unmatched(file) }
+  }
+}
+
 // The positions of the files whose names don't help.
 pub spec fn left_over(files: [File], placement: Placement) -> [Int] {
   range_list(0, files.size).filter(index => is_left_over(files[index], placement))
