@@ -67,6 +67,7 @@ pub fn find(mailbox: [Message], chosen: [Choice], page_count: PageCount) -> List
       }
     }
 
+    prove every choice in chosen { by_page.get(choice.page) == choice }
     doubts.extend(message_doubts(mailbox, index, by_page, page_count))
   }
 

@@ -93,12 +93,17 @@ fn match_by_name(
   for edit file in files {
     if file.placement != placement { continue }
     numbering = file_names.numbering(file, page_count)
+    prove (numbering is :explicit(_)) != rules.explicit_pages(file.name).is_empty()
     if ignores_numbers and numbering is :bare(_) { continue }
     named = believed_pages(numbering, spans)
+    prove named.is_empty()
+      == (rules.explicit_pages(file.name).is_empty() and not rules.number_fits(file.name, spans))
     if named.is_empty() { continue }
     file.pages = pages.in_issue(named, page_count)
     file.basis = :file_name
   }
+
+  proof suspicions_are_unchanged(old files, files, placement, spans, page_count)
 }
 
 // Returns the pages in a file's name. A bare number only counts if the subject names it too.

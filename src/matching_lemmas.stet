@@ -36,6 +36,21 @@ proof fn added_grows(earlier: [Span], first: Int, page: Int, end: Int, skipped: 
   prove range_list(first, end) == range_list(first, page) + range_list(page, end)
 }
 
+// Whether bare numbers are suspect doesn't depend on what the files have been matched to.
+proof fn suspicions_are_unchanged(
+  before: [File],
+  after: [File],
+  placement: Placement,
+  spans: [Span],
+  page_count: PageCount,
+) {
+  require rules.are_same_files(before, after)
+  claim rules.may_be_made_up(after, spans, page_count)
+    == rules.may_be_made_up(before, spans, page_count)
+  claim rules.may_count_files(after, placement, spans)
+    == rules.may_count_files(before, placement, spans)
+}
+
 // Matching other files doesn't change what the names have settled.
 proof fn names_are_unchanged(
   before: [File],
@@ -58,6 +73,7 @@ proof fn names_are_unchanged(
   claim rules.right_names_are_believed(after, placement, spans, page_count)
   claim rules.names_decide(after, placement, page_count)
 
+  suspicions_are_unchanged(before, after, placement, spans, page_count)
   prove every page: Int {
     rules.is_taken(after, placement, page) == rules.is_taken(before, placement, page)
   }
