@@ -1,7 +1,7 @@
 // Works out which of a message's files is which page.
 part matching_lemmas
 
-import ./file_names { Numbering }
+import ./file_names
 import ./matching_rules as rules
 import ./messages { Basis, File, Placement }
 import ./pages { PageCount, Span }
@@ -92,12 +92,7 @@ fn match_by_name(
   ignores_numbers = are_numbers_suspect(files, placement, spans, page_count)
   for edit file in files {
     if file.placement != placement { continue }
-    numbering = file_names.numbering(file, page_count)
-    prove (numbering is :explicit(_)) != rules.explicit_pages(file.name).is_empty()
-    if ignores_numbers and numbering is :bare(_) { continue }
-    named = believed_pages(numbering, spans)
-    prove named.is_empty()
-      == (rules.explicit_pages(file.name).is_empty() and not rules.number_fits(file.name, spans))
+    named = believed_pages(file, spans, page_count, ignores_numbers)
     if named.is_empty() { continue }
     file.pages = pages.in_issue(named, page_count)
     file.basis = :file_name
@@ -107,10 +102,24 @@ fn match_by_name(
 }
 
 // Returns the pages in a file's name. A bare number only counts if the subject names it too.
-fn believed_pages(numbering: Numbering, subject: [Span]) -> List<Span> {
-  is_contradicted = numbering is :bare(number)
-    and not (covers(subject, number.first) and covers(subject, number.last))
-  if is_contradicted { [] } else { numbering.spans() }
+fn believed_pages(
+  file: File,
+  subject: [Span],
+  page_count: PageCount,
+  ignores_numbers: Bool = false,
+) -> List<Span> {
+  spec is_explicit = not rules.explicit_pages(file.name).is_empty()
+  claim result.is_empty()
+    != (is_explicit or (rules.number_fits(file.name, subject) and not ignores_numbers))
+  claim every page: Int {
+    pages.covers(result, page)
+      == (rules.gives(file, page, subject, page_count) and (is_explicit or not ignores_numbers))
+  }
+
+  numbering = file_names.numbering(file, page_count)
+  is_doubted = numbering is :bare(number)
+    and (ignores_numbers or not covers(subject, number.first) or not covers(subject, number.last))
+  if is_doubted { [] } else { numbering.spans() }
 }
 
 // Whether the bare numbers in the names may not be pages. They're only doubted if there's one file
@@ -137,7 +146,7 @@ fn are_numbers_suspect(
   // Or a mail program may have made them up. In "pages 1-2" with only mceclip0.png and mceclip1.png
   // pasted in, the 1 isn't page 1.
   if files.any(file => file.placement is :attached) { return false }
-  given = files.flat_map(file => believed_pages(file_names.numbering(file, page_count), spans))
+  given = files.flat_map(file => believed_pages(file, spans, page_count))
   prove written == rules.written(spans)
   prove every page: Int {
     pages.covers(given, page) == any file in files { rules.gives(file, page, spans, page_count) }
